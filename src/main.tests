@@ -1,0 +1,47 @@
+// These tests run the real server beside an empty database, on a simulated network and clock. The
+// clock starts on 2027-03-01.
+import keys { FakeKeys }
+import server/db { Schema }
+import server/scenarios { TestClient, anonymous, as_user }
+import server/test_db
+
+with scenarios
+
+const admin_token: Str = "the admin's token for tests"
+
+// The test database accepts any client, so its password is empty.
+with Keys, KeyChecks =
+  FakeKeys.with_keys([("DATABASE_URL", "".bytes), ("ADMIN_TOKEN", admin_token.bytes)])
+
+fn with_server(scene: fn()) { test_db.run(main, database.Migrations.steps, scene) }
+
+fn with_token(name: Str, token: Str) -> TestClient {
+  as_user(name).with_header("authorization", "Bearer {token}")
+}
+
+fn planner() -> TestClient { with_token("admin", admin_token) }
+
+// Saves something as a planner, who mustn't be refused.
+fn enter(path: Str, body: Str) { expect planner().put(path, body).status() == 204 }
+
+// ## Regions
+
+test "a planner enters a region, and then corrects it" {
+  with_server(() => {
+    enter("/regions/north", `{"transfer_days":3}`)
+    enter("/regions/north", `{"transfer_days":5,"has_switched":true}`)
+    expect planner().get("/regions").body
+      == `[{"code":"north","transfer_days":5,"has_switched":true}]`
+    expect planner().put("/regions/north", `{"transfer_days":-1}`).status() == 400
+    expect anonymous().get("/regions").status() == 401
+  })
+}
+
+test "a region over the quota is refused, but one that's there can still be changed" {
+  with_server(() => {
+    for number in 0..100 { enter("/regions/r{number}", `{"transfer_days":3}`) }
+    expect planner().put("/regions/extra", `{"transfer_days":3}`).status() == 409
+    enter("/regions/r0", `{"transfer_days":4}`)
+    expect planner().get("/regions").int_at("size") == 100
+  })
+}

@@ -1,0 +1,11 @@
+// How much one rollout may hold. These bound a plan's time and memory, and keep its sums in range.
+import error
+
+pub const regions = 100
+
+// Fails the change that has just brought a table to `count` rows, if that's too many.
+pub fn enforce(count: Int, most: Int) {
+  if count > most {
+    fail error.conflict("There's no room for more of those.", code: "over_quota")
+  }
+}

@@ -1,0 +1,38 @@
+// The routes for rollout regions.
+import json { Json }
+import sql { Row }
+import server/db { Tx }
+import server/http { SignedIn, Staff }
+import server/row
+import server/verbs { Verbs }
+import ./access
+import ./quotas
+import ./units { Code, Days }
+
+pub fn add_routes(edit router: http.Router<Text>) {
+  router.read("GET /regions", list_regions)
+  router.change("PUT /regions/:code", put_region)
+}
+
+pub data Region is Json, Row {
+  code: Code,
+  transfer_days: Days,  // How long stock takes to get here from another region.
+  has_switched: Bool,   // Whether it has already changed over, and takes no more old sets.
+}
+
+fn list_regions(caller: SignedIn<Text>) -> List<Region> {
+  db.all<Region>("select * from {access.regions(caller)} order by code")
+}
+
+data RegionDetails is Json { transfer_days: Days, has_switched: Bool = false }
+
+fn put_region(planner: Staff<Text>, edit tx: Tx, code: Code, details: RegionDetails) {
+  regions = access.editable_regions(planner)
+  tx.execute("""
+    insert into {regions} (code, transfer_days, has_switched)
+    values ({code}, {details.transfer_days}, {details.has_switched})
+    on conflict (code) do update
+    set transfer_days = excluded.transfer_days, has_switched = excluded.has_switched
+    """)
+  quotas.enforce(row.required(tx.one<Int>("select count(*) from {regions}")), quotas.regions)
+}
