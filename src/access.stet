@@ -1,26 +1,59 @@
 // Who is calling, and which rows they may reach. A statement takes each table from one of these
 // functions, so a handler can't forget the rule.
 
+import json { Json }
 import keys
-import sql
+import sql { Row }
 import server/auth
 import server/http { SignedIn, Staff }
 import server/tables
+import ./units { Code }
 
 // ## Callers
 
-// The library knows a role by its rank, and calls those who have this one staff.
-pub const planner_rank = 1
+// The library knows a role by its rank. Those who have a planner's are its `Staff`.
+pub table Role | rank: Int {
+  warehouse    | 0
+  contractor   | 0
+  planner      | 1
+}
 
-const admin_id: Str = "1"
+pub Role is Json
+pub Role is Row
 
-// The first planner's token is a setting.
+pub data Account is Json, Row { name: Code, role: Role, region: Code? }
+
+// The first migration adds this account, which is a planner's.
+const admin_name: Str = "admin"
+
+// The admin's token is a setting. Every other is stored, as its hash.
 pub fn sign_in(request: http.SignInRequest, admin_token: keys.Key) -> auth.SignIn<Text> {
   proof = auth.verify_key("ADMIN_TOKEN", request.bearer(), admin_token) catch e {
     return auth.key_unavailable(e)
   }
 
-  auth.by_proof_lookup(proof, _ => :found(copy admin_id, planner_rank))
+  if proof is not none {
+    return auth.by_proof_lookup(proof, _ => :found(copy admin_name, Role.planner.rank))
+  }
+
+  auth.by_hash(request.bearer(), hash => {
+    account = Accounts.whole().find_by_token<Account>("token_hash", hash) else return :unknown
+    :found(account.name, account.role.rank)
+  })
+}
+
+pub type Accounts {}
+
+Accounts is tables.Unowned {
+  name = "account"
+  Public = Account
+}
+
+// Everyone may see who else there is, so as to send them stock.
+pub fn directory(_: SignedIn<Text>) -> sql.Rows<Account> { Accounts.readable() }
+
+pub fn editable_accounts(planner: Staff<Text>) -> sql.Writable<Accounts, sql.Everyone> {
+  Accounts.whole().for_staff(planner)
 }
 
 // ## What planners enter, and everyone may read

@@ -19,5 +19,17 @@ pub Migrations is db.Schema {
           has_switched boolean not null)
         """,
     ),
+    db.step(
+      "create_account",
+      """
+        create table account (
+          name text primary key,
+          role text not null check (role in ('planner', 'warehouse', 'contractor')),
+          region text references region,
+          token_hash bytea unique,
+          check ((role = 'planner') = (region is null)));
+        insert into account (name, role) values ('admin', 'planner')
+        """,
+    ),
   ]
 }

@@ -1,5 +1,6 @@
 // These tests run the real server beside an empty database, on a simulated network and clock. The
 // clock starts on 2027-03-01.
+import json
 import keys { FakeKeys }
 import server/db { Schema }
 import server/scenarios { TestClient, anonymous, as_user }
@@ -43,5 +44,40 @@ test "a region over the quota is refused, but one that's there can still be chan
     expect planner().put("/regions/extra", `{"transfer_days":3}`).status() == 409
     enter("/regions/r0", `{"transfer_days":4}`)
     expect planner().get("/regions").int_at("size") == 100
+  })
+}
+
+// ## Accounts
+
+fn add_holder(name: Str, region: Str, role: Str = "warehouse") -> TestClient {
+  body = json.object().put("name", name).put("role", role).put("region", region).finish()
+  expect planner().post("/accounts", body).status() == 201
+  with_token(name, planner().post("/accounts/{name}/token", "").text_at("token"))
+}
+
+test "only planners hand out tokens, and a new token ends the last one" {
+  with_server(() => {
+    enter("/regions/north", `{"transfer_days":3}`)
+    depot = add_holder("depot", "north")
+    expect depot.get("/accounts").json_at("1")
+      == `{"name":"depot","role":"warehouse","region":"north"}`
+    expect depot.put("/regions/north", `{"transfer_days":0}`).status() == 403
+    expect depot.post("/accounts", `{"name":"spy","role":"planner"}`).status() == 403
+    expect depot.post("/accounts/admin/token", "").status() == 403
+    expect planner().post("/accounts/depot/token", "").status() == 201
+    expect depot.get("/regions").status() == 401
+  })
+}
+
+test "a holder needs a region that exists, and a name of its own" {
+  with_server(() => {
+    expect planner().post("/accounts", `{"name":"crew","role":"contractor"}`).status() == 400
+    nowhere = planner().post("/accounts", `{"name":"crew","role":"contractor","region":"moon"}`)
+    expect nowhere.text_at("code") == "unknown_region"
+    expect planner().post("/accounts", `{"name":"admin","role":"planner"}`).status() == 409
+
+    expect planner().post("/accounts", `{"name":"pat","role":"planner"}`).status() == 201
+    pat = with_token("pat", planner().post("/accounts/pat/token", "").text_at("token"))
+    expect pat.put("/regions/north", `{"transfer_days":0}`).status() == 204
   })
 }

@@ -1,4 +1,5 @@
 // The routes for rollout regions.
+import error
 import json { Json }
 import sql { Row }
 import server/db { Tx }
@@ -35,4 +36,9 @@ fn put_region(planner: Staff<Text>, edit tx: Tx, code: Code, details: RegionDeta
     set transfer_days = excluded.transfer_days, has_switched = excluded.has_switched
     """)
   quotas.enforce(row.required(tx.one<Int>("select count(*) from {regions}")), quotas.regions)
+}
+
+pub fn check_exist(edit tx: Tx, planner: Staff<Text>, codes: [Code]) {
+  known = tx.all<Code>("select code from {access.editable_regions(planner)}")
+  error.check(codes.all(code => known.has(code)), "There's no such region.", code: "unknown_region")
 }

@@ -2,7 +2,7 @@
 
 const code_characters = ascii_set_where(c => c is 'a'..='z' | 'A'..='Z' | '0'..='9' | '-' | '_')
 
-// What planners call a region, a part, a type of site or a site.
+// What planners call a region, an account, a part, a type of site or a site.
 pub type Code = Text
   where 1 <= it.size <= 40 and it.bytes.all(c => code_characters.has(c)),
     "must be 1 to 40 letters, digits, hyphens or underscores"

@@ -1,0 +1,53 @@
+// Planners add accounts, and hand out their tokens. A warehouse or a contractor is a "holder": it
+// keeps stock in one region, so a contractor who works in two regions has two accounts.
+import error
+import server/auth
+import server/db { Tx }
+import server/http { SignedIn, Staff }
+import server/row
+import server/verbs { Verbs }
+import ./access { Account }
+import ./quotas
+import ./regions
+import ./units { Code }
+
+pub fn add_routes(edit router: http.Router<Text>) {
+  router.read("GET /accounts", list_accounts)
+  router.change("POST /accounts", add_account)
+
+  // A token is never stored, so a retry can't be sent the same one. It gets a new one.
+  router.change("POST /accounts/:name/token", replace_token, key: :ignored)
+}
+
+fn list_accounts(caller: SignedIn<Text>) -> List<Account> {
+  db.all<Account>("select * from {access.directory(caller)} order by name")
+}
+
+fn add_account(planner: Staff<Text>, edit tx: Tx, new: Account) -> http.Response {
+  error.check(
+    (new.role is :planner) == (new.region is none),
+    "A warehouse or a contractor needs a region, and a planner has none.",
+  )
+  if new.region is some(code) { regions.check_exist(edit tx, planner, [code]) }
+
+  accounts = access.editable_accounts(planner)
+  added = tx.execute_and_count("""
+    insert into {accounts} (name, role, region) values ({new.name}, {new.role}, {new.region})
+    on conflict (name) do nothing
+    """)
+  if added == 0 {
+    fail error.conflict("That name is taken.", code: "name_taken")
+  }
+
+  quotas.enforce(row.required(tx.one<Int>("select count(*) from {accounts}")), quotas.accounts)
+  http.empty(201)
+}
+
+// The account's last token stops working.
+fn replace_token(planner: Staff<Text>, edit tx: Tx, name: Code) -> http.Response {
+  token = auth.new_token()
+  tx.must_change(
+    "update {access.editable_accounts(planner)} set token_hash = {token.hash} where name = {name}"
+  )
+  http.json_with_token(201, "token", token)
+}
