@@ -68,3 +68,14 @@ Regions is tables.Shared {
 pub fn regions(_: SignedIn<Text>) -> sql.Rows<Regions> { Regions.rows().read_only() }
 
 pub fn editable_regions(_: Staff<Text>) -> sql.Writable<Regions, sql.Everyone> { Regions.rows() }
+
+// ## What only planners see
+
+pub type Parts {}
+
+Parts is tables.Shared {
+  name = "part"
+  fixed = ["code"]
+}
+
+pub fn editable_parts(_: Staff<Text>) -> sql.Writable<Parts, sql.Everyone> { Parts.rows() }

@@ -31,5 +31,19 @@ pub Migrations is db.Schema {
         insert into account (name, role) values ('admin', 'planner')
         """,
     ),
+    db.step(
+      "create_part",
+      """
+        create table part (
+          code text primary key,
+          kind text not null check (kind in ('radio', 'bracket', 'cable', 'other')),
+          model text not null check (model in ('old', 'new')),
+          price numeric(9, 2) not null check (price >= 0),
+          stranded_value numeric(9, 2) not null check (stranded_value >= 0),
+          transfer_cost numeric(9, 2) not null check (transfer_cost >= 0),
+          lead_days bigint not null check (lead_days >= 0),
+          last_order_day date)
+        """,
+    ),
   ]
 }

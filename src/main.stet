@@ -11,11 +11,13 @@ import server/http
 import ./access { Role }
 import ./accounts
 import ./database
+import ./parts
 import ./regions
 
 fn add_routes(edit router: http.Router<Text>) {
   regions.add_routes(edit router)
   accounts.add_routes(edit router)
+  parts.add_routes(edit router)
   router.health("/healthz", () => true)
 }
 

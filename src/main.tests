@@ -81,3 +81,41 @@ test "a holder needs a region that exists, and a name of its own" {
     expect pat.put("/regions/north", `{"transfer_days":0}`).status() == 204
   })
 }
+
+// ## Parts
+
+test "a part's terms can be changed, but not its kind or its model" {
+  with_server(() => {
+    enter("/parts/R1", `{"kind":"radio","model":"old","price":900}`)
+    expect planner().get("/parts").json_at("0.stranded_value") == "900.00"
+
+    enter(
+      "/parts/R1",
+      `{"kind":"radio","model":"old","price":900,"stranded_value":750.5,"last_order_day":"2027-04-01"}`,
+    )
+    saved = planner().get("/parts")
+    expect saved.json_at("0.stranded_value") == "750.50"
+    expect saved.text_at("0.last_order_day") == "2027-04-01"
+
+    for changed in [
+      `{"kind":"radio","model":"new","price":9}`,
+      `{"kind":"cable","model":"old","price":9}`,
+    ] {
+      expect planner().put("/parts/R1", changed).text_at("code") == "part_is_fixed"
+    }
+  })
+}
+
+test "a part with terms that make no sense is refused" {
+  with_server(() => {
+    for terms in [
+      `"model":"old","price":-1`,
+      `"model":"old","price":0.001`,
+      `"model":"old","price":1000000.01`,
+      `"model":"old","price":1,"last_order_day":"2027-02-30"`,
+      `"model":"new","price":1,"last_order_day":"2027-04-01"`,
+    ] {
+      expect planner().put("/parts/R1", "\{\"kind\":\"radio\",{terms}}").status() == 400
+    }
+  })
+}

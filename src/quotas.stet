@@ -3,6 +3,7 @@ import error
 
 pub const regions = 100
 pub const accounts = 500
+pub const parts = 100
 
 // Fails the change that has just brought a table to `count` rows, if that's too many.
 pub fn enforce(count: Int, most: Int) {

@@ -8,3 +8,7 @@ pub type Code = Text
     "must be 1 to 40 letters, digits, hyphens or underscores"
 
 pub type Days = Int where 0 <= it <= 3650
+
+// Every amount is in the same currency.
+pub type Money = Decimal(2)
+pub type Price = Money where 0 <= it <= 1_000_000
