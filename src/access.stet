@@ -69,7 +69,29 @@ pub fn regions(_: SignedIn<Text>) -> sql.Rows<Regions> { Regions.rows().read_onl
 
 pub fn editable_regions(_: Staff<Text>) -> sql.Writable<Regions, sql.Everyone> { Regions.rows() }
 
+pub type CombinationLines {}
+CombinationLines is tables.Shared { name = "combination_line" }
+
+pub fn combination_lines(_: SignedIn<Text>) -> sql.Rows<CombinationLines> {
+  CombinationLines.rows().read_only()
+}
+
+pub fn editable_combination_lines(_: Staff<Text>) -> sql.Writable<CombinationLines, sql.Everyone> {
+  CombinationLines.rows()
+}
+
 // ## What only planners see
+
+pub type SiteTypes {}
+
+SiteTypes is tables.Shared {
+  name = "site_type"
+  fixed = ["code"]
+}
+
+pub fn editable_site_types(_: Staff<Text>) -> sql.Writable<SiteTypes, sql.Everyone> {
+  SiteTypes.rows()
+}
 
 pub type Parts {}
 

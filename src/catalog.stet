@@ -27,3 +27,36 @@ pub data Part {
 
 pub Part is Json
 pub Part is Row { keyed_by = ["code"] }
+
+// ## Combinations
+
+pub type PerSite = Int where 1 <= it <= 1000
+pub data Line is Json, Row { part: Code, quantity: PerSite }
+
+// All the parts that make one working installation.
+pub type Combination = List<Line> where 1 <= it.size <= 20
+
+pub data SiteType is Json { code: Code, old_set: Combination, new_set: Combination }
+
+pub fn SiteType.combination(self, model: Model) -> [Line] {
+  match model {
+    :old => @old_set
+    :new => @new_set
+  }
+}
+
+pub type Flaw = unknown_part | repeated_part | no_radio | other_models_radio | old_part_in_new_set
+
+// A new set has no old parts, so that changing over is always possible, whatever stock is left.
+pub fn combination_flaw(lines: [Line], model: Model, parts: [Part]) -> Flaw? {
+  var has_radio = false
+  for line in lines {
+    part = parts.first_where(each => each.code == line.part) else return :unknown_part
+    if lines.count(other => other.part == line.part) > 1 { return :repeated_part }
+    if part.kind is :radio and part.model != model { return :other_models_radio }
+    if model is :new and part.model is :old { return :old_part_in_new_set }
+    if part.kind is :radio { has_radio = true }
+  }
+
+  if has_radio { none } else { :no_radio }
+}

@@ -45,5 +45,17 @@ pub Migrations is db.Schema {
           last_order_day date)
         """,
     ),
+    db.step(
+      "create_site_type",
+      """
+        create table site_type (code text primary key);
+        create table combination_line (
+          site_type text not null references site_type,
+          model text not null check (model in ('old', 'new')),
+          part text not null references part,
+          quantity bigint not null check (quantity > 0),
+          primary key (site_type, model, part))
+        """,
+    ),
   ]
 }

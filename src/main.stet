@@ -13,11 +13,13 @@ import ./accounts
 import ./database
 import ./parts
 import ./regions
+import ./site_types
 
 fn add_routes(edit router: http.Router<Text>) {
   regions.add_routes(edit router)
   accounts.add_routes(edit router)
   parts.add_routes(edit router)
+  site_types.add_routes(edit router)
   router.health("/healthz", () => true)
 }
 

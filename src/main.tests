@@ -119,3 +119,42 @@ test "a part with terms that make no sense is refused" {
     }
   })
 }
+
+// ## Combinations
+
+const rooftop: Str = """
+  \{"old_set":[\{"part":"R1","quantity":1},\{"part":"B1","quantity":2}],
+   "new_set":[\{"part":"R2","quantity":1},\{"part":"B2","quantity":2}]}
+  """
+
+// Two regions, and one type of site, which takes a radio and two brackets.
+fn enter_catalog() {
+  enter("/regions/north", `{"transfer_days":3}`)
+  enter("/regions/south", `{"transfer_days":3}`)
+  enter("/parts/R1", `{"kind":"radio","model":"old","price":900,"transfer_cost":25}`)
+  enter("/parts/R2", `{"kind":"radio","model":"new","price":1200}`)
+  enter(
+    "/parts/B1",
+    `{"kind":"bracket","model":"old","price":40,"transfer_cost":5,"lead_days":14,"last_order_day":"2027-03-31"}`,
+  )
+  enter("/parts/B2", `{"kind":"bracket","model":"new","price":55}`)
+  enter("/site-types/rooftop", rooftop)
+}
+
+test "a type of site's combinations are replaced whole, or not at all" {
+  with_server(() => {
+    enter_catalog()
+    crew = add_holder("crew", "north", "contractor")
+    enter("/site-types/rooftop", rooftop.replace(`"B1","quantity":2`, `"B2","quantity":3`))
+
+    refused = planner().put("/site-types/rooftop", rooftop.replace("B2", "B1"))
+    expect refused.text_at("code") == "old_part_in_new_set"
+      and refused.text_at("field") == "new_set"
+    expect planner().put("/site-types/mast", `{"old_set":[],"new_set":[]}`).status() == 400
+
+    saved = crew.get("/site-types")
+    expect saved.int_at("size") == 1
+    expect saved.json_at("0.old_set") == `[{"part":"B2","quantity":3},{"part":"R1","quantity":1}]`
+    expect saved.json_at("0.new_set") == `[{"part":"B2","quantity":2},{"part":"R2","quantity":1}]`
+  })
+}

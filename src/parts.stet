@@ -7,7 +7,7 @@ import server/http { Staff }
 import server/row
 import server/verbs { Verbs }
 import ./access
-import ./catalog { Kind, Model, Part }
+import ./catalog { Flaw, Kind, Model, Part }
 import ./quotas
 import ./units { Code, Days, Price }
 
@@ -58,4 +58,16 @@ fn put_part(planner: Staff<Text>, edit tx: Tx, code: Code, details: PartDetails)
   }
 
   tx.save(parts, before, part)
+}
+
+pub fn refusal(flaw: Flaw) -> error.Error {
+  reason: error.Sentence = match flaw {
+    :unknown_part => "There's no such part."
+    :repeated_part => "A part is named twice."
+    :no_radio => "A set needs a radio."
+    :other_models_radio => "One model's radio can't take the place of the other's."
+    :old_part_in_new_set => "A new set can't list an old part, though one may stand in."
+  }
+
+  error.bad_request(reason, code: "{flaw}")
 }

@@ -1,0 +1,65 @@
+// The routes for types of site, each of which has a compatible combination for either model.
+import error
+import json { Json }
+import sql { Row }
+import server/db { Tx }
+import server/http { SignedIn, Staff }
+import server/row
+import server/verbs { Verbs }
+import ./access
+import ./catalog { Combination, Line, Model, SiteType }
+import ./parts
+import ./quotas
+import ./units { Code }
+
+pub fn add_routes(edit router: http.Router<Text>) {
+  router.query("GET /site-types", all)
+  router.change("PUT /site-types/:code", put_site_type)
+}
+
+data LineRow is Row { site_type: Code, model: Model, line: Line }
+
+pub fn all(caller: SignedIn<Text>, edit tx: Tx) -> List<SiteType> {
+  rows =
+    tx.all<LineRow>("select * from {access.combination_lines(caller)} order by site_type, part")
+
+  var site_types = List<SiteType>()
+  for code, of_type in rows.group_by(each => copy each.site_type) {
+    site_types.push(SiteType {
+      code,
+      old_set: lines_of(of_type, :old),
+      new_set: lines_of(of_type, :new),
+    })
+  }
+
+  site_types
+}
+
+fn lines_of(rows: [LineRow], model: Model) -> Combination {
+  rows.filter(each => each.model == model).map(each => copy each.line)
+}
+
+data Sets is Json { old_set: Combination, new_set: Combination }
+
+fn put_site_type(planner: Staff<Text>, edit tx: Tx, code: Code, sets: Sets) {
+  site_type = SiteType { code, old_set: sets.old_set, new_set: sets.new_set }
+  known_parts = parts.all(planner, edit tx)
+
+  var rows = List<LineRow>()
+  for model in Model.all {
+    combination = site_type.combination(model)
+    if catalog.combination_flaw(combination, model, known_parts) is some(flaw) {
+      fail error.with_field(parts.refusal(flaw), "{model.name}_set")
+    }
+
+    for line in combination { rows.push(LineRow { site_type: code, model, line }) }
+  }
+
+  site_types = access.editable_site_types(planner)
+  tx.execute("insert into {site_types} (code) values ({code}) on conflict (code) do nothing")
+  quotas.enforce(row.required(tx.one<Int>("select count(*) from {site_types}")), quotas.site_types)
+
+  lines = access.editable_combination_lines(planner)
+  tx.execute("delete from {lines} where site_type = {code}")
+  _ = tx.insert_all(lines, rows)
+}
