@@ -80,6 +80,17 @@ pub fn editable_combination_lines(_: Staff<Text>) -> sql.Writable<CombinationLin
   CombinationLines.rows()
 }
 
+pub type Substitutions {}
+Substitutions is tables.Shared { name = "substitution" }
+
+pub fn substitutions(_: SignedIn<Text>) -> sql.Rows<Substitutions> {
+  Substitutions.rows().read_only()
+}
+
+pub fn editable_substitutions(_: Staff<Text>) -> sql.Writable<Substitutions, sql.Everyone> {
+  Substitutions.rows()
+}
+
 // ## What only planners see
 
 pub type SiteTypes {}

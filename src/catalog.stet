@@ -45,7 +45,13 @@ pub fn SiteType.combination(self, model: Model) -> [Line] {
   }
 }
 
-pub type Flaw = unknown_part | repeated_part | no_radio | other_models_radio | old_part_in_new_set
+pub type Flaw =
+  | unknown_part
+  | repeated_part
+  | no_radio
+  | other_models_radio
+  | old_part_in_new_set
+  | different_kinds
 
 // A new set has no old parts, so that changing over is always possible, whatever stock is left.
 pub fn combination_flaw(lines: [Line], model: Model, parts: [Part]) -> Flaw? {
@@ -59,4 +65,88 @@ pub fn combination_flaw(lines: [Line], model: Model, parts: [Part]) -> Flaw? {
   }
 
   if has_radio { none } else { :no_radio }
+}
+
+// ## Substitutions
+
+// One piece of `part` may be used wherever a combination lists one of `stands_in_for`.
+pub data Substitution is Json, Row { part: Code, stands_in_for: Code }
+
+// A radio of the other model would be left with the wrong brackets and cables.
+pub fn Substitution.flaw(self, parts: [Part]) -> Flaw? {
+  stand_in = parts.first_where(each => each.code == @part) else return :unknown_part
+  listed = parts.first_where(each => each.code == @stands_in_for) else return :unknown_part
+  if @part == @stands_in_for { return :repeated_part }
+  if stand_in.kind != listed.kind { return :different_kinds }
+  if stand_in.kind is :radio and stand_in.model != listed.model { return :other_models_radio }
+  none
+}
+
+pub fn can_serve(part: Code, listed: Code, substitutions: [Substitution]) -> Bool {
+  // It takes an entry for this very pair, in this direction.
+  claim result
+    == (part == listed
+      or any entry in substitutions { entry.part == part and entry.stands_in_for == listed })
+
+  part == listed or substitutions.any(entry => entry.part == part and entry.stands_in_for == listed)
+}
+
+// ## Complete sets
+
+// Some pieces of one part at a site. If they're stand-ins, it names the part that they replace.
+pub data Pieces is Json, Row { part: Code, quantity: PerSite, in_place_of: Code? = none }
+
+pub fn Pieces.listed(self) -> Code { @in_place_of else @part }
+
+// Every line is filled exactly, nothing is extra, and each stand-in was allowed in that direction.
+pub spec fn makes_complete_set(
+  set: [Pieces],
+  lines: [Line],
+  substitutions: [Substitution],
+) -> Bool {
+  (every line in lines {
+    line.quantity == set.sum(pieces => if (pieces.in_place_of else pieces.part) == line.part {
+      pieces.quantity
+    } else {
+      0
+    })
+  })
+    and (every pieces in set {
+      any line in lines { line.part == (pieces.in_place_of else pieces.part) }
+    })
+    and (every pieces in set {
+      if pieces.in_place_of is some(listed) and listed != pieces.part {
+        any entry in substitutions { entry.part == pieces.part and entry.stands_in_for == listed }
+      }
+    })
+}
+
+pub fn is_complete(set: [Pieces], lines: [Line], substitutions: [Substitution]) -> Bool {
+  claim result == makes_complete_set(set, lines, substitutions)
+
+  lines.all(
+    line => line.quantity
+      == set.sum(pieces => if pieces.listed() == line.part { Int(pieces.quantity) } else { 0 })
+  )
+    and set.all(pieces => lines.any(line => line.part == pieces.listed()))
+    and set.all(pieces => can_serve(pieces.part, pieces.listed(), substitutions))
+}
+
+// A part that no line lists, and that may stand in for none of them, never ends up at the site. It
+// makes no difference what may stand in for that part.
+pub proof fn no_stray_part(
+  set: [Pieces],
+  lines: [Line],
+  substitutions: [Substitution],
+  stray: Code,
+) {
+  require makes_complete_set(set, lines, substitutions)
+  require every line in lines { line.part != stray }
+  require every entry in substitutions {
+    if entry.part == stray {
+      every line in lines { line.part != entry.stands_in_for }
+    }
+  }
+
+  claim every pieces in set { pieces.part != stray }
 }

@@ -33,3 +33,36 @@ test "a combination has its own model's radio, and a new one has nothing old" {
   expect flaw_in(["R1", "B1", "B1"], :old) == :repeated_part
   expect flaw_in(["R1", "B9"], :old) == :unknown_part
 }
+
+fn allowing(part_code: Code, stands_in_for: Code) -> Substitution {
+  Substitution { part: part_code, stands_in_for }
+}
+
+test "a stand-in is of the same kind, and a radio is of the same model too" {
+  expect allowing("B2", "B1").flaw(sample_parts()) is none
+  expect allowing("B1", "B2").flaw(sample_parts()) is none
+  expect allowing("R2", "R1").flaw(sample_parts()) == :other_models_radio
+  expect allowing("B1", "R1").flaw(sample_parts()) == :different_kinds
+  expect allowing("B1", "B1").flaw(sample_parts()) == :repeated_part
+  expect allowing("B1", "B9").flaw(sample_parts()) == :unknown_part
+}
+
+test "a substitution works one way, and doesn't chain" {
+  substitutions = [allowing("A", "B"), allowing("B", "C")]
+  expect can_serve("A", "B", substitutions) and can_serve("B", "C", substitutions)
+  expect not can_serve("B", "A", substitutions) and not can_serve("A", "C", substitutions)
+}
+
+test "a set is complete only if it fills each line exactly" {
+  lines = [Line { part: "R1", quantity: 1 }, Line { part: "B1", quantity: 2 }]
+  radio = Pieces { part: "R1", quantity: 1 }
+  bracket = Pieces { part: "B1", quantity: 1 }
+  stand_in = Pieces { part: "B2", quantity: 1, in_place_of: "B1" }
+
+  expect is_complete([radio, bracket, bracket], lines, [])
+  expect is_complete([radio, bracket, stand_in], lines, [allowing("B2", "B1")])
+  expect not is_complete([radio, bracket, stand_in], lines, [allowing("B1", "B2")])
+  expect not is_complete([radio, bracket], lines, [])
+  expect not is_complete([radio, bracket, bracket, bracket], lines, [])
+  expect not is_complete([radio, bracket, bracket, Pieces { part: "B2", quantity: 1 }], lines, [])
+}

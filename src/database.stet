@@ -57,5 +57,14 @@ pub Migrations is db.Schema {
           primary key (site_type, model, part))
         """,
     ),
+    db.step(
+      "create_substitution",
+      """
+        create table substitution (
+          part text not null references part,
+          stands_in_for text not null references part,
+          primary key (part, stands_in_for))
+        """,
+    ),
   ]
 }

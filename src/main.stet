@@ -14,12 +14,14 @@ import ./database
 import ./parts
 import ./regions
 import ./site_types
+import ./substitutions
 
 fn add_routes(edit router: http.Router<Text>) {
   regions.add_routes(edit router)
   accounts.add_routes(edit router)
   parts.add_routes(edit router)
   site_types.add_routes(edit router)
+  substitutions.add_routes(edit router)
   router.health("/healthz", () => true)
 }
 

@@ -158,3 +158,17 @@ test "a type of site's combinations are replaced whole, or not at all" {
     expect saved.json_at("0.new_set") == `[{"part":"B2","quantity":2},{"part":"R2","quantity":1}]`
   })
 }
+
+test "a substitution is saved in one direction, and can be withdrawn" {
+  with_server(() => {
+    enter_catalog()
+    enter("/substitutions/B2/for/B1", "")
+    enter("/substitutions/B2/for/B1", "")
+    expect planner().get("/substitutions").body == `[{"part":"B2","stands_in_for":"B1"}]`
+    expect planner().put("/substitutions/R2/for/R1", "").text_at("code") == "other_models_radio"
+
+    expect planner().delete("/substitutions/B1/for/B2").status() == 404
+    expect planner().delete("/substitutions/B2/for/B1").status() == 204
+    expect planner().get("/substitutions").body == "[]"
+  })
+}

@@ -67,6 +67,7 @@ pub fn refusal(flaw: Flaw) -> error.Error {
     :no_radio => "A set needs a radio."
     :other_models_radio => "One model's radio can't take the place of the other's."
     :old_part_in_new_set => "A new set can't list an old part, though one may stand in."
+    :different_kinds => "A part can only stand in for one of its own kind."
   }
 
   error.bad_request(reason, code: "{flaw}")

@@ -5,6 +5,7 @@ pub const regions = 100
 pub const accounts = 500
 pub const parts = 100
 pub const site_types = 100
+pub const substitutions = 200
 
 // Fails the change that has just brought a table to `count` rows, if that's too many.
 pub fn enforce(count: Int, most: Int) {
