@@ -91,6 +91,17 @@ pub fn editable_substitutions(_: Staff<Text>) -> sql.Writable<Substitutions, sql
   Substitutions.rows()
 }
 
+pub type Sites {}
+
+Sites is tables.Shared {
+  name = "site"
+  fixed = ["code"]
+}
+
+pub fn sites(_: SignedIn<Text>) -> sql.Rows<Sites> { Sites.rows().read_only() }
+
+pub fn editable_sites(_: Staff<Text>) -> sql.Writable<Sites, sql.Everyone> { Sites.rows() }
+
 // ## What only planners see
 
 pub type SiteTypes {}

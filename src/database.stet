@@ -66,5 +66,16 @@ pub Migrations is db.Schema {
           primary key (part, stands_in_for))
         """,
     ),
+    db.step(
+      "create_site",
+      """
+        create table site (
+          code text primary key,
+          region text not null references region,
+          site_type text not null references site_type,
+          planned_on date not null);
+        create index site_by_region on site (region, code)
+        """,
+    ),
   ]
 }

@@ -14,6 +14,7 @@ import ./database
 import ./parts
 import ./regions
 import ./site_types
+import ./sites
 import ./substitutions
 
 fn add_routes(edit router: http.Router<Text>) {
@@ -22,6 +23,7 @@ fn add_routes(edit router: http.Router<Text>) {
   parts.add_routes(edit router)
   site_types.add_routes(edit router)
   substitutions.add_routes(edit router)
+  sites.add_routes(edit router)
   router.health("/healthz", () => true)
 }
 

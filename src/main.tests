@@ -3,7 +3,7 @@
 import json
 import keys { FakeKeys }
 import server/db { Schema }
-import server/scenarios { TestClient, anonymous, as_user }
+import server/scenarios { Reply, TestClient, anonymous, as_user }
 import server/test_db
 
 with scenarios
@@ -170,5 +170,46 @@ test "a substitution is saved in one direction, and can be withdrawn" {
     expect planner().delete("/substitutions/B1/for/B2").status() == 404
     expect planner().delete("/substitutions/B2/for/B1").status() == 204
     expect planner().get("/substitutions").body == "[]"
+  })
+}
+
+// ## Sites
+
+// Each is a rooftop's code, its region and its date.
+fn schedule(rooftops: [(Str, Str, Str)]) -> Reply {
+  entries = rooftops.map(((code, region, date)) => {
+    json.object()
+      .put("code", code)
+      .put("region", region)
+      .put("site_type", "rooftop")
+      .put("planned_on", date)
+      .finish()
+  })
+
+  planner().post("/sites", "\{\"sites\":[{entries.join(",")}]}")
+}
+
+test "sites are added, moved and removed" {
+  with_server(() => {
+    enter_catalog()
+    expect schedule([("N1", "north", "2027-04-01"), ("S1", "south", "2027-04-02")]).status() == 204
+    expect schedule([("N1", "north", "2027-05-01")]).status() == 204
+    north = planner().get("/sites?region=north")
+    expect north.int_at("items.size") == 1 and north.text_at("items.0.planned_on") == "2027-05-01"
+
+    expect planner().delete("/sites/S1").status() == 204
+    expect planner().delete("/sites/S1").status() == 404
+  })
+}
+
+test "one bad site refuses its whole batch" {
+  with_server(() => {
+    enter_catalog()
+    good = ("N1", "north", "2027-04-01")
+    expect schedule([good, good]).text_at("code") == "repeated_site"
+    expect schedule([good, ("M1", "moon", "2027-04-01")]).text_at("code") == "unknown_region"
+    mast = `{"sites":[{"code":"N2","region":"north","site_type":"mast","planned_on":"2027-04-01"}]}`
+    expect planner().post("/sites", mast).text_at("code") == "unknown_site_type"
+    expect planner().get("/sites").int_at("items.size") == 0
   })
 }

@@ -1,0 +1,58 @@
+// The routes for sites, and the dates that they're planned for.
+import error
+import json { Json }
+import sql { Row }
+import time { Date }
+import server/db { Page, Tx }
+import server/http { SignedIn, Staff }
+import server/owned
+import server/row
+import server/verbs { Verbs }
+import ./access
+import ./quotas
+import ./regions
+import ./units { Code }
+
+pub fn add_routes(edit router: http.Router<Text>) {
+  router.read("GET /sites", list_sites)
+  router.with(http.Options { max_body: 1 << 20 }, group => group.change("POST /sites", put_sites))
+  router.change("DELETE /sites/:code", remove_site)
+}
+
+pub data Site is Json, Row { code: Code, region: Code, site_type: Code, planned_on: Date }
+
+data Filter is http.Query { region: Code? = none }
+
+fn list_sites(caller: SignedIn<Text>, filter: Filter, paging: owned.Wanted<500>) -> Page<Site> {
+  var rows = access.sites(caller)
+  if filter.region is some(region) { rows = rows.where("region = {region}") }
+  db.page<Site>(rows, "code", paging.page())
+}
+
+type Batch = List<Site> where 1 <= it.size <= 2000
+data Schedule is Json { sites: Batch }
+
+// Adds the sites that are new, and replaces the others.
+fn put_sites(planner: Staff<Text>, edit tx: Tx, schedule: Schedule) {
+  codes = schedule.sites.map(site => copy site.code)
+  error.check(Set.of(codes).size == codes.size, "A site is named twice.", code: "repeated_site")
+  regions.check_exist(edit tx, planner, schedule.sites.map(site => copy site.region))
+
+  site_types = tx.all<Code>("select code from {access.editable_site_types(planner)}")
+  error.check(
+    schedule.sites.all(site => site_types.has(site.site_type)),
+    "There's no such type of site.",
+    code: "unknown_site_type",
+  )
+
+  sites = access.editable_sites(planner)
+  _ = tx.insert_all(sites, schedule.sites, on_conflict: """
+    (code) do update
+    set region = excluded.region, site_type = excluded.site_type, planned_on = excluded.planned_on
+    """)
+  quotas.enforce(row.required(tx.one<Int>("select count(*) from {sites}")), quotas.sites)
+}
+
+fn remove_site(planner: Staff<Text>, edit tx: Tx, code: Code) {
+  tx.must_change("delete from {access.editable_sites(planner)} where code = {code}")
+}
