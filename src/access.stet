@@ -1,12 +1,15 @@
 // Who is calling, and which rows they may reach. A statement takes each table from one of these
 // functions, so a handler can't forget the rule.
 
+import error
 import json { Json }
 import keys
 import sql { Row }
 import server/auth
-import server/http { SignedIn, Staff }
+import server/db { Tx }
+import server/http { MaybeStaff, SignedIn, Staff }
 import server/tables
+import server/verbs
 import ./units { Code }
 
 // ## Callers
@@ -56,6 +59,19 @@ pub fn editable_accounts(planner: Staff<Text>) -> sql.Writable<Accounts, sql.Eve
   Accounts.whole().for_staff(planner)
 }
 
+// A signed-in warehouse or contractor.
+pub check Holder { pub readonly caller: SignedIn<Text>, pub readonly region: Code }
+
+pub Holder is verbs.Caller<Text> {
+  checks = ["holder"]
+
+  fn admit(take by: SignedIn<Text>, _given: (), edit tx: Tx) -> Holder {
+    account = tx.one<Account>("select * from {Accounts.readable()} where name = {by.id}")
+    region = account?.region else fail error.forbidden("Planners hold no stock.")
+    Holder { caller: by, region }
+  }
+}
+
 // ## What planners enter, and everyone may read
 
 pub type Regions {}
@@ -102,6 +118,39 @@ pub fn sites(_: SignedIn<Text>) -> sql.Rows<Sites> { Sites.rows().read_only() }
 
 pub fn editable_sites(_: Staff<Text>) -> sql.Writable<Sites, sql.Everyone> { Sites.rows() }
 
+pub type Parts {}
+pub data PartName is Row { code: Code }
+
+Parts is tables.Unowned {
+  name = "part"
+  fixed = ["code"]
+  Public = PartName
+}
+
+// Only planners see a part's prices.
+pub fn part_names() -> sql.Rows<PartName> { Parts.readable() }
+
+pub fn editable_parts(planner: Staff<Text>) -> sql.Writable<Parts, sql.Everyone> {
+  Parts.whole().for_staff(planner)
+}
+
+// ## What holders record
+// A planner sees everyone's, and a holder only their own.
+
+pub type Stock {}
+
+Stock is tables.OfMember {
+  name = "stock"
+  member_column = "holder"
+}
+
+pub fn visible_stock(user: MaybeStaff<Text>) -> sql.Rows<Stock> {
+  if user.staff is some(planner) { return Stock.whole().for_staff(planner).read_only() }
+  Stock.readable(user.caller.owner())
+}
+
+pub fn own_stock(holder: Holder) -> sql.Writable<Stock> { Stock.writable(holder.caller.owner()) }
+
 // ## What only planners see
 
 pub type SiteTypes {}
@@ -114,12 +163,3 @@ SiteTypes is tables.Shared {
 pub fn editable_site_types(_: Staff<Text>) -> sql.Writable<SiteTypes, sql.Everyone> {
   SiteTypes.rows()
 }
-
-pub type Parts {}
-
-Parts is tables.Shared {
-  name = "part"
-  fixed = ["code"]
-}
-
-pub fn editable_parts(_: Staff<Text>) -> sql.Writable<Parts, sql.Everyone> { Parts.rows() }

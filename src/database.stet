@@ -77,5 +77,15 @@ pub Migrations is db.Schema {
         create index site_by_region on site (region, code)
         """,
     ),
+    db.step(
+      "create_stock",
+      """
+        create table stock (
+          holder text not null references account,
+          part text not null references part,
+          quantity bigint not null constraint stock_is_not_negative check (quantity >= 0),
+          primary key (holder, part))
+        """,
+    ),
   ]
 }

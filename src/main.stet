@@ -15,6 +15,7 @@ import ./parts
 import ./regions
 import ./site_types
 import ./sites
+import ./stock
 import ./substitutions
 
 fn add_routes(edit router: http.Router<Text>) {
@@ -24,6 +25,7 @@ fn add_routes(edit router: http.Router<Text>) {
   site_types.add_routes(edit router)
   substitutions.add_routes(edit router)
   sites.add_routes(edit router)
+  stock.add_routes(edit router)
   router.health("/healthz", () => true)
 }
 

@@ -213,3 +213,37 @@ test "one bad site refuses its whole batch" {
     expect planner().get("/sites").int_at("items.size") == 0
   })
 }
+
+// ## Stock
+
+fn count(holder: TestClient, part: Str, quantity: Int) {
+  expect holder.put("/stock/{part}", json.object().put("quantity", quantity).finish()).status()
+    == 204
+}
+
+// Returns the stock that the client can see, as in "depot:R1=4".
+fn stock_seen_by(client: TestClient) -> Text {
+  page = client.get("/stock")
+  List
+    .filled_by(page.int_at("items.size"), i => {
+      "{page.text_at("items.{i}.holder")}:{page.text_at("items.{i}.part")}={page.int_at("items.{i}.quantity")}"
+    })
+    .join(" ")
+}
+
+test "a holder counts and sees only their own stock, and a planner sees everyone's" {
+  with_server(() => {
+    enter_catalog()
+    (depot, crew) = (add_holder("depot", "north"), add_holder("crew", "north", "contractor"))
+    count(depot, "R1", 9)
+    count(depot, "R1", 4)
+    count(crew, "R1", 1)
+    expect stock_seen_by(depot) == "depot:R1=4"
+    expect stock_seen_by(planner()) == "crew:R1=1 depot:R1=4"
+
+    expect depot.put("/stock/R1", `{"quantity":-1}`).status() == 400
+    expect depot.put("/stock/R9", `{"quantity":1}`).text_at("code") == "unknown_part"
+    expect planner().put("/stock/R1", `{"quantity":1}`).status() == 403
+    expect depot.get("/parts").status() == 403
+  })
+}

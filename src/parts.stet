@@ -60,6 +60,11 @@ fn put_part(planner: Staff<Text>, edit tx: Tx, code: Code, details: PartDetails)
   tx.save(parts, before, part)
 }
 
+pub fn check_exists(edit tx: Tx, code: Code) {
+  found = tx.one<Code>("select code from {access.part_names()} where code = {code}")
+  if found is none { fail refusal(:unknown_part) }
+}
+
 pub fn refusal(flaw: Flaw) -> error.Error {
   reason: error.Sentence = match flaw {
     :unknown_part => "There's no such part."

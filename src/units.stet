@@ -8,6 +8,7 @@ pub type Code = Text
     "must be 1 to 40 letters, digits, hyphens or underscores"
 
 pub type Days = Int where 0 <= it <= 3650
+pub type Quantity = Int where 0 <= it <= 1_000_000
 
 // Every amount is in the same currency.
 pub type Money = Decimal(2)
