@@ -8,6 +8,7 @@ import sql { Row }
 import server/auth
 import server/db { Tx }
 import server/http { MaybeStaff, SignedIn, Staff }
+import server/row
 import server/tables
 import server/verbs
 import ./units { Code }
@@ -53,7 +54,7 @@ Accounts is tables.Unowned {
 }
 
 // Everyone may see who else there is, so as to send them stock.
-pub fn directory(_: SignedIn<Text>) -> sql.Rows<Account> { Accounts.readable() }
+pub fn directory() -> sql.Rows<Account> { Accounts.readable() }
 
 pub fn editable_accounts(planner: Staff<Text>) -> sql.Writable<Accounts, sql.Everyone> {
   Accounts.whole().for_staff(planner)
@@ -66,7 +67,7 @@ pub Holder is verbs.Caller<Text> {
   checks = ["holder"]
 
   fn admit(take by: SignedIn<Text>, _given: (), edit tx: Tx) -> Holder {
-    account = tx.one<Account>("select * from {Accounts.readable()} where name = {by.id}")
+    account = tx.one<Account>("select * from {directory()} where name = {by.id}")
     region = account?.region else fail error.forbidden("Planners hold no stock.")
     Holder { caller: by, region }
   }
@@ -150,6 +151,45 @@ pub fn visible_stock(user: MaybeStaff<Text>) -> sql.Rows<Stock> {
 }
 
 pub fn own_stock(holder: Holder) -> sql.Writable<Stock> { Stock.writable(holder.caller.owner()) }
+
+pub fn stock_of(user: MaybeStaff<Text>, holder: Code) -> sql.Writable<Stock> {
+  if user.staff is some(planner) { return Stock.writable(http.owner_for(planner, holder)) }
+  if user.caller.id != holder { fail error.forbidden() }
+  Stock.writable(user.caller.owner())
+}
+
+pub type Shipments {}
+
+Shipments is tables.Shared {
+  name = "shipment"
+  fixed = ["sender", "receiver"]
+}
+
+pub fn all_shipments(_: Staff<Text>) -> sql.Writable<Shipments, sql.Everyone> { Shipments.rows() }
+
+pub fn visible_shipments(user: MaybeStaff<Text>) -> sql.Rows<Shipments> {
+  if user.staff is not none { return Shipments.rows().read_only() }
+  Shipments.rows()
+    .where_any(["sender = {user.caller.id}", "receiver = {user.caller.id}"])
+    .read_only()
+}
+
+pub fn shipments_from(holder: Holder) -> sql.Writable<Shipments, sql.Everyone> {
+  Shipments.rows().restrict_to("sender = {holder.caller.id}")
+}
+
+pub fn shipments_to(holder: Holder) -> sql.Writable<Shipments, sql.Everyone> {
+  Shipments.rows().restrict_to("receiver = {holder.caller.id}")
+}
+
+pub fn cancelable_shipments(user: MaybeStaff<Text>) -> sql.Writable<Shipments, sql.Everyone> {
+  if user.staff is not none { return Shipments.rows() }
+  Shipments.rows().restrict_to("sender = {user.caller.id}")
+}
+
+pub fn count_shipments(edit tx: Tx) -> Int {
+  row.required(tx.one<Int>("select count(*) from {Shipments.rows()}"))
+}
 
 // ## What only planners see
 

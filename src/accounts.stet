@@ -19,8 +19,8 @@ pub fn add_routes(edit router: http.Router<Text>) {
   router.change("POST /accounts/:name/token", replace_token, key: :ignored)
 }
 
-fn list_accounts(caller: SignedIn<Text>) -> List<Account> {
-  db.all<Account>("select * from {access.directory(caller)} order by name")
+fn list_accounts(_: SignedIn<Text>) -> List<Account> {
+  db.all<Account>("select * from {access.directory()} order by name")
 }
 
 fn add_account(planner: Staff<Text>, edit tx: Tx, new: Account) -> http.Response {
@@ -50,4 +50,13 @@ fn replace_token(planner: Staff<Text>, edit tx: Tx, name: Code) -> http.Response
     "update {access.editable_accounts(planner)} set token_hash = {token.hash} where name = {name}"
   )
   http.json_with_token(201, "token", token)
+}
+
+pub fn check_is_holder(edit tx: Tx, name: Code) {
+  account = tx.one<Account>("select * from {access.directory()} where name = {name}")
+  error.check(
+    account?.region is not none,
+    "There's no such warehouse or contractor.",
+    code: "unknown_holder",
+  )
 }

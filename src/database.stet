@@ -87,5 +87,17 @@ pub Migrations is db.Schema {
           primary key (holder, part))
         """,
     ),
+    db.step(
+      "create_shipment",
+      """
+        create table shipment (
+          id bigserial primary key,
+          sender text references account,
+          receiver text not null references account,
+          part text not null references part,
+          quantity bigint not null check (quantity > 0),
+          due_on date not null)
+        """,
+    ),
   ]
 }

@@ -13,6 +13,7 @@ import ./accounts
 import ./database
 import ./parts
 import ./regions
+import ./shipments
 import ./site_types
 import ./sites
 import ./stock
@@ -26,6 +27,7 @@ fn add_routes(edit router: http.Router<Text>) {
   substitutions.add_routes(edit router)
   sites.add_routes(edit router)
   stock.add_routes(edit router)
+  shipments.add_routes(edit router)
   router.health("/healthz", () => true)
 }
 

@@ -1,4 +1,5 @@
 // The routes for what each warehouse and contractor holds.
+import error
 import json { Json }
 import sql { Row }
 import server/db { Page, Tx }
@@ -29,6 +30,21 @@ data Count is Json { quantity: Quantity }
 fn record_count(holder: Holder, edit tx: Tx, part: Code, count: Count) {
   parts.check_exists(edit tx, part)
   set_quantity(edit tx, access.own_stock(holder), part, count.quantity)
+}
+
+// Adds pieces, or takes them away if `change` is negative.
+pub fn adjust(edit tx: Tx, stock: sql.Writable<Stock>, part: Code, change: Int) {
+  held = tx.one<Quantity>("select quantity from {stock} where part = {part}") else 0
+  if held + change < 0 {
+    fail error.with_field(
+      error.conflict("Only {held} are in stock.", code: "not_enough_stock"),
+      part,
+    )
+  }
+
+  quantity = Quantity.of(held + change)
+    else fail error.conflict("That's more of one part than a holder can have.", code: "over_quota")
+  set_quantity(edit tx, stock, part, quantity)
 }
 
 fn set_quantity(edit tx: Tx, stock: sql.Writable<Stock>, part: Code, quantity: Quantity) {
