@@ -191,6 +191,31 @@ pub fn count_shipments(edit tx: Tx) -> Int {
   row.required(tx.one<Int>("select count(*) from {Shipments.rows()}"))
 }
 
+pub type Installations {}
+
+Installations is tables.Shared {
+  name = "installation"
+  fixed = ["site", "holder"]
+}
+
+pub fn installations_by(holder: Holder) -> sql.Writable<Installations, sql.Everyone> {
+  Installations.rows().restrict_to("holder = {holder.caller.id}")
+}
+
+pub fn undoable_installations(user: MaybeStaff<Text>) -> sql.Writable<Installations, sql.Everyone> {
+  if user.staff is not none { return Installations.rows() }
+  Installations.rows().restrict_to("holder = {user.caller.id}")
+}
+
+pub fn visible_installations(user: MaybeStaff<Text>) -> sql.Rows<Installations> {
+  undoable_installations(user).read_only()
+}
+
+pub data InstalledSite is Row { site: Code }
+
+// Everyone may know that a site is done, though not who did it or with what.
+pub fn installed_sites() -> sql.Rows<InstalledSite> { "select site from {Installations.rows()}" }
+
 // ## What only planners see
 
 pub type SiteTypes {}

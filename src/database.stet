@@ -99,5 +99,17 @@ pub Migrations is db.Schema {
           due_on date not null)
         """,
     ),
+    db.step(
+      "create_installation",
+      """
+        create table installation (
+          site text primary key references site,
+          holder text not null references account,
+          model text not null check (model in ('old', 'new')),
+          pieces jsonb not null,
+          recorded_at timestamptz not null default now());
+        create index installation_by_holder on installation (holder, site)
+        """,
+    ),
   ]
 }

@@ -11,6 +11,7 @@ import server/http
 import ./access { Role }
 import ./accounts
 import ./database
+import ./installations
 import ./parts
 import ./regions
 import ./shipments
@@ -28,6 +29,7 @@ fn add_routes(edit router: http.Router<Text>) {
   sites.add_routes(edit router)
   stock.add_routes(edit router)
   shipments.add_routes(edit router)
+  installations.add_routes(edit router)
   router.health("/healthz", () => true)
 }
 

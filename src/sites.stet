@@ -21,11 +21,15 @@ pub fn add_routes(edit router: http.Router<Text>) {
 
 pub data Site is Json, Row { code: Code, region: Code, site_type: Code, planned_on: Date }
 
-data Filter is http.Query { region: Code? = none }
+data Filter is http.Query { region: Code? = none, is_installed: Bool? = none }
 
 fn list_sites(caller: SignedIn<Text>, filter: Filter, paging: owned.Wanted<500>) -> Page<Site> {
   var rows = access.sites(caller)
   if filter.region is some(region) { rows = rows.where("region = {region}") }
+  if filter.is_installed is some(wanted) {
+    rows = rows.where("(code in (select site from {access.installed_sites()})) = {wanted}")
+  }
+
   db.page<Site>(rows, "code", paging.page())
 }
 
@@ -36,6 +40,7 @@ data Schedule is Json { sites: Batch }
 fn put_sites(planner: Staff<Text>, edit tx: Tx, schedule: Schedule) {
   codes = schedule.sites.map(site => copy site.code)
   error.check(Set.of(codes).size == codes.size, "A site is named twice.", code: "repeated_site")
+  check_not_installed(edit tx, codes)
   regions.check_exist(edit tx, planner, schedule.sites.map(site => copy site.region))
 
   site_types = tx.all<Code>("select code from {access.editable_site_types(planner)}")
@@ -54,5 +59,17 @@ fn put_sites(planner: Staff<Text>, edit tx: Tx, schedule: Schedule) {
 }
 
 fn remove_site(planner: Staff<Text>, edit tx: Tx, code: Code) {
+  check_not_installed(edit tx, [code])
   tx.must_change("delete from {access.editable_sites(planner)} where code = {code}")
+}
+
+pub fn check_not_installed(edit tx: Tx, codes: [Code]) {
+  installed =
+    tx.one<Code>("select site from {access.installed_sites()} where site = any({codes}) limit 1")
+  if installed is some(code) {
+    fail error.with_field(
+      error.conflict("That site is already installed.", code: "installed"),
+      code,
+    )
+  }
 }
