@@ -1,0 +1,202 @@
+// A network that meets its demands at the least cost, and keeps doing so as they rise and fall.
+//
+// The search for changeover dates changes a few demands at a time, many thousands of times, and
+// `graph.min_cost_flow` would start from nothing after each. Here a change is sent along the
+// cheapest path between its node and the source, which leaves the whole flow the cheapest.
+
+// Costs are compared field by field, so each field only breaks ties in those before it.
+pub data Cost {
+  missing: Int = 0,  // Pieces that can't be had at all.
+  cents: Int = 0,
+  bought: Int = 0,   // Pieces in the final purchase.
+  handled: Int = 0,  // Pieces that are transferred, or that stand in for others.
+}
+
+pub Cost is Ordered
+
+fn Cost.plus(self, other: Cost, times: Int = 1) -> Cost {
+  Cost {
+    missing: @missing + other.missing * times,
+    cents: @cents + other.cents * times,
+    bought: @bought + other.bought * times,
+    handled: @handled + other.handled * times,
+  }
+}
+
+fn Cost.minus(self, other: Cost) -> Cost { @plus(other, -1) }
+
+pub const unlimited = 1 << 60
+
+// Where pieces enter the network. Its `id` is the caller's own, and each cost is for one piece.
+pub data Supply { id: Int, capacity: Int, cost: Cost }
+
+// A way for any number of pieces to come from an earlier node.
+pub data Link { from: Int, cost: Cost }
+
+// Arcs come in pairs. The even one carries pieces, and the odd one undoes that, so an odd arc's
+// `room` is what its twin is carrying.
+type Arc { to: Int, room: Int, cost: Cost }
+
+type Node {
+  arcs: List<Int> = [],
+
+  // An arc that has room never costs less than the rise in potential along it. That lets Dijkstra's
+  // algorithm be used, although some costs are negative.
+  potential: Cost = Cost {},
+
+  // These are left by the last search that reached the node.
+  reached_in: Int = 0,
+  distance: Cost = Cost {},
+  via: Int = 0,
+}
+
+// Every supply is an arc from this node.
+const source = 0
+
+pub type Network {
+  nodes: List<Node> = [Node {}],
+  arcs: List<Arc> = [],
+  supply_ids: Map<Int, Int> = Map(),  // By arc.
+  searches: Int = 0,
+  pub readonly total: Cost = Cost {},
+  pub readonly effort: Int = 0,  // The arcs looked at so far, as a measure of time that repeats.
+}
+
+pub fn Network.new() -> Network { Network {} }
+
+// Returns the new node. Add every node before the first demand.
+pub fn Network.add_node(edit self, supplies: [Supply], links: [Link]) -> Int {
+  require @searches == 0
+
+  node = @nodes.size
+  @nodes.push(Node {})
+  for supply in supplies {
+    @supply_ids[@arcs.size] = supply.id
+    @connect(source, node, supply.capacity, supply.cost)
+  }
+
+  for link in links { @connect(link.from, node, unlimited, link.cost) }
+
+  ways_in = supplies.map(supply => supply.cost)
+    + links.map(link => @nodes[link.from].potential.plus(link.cost))
+  @nodes[node].potential = ways_in.min() else panic("a node has a supply or a link")
+  node
+}
+
+fn Network.connect(edit self, from: Int, to: Int, capacity: Int, cost: Cost) {
+  @nodes[from].arcs.push(@arcs.size)
+  @arcs.push(Arc { to, room: capacity, cost })
+  @nodes[to].arcs.push(@arcs.size)
+  @arcs.push(Arc { to: from, room: 0, cost: Cost {}.minus(cost) })
+}
+
+// A node whose demand rises needs an unlimited supply, and a demand can't fall below zero.
+pub fn Network.change_demand(edit self, node: Int, change: Int) {
+  is_rising = change > 0
+  var left = change.abs()
+  while left > 0 {
+    @find_cheapest_path(node, is_rising)
+    left -= @send_along_path(node, is_rising, left)
+  }
+}
+
+// The search always goes out from the demand, so for a rise it goes against the pieces' direction.
+fn carrying_arc(searched_arc: Int, is_rising: Bool) -> Int {
+  if is_rising { searched_arc ^ 1 } else { searched_arc }
+}
+
+type Visit { distance: Cost, node: Int }
+
+fn is_nearer(a: Visit, b: Visit) -> Bool { a.distance < b.distance }
+
+// Leaves the path in the nodes' `via`, to be followed back from the source.
+fn Network.find_cheapest_path(edit self, start: Int, is_rising: Bool) {
+  @searches += 1
+  @reach(start, Cost {}, via: 0)
+
+  sign = if is_rising { 1 } else { -1 }
+  var queue = Heap<Visit>(), settled = List<Int>()
+  queue.push(Visit { distance: Cost {}, node: start }, is_nearer)
+  while queue.pop(is_nearer) is some(visit) {
+    if not @is_shortcut_to(source, visit.distance) { break }
+    if visit.distance != @nodes[visit.node].distance { continue }
+
+    settled.push(visit.node)
+    from_here = visit.distance.plus(@nodes[visit.node].potential, -sign)
+    @effort += @nodes[visit.node].arcs.size
+    for i in 0..@nodes[visit.node].arcs.size {
+      searched = @nodes[visit.node].arcs[i]
+      carrying = carrying_arc(searched, is_rising)
+      if @arcs[carrying].room == 0 { continue }
+
+      next = @arcs[searched].to
+      distance = from_here.plus(@arcs[carrying].cost).plus(@nodes[next].potential, sign)
+      if @is_shortcut_to(next, distance) {
+        @reach(next, distance, via: searched)
+        queue.push(Visit { distance, node: next }, is_nearer)
+      }
+    }
+  }
+
+  if @nodes[source].reached_in != @searches { panic("there's a way to change the demand") }
+
+  length = @nodes[source].distance
+  for node in settled {
+    edit each = @nodes[node]
+    each.potential = each.potential.plus(length.minus(each.distance), sign)
+  }
+}
+
+fn Network.is_shortcut_to(self, node: Int, distance: Cost) -> Bool {
+  @nodes[node].reached_in != @searches or distance < @nodes[node].distance
+}
+
+fn Network.reach(edit self, node: Int, distance: Cost, via: Int) {
+  @nodes[node].reached_in = @searches
+  @nodes[node].distance = distance
+  @nodes[node].via = via
+}
+
+// Returns how many pieces the path had room for.
+fn Network.send_along_path(edit self, start: Int, is_rising: Bool, most: Int) -> Int {
+  var path = List<Int>(), node = source, amount = most
+  while node != start {
+    searched = @nodes[node].via
+    arc = carrying_arc(searched, is_rising)
+    path.push(arc)
+    amount = min(amount, @arcs[arc].room)
+    node = @arcs[searched ^ 1].to
+  }
+
+  for arc in path {
+    @arcs[arc].room -= amount
+    @arcs[arc ^ 1].room += amount
+    @total = @total.plus(@arcs[arc].cost, amount)
+  }
+
+  amount
+}
+
+// A copy of a network's flow, which is taken apart to say where each piece came from.
+pub type Tracer { network: Network }
+
+pub fn Network.tracer(self) -> Tracer { Tracer { network: self } }
+
+pub data Traced { supply_id: Int, quantity: Int }
+
+// Takes from 1 to `most` of the pieces that reach `node`, all from one supply.
+pub fn Tracer.take_from(edit self, node: Int, most: Int) -> Traced {
+  edit network = @network
+  var path = List<Int>(), at = node, quantity = most
+  while at != source {
+    back = network.nodes[at].arcs.first_where(arc => arc % 2 == 1 and network.arcs[arc].room > 0)
+      else panic("no more is taken than was demanded")
+    path.push(back)
+    quantity = min(quantity, network.arcs[back].room)
+    at = network.arcs[back].to
+  }
+
+  for back in path { network.arcs[back].room -= quantity }
+
+  Traced { supply_id: network.supply_ids[path[path.size - 1] ^ 1], quantity }
+}
