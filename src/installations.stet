@@ -8,8 +8,9 @@ import server/owned
 import server/verbs { Verbs }
 import ./access { Holder }
 import ./catalog { Model, Pieces }
+import ./planning/rollout { Site }
 import ./site_types
-import ./sites { Site }
+import ./sites
 import ./stock
 import ./substitutions
 import ./units { Code }

@@ -1,24 +1,18 @@
 // The routes for rollout regions.
 import error
 import json { Json }
-import sql { Row }
 import server/db { Tx }
 import server/http { SignedIn, Staff }
 import server/row
 import server/verbs { Verbs }
 import ./access
+import ./planning/rollout { Region }
 import ./quotas
 import ./units { Code, Days }
 
 pub fn add_routes(edit router: http.Router<Text>) {
   router.read("GET /regions", list_regions)
   router.change("PUT /regions/:code", put_region)
-}
-
-pub data Region is Json, Row {
-  code: Code,
-  transfer_days: Days,  // How long stock takes to get here from another region.
-  has_switched: Bool,   // Whether it has already changed over, and takes no more old sets.
 }
 
 fn list_regions(caller: SignedIn<Text>) -> List<Region> {

@@ -1,14 +1,13 @@
 // The routes for sites, and the dates that they're planned for.
 import error
 import json { Json }
-import sql { Row }
-import time { Date }
 import server/db { Page, Tx }
 import server/http { SignedIn, Staff }
 import server/owned
 import server/row
 import server/verbs { Verbs }
 import ./access
+import ./planning/rollout { Site }
 import ./quotas
 import ./regions
 import ./units { Code }
@@ -18,8 +17,6 @@ pub fn add_routes(edit router: http.Router<Text>) {
   router.with(http.Options { max_body: 1 << 20 }, group => group.change("POST /sites", put_sites))
   router.change("DELETE /sites/:code", remove_site)
 }
-
-pub data Site is Json, Row { code: Code, region: Code, site_type: Code, planned_on: Date }
 
 data Filter is http.Query { region: Code? = none, is_installed: Bool? = none }
 

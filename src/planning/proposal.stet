@@ -1,0 +1,126 @@
+// What the search proposes, and the check that it has to pass before anyone sees it. The search is
+// free to be clever, since nothing here depends on how it works.
+import time { Date }
+import /src/catalog { Model, Pieces }
+import /src/units { Code }
+import ./rollout { Rollout, Site }
+
+pub type Source =
+  | lot(Int)    // The position of one of the rollout's lots.
+  | purchase    // The final purchase of old parts.
+  | new_supply  // The ordinary supply of parts that aren't being retired.
+
+pub data Draw { pieces: Pieces, source: Source }
+pub data Assignment { site: Site, model: Model, draws: List<Draw> }
+
+pub data Proposal {
+  // The first day of the new model in each region. One that isn't here stays on the old.
+  changeovers: Map<Code, Date>,
+  assignments: List<Assignment>,
+}
+
+// ## The rules
+
+pub spec fn equips_every_site(rollout: Rollout, proposal: Proposal) -> Bool {
+  proposal.assignments.size == rollout.sites.size and every i, assignment in proposal.assignments {
+    assignment.site == rollout.sites[i]
+      and gets_its_regions_set(rollout, proposal.changeovers, assignment)
+  }
+}
+
+spec fn gets_its_regions_set(
+  rollout: Rollout,
+  changeovers: Map<Code, Date>,
+  assignment: Assignment,
+) -> Bool {
+  site = assignment.site
+  region = rollout.regions.get(site.region) else return false
+  site_type = rollout.site_types.get(site.site_type) else return false
+  is_new = changeovers.get(site.region) is some(first_day)
+    and (first_day <= site.planned_on or first_day <= rollout.today)
+
+  (assignment.model is :new) == is_new
+    and (is_new or not region.has_switched)
+    and catalog.makes_complete_set(
+      assignment.draws.map(draw => copy draw.pieces),
+      if is_new { site_type.new_set } else { site_type.old_set },
+      rollout.substitutions,
+    )
+}
+
+pub spec fn has_everything_in_time(rollout: Rollout, proposal: Proposal) -> Bool {
+  every assignment in proposal.assignments {
+    every draw in assignment.draws { is_there_in_time(rollout, assignment.site, draw) }
+  }
+}
+
+spec fn is_there_in_time(rollout: Rollout, site: Site, draw: Draw) -> Bool {
+  part = rollout.parts.get(draw.pieces.part) else return false
+  region = rollout.regions.get(site.region) else return false
+  today = rollout.today.day_number()
+  needed =
+    (if site.planned_on < rollout.today { rollout.today } else { site.planned_on }).day_number()
+
+  match draw.source {
+    :lot(position) => {
+      lot = rollout.lots.get(position) else return false
+      journey = if lot.region == site.region { 0 } else { region.transfer_days }
+      lot.part == draw.pieces.part
+        and today + journey <= needed
+        and (if lot.due_on is some(due) { due.day_number() + journey <= needed } else { true })
+    }
+    :purchase => part.model is :old
+      and part.last_order_day is some(last_day)
+      and rollout.today <= last_day
+      and today + part.lead_days <= needed
+    :new_supply => part.model is :new
+  }
+}
+
+// ## The check
+
+pub fn Proposal.is_sound(self, rollout: Rollout) -> Bool {
+  claim result == (equips_every_site(rollout, self) and has_everything_in_time(rollout, self))
+
+  if @assignments.size != rollout.sites.size { return false }
+
+  for i, assignment in @assignments {
+    if assignment.site != rollout.sites[i] { return false }
+    if not has_right_set(rollout, @changeovers, assignment) { return false }
+  }
+
+  @assignments.all(
+    assignment => assignment.draws.all(draw => can_arrive(rollout, assignment.site, draw))
+  )
+}
+
+fn has_right_set(rollout: Rollout, changeovers: Map<Code, Date>, assignment: Assignment) -> Bool {
+  claim result == gets_its_regions_set(rollout, changeovers, assignment)
+
+  site = assignment.site
+  is_new = changeovers.get(site.region) is some(first_day) and first_day <= rollout.work_day(site)
+  if is_new != (assignment.model is :new) { return false }
+  if rollout.regions[site.region].has_switched and not is_new { return false }
+
+  catalog.is_complete(
+    assignment.draws.map(draw => copy draw.pieces),
+    rollout.site_types[site.site_type].combination(assignment.model),
+    rollout.substitutions,
+  )
+}
+
+fn can_arrive(rollout: Rollout, site: Site, draw: Draw) -> Bool {
+  claim result == is_there_in_time(rollout, site, draw)
+
+  part = rollout.parts[draw.pieces.part]
+  transfer_days = rollout.regions[site.region].transfer_days
+  match draw.source {
+    :lot(position) => {
+      lot = rollout.lots[position]
+      arrival = rollout.ready_day(lot) + if lot.region == site.region { 0 } else { transfer_days }
+      lot.part == draw.pieces.part and arrival <= rollout.work_day(site).day_number()
+    }
+    :purchase => rollout.can_order(part, rollout.work_day(site))
+    :new_supply => part.model is :new
+  }
+}

@@ -1,0 +1,45 @@
+// All that a plan is made from, as it stood at one moment. Every code in it names something in it.
+import json { Json }
+import sql { Row }
+import time { Date }
+import /src/catalog { Part, SiteType, Substitution }
+import /src/units { Code, Days, Quantity }
+
+pub data Region is Json, Row {
+  code: Code,
+  transfer_days: Days,  // How long stock takes to get here from another region.
+  has_switched: Bool,   // Whether it has already changed over, and takes no more old sets.
+}
+
+pub data Site is Json, Row { code: Code, region: Code, site_type: Code, planned_on: Date }
+
+// Pieces of an old part that a holder has, or that are on their way to one.
+pub data Lot is Row { holder: Code, region: Code, part: Code, quantity: Quantity, due_on: Date? }
+
+pub data Rollout {
+  today: Date,
+  regions: Map<Code, Region>,
+  parts: Map<Code, Part>,
+  site_types: Map<Code, SiteType>,
+  substitutions: List<Substitution>,
+  sites: List<Site>,  // Those that aren't installed yet.
+  lots: List<Lot>,
+}
+
+// A site that's overdue may be built at any moment.
+pub fn Rollout.work_day(self, site: Site) -> Date {
+  if site.planned_on < @today { @today } else { site.planned_on }
+}
+
+// Returns the day number from which the lot's holder has it.
+pub fn Rollout.ready_day(self, lot: Lot) -> Int {
+  max(@today.day_number(), (lot.due_on else @today).day_number())
+}
+
+// The final order can be placed today at the earliest, and on the last order day at the latest.
+pub fn Rollout.can_order(self, part: Part, needed_on: Date) -> Bool {
+  part.model is :old
+    and part.last_order_day is some(last_day)
+    and @today <= last_day
+    and @today.day_number() + part.lead_days <= needed_on.day_number()
+}
