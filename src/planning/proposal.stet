@@ -19,6 +19,10 @@ pub data Proposal {
   assignments: List<Assignment>,
 }
 
+pub fn Proposal.draws(self) -> List<Draw> {
+  @assignments.flat_map(assignment => copy assignment.draws)
+}
+
 // ## The rules
 
 pub spec fn equips_every_site(rollout: Rollout, proposal: Proposal) -> Bool {

@@ -1,0 +1,173 @@
+// The accounts of a proposal: what's used, what's left over, and what it all costs.
+import json { Json }
+import /src/units { Code, Money, Quantity }
+import ./proposal { Draw, Proposal }
+import ./rollout { Lot, Rollout, Site }
+
+// ## Pieces
+
+spec fn held(lots: [Lot], part: Code) -> Int {
+  lots.sum(lot => if lot.part == part { lot.quantity } else { 0 })
+}
+
+spec fn used(draws: [Draw], part: Code) -> Int {
+  draws.sum(draw => if draw.pieces.part == part { draw.pieces.quantity } else { 0 })
+}
+
+spec fn purchased(draws: [Draw], part: Code) -> Int {
+  draws.sum(draw => if draw.pieces.part == part and draw.source is :purchase {
+    draw.pieces.quantity
+  } else {
+    0
+  })
+}
+
+spec fn taken_from_stock(draws: [Draw], part: Code) -> Int {
+  draws.sum(draw => if draw.pieces.part == part and draw.source is :lot(_) {
+    draw.pieces.quantity
+  } else {
+    0
+  })
+}
+
+pub spec fn taken_from_lot(draws: [Draw], position: Int) -> Int {
+  draws.sum(draw => if draw.source is :lot(from) and from == position {
+    draw.pieces.quantity
+  } else {
+    0
+  })
+}
+
+// Returns the lots as they'll be once the draws are made.
+pub fn leftovers(lots: [Lot], draws: [Draw]) -> List<Lot> {
+  claim result.size == lots.size
+  claim every i, lot in lots {
+    result[i].quantity + taken_from_lot(draws, i) == lot.quantity
+  }
+
+  claim every part: Code {
+    held(result, part) + taken_from_stock(draws, part) == held(lots, part)
+  }
+
+  var left = copy lots
+  for at, draw in draws {
+    invariant every part: Code {
+      held(left, part) + taken_from_stock(draws[..at], part) == held(lots, part)
+    }
+
+    :lot(position) = draw.source else continue
+    if left[position].part != draw.pieces.part { panic("a draw names a lot of its own part") }
+
+    left[position].quantity = Quantity.of(left[position].quantity - draw.pieces.quantity)
+      else panic("no piece is promised twice")
+  }
+
+  left
+}
+
+pub data Balance is Json { part: Code, stock: Int, purchased: Int, used: Int, leftover: Int }
+
+spec fn is_exact(figures: Balance, lots: [Lot], draws: [Draw], left: [Lot]) -> Bool {
+  figures.stock + figures.purchased == figures.used + figures.leftover
+    and figures.stock == held(lots, figures.part)
+    and figures.purchased == purchased(draws, figures.part)
+    and figures.used == used(draws, figures.part)
+    and figures.leftover == held(left, figures.part)
+}
+
+// Each figure is counted for itself, and none is worked out from the other three.
+fn balance(part: Code, lots: [Lot], draws: [Draw], left: [Lot]) -> Balance {
+  proved require held(left, part) + taken_from_stock(draws, part) == held(lots, part)
+  proved require every draw in draws { draw.pieces.part != part or draw.source is not :new_supply }
+  claim result.part == part and is_exact(result, lots, draws, left)
+
+  Balance {
+    part,
+    stock: lots.sum(lot => if lot.part == part { Int(lot.quantity) } else { 0 }),
+    purchased: draws.sum(draw => if draw.source is :purchase and draw.pieces.part == part {
+      Int(draw.pieces.quantity)
+    } else {
+      0
+    }),
+    used: draws.sum(draw => if draw.pieces.part == part { Int(draw.pieces.quantity) } else { 0 }),
+    leftover: left.sum(lot => if lot.part == part { Int(lot.quantity) } else { 0 }),
+  }
+}
+
+// ## Money
+
+pub data Costs is Json {
+  leftovers: Money,  // The value of the old stock that's stranded.
+  transfers: Money,
+  stand_ins: Money,  // The price of new parts that take the place of old ones.
+  purchase: Money,
+  total: Money,
+}
+
+pub fn is_transfer(rollout: Rollout, site: Site, draw: Draw) -> Bool {
+  draw.source is :lot(position) and rollout.lots[position].region != site.region
+}
+
+pub fn stranded_value(rollout: Rollout, lot: Lot) -> Money {
+  rollout.parts[lot.part].stranded_value * lot.quantity
+}
+
+pub fn costs(rollout: Rollout, proposed: Proposal, left: [Lot]) -> Costs {
+  claim result.total == result.leftovers + result.transfers + result.stand_ins + result.purchase
+
+  var transfers: Money = 0, stand_ins: Money = 0, purchase: Money = 0
+  for assignment in proposed.assignments {
+    for draw in assignment.draws {
+      part = rollout.parts[draw.pieces.part]
+      quantity = draw.pieces.quantity
+      match draw.source {
+        :lot(_) => if is_transfer(rollout, assignment.site, draw) {
+          transfers += part.transfer_cost * quantity
+        }
+        :purchase => purchase += part.price * quantity
+        :new_supply => if draw.pieces.in_place_of is not none { stand_ins += part.price * quantity }
+      }
+    }
+  }
+
+  stranded = left.sum(lot => stranded_value(rollout, lot))
+  Costs {
+    leftovers: stranded,
+    transfers,
+    stand_ins,
+    purchase,
+    total: stranded + transfers + stand_ins + purchase,
+  }
+}
+
+// ## The books
+
+pub data Books { left: List<Lot>, balances: List<Balance>, costs: Costs }
+
+// Every old part has a balance, whose figures are those of the rollout and the draws, and add up.
+pub spec fn add_up(books: Books, rollout: Rollout, draws: [Draw]) -> Bool {
+  (every code, part in rollout.parts {
+    if part.model is :old {
+      any each in books.balances { each.part == code }
+    }
+  }) and (every each in books.balances { is_exact(each, rollout.lots, draws, books.left) })
+}
+
+// Panics if the proposal breaks a rule, which only a fault in the search could cause.
+pub fn audit(rollout: Rollout, proposed: Proposal) -> Books {
+  claim proposal.equips_every_site(rollout, proposed)
+  claim proposal.has_everything_in_time(rollout, proposed)
+  claim add_up(result, rollout, proposed.draws())
+  claim every i, lot in rollout.lots { taken_from_lot(proposed.draws(), i) <= lot.quantity }
+
+  if not proposed.is_sound(rollout) { panic("the search proposes only sound plans") }
+
+  draws = proposed.draws()
+  left = leftovers(rollout.lots, draws)
+  var balances = List<Balance>()
+  for code, part in rollout.parts {
+    if part.model is :old { balances.push(balance(code, rollout.lots, draws, left)) }
+  }
+
+  Books { balances, costs: costs(rollout, proposed, left), left }
+}
