@@ -1,0 +1,154 @@
+// The cheapest way to equip every site for one choice of changeover dates, which can be moved.
+//
+// A region's changeover is held as a position in its calendar: the number of its working days whose
+// sites get old sets.
+import time { Date }
+import /src/catalog { Model, Pieces }
+import /src/units { Code }
+import ./flow { Cost, Tracer }
+import ./proposal { Assignment, Draw, Proposal }
+import ./rollout { Region, Rollout }
+import ./supplies { Supplies, Terms }
+
+type Demand { node: Int, quantity: Int }
+
+type Workday {
+  date: Date,
+  to_old: List<Demand>,  // How the demands change if this day's sites go from new sets to old.
+}
+
+type Calendar { region: Region, days: List<Workday> }
+
+// A site's node for each line of its sets.
+type Needs { old_set: List<Int>, new_set: List<Int> }
+
+pub type Allocation {
+  supplies: Supplies,
+  needs: List<Needs>,         // By site.
+  calendars: List<Calendar>,  // One for each region that has sites to install.
+  pub readonly positions: List<Int>,
+}
+
+// It starts with every region on the new model.
+pub fn Allocation.new(rollout: Rollout, terms: Terms) -> Allocation {
+  var supplies = Supplies(rollout, terms), needs = List<Needs>(), all_new = Map<Int, Int>()
+  var to_old = Map<Code, Map<Date, Map<Int, Int>>>()
+  for site in rollout.sites {
+    date = rollout.work_day(site)
+    site_type = rollout.site_types[site.site_type]
+    edit changes = to_old.get_or_insert(site.region, Map()).get_or_insert(date, Map())
+
+    var nodes = Needs { old_set: [], new_set: [] }
+    for line in site_type.old_set {
+      node = supplies.need(rollout, line.part, site.region, date)
+      nodes.old_set.push(node)
+      changes.get_or_insert(node, 0) += line.quantity
+    }
+
+    for line in site_type.new_set {
+      node = supplies.need(rollout, line.part, site.region, date)
+      nodes.new_set.push(node)
+      changes.get_or_insert(node, 0) -= line.quantity
+      all_new.get_or_insert(node, 0) += line.quantity
+    }
+
+    needs.push(nodes)
+  }
+
+  for node, quantity in all_new { supplies.network.change_demand(node, quantity) }
+
+  calendars = to_old.keys().sorted().map(code => calendar_of(rollout.regions[code], to_old[code]))
+  Allocation { supplies, needs, positions: List.filled(calendars.size, 0), calendars }
+}
+
+fn calendar_of(region: Region, to_old: Map<Date, Map<Int, Int>>) -> Calendar {
+  days = to_old.keys().sorted().map(date => {
+    Workday { date, to_old: to_old[date].map((node, quantity) => Demand { node, quantity }) }
+  })
+
+  Calendar { region, days }
+}
+
+// Its `cents` leave out the value of all the stock, which is the same for any dates.
+pub fn Allocation.cost(self) -> Cost { @supplies.network.total }
+
+pub fn Allocation.effort(self) -> Int { @supplies.network.effort }
+
+pub fn Allocation.region_code(self, region: Int) -> Code { @calendars[region].region.code }
+
+pub fn Allocation.last_position(self, region: Int) -> Int {
+  if @calendars[region].region.has_switched { 0 } else { @calendars[region].days.size }
+}
+
+// Returns the date of the region's first new set at that position, unless it would have none.
+pub fn Allocation.changeover(self, region: Int, position: Int) -> Date? {
+  @calendars[region].days.get(position)?.date
+}
+
+pub fn Allocation.move(edit self, region: Int, to: Int) {
+  require 0 <= to <= @last_position(region)
+
+  from = @positions[region]
+  sign = if to > from { 1 } else { -1 }
+  var changes = Map<Int, Int>()
+  for day in @calendars[region].days[min(from, to)..max(from, to)] {
+    for demand in day.to_old {
+      changes.get_or_insert(demand.node, 0) += sign * demand.quantity
+    }
+  }
+
+  // Pieces are given back first, so that the rising demands can have them.
+  for node, change in changes {
+    if change < 0 { @supplies.network.change_demand(node, change) }
+  }
+
+  for node, change in changes {
+    if change > 0 { @supplies.network.change_demand(node, change) }
+  }
+
+  @positions[region] = to
+}
+
+pub fn Allocation.move_all(edit self, positions: [Int]) {
+  for region, position in positions { @move(region, position) }
+}
+
+// Says where each site's pieces come from.
+pub fn Allocation.proposal(self, rollout: Rollout) -> Proposal {
+  require @cost().missing == 0
+
+  var changeovers = Map<Code, Date>()
+  for region, position in @positions {
+    if @changeover(region, position) is some(date) { changeovers[@region_code(region)] = date }
+  }
+
+  var tracer = @supplies.network.tracer(), assignments = List<Assignment>()
+  for at, site in rollout.sites {
+    is_new = changeovers.get(site.region) is some(date) and date <= rollout.work_day(site)
+    model: Model = if is_new { :new } else { :old }
+    nodes = if is_new { @needs[at].new_set } else { @needs[at].old_set }
+
+    var draws = List<Draw>()
+    for i, line in rollout.site_types[site.site_type].combination(model) {
+      draws.append(@draws_for(edit tracer, line, nodes[i]))
+    }
+
+    assignments.push(Assignment { site, model, draws })
+  }
+
+  Proposal { changeovers, assignments }
+}
+
+fn Allocation.draws_for(self, edit tracer: Tracer, line: catalog.Line, node: Int) -> List<Draw> {
+  var draws = List<Draw>(), left: Int = line.quantity
+  while left > 0 {
+    traced = tracer.take_from(node, left)
+    origin = @supplies.origins[traced.supply_id] else panic("no pieces are missing")
+    in_place_of: Code? = if origin.part == line.part { none } else { line.part }
+    pieces = Pieces { part: origin.part, quantity: traced.quantity, in_place_of }
+    draws.push(Draw { pieces, source: origin.source })
+    left -= traced.quantity
+  }
+
+  draws
+}
