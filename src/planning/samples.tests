@@ -1,7 +1,8 @@
 // A small rollout that the planning tests build on.
+import random
 import time { Date }
 import /src/catalog { Kind, Line, Model, Part, SiteType, Substitution }
-import /src/units { Code, Price, Quantity }
+import /src/units { Code, Money, Price, Quantity }
 import ./rollout { Lot, Region, Rollout, Site }
 
 // Day 0 is today.
@@ -65,4 +66,62 @@ pub fn add_stock(
 
 pub fn allow(edit to: Rollout, code: Code, stands_in_for: Code) {
   to.substitutions.push(Substitution { part: code, stands_in_for })
+}
+
+// Makes up a rollout with a second type of site, odd prices and timings, shipments and stand-ins.
+// The stock is enough for about half of the sites.
+pub fn generated(seed: u64, region_count: Int, site_count: Int, day_count: Int) -> Rollout {
+  var rng = random.new(seed), world = empty()
+  world.parts["B0"] = part("B0", :bracket, :old, 30, 5)
+  world.site_types["mast"] = SiteType {
+    code: "mast",
+    old_set: [Line { part: "R1", quantity: 2 }, Line { part: "B0", quantity: 1 }],
+    new_set: [Line { part: "R2", quantity: 1 }, Line { part: "B2", quantity: 1 }],
+  }
+
+  for code in world.parts.keys() {
+    edit each = world.parts[code]
+    scale = if each.kind is :radio { 30 } else { 10 }
+    each.price = Money.units(rng.below(8) * scale * 100)
+    each.stranded_value = Money.units(rng.below(8) * scale * 100)
+    each.transfer_cost = Money.units(rng.below(4) * 500)
+    each.lead_days = rng.below(day_count / 2 + 1)
+    if each.model is :old {
+      each.last_order_day = if rng.chance(0.8) { day(rng.between(-1, 3)) } else { none }
+    }
+  }
+
+  for code in ["B0", "B1", "B2"] {
+    for listed in ["B0", "B1", "B2"] {
+      if code != listed and rng.chance(0.25) { allow(edit world, code, listed) }
+    }
+  }
+
+  codes: List<Code> = List.filled_by(region_count, number => "r{number}")
+  for code in codes {
+    world.regions[code] = Region {
+      code,
+      transfer_days: rng.below(3),
+      has_switched: rng.chance(0.1),
+    }
+
+    for stocked in ["R1", "B0", "B1"] {
+      due_on: Date? = if rng.chance(0.2) { day(rng.between(-1, day_count)) } else { none }
+      if rng.chance(0.7) {
+        add_stock(edit world, code, stocked, rng.below(2 * site_count / region_count + 1), due_on)
+      }
+    }
+  }
+
+  for _ in 0..site_count {
+    site_type: Code = if rng.chance(0.5) { "rooftop" } else { "mast" }
+    add_sites(
+      edit world,
+      codes[rng.below(region_count)],
+      [rng.between(-1, day_count - 1)],
+      site_type,
+    )
+  }
+
+  world
 }
