@@ -30,7 +30,7 @@ spec fn taken_from_stock(draws: [Draw], part: Code) -> Int {
   })
 }
 
-pub spec fn taken_from_lot(draws: [Draw], position: Int) -> Int {
+spec fn taken_from_lot(draws: [Draw], position: Int) -> Int {
   draws.sum(draw => if draw.source is :lot(from) and from == position {
     draw.pieces.quantity
   } else {
@@ -39,7 +39,7 @@ pub spec fn taken_from_lot(draws: [Draw], position: Int) -> Int {
 }
 
 // Returns the lots as they'll be once the draws are made.
-pub fn leftovers(lots: [Lot], draws: [Draw]) -> List<Lot> {
+fn leftovers(lots: [Lot], draws: [Draw]) -> List<Lot> {
   claim result.size == lots.size
   claim every i, lot in lots {
     result[i].quantity + taken_from_lot(draws, i) == lot.quantity
@@ -112,7 +112,7 @@ pub fn stranded_value(rollout: Rollout, lot: Lot) -> Money {
   rollout.parts[lot.part].stranded_value * lot.quantity
 }
 
-pub fn costs(rollout: Rollout, proposed: Proposal, left: [Lot]) -> Costs {
+fn add_costs(rollout: Rollout, proposed: Proposal, left: [Lot]) -> Costs {
   claim result.total == result.leftovers + result.transfers + result.stand_ins + result.purchase
 
   var transfers: Money = 0, stand_ins: Money = 0, purchase: Money = 0
@@ -145,7 +145,7 @@ pub fn costs(rollout: Rollout, proposed: Proposal, left: [Lot]) -> Costs {
 pub data Books { left: List<Lot>, balances: List<Balance>, costs: Costs }
 
 // Every old part has a balance, whose figures are those of the rollout and the draws, and add up.
-pub spec fn add_up(books: Books, rollout: Rollout, draws: [Draw]) -> Bool {
+spec fn add_up(books: Books, rollout: Rollout, draws: [Draw]) -> Bool {
   (every code, part in rollout.parts {
     if part.model is :old {
       any each in books.balances { each.part == code }
@@ -153,12 +153,18 @@ pub spec fn add_up(books: Books, rollout: Rollout, draws: [Draw]) -> Bool {
   }) and (every each in books.balances { is_exact(each, rollout.lots, draws, books.left) })
 }
 
+pub spec fn are_right(books: Books, rollout: Rollout, proposed: Proposal) -> Bool {
+  costs = books.costs
+  add_up(books, rollout, proposed.draws())
+    and (every i, lot in rollout.lots { taken_from_lot(proposed.draws(), i) <= lot.quantity })
+    and costs.total == costs.leftovers + costs.transfers + costs.stand_ins + costs.purchase
+}
+
 // Panics if the proposal breaks a rule, which only a fault in the search could cause.
 pub fn audit(rollout: Rollout, proposed: Proposal) -> Books {
   claim proposal.equips_every_site(rollout, proposed)
   claim proposal.has_everything_in_time(rollout, proposed)
-  claim add_up(result, rollout, proposed.draws())
-  claim every i, lot in rollout.lots { taken_from_lot(proposed.draws(), i) <= lot.quantity }
+  claim are_right(result, rollout, proposed)
 
   if not proposed.is_sound(rollout) { panic("the search proposes only sound plans") }
 
@@ -169,5 +175,5 @@ pub fn audit(rollout: Rollout, proposed: Proposal) -> Books {
     if part.model is :old { balances.push(balance(code, rollout.lots, draws, left)) }
   }
 
-  Books { balances, costs: costs(rollout, proposed, left), left }
+  Books { balances, costs: add_costs(rollout, proposed, left), left }
 }

@@ -23,6 +23,10 @@ pub fn Proposal.draws(self) -> List<Draw> {
   @assignments.flat_map(assignment => copy assignment.draws)
 }
 
+pub fn Proposal.buys_anything(self) -> Bool {
+  @assignments.any(assignment => assignment.draws.any(draw => draw.source is :purchase))
+}
+
 // ## The rules
 
 pub spec fn equips_every_site(rollout: Rollout, proposal: Proposal) -> Bool {

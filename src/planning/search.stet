@@ -25,10 +25,7 @@ pub fn improve(edit allocation: Allocation, limits: Limits) -> Thoroughness {
   start = allocation.effort()
   deadline = start + limits.effort
 
-  for region in 0..allocation.positions.size {
-    if allocation.effort() >= deadline { return :cut_short }
-    settle(edit allocation, region, allocation.last_position(region))
-  }
+  settle_each(edit allocation, limits)
 
   // Each step leaves some effort for those after it.
   if has_few_combinations(allocation, limits) {
@@ -40,6 +37,15 @@ pub fn improve(edit allocation: Allocation, limits: Limits) -> Thoroughness {
 }
 
 // ## One region at a time
+
+// A quick first pass.
+pub fn settle_each(edit allocation: Allocation, limits: Limits) {
+  deadline = allocation.effort() + limits.effort / 4
+  for region in 0..allocation.positions.size {
+    if allocation.effort() >= deadline { return }
+    settle(edit allocation, region, allocation.last_position(region))
+  }
+}
 
 // Moves a region's date for as long as that helps, in steps that shrink from `reach` days to one.
 fn settle(edit allocation: Allocation, region: Int, reach: Int) {

@@ -1,0 +1,130 @@
+// Finds the best plan with a final purchase and the best without, and chooses between them.
+import time { Date }
+import /src/units { Code, Money }
+import ./allocation { Allocation }
+import ./books { Books }
+import ./proposal { Proposal }
+import ./rollout { Rollout }
+import ./search { Limits, Thoroughness }
+import ./supplies { Terms }
+
+pub data Audited { proposed: Proposal, accounts: Books }
+
+// What the whole plan would cost if one region changed over on another date.
+pub data Alternative { region: Code, changeover: Date?, total: Money }
+
+pub data Advice {
+  chosen: Audited,
+  without_purchase: Audited,
+  thoroughness: Thoroughness,
+  alternatives: List<Alternative>,
+}
+
+// How much less is lost to leftovers, transfers and stand-ins than without the final purchase.
+pub fn Advice.purchase_saves(self) -> Money {
+  costs = @chosen.accounts.costs
+  @without_purchase.accounts.costs.total - (costs.leftovers + costs.transfers + costs.stand_ins)
+}
+
+pub spec fn keeps_the_rules(plan: Audited, rollout: Rollout) -> Bool {
+  proposal.equips_every_site(rollout, plan.proposed)
+    and proposal.has_everything_in_time(rollout, plan.proposed)
+    and books.are_right(plan.accounts, rollout, plan.proposed)
+}
+
+pub fn advise(rollout: Rollout, limits: Limits = Limits {}) -> Advice {
+  claim keeps_the_rules(result.chosen, rollout)
+  claim keeps_the_rules(result.without_purchase, rollout)
+  claim not result.without_purchase.proposed.buys_anything()
+  claim if result.chosen.proposed.buys_anything() {
+    result.purchase_saves() > result.chosen.accounts.costs.purchase
+  }
+
+  // Whatever is bought or moved, the advice never leaves anyone worse off than not buying would.
+  claim result.chosen.accounts.costs.total <= result.without_purchase.accounts.costs.total
+
+  var found = search_both_ways(rollout, limits)
+  without_purchase = audited(rollout, found.frugal.proposal(rollout))
+  if without_purchase.proposed.buys_anything() { panic("a search that may not buy buys nothing") }
+
+  with_purchase = audited(rollout, found.buying.proposal(rollout))
+  if with_purchase.accounts.costs.total < without_purchase.accounts.costs.total {
+    alternatives = nearby_dates(edit found.buying, with_purchase.accounts.costs.total)
+    return Advice {
+      chosen: with_purchase,
+      without_purchase,
+      thoroughness: found.thoroughness,
+      alternatives,
+    }
+  }
+
+  alternatives = nearby_dates(edit found.frugal, without_purchase.accounts.costs.total)
+  Advice {
+    chosen: without_purchase,
+    without_purchase,
+    thoroughness: found.thoroughness,
+    alternatives,
+  }
+}
+
+fn audited(rollout: Rollout, take proposed: Proposal) -> Audited {
+  claim keeps_the_rules(result, rollout)
+
+  Audited { accounts: books.audit(rollout, proposed), proposed }
+}
+
+type Found { frugal: Allocation, buying: Allocation, thoroughness: Thoroughness }
+
+// Each search starts from the dates of the one before.
+fn search_both_ways(rollout: Rollout, limits: Limits) -> Found {
+  // Without this start, the first region to be tried would take every other's stock.
+  var isolated = Allocation(rollout, Terms { may_transfer: false, may_buy: false })
+  search.settle_each(edit isolated, limits)
+
+  var frugal = Allocation(rollout, Terms { may_transfer: true, may_buy: false })
+  frugal.move_all(isolated.positions)
+  var frugal_search = search.improve(edit frugal, limits)
+
+  var buying = Allocation(rollout, Terms { may_transfer: true, may_buy: true })
+  buying.move_all(frugal.positions)
+  buying_search = search.improve(edit buying, limits)
+
+  // The purchase mustn't get the credit for better dates that would have worked without it.
+  if frugal_search is not :exhaustive and buying.positions != frugal.positions {
+    var retried = copy frugal
+    retried.move_all(buying.positions)
+    retried_search = search.improve(edit retried, limits)
+    if retried.cost() < frugal.cost() { (frugal, frugal_search) = (retried, retried_search) }
+  }
+
+  thoroughness = if Int(frugal_search) < Int(buying_search) { frugal_search } else { buying_search }
+  Found { frugal, buying, thoroughness }
+}
+
+const nearby_days = 3
+
+// Values the working days on either side of each region's changeover, if their sites can be
+// equipped.
+fn nearby_dates(edit allocated: Allocation, total: Money) -> List<Alternative> {
+  cents = allocated.cost().cents
+  var alternatives = List<Alternative>()
+  for region, chosen in copy allocated.positions {
+    for position in max(chosen - nearby_days, 0)..=min(
+      chosen + nearby_days,
+      allocated.last_position(region),
+    ) {
+      allocated.move(region, position)
+      if position == chosen or allocated.cost().missing > 0 { continue }
+
+      alternatives.push(Alternative {
+        region: allocated.region_code(region),
+        changeover: allocated.changeover(region, position),
+        total: total + Money.units(allocated.cost().cents - cents),
+      })
+    }
+
+    allocated.move(region, chosen)
+  }
+
+  alternatives
+}
