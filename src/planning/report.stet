@@ -1,0 +1,231 @@
+// Turns advice into what a planner acts on: dates, transfers, orders, and a set for each site.
+import json { Json }
+import time { Date }
+import /src/catalog { Model, PerSite }
+import /src/units { Code, Money }
+import ./advice { Advice }
+import ./books { Balance, Costs }
+import ./proposal { Assignment, Draw, Source }
+import ./rollout { Lot, Rollout }
+import ./search { Thoroughness }
+
+pub data Plan {
+  as_of: Date,
+  search: Thoroughness,
+  costs: Costs,
+  changeovers: List<Changeover>,
+  transfers: List<Transfer>,
+  final_purchase: FinalPurchase?,
+  new_parts: List<NewParts>,
+  balances: List<Balance>,
+  leftovers: List<Leftover>,
+}
+
+pub Plan is Json { writes_null = true }
+
+// If `new_from` is none, all of the region's remaining sites get old sets.
+pub data Changeover {
+  region: Code,
+  new_from: Date?,
+  old_sites: Int,
+  new_sites: Int,
+  nearby_dates: List<NearbyDate>,
+}
+
+pub data NearbyDate { new_from: Date?, total_cost: Money }
+
+pub data Transfer {
+  part: Code,
+  quantity: Int,
+  holder: Code,
+  to_region: Code,
+  send_by: Date,
+  cost: Money,
+}
+
+pub data FinalPurchase { cost: Money, saves: Money, orders: List<Order> }
+pub data Order { part: Code, quantity: Int, region: Code, order_by: Date, cost: Money }
+pub data NewParts { part: Code, quantity: Int, region: Code, needed_from: Date }
+pub data Leftover { part: Code, quantity: Int, holder: Code, value: Money }
+
+pub fn plan(rollout: Rollout, advised: Advice) -> Plan {
+  claim result.balances == advised.chosen.accounts.balances
+  claim (result.final_purchase is not none) == advised.chosen.proposed.buys_anything()
+  claim if result.final_purchase is some(purchase) {
+    purchase.cost == advised.chosen.accounts.costs.purchase
+      and purchase.saves == advised.purchase_saves()
+  }
+
+  accounts = advised.chosen.accounts
+  needs = gather_needs(rollout, advised.chosen.proposed.assignments)
+  final_purchase: FinalPurchase? = if advised.chosen.proposed.buys_anything() {
+    FinalPurchase {
+      cost: accounts.costs.purchase,
+      saves: advised.purchase_saves(),
+      orders: needs.filter(need => need.source is :purchase).map(need => order(rollout, need)),
+    }
+  } else {
+    none
+  }
+
+  Plan {
+    as_of: rollout.today,
+    search: advised.thoroughness,
+    costs: accounts.costs,
+    changeovers: changeovers(advised),
+    transfers: needs.filter_map(need => transfer(rollout, need)),
+    final_purchase,
+    new_parts: needs.filter(need => need.source is :new_supply).map(need => {
+      NewParts {
+        part: need.part,
+        quantity: need.quantity,
+        region: need.region,
+        needed_from: need.first_day,
+      }
+    }),
+    balances: accounts.balances,
+    leftovers: leftovers(rollout, accounts.left),
+  }
+}
+
+fn changeovers(advised: Advice) -> List<Changeover> {
+  proposed = advised.chosen.proposed
+  by_region = proposed.assignments
+    .map(each => (copy each.site.region, each.model))
+    .group_by(((region, _)) => copy region)
+  by_region.keys().sorted().map(region => Changeover {
+    region,
+    new_from: proposed.changeovers.get(region),
+    old_sites: by_region[region].count(((_, model)) => model is :old),
+    new_sites: by_region[region].count(((_, model)) => model is :new),
+    nearby_dates: advised.alternatives.filter(other => other.region == region).map(other => {
+      NearbyDate { new_from: other.changeover, total_cost: other.total }
+    }),
+  })
+}
+
+// All the pieces of one part that a region gets from one source.
+type Need { region: Code, part: Code, source: Source, quantity: Int, first_day: Date }
+
+fn gather_needs(rollout: Rollout, assignments: [Assignment]) -> List<Need> {
+  var needs = Map<(Code, Code, Source), Need>()
+  for assignment in assignments {
+    (region, day) = (copy assignment.site.region, rollout.work_day(assignment.site))
+    for draw in assignment.draws {
+      part = draw.pieces.part
+      edit need = needs.get_or_insert_by((copy region, copy part, draw.source), () => Need {
+        region,
+        part,
+        source: draw.source,
+        quantity: 0,
+        first_day: day,
+      })
+
+      need.quantity += draw.pieces.quantity
+      if day < need.first_day { need.first_day = day }
+    }
+  }
+
+  needs.values().sorted_by(need => (need.region[..], need.part[..], need.first_day))
+}
+
+fn transfer(rollout: Rollout, need: Need) -> Transfer? {
+  :lot(position) = need.source else return none
+  lot = rollout.lots[position]
+  if lot.region == need.region { return none }
+
+  Transfer {
+    part: need.part,
+    quantity: need.quantity,
+    holder: lot.holder,
+    to_region: need.region,
+    send_by: days_before(need.first_day, rollout.regions[need.region].transfer_days),
+    cost: rollout.parts[need.part].transfer_cost * need.quantity,
+  }
+}
+
+fn order(rollout: Rollout, need: Need) -> Order {
+  part = rollout.parts[need.part]
+  last_day = part.last_order_day else panic("only a part that has a last order day is bought")
+  in_time = days_before(need.first_day, part.lead_days)
+  Order {
+    part: need.part,
+    quantity: need.quantity,
+    region: need.region,
+    order_by: if in_time < last_day { in_time } else { last_day },
+    cost: part.price * need.quantity,
+  }
+}
+
+fn days_before(date: Date, days: Int) -> Date {
+  date.plus_days(-days) else panic("nothing has to be done before today")
+}
+
+// A holder's stock and its shipments are added together.
+fn leftovers(rollout: Rollout, left: [Lot]) -> List<Leftover> {
+  var quantities = Map<(Code, Code), Int>()
+  for lot in left {
+    if lot.quantity > 0 {
+      quantities.get_or_insert((copy lot.part, copy lot.holder), 0) += lot.quantity
+    }
+  }
+
+  quantities
+    .map(((part, holder), quantity) => {
+      Leftover { part, quantity, holder, value: rollout.parts[part].stranded_value * quantity }
+    })
+    .sorted_by(each => (each.part[..], each.holder[..]))
+}
+
+// ## Each site's set
+
+pub data SiteSet is Json {
+  site: Code,
+  region: Code,
+  date: Date,
+  model: Model,
+  pieces: List<Sourced>,
+}
+
+pub data Sourced {
+  part: Code,
+  quantity: PerSite,
+  in_place_of: Code?,
+  source: SourceName,
+  holder: Code?,  // Whose stock it is, if it's from stock.
+}
+
+pub type SourceName = stock | final_purchase | new_supply
+
+pub fn site_set(rollout: Rollout, assignment: Assignment) -> SiteSet {
+  claim result.site == assignment.site.code and result.model == assignment.model
+  claim result.pieces.size == assignment.draws.size
+  claim every i, draw in assignment.draws {
+    shown = result.pieces[i]
+    shown.part == draw.pieces.part
+      and shown.quantity == draw.pieces.quantity
+      and shown.in_place_of == draw.pieces.in_place_of
+  }
+
+  SiteSet {
+    site: assignment.site.code,
+    region: assignment.site.region,
+    date: rollout.work_day(assignment.site),
+    model: assignment.model,
+    pieces: assignment.draws.map(draw => sourced(rollout, draw)),
+  }
+}
+
+fn sourced(rollout: Rollout, draw: Draw) -> Sourced {
+  Sourced {
+    part: draw.pieces.part,
+    quantity: draw.pieces.quantity,
+    in_place_of: draw.pieces.in_place_of,
+    source: match draw.source {
+      :lot(_) => :stock
+      :purchase => :final_purchase
+      :new_supply => :new_supply
+    },
+    holder: if draw.source is :lot(position) { rollout.lots[position].holder } else { none },
+  }
+}

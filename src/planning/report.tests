@@ -1,0 +1,99 @@
+import ./samples { add_sites, add_stock, day }
+
+test "a plan says what to send and what to order, and by when" {
+  var world = samples.empty()
+  add_sites(edit world, "north", [60, 20, 70])
+  add_stock(edit world, "south", "R1", 2)
+  add_stock(edit world, "north", "B1", 1)
+  made = plan(world, advice.advise(world))
+
+  expect made.changeovers.map(each => (each.new_from, each.old_sites, each.new_sites))
+    == [(day(70), 2, 1)]
+  expect made.transfers == [
+    Transfer {
+      part: "R1",
+      quantity: 2,
+      holder: "south-depot",
+      to_region: "north",
+      send_by: day(17),
+      cost: 50,
+    },
+  ]
+  expect made.final_purchase == FinalPurchase {
+    cost: 120,
+    saves: 1790,
+    orders: [Order { part: "B1", quantity: 3, region: "north", order_by: day(6), cost: 120 }],
+  }
+
+  expect made.new_parts == [
+    NewParts { part: "B2", quantity: 2, region: "north", needed_from: day(70) },
+    NewParts { part: "R2", quantity: 1, region: "north", needed_from: day(70) },
+  ]
+}
+
+test "an order for a late site is still due by the last order day" {
+  var world = samples.empty()
+  add_sites(edit world, "north", [300])
+  add_stock(edit world, "north", "R1", 1)
+  purchase = plan(world, advice.advise(world)).final_purchase else panic("brackets pay")
+  expect purchase.orders[0].order_by == day(30)
+}
+
+// This reads only what a planner would: the plan's orders and transfers, and the sites' sets.
+test "following a plan equips every site, and leaves just the leftovers that it names" (seed: u64) {
+  world = samples.generated(seed, region_count: 3, site_count: 12, day_count: 6)
+  advised = advice.advise(world)
+  made = plan(world, advised)
+  orders = made.final_purchase?.orders else []
+
+  // Each is a day, a region, a part and a change in what the region has.
+  var events = List<(Int, Text, Text, Int)>()
+  today = world.today.day_number()
+  for lot in world.lots {
+    events.push(
+      (max((lot.due_on else world.today).day_number(), today), lot.region, lot.part, lot.quantity)
+    )
+  }
+
+  for each in orders {
+    part = world.parts[each.part]
+    expect part.last_order_day is some(last_day) and world.today <= each.order_by <= last_day
+    events.push(
+      (each.order_by.day_number() + part.lead_days, each.region, each.part, each.quantity)
+    )
+  }
+
+  for each in made.transfers {
+    sent = each.send_by.day_number()
+    expect sent >= today
+    events.push((sent, each.holder.trim_suffix("-depot"), each.part, -each.quantity))
+    events.push(
+      (sent + world.regions[each.to_region].transfer_days, each.to_region, each.part, each.quantity)
+    )
+  }
+
+  for each in made.new_parts {
+    events.push((each.needed_from.day_number(), each.region, each.part, each.quantity))
+  }
+
+  for assignment in advised.chosen.proposed.assignments {
+    set = site_set(world, assignment)
+    for pieces in set.pieces {
+      events.push((set.date.day_number(), set.region, pieces.part, -pieces.quantity))
+    }
+  }
+
+  var held = Map<(Text, Text), Int>()
+  for (_, region, part, change) in events.sorted_by(event => (event.0, -event.3)) {
+    edit quantity = held.get_or_insert(("{region}-depot", copy part), 0)
+    quantity += change
+    expect quantity >= 0
+  }
+
+  held.retain((_, quantity) => quantity > 0)
+  expect held == Map.of(made.leftovers, each => (("{each.holder}", "{each.part}"), each.quantity))
+
+  expect made.costs.leftovers == made.leftovers.sum(each => each.value)
+  expect made.costs.transfers == made.transfers.sum(each => each.cost)
+  expect made.costs.purchase == orders.sum(each => each.cost)
+}
