@@ -145,8 +145,12 @@ Stock is tables.OfMember {
   member_column = "holder"
 }
 
+pub fn all_stock(planner: Staff<Text>) -> sql.Rows<Stock> {
+  Stock.whole().for_staff(planner).read_only()
+}
+
 pub fn visible_stock(user: MaybeStaff<Text>) -> sql.Rows<Stock> {
-  if user.staff is some(planner) { return Stock.whole().for_staff(planner).read_only() }
+  if user.staff is some(planner) { return all_stock(planner) }
   Stock.readable(user.caller.owner())
 }
 
@@ -228,3 +232,13 @@ SiteTypes is tables.Shared {
 pub fn editable_site_types(_: Staff<Text>) -> sql.Writable<SiteTypes, sql.Everyone> {
   SiteTypes.rows()
 }
+
+pub type Plans {}
+Plans is tables.Shared { name = "plan" }
+
+pub fn plans(_: Staff<Text>) -> sql.Writable<Plans, sql.Everyone> { Plans.rows() }
+
+pub type PlanSites {}
+PlanSites is tables.Shared { name = "plan_site" }
+
+pub fn plan_sites(_: Staff<Text>) -> sql.Writable<PlanSites, sql.Everyone> { PlanSites.rows() }

@@ -111,5 +111,22 @@ pub Migrations is db.Schema {
         create index installation_by_holder on installation (holder, site)
         """,
     ),
+    db.step(
+      "create_plan",
+      """
+        create table plan (
+          id bigserial primary key,
+          made_by text not null references account,
+          made_at timestamptz not null default now(),
+          total_cost numeric not null,
+          plan text not null);
+        create table plan_site (
+          plan_id bigint not null references plan on delete cascade,
+          site text not null,
+          region text not null,
+          content text not null,
+          primary key (plan_id, site))
+        """,
+    ),
   ]
 }

@@ -13,6 +13,7 @@ import ./accounts
 import ./database
 import ./installations
 import ./parts
+import ./plans
 import ./regions
 import ./shipments
 import ./site_types
@@ -30,6 +31,7 @@ fn add_routes(edit router: http.Router<Text>) {
   stock.add_routes(edit router)
   shipments.add_routes(edit router)
   installations.add_routes(edit router)
+  plans.add_routes(edit router)
   router.health("/healthz", () => true)
 }
 

@@ -4,7 +4,7 @@ import json
 import keys { FakeKeys }
 import tasks
 import server/db { Schema }
-import server/scenarios { Reply, TestClient, anonymous, as_user }
+import server/scenarios { Reply, TestClient, anonymous, as_user, day, kill, start, wait }
 import server/test_db
 
 with scenarios
@@ -423,5 +423,127 @@ test "when two contractors record one site at once, only one's stock is used" {
     statuses = tasks.map_index(2, i => install(crews[i], "S1").status())
     expect statuses.sorted() == [201, 409]
     expect test_db.rows("select sum(quantity) from stock") == [["7"]]
+  })
+}
+
+// ## Plans
+
+// The south has four sites to do and a radio. The north has two more radios, and there are brackets
+// for only two sites.
+fn stranded_radios() -> (TestClient, TestClient) {
+  (depot, crew) = depot_and_crew()
+  expect schedule([
+    ("S1", "south", "2027-04-20"),
+    ("S2", "south", "2027-04-21"),
+    ("S3", "south", "2027-04-22"),
+    ("S4", "south", "2027-04-23"),
+  ]).status() == 204
+  count(depot, "R1", 2)
+  count(depot, "R2", 50)
+  count(crew, "R1", 1)
+  count(crew, "B1", 4)
+  (depot, crew)
+}
+
+fn make_plan() -> Reply {
+  reply = planner().post("/plans", "")
+  expect reply.status() == 201
+  reply
+}
+
+test "a plan recommends a date, a transfer and a final purchase" {
+  with_server(() => {
+    _ = stranded_radios()
+    made = make_plan()
+    expect made.text_at("plan.search") == "exhaustive"
+    expect made.text_at("plan.changeovers.0.new_from") == "2027-04-23"
+    expect made.json_at("plan.transfers")
+      == `[{"part":"R1","quantity":2,"holder":"depot","to_region":"south","send_by":"2027-04-18","cost":50.00}]`
+    expect made.json_at("plan.final_purchase")
+      == `{"cost":80.00,"saves":875.00,"orders":[{"part":"B1","quantity":2,"region":"south","order_by":"2027-03-31","cost":80.00}]}`
+    expect made.json_at("plan.balances")
+      == `[{"part":"B1","stock":4,"purchased":2,"used":6,"leftover":0},{"part":"R1","stock":3,"purchased":0,"used":3,"leftover":0}]`
+
+    path = "/plans/{made.int_at("id")}/sites"
+    first = planner().get("{path}?limit=2")
+    rest = planner().get("{path}?after={first.text_at("next")}")
+    expect rest.json_at("items.0.pieces")
+      == `[{"part":"B1","quantity":2,"source":"final_purchase"},{"part":"R1","quantity":1,"source":"stock","holder":"depot"}]`
+    expect rest.text_at("items.1.model") == "new"
+    expect planner().get("{path}?region=north").int_at("items.size") == 0
+  })
+}
+
+test "a plan that's being carried out isn't recommended twice, and ends with nothing left" {
+  with_server(() => {
+    (depot, crew) = stranded_radios()
+    order = planner().post("/orders", shipment("crew", "B1", 2, "2027-04-14")).int_at("id")
+    transfer = depot.post("/transfers", shipment("crew", "R1", 2)).int_at("id")
+    expect install(crew, "S1").status() == 201
+
+    again = make_plan()
+    expect again.json_at("plan.final_purchase") == "null"
+      and again.json_at("plan.transfers") == "[]"
+    expect again.text_at("plan.changeovers.0.new_from") == "2027-04-23"
+    expect again.int_at("plan.changeovers.0.old_sites") == 2
+
+    for id in [order, transfer] {
+      expect crew.post("/shipments/{id}/arrival", "").status() == 204
+    }
+
+    for site in ["S2", "S3"] { expect install(crew, site).status() == 201 }
+    expect stock_seen_by(planner()) == "depot:R2=50"
+  })
+}
+
+test "after the last order day a new plan strands a radio, and the saved one is unchanged" {
+  with_server(() => {
+    _ = stranded_radios()
+    before = make_plan()
+    kill()
+    wait(day * 31)
+    start([])
+
+    after = make_plan()
+    expect after.json_at("plan.final_purchase") == "null"
+    expect after.json_at("plan.leftovers")
+      == `[{"part":"R1","quantity":1,"holder":"depot","value":900.00}]`
+    expect planner().get("/plans/{before.int_at("id")}").body == before.body
+    expect planner().get("/plans").json_at("0.total_cost") == "925.00"
+  })
+}
+
+test "a region that has switched gets no more old sets" {
+  with_server(() => {
+    _ = stranded_radios()
+    enter("/regions/south", `{"transfer_days":3,"has_switched":true}`)
+    expect make_plan().int_at("plan.changeovers.0.old_sites") == 0
+  })
+}
+
+test "a plan that's made while stock moves counts every piece once" {
+  with_server(() => {
+    (depot, crew) = stranded_radios()
+    _ = tasks.map_index(5, i => {
+      if i < 2 {
+        id = depot.post("/transfers", shipment("crew", "R1", 1)).int_at("id")
+        expect crew.post("/shipments/{id}/arrival", "").status() == 204
+      } else {
+        expect make_plan().int_at("plan.balances.1.stock") == 3
+      }
+
+      i
+    })
+  })
+}
+
+test "an empty rollout has an empty plan, which can be deleted" {
+  with_server(() => {
+    made = make_plan()
+    expect made.json_at("plan.costs.total") == "0.00" and made.json_at("plan.changeovers") == "[]"
+
+    path = "/plans/{made.int_at("id")}"
+    expect planner().delete(path).status() == 204
+    expect planner().get(path).status() == 404 and planner().get("{path}/sites").status() == 404
   })
 }

@@ -70,12 +70,12 @@ pub fn Network.add_node(edit self, supplies: [Supply], links: [Link]) -> Int {
 
   node = @nodes.size
   @nodes.push(Node {})
+  for link in links { @connect(link.from, node, unlimited, link.cost) }
+
   for supply in supplies {
     @supply_ids[@arcs.size] = supply.id
     @connect(source, node, supply.capacity, supply.cost)
   }
-
-  for link in links { @connect(link.from, node, unlimited, link.cost) }
 
   ways_in = supplies.map(supply => supply.cost)
     + links.map(link => @nodes[link.from].potential.plus(link.cost))
@@ -184,7 +184,8 @@ pub fn Network.tracer(self) -> Tracer { Tracer { network: self } }
 
 pub data Traced { supply_id: Int, quantity: Int }
 
-// Takes from 1 to `most` of the pieces that reach `node`, all from one supply.
+// Takes from 1 to `most` of the pieces that reach `node`, all from one supply. Those that come by
+// its links are taken first, in order, so the first sites get stock and the last get purchases.
 pub fn Tracer.take_from(edit self, node: Int, most: Int) -> Traced {
   edit network = @network
   var path = List<Int>(), at = node, quantity = most

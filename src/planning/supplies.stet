@@ -31,7 +31,9 @@ fn Timeline.add_stop(
   supplies: [Supply],
   take links: List<Link>,
 ) -> Int {
-  if @stops.last() is some(previous) { links.push(Link { from: previous.node, cost: Cost {} }) }
+  if @stops.last() is some(previous) {
+    links.insert(0, Link { from: previous.node, cost: Cost {} })
+  }
 
   node = network.add_node(supplies, links)
   @stops.push(Stop { day, node })
