@@ -3,6 +3,7 @@
 import json
 import keys { FakeKeys }
 import tasks
+import server/access_test { Customer }
 import server/db { Schema }
 import server/scenarios { Reply, TestClient, anonymous, as_user, day, kill, start, wait }
 import server/test_db
@@ -513,6 +514,14 @@ test "after the last order day a new plan strands a radio, and the saved one is 
   })
 }
 
+test "a region that stays on the old model to the end has no changeover date" {
+  with_server(() => {
+    _ = stranded_radios()
+    expect planner().delete("/sites/S4").status() == 204
+    expect make_plan().json_at("plan.changeovers.0.new_from") == "null"
+  })
+}
+
 test "a region that has switched gets no more old sets" {
   with_server(() => {
     _ = stranded_radios()
@@ -546,4 +555,54 @@ test "an empty rollout has an empty plan, which can be deleted" {
     expect planner().delete(path).status() == 204
     expect planner().get(path).status() == 404 and planner().get("{path}/sites").status() == 404
   })
+}
+
+// ## Access
+
+// Both holders share one catalog, and each gets a region and sites of their own.
+fn set_up_holder(name: Str) -> Customer {
+  enter_catalog()
+  enter("/regions/{name}", `{"transfer_days":1}`)
+  (holder, _) = (add_holder(name, name, "contractor"), add_holder("{name}-depot", name))
+  codes = ["a", "b", "c", "d", "e"].map(letter => "{name}-{letter}")
+  expect schedule(codes.map(code => (code[..], name, "2027-04-20"))).status() == 204
+  expect planner().delete("/sites/{codes[4]}").status() == 204
+  count(holder, "R1", 9)
+  count(holder, "B1", 20)
+  for code in codes[..3] { expect install(holder, code).status() == 201 }
+  expect holder.delete("/sites/{codes[2]}/installation").status() == 204
+
+  orders = List.filled_by(2, _ => planner().post("/orders", shipment(name, "B1", 2)).int_at("id"))
+  expect holder.post("/shipments/{orders[0]}/arrival", "").status() == 204
+  for _ in 0..2 {
+    expect holder.post("/transfers", shipment("{name}-depot", "R1", 1)).status() == 201
+  }
+
+  _ = make_plan()
+
+  Customer {
+    people: [holder],
+    staff: [planner()],
+    staff_only: ["/parts/*", "/plans/*", "/orders"],
+    refused: [
+      (
+        holder,
+        "POST PUT DELETE /* except /stock/* /transfers /shipments/* /sites/:code/installation",
+      ),
+    ],
+  }
+}
+
+// This finds each route by itself, and fails if one holder can see or change another's records, or
+// write what only planners may.
+test "each route keeps holders apart" {
+  set_time_limit(5m)
+  access_test.run(with_server, set_up_holder, [
+    :shared("/regions/*"),
+    :shared("/accounts/*"),
+    :shared("/site-types/*"),
+    :shared("/substitutions/*"),
+    :shared("GET /sites"),
+    :shared_input("POST /transfers", "receiver"),
+  ])
 }

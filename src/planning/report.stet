@@ -32,7 +32,10 @@ pub data Changeover {
   nearby_dates: List<NearbyDate>,
 }
 
+pub Changeover is Json { writes_null = true }
+
 pub data NearbyDate { new_from: Date?, total_cost: Money }
+pub NearbyDate is Json { writes_null = true }
 
 pub data Transfer {
   part: Code,
