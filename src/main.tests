@@ -583,7 +583,7 @@ fn set_up_holder(name: Str) -> Customer {
   Customer {
     people: [holder],
     staff: [planner()],
-    staff_only: ["/parts/*", "/plans/*", "/orders"],
+    staff_only: ["/parts/*", "/plans/*", "/orders", "DELETE /sites/:code"],
     refused: [
       (
         holder,

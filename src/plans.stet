@@ -13,6 +13,7 @@ import ./parts
 import ./planning/advice
 import ./planning/report
 import ./planning/rollout { Lot, Region, Rollout, Site }
+import ./planning/search { Limits }
 import ./quotas
 import ./site_types
 import ./substitutions
@@ -20,7 +21,7 @@ import ./units { Code, Money }
 
 pub fn add_routes(edit router: http.Router<Text>) {
   // The search is slow, so it runs between two transactions, and not inside one.
-  router.with(http.Options { time_limit: 5m, cpu: 10s, memory: 2 << 30 }, group => {
+  router.with(http.Options { time_limit: 15m, cpu: 10s, memory: 2 << 30 }, group => {
     group.write("POST /plans", make_plan)
   })
 
@@ -79,7 +80,7 @@ fn read_old_stock(edit tx: Tx, planner: Staff<Text>) -> List<Lot> {
 }
 
 fn make(rollout: Rollout) -> Made {
-  advised = advice.advise(rollout)
+  advised = advice.advise(rollout, Limits.suited_to(rollout))
   Made {
     plan: json.encode_raw(report.plan(rollout, advised)),
     total_cost: advised.chosen.accounts.costs.total,

@@ -40,6 +40,9 @@ pub fn advise(rollout: Rollout, limits: Limits = Limits {}) -> Advice {
     result.purchase_saves() > result.chosen.accounts.costs.purchase
   }
 
+  // A search that was cut short may have missed a plan that does as well without buying.
+  claim if result.thoroughness is :cut_short { not result.chosen.proposed.buys_anything() }
+
   // Whatever is bought or moved, the advice never leaves anyone worse off than not buying would.
   claim result.chosen.accounts.costs.total <= result.without_purchase.accounts.costs.total
 
@@ -48,7 +51,8 @@ pub fn advise(rollout: Rollout, limits: Limits = Limits {}) -> Advice {
   if without_purchase.proposed.buys_anything() { panic("a search that may not buy buys nothing") }
 
   with_purchase = audited(rollout, found.buying.proposal(rollout))
-  if with_purchase.accounts.costs.total < without_purchase.accounts.costs.total {
+  pays = with_purchase.accounts.costs.total < without_purchase.accounts.costs.total
+  if pays and found.thoroughness is not :cut_short {
     alternatives = nearby_dates(edit found.buying, with_purchase.accounts.costs.total)
     return Advice {
       chosen: with_purchase,
@@ -79,7 +83,7 @@ type Found { frugal: Allocation, buying: Allocation, thoroughness: Thoroughness 
 fn search_both_ways(rollout: Rollout, limits: Limits) -> Found {
   // Without this start, the first region to be tried would take every other's stock.
   var isolated = Allocation(rollout, Terms { may_transfer: false, may_buy: false })
-  search.settle_each(edit isolated, limits)
+  search.descend(edit isolated, deadline: isolated.effort() + limits.effort)
 
   var frugal = Allocation(rollout, Terms { may_transfer: true, may_buy: false })
   frugal.move_all(isolated.positions)
@@ -87,18 +91,18 @@ fn search_both_ways(rollout: Rollout, limits: Limits) -> Found {
 
   var buying = Allocation(rollout, Terms { may_transfer: true, may_buy: true })
   buying.move_all(frugal.positions)
-  buying_search = search.improve(edit buying, limits)
+  var thoroughness = search.improve(edit buying, limits)
 
   // The purchase mustn't get the credit for better dates that would have worked without it.
   if frugal_search is not :exhaustive and buying.positions != frugal.positions {
     var retried = copy frugal
     retried.move_all(buying.positions)
     retried_search = search.improve(edit retried, limits)
+    thoroughness = search.weaker(thoroughness, retried_search)
     if retried.cost() < frugal.cost() { (frugal, frugal_search) = (retried, retried_search) }
   }
 
-  thoroughness = if Int(frugal_search) < Int(buying_search) { frugal_search } else { buying_search }
-  Found { frugal, buying, thoroughness }
+  Found { frugal, buying, thoroughness: search.weaker(thoroughness, frugal_search) }
 }
 
 const nearby_days = 3

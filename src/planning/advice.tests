@@ -85,3 +85,8 @@ test "there's sound advice however little effort is allowed" (seed: u64, effort:
   advice = advise(world, Limits { combinations: 0, effort })
   expect advice.chosen.proposed.is_sound(world) and advice.thoroughness != :exhaustive
 }
+
+test "a search that's cut short recommends no purchase" {
+  advice = advise(short_of_brackets(40), Limits { effort: 0 })
+  expect advice.thoroughness == :cut_short and not advice.chosen.proposed.buys_anything()
+}

@@ -109,6 +109,20 @@ pub fn Allocation.move(edit self, region: Int, to: Int) {
   @positions[region] = to
 }
 
+// Returns a quick lower bound on how the cost would change if the region's sites between two
+// positions changed model, in that direction.
+pub fn Allocation.least_change(edit self, region: Int, from: Int, to: Int) -> Cost {
+  sign = if to > from { 1 } else { -1 }
+  var change = Cost {}
+  for day in @calendars[region].days[min(from, to)..max(from, to)] {
+    for demand in day.to_old {
+      change = change.plus(@supplies.network.price(demand.node), sign * demand.quantity)
+    }
+  }
+
+  change
+}
+
 pub fn Allocation.move_all(edit self, positions: [Int]) {
   for region, position in positions { @move(region, position) }
 }

@@ -14,7 +14,7 @@ pub data Cost {
 
 pub Cost is Ordered
 
-fn Cost.plus(self, other: Cost, times: Int = 1) -> Cost {
+pub fn Cost.plus(self, other: Cost, times: Int = 1) -> Cost {
   Cost {
     missing: @missing + other.missing * times,
     cents: @cents + other.cents * times,
@@ -100,6 +100,19 @@ pub fn Network.change_demand(edit self, node: Int, change: Int) {
   }
 }
 
+// What one more piece would cost at a node that feeds no other. If any demands change, the total
+// changes by at least the sum of each change times its node's price.
+pub fn Network.price(edit self, node: Int) -> Cost {
+  @effort += @nodes[node].arcs.size
+  var lowest: Cost? = none
+  for back in @nodes[node].arcs {
+    cost = @nodes[@arcs[back].to].potential.minus(@arcs[back].cost)
+    if lowest is not some(other) or cost < other { lowest = cost }
+  }
+
+  lowest else panic("a node has a supply or a link")
+}
+
 // The search always goes out from the demand, so for a rise it goes against the pieces' direction.
 fn carrying_arc(searched_arc: Int, is_rising: Bool) -> Int {
   if is_rising { searched_arc ^ 1 } else { searched_arc }
@@ -131,7 +144,7 @@ fn Network.find_cheapest_path(edit self, start: Int, is_rising: Bool) {
 
       next = @arcs[searched].to
       distance = from_here.plus(@arcs[carrying].cost).plus(@nodes[next].potential, sign)
-      if @is_shortcut_to(next, distance) {
+      if @is_shortcut_to(source, distance) and @is_shortcut_to(next, distance) {
         @reach(next, distance, via: searched)
         queue.push(Visit { distance, node: next }, is_nearer)
       }

@@ -68,7 +68,10 @@ test "the flow stays the cheapest as demands rise and fall" (world: World, steps
   }
 
   for (demand, amount) in steps {
+    price = network.price(demands[demand])
+    least = network.total.plus(price, amount - amounts[demand])
     network.change_demand(demands[demand], amount - amounts[demand])
+    expect network.total >= least
     amounts[demand] = amount
 
     wanted_by = [0, 1, 2].flat_map(i => List.filled(amounts[i], i))

@@ -6,6 +6,8 @@
 import json { Json }
 import random { Rng }
 import ./allocation { Allocation }
+import ./flow { Cost }
+import ./rollout { Rollout }
 
 // From the weakest to the strongest.
 pub type Thoroughness =
@@ -17,122 +19,198 @@ pub Thoroughness is Json
 
 pub data Limits {
   combinations: Int = 200_000,  // The most that are tried one by one.
-  effort: Int = 100_000_000,    // For one search, as `Allocation.effort` counts it.
+
+  // As `Allocation.effort` counts it. A search may spend this much on finding good dates, and as
+  // much again on making sure that no region has a better one.
+  effort: Int = 100_000_000,
+}
+
+// A larger rollout is allowed more effort. The smallest get a few seconds' worth.
+pub fn Limits.suited_to(rollout: Rollout) -> Limits {
+  lines = rollout.sites.sum(site => rollout.site_types[site.site_type].old_set.size)
+  Limits { effort: 100_000_000 + 2000 * lines }
+}
+
+pub fn weaker(a: Thoroughness, b: Thoroughness) -> Thoroughness {
+  if Int(a) < Int(b) { a } else { b }
 }
 
 // Leaves the allocation at the best dates that it finds, which are no worse than it began with.
 pub fn improve(edit allocation: Allocation, limits: Limits) -> Thoroughness {
-  start = allocation.effort()
-  deadline = start + limits.effort
-
-  settle_each(edit allocation, limits)
-
-  // Each step leaves some effort for those after it.
+  deadline = allocation.effort() + limits.effort
   if has_few_combinations(allocation, limits) {
-    if try_all(edit allocation, deadline: start + limits.effort / 2) { return :exhaustive }
+    if try_all(edit allocation, share_of(allocation, deadline, 50)) { return :exhaustive }
   }
 
-  trade(edit allocation, deadline: (allocation.effort() + deadline) / 2)
-  if sweep_until_stable(edit allocation, deadline) { :local } else { :cut_short }
+  descend(edit allocation, share_of(allocation, deadline, 70))
+  exchange(edit allocation, share_of(allocation, deadline, 70))
+  shake(edit allocation, deadline)
+  if sweep(edit allocation, deadline + limits.effort) { :local } else { :cut_short }
+}
+
+// Returns an earlier deadline, so that a step leaves some effort for those after it.
+fn share_of(allocation: Allocation, deadline: Int, percent: Int) -> Int {
+  allocation.effort() + (deadline - allocation.effort()) * percent / 100
+}
+
+fn movable_regions(allocation: Allocation) -> List<Int> {
+  List
+    .filled_by(allocation.positions.size, region => region)
+    .filter(region => allocation.last_position(region) > 0)
+}
+
+// Steps are counted in working days. They start at this size, and are halved when none helps.
+fn first_step(allocation: Allocation) -> Int {
+  longest = movable_regions(allocation).map(region => allocation.last_position(region)).max()
+  (longest else 0).ceil_div(8)
+}
+
+// A step that would pass an end of the region's calendar stops there.
+fn position_after(allocation: Allocation, region: Int, step: Int) -> Int {
+  (allocation.positions[region] + step).clamp(0, allocation.last_position(region))
 }
 
 // ## One region at a time
 
-// A quick first pass.
-pub fn settle_each(edit allocation: Allocation, limits: Limits) {
-  deadline = allocation.effort() + limits.effort / 4
-  for region in 0..allocation.positions.size {
-    if allocation.effort() >= deadline { return }
-    settle(edit allocation, region, allocation.last_position(region))
-  }
-}
-
-// Moves a region's date for as long as that helps, in steps that shrink from `reach` days to one.
-fn settle(edit allocation: Allocation, region: Int, reach: Int) {
-  var step = reach
+// The regions take turns to make one step, so that none grabs all the stock.
+pub fn descend(edit allocation: Allocation, deadline: Int) {
+  var step = first_step(allocation)
   while step > 0 {
-    if not try_step(edit allocation, region, step)
-        and not try_step(edit allocation, region, -step) {
-      step /= 2
+    before = allocation.cost()
+    for region in movable_regions(allocation) {
+      if allocation.effort() >= deadline { return }
+      _ = try_either_way(edit allocation, region, step)
     }
+
+    if allocation.cost() == before { step /= 2 }
   }
 }
 
-fn try_step(edit allocation: Allocation, region: Int, step: Int) -> Bool {
-  (from, before) = (allocation.positions[region], allocation.cost())
-  shift(edit allocation, region, step)
-  if allocation.cost() < before { return true }
+fn try_either_way(edit allocation: Allocation, region: Int, step: Int) -> Bool {
+  cost = allocation.cost()
+  try_step(edit allocation, region, step, cost) or try_step(edit allocation, region, -step, cost)
+}
+
+// Takes the step only if the cost then is below `to_beat`.
+fn try_step(edit allocation: Allocation, region: Int, step: Int, to_beat: Cost) -> Bool {
+  (from, to) = (allocation.positions[region], position_after(allocation, region, step))
+  least_change = allocation.least_change(region, from, to)
+  if allocation.cost().plus(least_change) >= to_beat { return false }
+
+  allocation.move(region, to)
+  if allocation.cost() < to_beat { return true }
 
   allocation.move(region, from)
   false
 }
 
-// A step that would pass an end of the region's calendar stops there.
-fn shift(edit allocation: Allocation, region: Int, step: Int) {
-  allocation.move(
-    region,
-    (allocation.positions[region] + step).clamp(0, allocation.last_position(region)),
-  )
-}
-
-// Tries every date of each region in turn, until none moves. Returns false if effort runs out
-// first.
-fn sweep_until_stable(edit allocation: Allocation, deadline: Int) -> Bool {
+// Considers every date of each region, until none moves. Returns false if effort runs out first.
+fn sweep(edit allocation: Allocation, deadline: Int) -> Bool {
   loop {
     before = allocation.cost()
-    for region in 0..allocation.positions.size {
-      if not sweep(edit allocation, region, deadline) { return false }
+    for region in movable_regions(allocation) {
+      if not sweep_region(edit allocation, region, deadline) { return false }
     }
 
     if allocation.cost() == before { return true }
   }
 }
 
-fn sweep(edit allocation: Allocation, region: Int, deadline: Int) -> Bool {
-  var best = allocation.positions[region], lowest = allocation.cost()
-  for position in 0..=allocation.last_position(region) {
-    if allocation.effort() >= deadline { break }
+fn sweep_region(edit allocation: Allocation, region: Int, deadline: Int) -> Bool {
+  from = allocation.positions[region]
+  var best = from, lowest = allocation.cost()
+  for direction in [-1, 1] {
+    allocation.move(region, from)
+    while next_hope(edit allocation, region, direction, lowest) is some(position) {
+      if allocation.effort() >= deadline {
+        allocation.move(region, best)
+        return false
+      }
 
-    allocation.move(region, position)
-    if allocation.cost() < lowest { (best, lowest) = (position, allocation.cost()) }
-
-    // More old sites can only lack more.
-    if allocation.cost().missing > lowest.missing { break }
+      allocation.move(region, position)
+      if allocation.cost() < lowest { (best, lowest) = (position, allocation.cost()) }
+    }
   }
 
-  is_done = allocation.effort() < deadline
   allocation.move(region, best)
-  is_done
+  true
+}
+
+// Returns the nearest position in that direction that might cost less than `to_beat`.
+fn next_hope(edit allocation: Allocation, region: Int, direction: Int, to_beat: Cost) -> Int? {
+  var position = allocation.positions[region], least = allocation.cost()
+  while 0 <= position + direction <= allocation.last_position(region) {
+    least = least.plus(allocation.least_change(region, position, position + direction))
+    position += direction
+    if least < to_beat { return position }
+  }
+
+  none
 }
 
 // ## Several regions at once
 
-// One region often has to give up stock before another can gain from it. So this pushes a few
-// regions' dates at random, lets them settle, and keeps the outcome unless it's worse.
-fn trade(edit allocation: Allocation, deadline: Int) {
-  movable = List
-    .filled_by(allocation.positions.size, region => region)
-    .filter(region => allocation.last_position(region) > 0)
+// Once the stock is all spoken for, one region has to give some up before another can gain.
+fn exchange(edit allocation: Allocation, deadline: Int) {
+  var step = first_step(allocation)
+  while step > 0 {
+    before = allocation.cost()
+    for giver in movable_regions(allocation) {
+      if allocation.effort() >= deadline { return }
+      try_exchange(edit allocation, giver, step, deadline)
+    }
+
+    if allocation.cost() == before { step /= 2 }
+  }
+}
+
+fn try_exchange(edit allocation: Allocation, giver: Int, step: Int, deadline: Int) {
+  (from, before) = (allocation.positions[giver], allocation.cost())
+  allocation.move(giver, position_after(allocation, giver, -step))
+
+  // The taker's days may have more sites than the giver's, or fewer.
+  for size in [step, step * 3 / 4, step + step.ceil_div(2)] {
+    for taker in movable_regions(allocation) {
+      if allocation.effort() >= deadline { break }
+      if taker != giver and try_step(edit allocation, taker, size, before) { return }
+    }
+  }
+
+  if allocation.cost() >= before { allocation.move(giver, from) }
+}
+
+// Pushes a few regions' dates at random, lets them settle, and keeps the outcome unless it's worse.
+// This finds the awkward fits that take three or four regions.
+fn shake(edit allocation: Allocation, deadline: Int) {
+  movable = movable_regions(allocation)
   if movable.size < 2 { return }
 
   patience = 500 + 20 * movable.size * movable.size
   var rng = random.new(1), fruitless = 0
   while fruitless < patience and allocation.effort() < deadline {
     before = allocation.cost()
-    try_trade(edit allocation, rng.sample(movable, min(movable.size, rng.between(2, 4))), edit rng)
+    try_shake(edit allocation, rng.sample(movable, min(movable.size, rng.between(2, 4))), edit rng)
     fruitless = if allocation.cost() < before { 0 } else { fruitless + 1 }
   }
 }
 
-fn try_trade(edit allocation: Allocation, regions: [Int], edit rng: Rng) {
+fn try_shake(edit allocation: Allocation, regions: [Int], edit rng: Rng) {
   (from, before) = (copy allocation.positions, allocation.cost())
 
   // Short pushes are the cheapest and the likeliest to help, so they're the commonest.
   var reach = 2
   while reach < allocation.last_position(regions[0]) and rng.chance(0.5) { reach *= 2 }
 
-  for region in regions { shift(edit allocation, region, rng.between(-reach, reach)) }
-  for region in regions { settle(edit allocation, region, reach) }
+  for region in regions {
+    allocation.move(region, position_after(allocation, region, rng.between(-reach, reach)))
+  }
+
+  for region in regions {
+    var step = reach
+    while step > 0 {
+      if not try_either_way(edit allocation, region, step) { step /= 2 }
+    }
+  }
 
   if before < allocation.cost() { allocation.move_all(from) }
 }

@@ -44,3 +44,19 @@ test "a search that runs out of effort says so, and still leaves a sound plan" (
   expect found.proposal(world).is_sound(world)
   expect thoroughness == :cut_short or found.cost() == searched(world, Limits {}).0.cost()
 }
+
+test "a search that ends by itself leaves no region with a better date" (seed: u64) {
+  world = samples.generated(seed, region_count: 5, site_count: 60, day_count: 20)
+  var found = Allocation(world, Terms { may_transfer: true, may_buy: true })
+  expect sweep(edit found, deadline: Int.max_value())
+
+  (best, lowest) = (copy found.positions, found.cost())
+  for region, chosen in best {
+    for position in 0..=found.last_position(region) {
+      found.move(region, position)
+      expect found.cost() >= lowest
+    }
+
+    found.move(region, chosen)
+  }
+}
