@@ -1,3 +1,4 @@
+import /src/quotas
 import /src/units { Price }
 import ./model
 import ./samples { add_sites, add_stock, day }
@@ -89,4 +90,16 @@ test "there's sound advice however little effort is allowed" (seed: u64, effort:
 test "a search that's cut short recommends no purchase" {
   advice = advise(short_of_brackets(40), Limits { effort: 0 })
   expect advice.thoroughness == :cut_short and not advice.chosen.proposed.buys_anything()
+}
+
+test "the most stock that the quotas allow, at the highest price, can be valued" {
+  set_time_limit(120s)
+  var world = samples.empty()
+  add_sites(edit world, "north", [20])
+  world.parts["R1"].stranded_value = 1_000_000
+  for _ in 0..quotas.accounts * quotas.parts + quotas.shipments {
+    add_stock(edit world, "south", "R1", 1_000_000)
+  }
+
+  expect advise(world).chosen.accounts.costs.leftovers == 50_999_999_999_000_000
 }

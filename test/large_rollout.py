@@ -1,0 +1,170 @@
+#!/usr/bin/env python3
+"""Gives the built program a large rollout, asks for a plan, and checks that plan from outside.
+
+Its sets are short, so that it's quick. To try another size, as slow/largest.sh does, pass the
+numbers of regions, sites, lines in a set and days in the rollout.
+"""
+import collections, datetime, decimal, http.client, json, os, random, subprocess, sys, time
+
+REGIONS, SITES, LINES, DAYS = map(int, sys.argv[1:] or (100, 20_000, 4, 730))
+HOLDERS = min(499, REGIONS * 5)
+ADMIN = "a token that is only for this test"
+rng = random.Random(1)
+today = datetime.datetime.now(datetime.timezone.utc).date()
+
+
+def day(offset):
+    return str(today + datetime.timedelta(offset))
+
+
+def call(method, path, body=None, token=ADMIN, refusal=None):
+    connection = http.client.HTTPConnection("127.0.0.1", int(os.environ["PORT"]), timeout=900)
+    headers = {"Authorization": f"Bearer {token}", "Content-Type": "application/json"}
+    connection.request(method, path, None if body is None else json.dumps(body), headers)
+    reply = connection.getresponse()
+    text = reply.read()
+    connection.close()
+    assert reply.status == refusal if refusal else reply.status < 300, (method, path, reply.status, text)
+    return json.loads(text, parse_float=decimal.Decimal) if text else None
+
+
+def every_item(path):
+    page = call("GET", path)
+    yield from page["items"]
+    while page.get("next"):
+        page = call("GET", f"{path}?after={page['next']}")
+        yield from page["items"]
+
+
+def wait_for_server():
+    for _ in range(600):
+        try:
+            return call("GET", "/regions")
+        except (OSError, AssertionError):
+            time.sleep(0.1)
+    raise SystemExit("the server didn't start")
+
+
+def enter_catalog():
+    """Each line of a set has its own family of five parts, of which the first three are old."""
+    families = [[f"P{line}-{i}" for i in range(5)] for line in range(LINES)]
+    substitutions = set()
+    for line, family in enumerate(families):
+        for i, part in enumerate(family):
+            price = rng.randint(2000, 4000) if line == 0 else rng.randint(10, 120)
+            details = {"kind": "cable" if line else "radio", "model": "new", "price": price}
+            if i < 3:
+                details.update(model="old", transfer_cost=price // 20, lead_days=rng.randint(7, 60))
+                details.update(last_order_day=day(30 if line else -1))
+            call("PUT", f"/parts/{part}", details)
+
+        peers = family if line else family[:3]
+        pairs = [(a, b) for a in peers for b in peers if a != b]
+        substitutions.update(rng.sample(pairs, 10 if line else 6))
+
+    for part, listed in sorted(substitutions):
+        call("PUT", f"/substitutions/{part}/for/{listed}")
+
+    def combination(choices):
+        return [{"part": family[rng.choice(choices)], "quantity": rng.randint(1, 3)} for family in families]
+
+    site_types = {}
+    for number in range(REGIONS):
+        site_types[f"T{number}"] = {"old_set": combination([0, 1, 2]), "new_set": combination([3, 4])}
+        call("PUT", f"/site-types/T{number}", site_types[f"T{number}"])
+
+    return [part for family in families for part in family[:3]], site_types, substitutions
+
+
+def enter_stock(old_parts):
+    """There's enough for about half of the sites."""
+    stock = collections.Counter()
+    for number in range(HOLDERS):
+        name = f"H{number}"
+        call("POST", "/accounts", {"name": name, "role": "warehouse", "region": f"R{number % REGIONS}"})
+        token = call("POST", f"/accounts/{name}/token")["token"]
+        for part in rng.sample(old_parts, min(15, len(old_parts))):
+            stock[name, part] = rng.randint(1, max(2, SITES * len(old_parts) // HOLDERS // 22))
+            call("PUT", f"/stock/{part}", {"quantity": stock[name, part]}, token)
+
+    for _ in range(REGIONS * 10):
+        name, part = f"H{rng.randrange(HOLDERS)}", rng.choice(old_parts)
+        call("POST", "/orders", {"receiver": name, "part": part, "quantity": 5, "due_on": day(rng.randrange(90))})
+        stock[name, part] += 5
+
+    if REGIONS == 100:
+        call("POST", "/orders", {"receiver": name, "part": part, "quantity": 5, "due_on": day(1)}, refusal=409)
+
+    return stock
+
+
+def enter_sites(site_types):
+    sites = [
+        {
+            "code": f"S{number}",
+            "region": f"R{rng.randrange(REGIONS)}",
+            "site_type": rng.choice(site_types),
+            "planned_on": day(rng.randint(10, DAYS)),
+        }
+        for number in range(SITES)
+    ]
+    for start in range(0, SITES, 2000):
+        call("POST", "/sites", {"sites": sites[start : start + 2000]})
+    if SITES == 20_000:
+        call("POST", "/sites", {"sites": [{**sites[0], "code": "one-too-many"}]}, refusal=409)
+    return {site["code"]: site for site in sites}
+
+
+def check(saved, sites, site_types, substitutions, stock):
+    plan = saved["plan"]
+    new_from = {each["region"]: each["new_from"] or "never" for each in plan["changeovers"]}
+    left, used = collections.Counter(stock), collections.Counter()
+    for shown in every_item(f"/plans/{saved['id']}/sites"):
+        site = sites.pop(shown["site"])
+        model = "old" if site["planned_on"] < new_from[site["region"]] else "new"
+        filled = collections.Counter()
+        for pieces in shown["pieces"]:
+            listed = pieces.get("in_place_of", pieces["part"])
+            assert listed == pieces["part"] or (pieces["part"], listed) in substitutions
+            filled[listed] += pieces["quantity"]
+            used[pieces["part"]] += pieces["quantity"]
+            if pieces["source"] == "stock":
+                left[pieces["holder"], pieces["part"]] -= pieces["quantity"]
+
+        assert filled == {line["part"]: line["quantity"] for line in site_types[site["site_type"]][f"{model}_set"]}
+
+    assert not sites, "a site has no set"
+    assert min(left.values()) >= 0, "a piece is promised twice"
+    assert +left == {(each["holder"], each["part"]): each["quantity"] for each in plan["leftovers"]}
+    for each in plan["balances"]:
+        assert each["used"] == used[each["part"]]
+        assert each["stock"] + each["purchased"] == each["used"] + each["leftover"]
+
+    purchase = plan["final_purchase"]
+    assert purchase is None or purchase["saves"] > purchase["cost"]
+
+
+def main():
+    wait_for_server()
+    for number in range(REGIONS):
+        call("PUT", f"/regions/R{number}", {"transfer_days": rng.randint(1, 10)})
+    old_parts, site_types, substitutions = enter_catalog()
+    stock = enter_stock(old_parts)
+    sites = enter_sites(list(site_types))
+
+    started = time.monotonic()
+    saved = call("POST", "/plans")
+    plan = saved["plan"]
+    print(f"planned in {time.monotonic() - started:.1f} s, search {plan['search']}, total {plan['costs']['total']}")
+    assert plan["search"] != "cut_short"
+    check(saved, sites, site_types, substitutions, stock)
+    call("DELETE", f"/plans/{saved['id']}")
+
+
+with open("server.log", "w") as log:
+    server = subprocess.Popen([os.environ["PROGRAM"]], env={**os.environ, "ADMIN_TOKEN": ADMIN}, stderr=log, stdout=log)
+    try:
+        main()
+    finally:
+        server.terminate()
+        server.wait()
