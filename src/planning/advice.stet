@@ -43,8 +43,11 @@ pub fn advise(rollout: Rollout, limits: Limits = Limits {}) -> Advice {
   // A search that was cut short may have missed a plan that does as well without buying.
   claim if result.thoroughness is :cut_short { not result.chosen.proposed.buys_anything() }
 
-  // Whatever is bought or moved, the advice never leaves anyone worse off than not buying would.
+  // However the saving is worked out, nobody who follows the advice ends up paying more for it.
   claim result.chosen.accounts.costs.total <= result.without_purchase.accounts.costs.total
+  claim if result.chosen.proposed.buys_anything() {
+    result.chosen.accounts.costs.total < result.without_purchase.accounts.costs.total
+  }
 
   var found = search_both_ways(rollout, limits)
   without_purchase = audited(rollout, found.frugal.proposal(rollout))

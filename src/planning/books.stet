@@ -104,16 +104,41 @@ pub data Costs is Json {
   total: Money,
 }
 
-pub fn is_transfer(rollout: Rollout, site: Site, draw: Draw) -> Bool {
+fn is_transfer(rollout: Rollout, site: Site, draw: Draw) -> Bool {
   draw.source is :lot(position) and rollout.lots[position].region != site.region
 }
 
-pub fn stranded_value(rollout: Rollout, lot: Lot) -> Money {
+fn stranded_value(rollout: Rollout, lot: Lot) -> Money {
   rollout.parts[lot.part].stranded_value * lot.quantity
 }
 
+// These two are in cents.
+spec fn price_of_purchases(rollout: Rollout, draws: [Draw]) -> Int {
+  draws.sum(
+    draw => if draw.source is :purchase and rollout.parts.get(draw.pieces.part) is some(part) {
+      part.price.units * draw.pieces.quantity
+    } else {
+      0
+    }
+  )
+}
+
+spec fn value_of(rollout: Rollout, lots: [Lot]) -> Int {
+  lots.sum(lot => if rollout.parts.get(lot.part) is some(part) {
+    part.stranded_value.units * lot.quantity
+  } else {
+    0
+  })
+}
+
+spec fn are_true(costs: Costs, rollout: Rollout, proposed: Proposal, left: [Lot]) -> Bool {
+  costs.purchase.units == proposed.assignments.sum(each => price_of_purchases(rollout, each.draws))
+    and costs.leftovers.units == value_of(rollout, left)
+    and costs.total == costs.leftovers + costs.transfers + costs.stand_ins + costs.purchase
+}
+
 fn add_costs(rollout: Rollout, proposed: Proposal, left: [Lot]) -> Costs {
-  claim result.total == result.leftovers + result.transfers + result.stand_ins + result.purchase
+  claim are_true(result, rollout, proposed, left)
 
   var transfers: Money = 0, stand_ins: Money = 0, purchase: Money = 0
   for assignment in proposed.assignments {
@@ -154,10 +179,9 @@ spec fn add_up(books: Books, rollout: Rollout, draws: [Draw]) -> Bool {
 }
 
 pub spec fn are_right(books: Books, rollout: Rollout, proposed: Proposal) -> Bool {
-  costs = books.costs
   add_up(books, rollout, proposed.draws())
     and (every i, lot in rollout.lots { taken_from_lot(proposed.draws(), i) <= lot.quantity })
-    and costs.total == costs.leftovers + costs.transfers + costs.stand_ins + costs.purchase
+    and are_true(books.costs, rollout, proposed, books.left)
 }
 
 // Panics if the proposal breaks a rule, which only a fault in the search could cause.
