@@ -51,6 +51,7 @@ fn leftovers(lots: [Lot], draws: [Draw]) -> List<Lot> {
 
   var left = copy lots
   for at, draw in draws {
+    // Each piece is either still in its lot, or in one of the draws so far.
     invariant every part: Code {
       held(left, part) + taken_from_stock(draws[..at], part) == held(lots, part)
     }
