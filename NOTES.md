@@ -15,3 +15,20 @@ SPEC.md is a short brief. These are the choices that its owner is most likely to
 5. Nothing is ordered after its last order day, or counted on before it can arrive.
 6. Recorded stock never goes below zero, and a shipment or an installation moves its pieces exactly once.
 7. A warehouse or a contractor can't see or change another's stock, and only planners change what plans are made from.
+
+## Other rules
+- Days are in UTC. An order can still be placed on its last order day, and pieces that arrive on a site's day are in time.
+- A site or a shipment that's overdue counts as due today.
+- Sites on the changeover date get the new model, so all of a region's sites on one day get the same one. A region's `new_from` is null if all its waiting sites get old sets, and a region with no waiting sites isn't listed.
+- Installing a new set doesn't mark a region as switched. Only a planner's `has_switched` does, and it doesn't stop an old installation from being recorded.
+- Within a region, any holder's stock can serve any site, at no cost and with no delay. A central warehouse is a holder in a region that has no sites.
+- A final purchase is delivered straight to the region that needs it.
+- A plan's old stock includes shipments that are on their way. A plan reserves nothing and never changes.
+- Among plans that cost the same, one that buys fewer pieces is preferred, and then one that moves or substitutes fewer.
+- A part that both models use is entered as new. A part's kind and model can't be changed.
+- A set needs a radio of its own model and none of the other, and a new set can't list an old part.
+- A substitution is one piece for one, of the same kind, and applies in every set that lists the part. A radio can only stand in for one of its own model.
+- An installed site can't be changed or removed until its installation is undone. An installation takes new parts from stock too.
+- Regions, parts, types of site and accounts can't be removed. To lock someone out, replace their token.
+- Money has two decimal places and one currency, and a price is at most 1,000,000. A holder has at most 1,000,000 of a part, and a set has at most 20 lines of up to 1,000 pieces.
+- There's room for 100 regions, 500 accounts, 100 parts, 100 types of site, 200 substitutions, 20,000 sites, 1,000 open shipments and 200 saved plans. One more gets 409 `over_quota`.

@@ -1,3 +1,87 @@
 # Using Up the Old Model
 
 An HTTP service that chooses when each rollout region should switch to new equipment, so that little old stock is stranded. It keeps its data in Postgres.
+
+Planners enter regions, parts, compatible sets, substitutions and site dates. Warehouses and contractors ("holders") record what they hold, send and install. A plan gives each region a changeover date, with the transfers and the final purchase that go with it. It looks for the lowest total of four costs: the value of old stock left over, transfers, new parts that stand in for old ones, and the purchase. NOTES.md has the assumptions.
+
+## Running it
+Postgres 14 or later has to be installed.
+
+    stet build
+    export ADMIN_TOKEN=$(openssl rand -hex 16)
+    kit/bin/with-database tmp/main &
+
+That serves http://127.0.0.1:8080 from a development database. For a real one, set `DATABASE_URL` and run the program by itself. `HOST` and `PORT` say where it listens, and `HOSTS` lists the names that it answers to. `ADMIN_TOKEN` signs in the first planner.
+
+Here three old radios have brackets for only two sites:
+
+    call() { curl -sS -X "$2" "127.0.0.1:8080$3" -H "Authorization: Bearer $1" ${4:+--json} ${4:+"$4"}; }
+    plan() { call "$ADMIN_TOKEN" "$@"; }
+    plan PUT /regions/north '{"transfer_days": 3}'
+    plan PUT /parts/R1 '{"kind": "radio", "model": "old", "price": 900, "transfer_cost": 25}'
+    plan PUT /parts/B1 '{"kind": "bracket", "model": "old", "price": 40, "lead_days": 14, "last_order_day": "2040-01-31"}'
+    plan PUT /parts/R2 '{"kind": "radio", "model": "new", "price": 1200}'
+    plan PUT /parts/B2 '{"kind": "bracket", "model": "new", "price": 55}'
+    plan PUT /site-types/rooftop '{
+      "old_set": [{"part": "R1", "quantity": 1}, {"part": "B1", "quantity": 2}],
+      "new_set": [{"part": "R2", "quantity": 1}, {"part": "B2", "quantity": 2}]}'
+    for n in 1 2 3 4; do
+      plan POST /sites '{"sites": [{"code": "N'$n'", "region": "north", "site_type": "rooftop", "planned_on": "2040-04-0'$n'"}]}'
+    done
+    plan POST /accounts '{"name": "depot", "role": "warehouse", "region": "north"}'
+    depot=$(plan POST /accounts/depot/token | cut -d'"' -f4)
+    call "$depot" PUT /stock/R1 '{"quantity": 3}'
+    call "$depot" PUT /stock/B1 '{"quantity": 4}'
+    plan POST /plans
+
+The plan changes over on 2040-04-04, and buys two brackets for 80.00, which saves 900.00.
+
+## Routes
+| Route | Who | What it takes or does |
+|-|-|-|
+| `POST /accounts` | planner | `name`, `role` (`planner`, `warehouse` or `contractor`), and a holder's `region` |
+| `POST /accounts/:name/token` | planner | Returns a new token, and ends the last |
+| `PUT /regions/:code` | planner | `transfer_days` to reach it, and `has_switched` once it takes no more old sets |
+| `PUT /parts/:code` | planner | `kind` (`radio`, `bracket`, `cable` or `other`), `model` (`old` or `new`) and `price`. An old part may have a `stranded_value` (else its price), a `transfer_cost` and `lead_days` (else 0), and a `last_order_day` (else it can't be ordered) |
+| `PUT /site-types/:code` | planner | `old_set` and `new_set`, the compatible combination for each model |
+| `PUT`, `DELETE /substitutions/:part/for/:other` | planner | Lets one part stand in for another, in that direction |
+| `POST /sites`, `DELETE /sites/:code` | planner | Adds or replaces up to 2,000 `sites`, or removes one |
+| `PUT /stock/:part` | holder | The `quantity` that they've counted |
+| `POST /transfers` | holder | Sends their own stock: `receiver`, `part`, `quantity`, `due_on` |
+| `POST /orders` | planner | Records an order placed with the supplier, with the same fields |
+| `POST /shipments/:id/arrival` | its receiver | Adds a transfer or an order to their stock |
+| `DELETE /shipments/:id` | its sender, or a planner | Cancels it. A transfer goes back to its sender |
+| `POST /sites/:code/installation` | a holder in its region | `model`, and `pieces` (`part`, `quantity`, `in_place_of`) if there were stand-ins. Takes them from stock |
+| `DELETE /sites/:code/installation` | its installer, or a planner | Undoes a mistaken record |
+| `POST /plans`, `DELETE /plans/:id` | planner | Makes and saves a plan, or removes one |
+| `GET /plans`, `/plans/:id`, `/plans/:id/sites?region=`, `/parts` | planner | `/plans/:id/sites` has each site's set, and where each piece comes from |
+| `GET /stock`, `/shipments`, `/installations` | any account | A holder sees only their own |
+| `GET /regions`, `/accounts`, `/site-types`, `/substitutions`, `/sites?region=&is_installed=` | any account | |
+
+Long lists come in pages: pass a reply's `next` as `?after=`. A write that's retried with the same `Idempotency-Key` header is done once, except that making a plan or a token always makes another.
+
+A plan has `changeovers` (with the total cost at nearby dates), `transfers`, `final_purchase`, `new_parts`, `balances`, `leftovers` and `costs`. Its `search` says how good it is:
+- `exhaustive`: no combination of dates costs less. That's usual up to 200,000 combinations.
+- `local`: no one region has a better date, but a better combination may exist. On made-up rollouts of 10 to 100 regions, a far longer search found totals up to a tenth lower.
+- `cut_short`: the search ran out of effort. The plan is still workable, but it recommends no purchase.
+
+A plan for 20 regions and 5,000 sites takes about 10 seconds. The largest that the quotas allow takes a little over two minutes and 450 MB, so allow for that in any proxy.
+
+## What's proved, and what's tested
+**Checked on every plan,** by a check that's proved to enforce these. A plan that failed it would get a 500, and wouldn't be saved.
+- Every waiting site gets exactly one complete set, of its region's model on that day. Each stand-in was allowed for that very part, in that direction. Installations go through the same check of their set.
+- No more is taken from a holder's stock or a shipment than it has.
+- Each old piece can reach its site in time, and nothing is bought once its last order day has passed.
+
+**Proved** of every plan that passes that check:
+- For each old part, stock plus purchases equals use plus leftovers, with each figure counted from the pieces themselves.
+- A final purchase is recommended only if it saves more than it costs, against the best plan *that was found* without one. The purchase's cost and the leftovers' value are those of their pieces. The costs of transfers and stand-ins are only tested.
+
+**Only tested:**
+- That the search finds the cheapest plan, and so that a purchase is recommended when it does pay. Small rollouts are compared with a plain planner that tries everything.
+- The plan's lists of changeovers, transfers, orders, new parts and leftovers, with their deadlines, by following generated plans day by day.
+- Reading a rollout from the database, and saving its plan.
+- That a shipment or an installation moves its pieces once, even when requests race. The database also refuses negative stock.
+- Who may see and change what.
+
+test/large_rollout.py checks a plan for 20,000 sites through the built program, and slow/largest.sh does the same at the largest size.
