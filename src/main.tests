@@ -402,6 +402,17 @@ test "an installation may use a stand-in only in the direction that's allowed" {
   })
 }
 
+test "a new set is installed from new stock, and leaves the old alone" {
+  with_server(() => {
+    crew = crew_with_sites()
+    expect install(crew, "S1", `{"model":"new"}`).text_at("code") == "not_enough_stock"
+    count(crew, "R2", 1)
+    count(crew, "B2", 2)
+    expect install(crew, "S1", `{"model":"new"}`).status() == 201
+    expect stock_seen_by(crew) == "crew:B1=3 crew:R1=2"
+  })
+}
+
 test "undoing an installation gives its pieces back once" {
   with_server(() => {
     (crew, rival) = (crew_with_sites(), add_holder("rival", "south"))
