@@ -21,9 +21,17 @@ pub data Advice {
 }
 
 // How much less is lost to leftovers, transfers and stand-ins than without the final purchase.
+pub spec fn saving(advised: Advice) -> Int {
+  books.losses(advised.without_purchase.accounts.costs)
+    - books.losses(advised.chosen.accounts.costs)
+}
+
 pub fn Advice.purchase_saves(self) -> Money {
-  costs = @chosen.accounts.costs
-  @without_purchase.accounts.costs.total - (costs.leftovers + costs.transfers + costs.stand_ins)
+  claim result.units == saving(self)
+
+  (before, after) = (@without_purchase.accounts.costs, @chosen.accounts.costs)
+  (before.leftovers + before.transfers + before.stand_ins)
+    - (after.leftovers + after.transfers + after.stand_ins)
 }
 
 pub spec fn keeps_the_rules(plan: Audited, rollout: Rollout) -> Bool {
@@ -37,7 +45,7 @@ pub fn advise(rollout: Rollout, limits: Limits = Limits {}) -> Advice {
   claim keeps_the_rules(result.without_purchase, rollout)
   claim not result.without_purchase.proposed.buys_anything()
   claim if result.chosen.proposed.buys_anything() {
-    result.purchase_saves() > result.chosen.accounts.costs.purchase
+    saving(result) > result.chosen.accounts.costs.purchase.units
   }
 
   // A search that was cut short may have missed a plan that does as well without buying.

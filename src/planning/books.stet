@@ -113,10 +113,38 @@ fn stranded_value(rollout: Rollout, lot: Lot) -> Money {
   rollout.parts[lot.part].stranded_value * lot.quantity
 }
 
-// These two are in cents.
+// The amounts in claims are in cents.
 spec fn price_of_purchases(rollout: Rollout, draws: [Draw]) -> Int {
   draws.sum(
     draw => if draw.source is :purchase and rollout.parts.get(draw.pieces.part) is some(part) {
+      part.price.units * draw.pieces.quantity
+    } else {
+      0
+    }
+  )
+}
+
+// Each piece of stock that's used outside its own region pays for one transfer.
+spec fn price_of_transfers(rollout: Rollout, region: Code, draws: [Draw]) -> Int {
+  draws.sum(
+    draw => if draw.source is :lot(position)
+        and rollout.lots.get(position) is some(lot)
+        and lot.region != region
+        and rollout.parts.get(draw.pieces.part) is some(part) {
+      part.transfer_cost.units * draw.pieces.quantity
+    } else {
+      0
+    }
+  )
+}
+
+// A new part is paid for only where it takes another's place.
+spec fn price_of_stand_ins(rollout: Rollout, draws: [Draw]) -> Int {
+  draws.sum(
+    draw => if draw.source is :new_supply
+        and draw.pieces.in_place_of is some(listed)
+        and listed != draw.pieces.part
+        and rollout.parts.get(draw.pieces.part) is some(part) {
       part.price.units * draw.pieces.quantity
     } else {
       0
@@ -132,10 +160,41 @@ spec fn value_of(rollout: Rollout, lots: [Lot]) -> Int {
   })
 }
 
+// What a plan costs apart from its purchase.
+pub spec fn losses(costs: Costs) -> Int {
+  costs.leftovers.units + costs.transfers.units + costs.stand_ins.units
+}
+
 spec fn are_true(costs: Costs, rollout: Rollout, proposed: Proposal, left: [Lot]) -> Bool {
-  costs.purchase.units == proposed.assignments.sum(each => price_of_purchases(rollout, each.draws))
+  sites = proposed.assignments
+  costs.purchase.units == sites.sum(each => price_of_purchases(rollout, each.draws))
+    and costs.transfers.units
+      == sites.sum(each => price_of_transfers(rollout, each.site.region, each.draws))
+    and costs.stand_ins.units == sites.sum(each => price_of_stand_ins(rollout, each.draws))
     and costs.leftovers.units == value_of(rollout, left)
-    and costs.total == costs.leftovers + costs.transfers + costs.stand_ins + costs.purchase
+    and costs.total.units == losses(costs) + costs.purchase.units
+}
+
+type Spending { transfers: Money, stand_ins: Money, purchase: Money }
+
+fn spending_on(rollout: Rollout, site: Site, draws: [Draw]) -> Spending {
+  claim result.transfers.units == price_of_transfers(rollout, site.region, draws)
+  claim result.stand_ins.units == price_of_stand_ins(rollout, draws)
+  claim result.purchase.units == price_of_purchases(rollout, draws)
+
+  var transfers: Money = 0, stand_ins: Money = 0, purchase: Money = 0
+  for draw in draws {
+    part = rollout.parts[draw.pieces.part]
+    quantity = draw.pieces.quantity
+    is_stand_in = draw.pieces.listed() != draw.pieces.part
+    match draw.source {
+      :lot(_) => if is_transfer(rollout, site, draw) { transfers += part.transfer_cost * quantity }
+      :purchase => purchase += part.price * quantity
+      :new_supply => if is_stand_in { stand_ins += part.price * quantity }
+    }
+  }
+
+  Spending { transfers, stand_ins, purchase }
 }
 
 fn add_costs(rollout: Rollout, proposed: Proposal, left: [Lot]) -> Costs {
@@ -143,17 +202,10 @@ fn add_costs(rollout: Rollout, proposed: Proposal, left: [Lot]) -> Costs {
 
   var transfers: Money = 0, stand_ins: Money = 0, purchase: Money = 0
   for assignment in proposed.assignments {
-    for draw in assignment.draws {
-      part = rollout.parts[draw.pieces.part]
-      quantity = draw.pieces.quantity
-      match draw.source {
-        :lot(_) => if is_transfer(rollout, assignment.site, draw) {
-          transfers += part.transfer_cost * quantity
-        }
-        :purchase => purchase += part.price * quantity
-        :new_supply => if draw.pieces.in_place_of is not none { stand_ins += part.price * quantity }
-      }
-    }
+    spent = spending_on(rollout, assignment.site, assignment.draws)
+    transfers += spent.transfers
+    stand_ins += spent.stand_ins
+    purchase += spent.purchase
   }
 
   stranded = left.sum(lot => stranded_value(rollout, lot))
@@ -183,6 +235,7 @@ pub spec fn are_right(books: Books, rollout: Rollout, proposed: Proposal) -> Boo
   add_up(books, rollout, proposed.draws())
     and (every i, lot in rollout.lots { taken_from_lot(proposed.draws(), i) <= lot.quantity })
     and are_true(books.costs, rollout, proposed, books.left)
+    and (proposed.buys_anything() or books.costs.purchase.units == 0)
 }
 
 // Panics if the proposal breaks a rule, which only a fault in the search could cause.

@@ -20,10 +20,16 @@ pub data Proposal {
 }
 
 pub fn Proposal.draws(self) -> List<Draw> {
+  claim result == @assignments.flat_map(assignment => assignment.draws)
+
   @assignments.flat_map(assignment => copy assignment.draws)
 }
 
 pub fn Proposal.buys_anything(self) -> Bool {
+  claim result == any assignment in @assignments {
+    any draw in assignment.draws { draw.source is :purchase }
+  }
+
   @assignments.any(assignment => assignment.draws.any(draw => draw.source is :purchase))
 }
 
