@@ -28,6 +28,10 @@ pub data Part {
 pub Part is Json
 pub Part is Row { keyed_by = ["code"] }
 
+spec fn part_named(code: Code, parts: [Part]) -> Part? {
+  parts.get(try parts.find_where(each => each.code == code))
+}
+
 // ## Combinations
 
 pub type PerSite = Int where 1 <= it <= 1000
@@ -53,8 +57,30 @@ pub type Flaw =
   | old_part_in_new_set
   | different_kinds
 
+spec fn is_radio(code: Code, parts: [Part]) -> Bool {
+  part_named(code, parts) is some(part) and part.kind is :radio
+}
+
+spec fn is_of_model(code: Code, model: Model, parts: [Part]) -> Bool {
+  part_named(code, parts) is some(part) and part.model == model
+}
+
 // A new set has no old parts, so that changing over is always possible, whatever stock is left.
+pub spec fn is_compatible(lines: [Line], model: Model, parts: [Part]) -> Bool {
+  (any line in lines { is_radio(line.part, parts) }) and every line in lines {
+    part_named(line.part, parts) is not none
+      and lines.count(other => other.part == line.part) <= 1
+      and if model is :new or is_radio(line.part, parts) {
+        is_of_model(line.part, model, parts)
+      } else {
+        true
+      }
+  }
+}
+
 pub fn combination_flaw(lines: [Line], model: Model, parts: [Part]) -> Flaw? {
+  claim (result is none) == is_compatible(lines, model, parts)
+
   var has_radio = false
   for line in lines {
     part = parts.first_where(each => each.code == line.part) else return :unknown_part
@@ -73,7 +99,17 @@ pub fn combination_flaw(lines: [Line], model: Model, parts: [Part]) -> Flaw? {
 pub data Substitution is Json, Row { part: Code, stands_in_for: Code }
 
 // A radio of the other model would be left with the wrong brackets and cables.
+pub spec fn is_like_for_like(entry: Substitution, parts: [Part]) -> Bool {
+  stand_in = part_named(entry.part, parts) else return false
+  listed = part_named(entry.stands_in_for, parts) else return false
+  entry.part != entry.stands_in_for
+    and stand_in.kind == listed.kind
+    and (listed.kind is not :radio or stand_in.model == listed.model)
+}
+
 pub fn Substitution.flaw(self, parts: [Part]) -> Flaw? {
+  claim (result is none) == is_like_for_like(self, parts)
+
   stand_in = parts.first_where(each => each.code == @part) else return :unknown_part
   listed = parts.first_where(each => each.code == @stands_in_for) else return :unknown_part
   if @part == @stands_in_for { return :repeated_part }
@@ -149,4 +185,29 @@ pub proof fn no_stray_part(
   }
 
   claim every pieces in set { pieces.part != stray }
+}
+
+// However stand-ins are used, a site ends up with a radio, and never with the other model's. Nor
+// does it get a cable where it needs a bracket.
+pub proof fn no_mismatched_site(
+  set: [Pieces],
+  lines: [Line],
+  model: Model,
+  parts: [Part],
+  substitutions: [Substitution],
+) {
+  require is_compatible(lines, model, parts)
+  require every entry in substitutions { is_like_for_like(entry, parts) }
+  require makes_complete_set(set, lines, substitutions)
+
+  claim any pieces in set { is_radio(pieces.part, parts) }
+  claim every pieces in set {
+    if is_radio(pieces.part, parts) { is_of_model(pieces.part, model, parts) }
+  }
+
+  claim every pieces in set {
+    part_named(pieces.part, parts) is some(fitted)
+      and part_named(pieces.in_place_of else pieces.part, parts) is some(listed)
+      and fitted.kind == listed.kind
+  }
 }

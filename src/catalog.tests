@@ -17,6 +17,9 @@ fn sample_parts() -> List<Part> {
     part("R2", :radio, :new),
     part("B1", :bracket, :old),
     part("B2", :bracket, :new),
+    part("C1", :cable, :old),
+    part("X1", :other, :old),
+    part("X2", :other, :new),
   ]
 }
 
@@ -45,6 +48,18 @@ test "a stand-in is of the same kind, and a radio is of the same model too" {
   expect allowing("B1", "R1").flaw(sample_parts()) == :different_kinds
   expect allowing("B1", "B1").flaw(sample_parts()) == :repeated_part
   expect allowing("B1", "B9").flaw(sample_parts()) == :unknown_part
+}
+
+test "a part of kind other is an accessory, and stands in only for its own kind" {
+  expect flaw_in(["R1", "X1", "X2"], :old) is none and flaw_in(["R2", "X2"], :new) is none
+  expect flaw_in(["X1"], :old) == :no_radio
+  expect flaw_in(["R2", "X1"], :new) == :old_part_in_new_set
+  expect allowing("X1", "X2").flaw(sample_parts()) is none
+
+  for code in ["R1", "B1", "C1"] {
+    expect allowing("X1", code).flaw(sample_parts()) == :different_kinds
+    expect allowing(code, "X1").flaw(sample_parts()) == :different_kinds
+  }
 }
 
 test "a substitution works one way, and doesn't chain" {

@@ -541,6 +541,29 @@ test "a region that has switched gets no more old sets" {
   })
 }
 
+test "cables and other parts are planned and installed like the rest" {
+  with_server(() => {
+    crew = crew_with_sites()
+    enter("/parts/C1", `{"kind":"cable","model":"old","price":8,"last_order_day":"2027-03-31"}`)
+    enter("/parts/X1", `{"kind":"other","model":"old","price":3}`)
+    enter("/parts/X2", `{"kind":"other","model":"new","price":4}`)
+    extras = `"old_set":[{"part":"C1","quantity":1},{"part":"X1","quantity":2},`
+    enter("/site-types/rooftop", rooftop.replace(`"old_set":[`, extras))
+    enter("/substitutions/X2/for/X1", "")
+    expect planner().put("/substitutions/X2/for/C1", "").text_at("code") == "different_kinds"
+    count(crew, "X1", 1)
+
+    expect make_plan().json_at("plan.costs")
+      == `{"leftovers":0.00,"transfers":0.00,"stand_ins":12.00,"purchase":56.00,"total":68.00}`
+
+    count(crew, "C1", 1)
+    expect install(crew, "S1").text_at("field") == "X1"
+    count(crew, "X1", 2)
+    expect install(crew, "S1").status() == 201
+    expect stock_seen_by(crew) == "crew:B1=1 crew:R1=1"
+  })
+}
+
 test "a plan that's made while stock moves counts every piece once" {
   with_server(() => {
     (depot, crew) = stranded_radios()
