@@ -81,6 +81,63 @@ test "the advice and its saving agree with the plain model" (seed: u64) {
   expect advice.chosen.proposed.buys_anything() == (buying < frugal)
 }
 
+test "on these rollouts, the plain model agrees with each purchase of a local search" {
+  set_time_limit(120s)
+  var judged = 0
+  for seed in 0..200 {
+    world = samples.generated(u64(seed), region_count: 3, site_count: 6, day_count: 6)
+    advice = advise(world, Limits { combinations: 0 })
+    expect advice.thoroughness == :local
+    if not advice.chosen.proposed.buys_anything() { continue }
+
+    costs = advice.chosen.accounts.costs
+    saved = model.least_cost(world, false) - (costs.total - costs.purchase).units
+    expect saved > costs.purchase.units and saved == advice.purchase_saves().units
+    judged += 1
+  }
+
+  expect judged >= 30
+}
+
+fn moved(take dates: Map<Code, Date>, region: Code, to: Date?) -> Map<Code, Date> {
+  if to is some(date) { dates[region] = date } else { _ = dates.swap_remove(region) }
+  dates
+}
+
+// With so little effort, a small rollout gets as rough a search as a large one does.
+test "a hurried search measures a saving from a plan that no one region's date improves" {
+  set_time_limit(120s)
+  var judged = 0
+  for seed in 0..200 {
+    world = samples.generated(u64(seed), region_count: 3, site_count: 6, day_count: 6)
+    advice = advise(world, Limits { combinations: 0, effort: 400 })
+    if not advice.chosen.proposed.buys_anything() { continue }
+
+    dates = advice.without_purchase.proposed.changeovers
+    var rivals: List<Map<Code, Date>> = [advice.chosen.proposed.changeovers, dates]
+    for site in world.sites.filter(site => not world.regions[site.region].has_switched) {
+      rivals.push(moved(dates, site.region, site.planned_on))
+      rivals.push(moved(dates, site.region, none))
+    }
+
+    expect rivals.filter_map(rival => model.least_cost_at(world, false, rival)).min()
+      == advice.without_purchase.accounts.costs.total.units
+    judged += 1
+  }
+
+  expect judged >= 20
+}
+
+test "the totals at nearby dates agree with the plain model" (seed: u64) {
+  world = samples.generated(seed, region_count: 2, site_count: 4, day_count: 6)
+  advice = advise(world)
+  chosen = advice.chosen.proposed
+  for other in advice.alternatives {
+    dates = moved(chosen.changeovers, other.region, other.changeover)
+    expect model.least_cost_at(world, chosen.buys_anything(), dates) == other.total.units
+  }
+}
+
 test "there's sound advice however little effort is allowed" (seed: u64, effort: u16) {
   world = samples.generated(seed, region_count: 5, site_count: 30, day_count: 8)
   advice = advise(world, Limits { combinations: 0, effort })

@@ -1,6 +1,7 @@
 // A slow and plain planner, to check the real one against. It calls none of the real one's code.
 import time { Date }
 import /src/catalog { Part }
+import /src/units { Code }
 import ./rollout { Rollout, Site }
 
 // Returns the least that any plan can cost, in cents.
@@ -9,6 +10,17 @@ pub fn least_cost(world: Rollout, may_buy: Bool) -> Int {
   for site in world.sites { codes.push_unique(site.region) }
 
   least_with(world, may_buy, codes, Map()) else panic("new sets everywhere make a plan")
+}
+
+// The same for given changeover dates. It's none if some site couldn't be equipped.
+pub fn least_cost_at(world: Rollout, may_buy: Bool, new_from: Map<Code, Date>) -> Int? {
+  var changeovers = Map<Text, Int>()
+  for region, _ in world.regions {
+    changeovers[region] =
+      new_from.get(region).map(date => days_from_now(world, date)) else Int.max_value()
+  }
+
+  cost_of_dates(world, may_buy, changeovers)
 }
 
 // Tries each site's date as the changeover of each undecided region, and a date after them all.
