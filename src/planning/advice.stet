@@ -113,6 +113,15 @@ fn search_both_ways(rollout: Rollout, limits: Limits) -> Found {
     if retried.cost() < frugal.cost() { (frugal, frugal_search) = (retried, retried_search) }
   }
 
+  // Nor for dates that the steps missed, so more are tried before one is recommended.
+  if frugal_search is :local and buying.cost().cents < frugal.cost().cents {
+    search.try_harder(edit frugal, limits)
+    if frugal.cost() < buying.cost() {
+      buying.move_all(frugal.positions)
+      thoroughness = search.weaker(thoroughness, search.improve(edit buying, limits))
+    }
+  }
+
   Found { frugal, buying, thoroughness: search.weaker(thoroughness, frugal_search) }
 }
 

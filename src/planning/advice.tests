@@ -128,6 +128,17 @@ test "a hurried search measures a saving from a plan that no one region's date i
   expect judged >= 20
 }
 
+// Each has over a million combinations of dates. Step by step, the best plans that are found
+// without a purchase cost 645, 1150, 3435 and 990, and so a purchase that saves nothing would seem
+// to pay.
+test "a purchase isn't credited with what other dates in several regions would have saved" {
+  set_time_limit(5m)
+  (seed, least_without) = each((997, 585), (4939, 1070), (5965, 3320), (6006, 820))
+  world = samples.generated(u64(seed), region_count: 13, site_count: 60, day_count: 2)
+  advice = advise(world, Limits.suited_to(world))
+  expect advice.without_purchase.accounts.costs.total.units == least_without * 100
+}
+
 test "the totals at nearby dates agree with the plain model" (seed: u64) {
   world = samples.generated(seed, region_count: 2, site_count: 4, day_count: 6)
   advice = advise(world)

@@ -38,7 +38,7 @@ pub fn weaker(a: Thoroughness, b: Thoroughness) -> Thoroughness {
 // Leaves the allocation at the best dates that it finds, which are no worse than it began with.
 pub fn improve(edit allocation: Allocation, limits: Limits) -> Thoroughness {
   deadline = allocation.effort() + limits.effort
-  if has_few_combinations(allocation, limits) {
+  if has_few_combinations(allocation, limits.combinations) {
     if try_all(edit allocation, share_of(allocation, deadline, 50)) { return :exhaustive }
   }
 
@@ -217,11 +217,18 @@ fn try_shake(edit allocation: Allocation, regions: [Int], edit rng: Rng) {
 
 // ## Every combination
 
-fn has_few_combinations(allocation: Allocation, limits: Limits) -> Bool {
+// Tries every combination of up to fifty times as many as `improve` does, if the effort lasts.
+pub fn try_harder(edit allocation: Allocation, limits: Limits) {
+  if has_few_combinations(allocation, 50 * limits.combinations) {
+    _ = try_all(edit allocation, deadline: allocation.effort() + limits.effort)
+  }
+}
+
+fn has_few_combinations(allocation: Allocation, most: Int) -> Bool {
   var combinations = 1
   for region in 0..allocation.positions.size {
     combinations *= allocation.last_position(region) + 1
-    if combinations > limits.combinations { return false }
+    if combinations > most { return false }
   }
 
   true
