@@ -6,7 +6,7 @@ import ./rollout { Lot, Rollout, Site }
 
 // ## Pieces
 
-spec fn held(lots: [Lot], part: Code) -> Int {
+pub spec fn held(lots: [Lot], part: Code) -> Int {
   lots.sum(lot => if lot.part == part { lot.quantity } else { 0 })
 }
 
@@ -38,13 +38,17 @@ spec fn taken_from_lot(draws: [Draw], position: Int) -> Int {
   })
 }
 
+spec fn is_what_remains(left: [Lot], lots: [Lot], draws: [Draw]) -> Bool {
+  left.size == lots.size and every i, lot in lots {
+    left[i].holder == lot.holder
+      and left[i].part == lot.part
+      and left[i].quantity + taken_from_lot(draws, i) == lot.quantity
+  }
+}
+
 // Returns the lots as they'll be once the draws are made.
 fn leftovers(lots: [Lot], draws: [Draw]) -> List<Lot> {
-  claim result.size == lots.size
-  claim every i, lot in lots {
-    result[i].quantity + taken_from_lot(draws, i) == lot.quantity
-  }
-
+  claim is_what_remains(result, lots, draws)
   claim every part: Code {
     held(result, part) + taken_from_stock(draws, part) == held(lots, part)
   }
@@ -152,7 +156,7 @@ spec fn price_of_stand_ins(rollout: Rollout, draws: [Draw]) -> Int {
   )
 }
 
-spec fn value_of(rollout: Rollout, lots: [Lot]) -> Int {
+pub spec fn value_of(rollout: Rollout, lots: [Lot]) -> Int {
   lots.sum(lot => if rollout.parts.get(lot.part) is some(part) {
     part.stranded_value.units * lot.quantity
   } else {
@@ -233,6 +237,7 @@ spec fn add_up(books: Books, rollout: Rollout, draws: [Draw]) -> Bool {
 
 pub spec fn are_right(books: Books, rollout: Rollout, proposed: Proposal) -> Bool {
   add_up(books, rollout, proposed.draws())
+    and is_what_remains(books.left, rollout.lots, proposed.draws())
     and (every i, lot in rollout.lots { taken_from_lot(proposed.draws(), i) <= lot.quantity })
     and are_true(books.costs, rollout, proposed, books.left)
     and (proposed.buys_anything() or books.costs.purchase.units == 0)

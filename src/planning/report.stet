@@ -52,12 +52,24 @@ pub data NewParts { part: Code, quantity: Int, region: Code, needed_from: Date }
 pub data Leftover { part: Code, quantity: Int, holder: Code, value: Money }
 
 pub fn plan(rollout: Rollout, advised: Advice) -> Plan {
+  proved require advice.keeps_the_rules(advised.chosen, rollout)
+  claim result.as_of == rollout.today and result.search == advised.thoroughness
+  claim result.costs == advised.chosen.accounts.costs
   claim result.balances == advised.chosen.accounts.balances
   claim (result.final_purchase is not none) == advised.chosen.proposed.buys_anything()
   claim if result.final_purchase is some(purchase) {
     purchase.cost == advised.chosen.accounts.costs.purchase
-      and purchase.saves == advised.purchase_saves()
+      and purchase.saves.units == advice.saving(advised)
   }
+
+  claim lists_what_is_left(result.leftovers, rollout, advised.chosen.accounts.left)
+
+  // Whoever adds up the plan's lists gets its balances and its costs.
+  claim every balance in result.balances {
+    balance.leftover == left_over(result.leftovers, balance.part)
+  }
+
+  claim result.costs.leftovers.units == result.leftovers.sum(each => each.value.units)
 
   accounts = advised.chosen.accounts
   needs = gather_needs(rollout, advised.chosen.proposed.assignments)
@@ -164,20 +176,66 @@ fn days_before(date: Date, days: Int) -> Date {
   date.plus_days(-days) else panic("nothing has to be done before today")
 }
 
+// ## Leftovers
+
+spec fn left_over(listed: [Leftover], part: Code) -> Int {
+  listed.sum(each => if each.part == part { each.quantity } else { 0 })
+}
+
+spec fn left_with(listed: [Leftover], holder: Code, part: Code) -> Int {
+  listed.sum(each => if each.part == part and each.holder == holder { each.quantity } else { 0 })
+}
+
 // A holder's stock and its shipments are added together.
+spec fn held_by(lots: [Lot], holder: Code, part: Code) -> Int {
+  lots.sum(lot => if lot.part == part and lot.holder == holder { lot.quantity } else { 0 })
+}
+
+spec fn is_valued_right(each: Leftover, rollout: Rollout) -> Bool {
+  each.quantity > 0
+    and rollout.parts.get(each.part) is some(part)
+    and each.value.units == part.stranded_value.units * each.quantity
+}
+
+spec fn lists_what_is_left(listed: [Leftover], rollout: Rollout, left: [Lot]) -> Bool {
+  (every part: Code { left_over(listed, part) == books.held(left, part) })
+    and (every part: Code {
+      every holder: Code {
+        left_with(listed, holder, part) == held_by(left, holder, part)
+      }
+    })
+    and (every each in listed { is_valued_right(each, rollout) })
+    and listed.sum(each => each.value.units) == books.value_of(rollout, left)
+}
+
 fn leftovers(rollout: Rollout, left: [Lot]) -> List<Leftover> {
-  var quantities = Map<(Code, Code), Int>()
-  for lot in left {
-    if lot.quantity > 0 {
-      quantities.get_or_insert((copy lot.part, copy lot.holder), 0) += lot.quantity
+  claim lists_what_is_left(result, rollout, left)
+
+  var listed = Map<(Code, Code), Leftover>()
+  for at, lot in left {
+    invariant every key, each in listed { key.0 == each.part and key.1 == each.holder }
+    invariant every _, each in listed { is_valued_right(each, rollout) }
+    invariant every part: Code {
+      left_over(listed.values(), part) == books.held(left[..at], part)
     }
+
+    invariant every part: Code {
+      every holder: Code {
+        left_with(listed.values(), holder, part) == held_by(left[..at], holder, part)
+      }
+    }
+
+    invariant listed.values().sum(each => each.value.units) == books.value_of(rollout, left[..at])
+
+    if lot.quantity == 0 { continue }
+
+    key = (copy lot.part, copy lot.holder)
+    quantity = (listed.get(key)?.quantity else 0) + lot.quantity
+    value = rollout.parts[lot.part].stranded_value * quantity
+    listed[key] = Leftover { part: lot.part, quantity, holder: lot.holder, value }
   }
 
-  quantities
-    .map(((part, holder), quantity) => {
-      Leftover { part, quantity, holder, value: rollout.parts[part].stranded_value * quantity }
-    })
-    .sorted_by(each => (each.part[..], each.holder[..]))
+  listed.values().sorted_by(each => (each.part[..], each.holder[..]))
 }
 
 // ## Each site's set
@@ -200,14 +258,33 @@ pub data Sourced {
 
 pub type SourceName = stock | final_purchase | new_supply
 
+spec fn names_its_source(shown: Sourced, rollout: Rollout, source: Source) -> Bool {
+  match source {
+    :lot(position) => shown.source is :stock
+      and rollout.lots.get(position) is some(lot)
+      and shown.holder == some(lot.holder)
+    :purchase => shown.source is :final_purchase and shown.holder is none
+    :new_supply => shown.source is :new_supply and shown.holder is none
+  }
+}
+
 pub fn site_set(rollout: Rollout, assignment: Assignment) -> SiteSet {
   claim result.site == assignment.site.code and result.model == assignment.model
+  claim result.region == assignment.site.region
+  claim result.date
+    == if assignment.site.planned_on < rollout.today {
+      rollout.today
+    } else {
+      assignment.site.planned_on
+    }
+
   claim result.pieces.size == assignment.draws.size
   claim every i, draw in assignment.draws {
     shown = result.pieces[i]
     shown.part == draw.pieces.part
       and shown.quantity == draw.pieces.quantity
       and shown.in_place_of == draw.pieces.in_place_of
+      and names_its_source(shown, rollout, draw.source)
   }
 
   SiteSet {
