@@ -68,18 +68,29 @@ pub spec fn has_everything_in_time(rollout: Rollout, proposal: Proposal) -> Bool
   }
 }
 
-spec fn is_there_in_time(rollout: Rollout, site: Site, draw: Draw) -> Bool {
-  part = rollout.parts.get(draw.pieces.part) else return false
-  region = rollout.regions.get(site.region) else return false
-  today = rollout.today.day_number()
-  needed =
-    (if site.planned_on < rollout.today { rollout.today } else { site.planned_on }).day_number()
+pub spec fn is_there_in_time(rollout: Rollout, site: Site, draw: Draw) -> Bool {
+  day = if site.planned_on < rollout.today { rollout.today } else { site.planned_on }
+  can_be_there(rollout, site.region, draw.pieces.part, draw.source, day)
+}
 
-  match draw.source {
+// Whether a part can get from a source to a region by a day.
+pub spec fn can_be_there(
+  rollout: Rollout,
+  to: Code,
+  code: Code,
+  source: Source,
+  day: Date,
+) -> Bool {
+  part = rollout.parts.get(code) else return false
+  region = rollout.regions.get(to) else return false
+  today = rollout.today.day_number()
+  needed = day.day_number()
+
+  match source {
     :lot(position) => {
       lot = rollout.lots.get(position) else return false
-      journey = if lot.region == site.region { 0 } else { region.transfer_days }
-      lot.part == draw.pieces.part
+      journey = if lot.region == to { 0 } else { region.transfer_days }
+      lot.part == code
         and today + journey <= needed
         and (if lot.due_on is some(due) { due.day_number() + journey <= needed } else { true })
     }

@@ -5,6 +5,7 @@ import /src/catalog { Model, PerSite }
 import /src/units { Code, Money }
 import ./advice { Advice }
 import ./books { Balance, Costs }
+import ./needs { Need }
 import ./proposal { Assignment, Draw, Source }
 import ./rollout { Lot, Rollout }
 import ./search { Thoroughness }
@@ -72,12 +73,12 @@ pub fn plan(rollout: Rollout, advised: Advice) -> Plan {
   claim result.costs.leftovers.units == result.leftovers.sum(each => each.value.units)
 
   accounts = advised.chosen.accounts
-  needs = gather_needs(rollout, advised.chosen.proposed.assignments)
+  gathered = needs.gather(rollout, advised.chosen.proposed)
   final_purchase: FinalPurchase? = if advised.chosen.proposed.buys_anything() {
     FinalPurchase {
       cost: accounts.costs.purchase,
       saves: advised.purchase_saves(),
-      orders: needs.filter(need => need.source is :purchase).map(need => order(rollout, need)),
+      orders: gathered.filter(need => need.source is :purchase).map(need => order(rollout, need)),
     }
   } else {
     none
@@ -88,9 +89,9 @@ pub fn plan(rollout: Rollout, advised: Advice) -> Plan {
     search: advised.thoroughness,
     costs: accounts.costs,
     changeovers: changeovers(advised),
-    transfers: needs.filter_map(need => transfer(rollout, need)),
+    transfers: gathered.filter_map(need => transfer(rollout, need)),
     final_purchase,
-    new_parts: needs.filter(need => need.source is :new_supply).map(need => {
+    new_parts: gathered.filter(need => need.source is :new_supply).map(need => {
       NewParts {
         part: need.part,
         quantity: need.quantity,
@@ -117,31 +118,6 @@ fn changeovers(advised: Advice) -> List<Changeover> {
       NearbyDate { new_from: other.changeover, total_cost: other.total }
     }),
   })
-}
-
-// All the pieces of one part that a region gets from one source.
-type Need { region: Code, part: Code, source: Source, quantity: Int, first_day: Date }
-
-fn gather_needs(rollout: Rollout, assignments: [Assignment]) -> List<Need> {
-  var needs = Map<(Code, Code, Source), Need>()
-  for assignment in assignments {
-    (region, day) = (copy assignment.site.region, rollout.work_day(assignment.site))
-    for draw in assignment.draws {
-      part = draw.pieces.part
-      edit need = needs.get_or_insert_by((copy region, copy part, draw.source), () => Need {
-        region,
-        part,
-        source: draw.source,
-        quantity: 0,
-        first_day: day,
-      })
-
-      need.quantity += draw.pieces.quantity
-      if day < need.first_day { need.first_day = day }
-    }
-  }
-
-  needs.values().sorted_by(need => (need.region[..], need.part[..], need.first_day))
 }
 
 fn transfer(rollout: Rollout, need: Need) -> Transfer? {

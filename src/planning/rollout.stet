@@ -28,6 +28,8 @@ pub data Rollout {
 
 // A site that's overdue may be built at any moment.
 pub fn Rollout.work_day(self, site: Site) -> Date {
+  claim result.day_number() == max(site.planned_on.day_number(), @today.day_number())
+
   if site.planned_on < @today { @today } else { site.planned_on }
 }
 
