@@ -14,7 +14,7 @@ spec fn used(draws: [Draw], part: Code) -> Int {
   draws.sum(draw => if draw.pieces.part == part { draw.pieces.quantity } else { 0 })
 }
 
-spec fn purchased(draws: [Draw], part: Code) -> Int {
+pub spec fn purchased(draws: [Draw], part: Code) -> Int {
   draws.sum(draw => if draw.pieces.part == part and draw.source is :purchase {
     draw.pieces.quantity
   } else {
@@ -118,7 +118,7 @@ fn stranded_value(rollout: Rollout, lot: Lot) -> Money {
 }
 
 // The amounts in claims are in cents.
-spec fn price_of_purchases(rollout: Rollout, draws: [Draw]) -> Int {
+pub spec fn price_of_purchases(rollout: Rollout, draws: [Draw]) -> Int {
   draws.sum(
     draw => if draw.source is :purchase and rollout.parts.get(draw.pieces.part) is some(part) {
       part.price.units * draw.pieces.quantity
@@ -129,7 +129,7 @@ spec fn price_of_purchases(rollout: Rollout, draws: [Draw]) -> Int {
 }
 
 // Each piece of stock that's used outside its own region pays for one transfer.
-spec fn price_of_transfers(rollout: Rollout, region: Code, draws: [Draw]) -> Int {
+pub spec fn price_of_transfers(rollout: Rollout, region: Code, draws: [Draw]) -> Int {
   draws.sum(
     draw => if draw.source is :lot(position)
         and rollout.lots.get(position) is some(lot)
@@ -236,9 +236,9 @@ spec fn add_up(books: Books, rollout: Rollout, draws: [Draw]) -> Bool {
 }
 
 pub spec fn are_right(books: Books, rollout: Rollout, proposed: Proposal) -> Bool {
-  add_up(books, rollout, proposed.draws())
-    and is_what_remains(books.left, rollout.lots, proposed.draws())
-    and (every i, lot in rollout.lots { taken_from_lot(proposed.draws(), i) <= lot.quantity })
+  add_up(books, rollout, proposed.every_draw())
+    and is_what_remains(books.left, rollout.lots, proposed.every_draw())
+    and (every i, lot in rollout.lots { taken_from_lot(proposed.every_draw(), i) <= lot.quantity })
     and are_true(books.costs, rollout, proposed, books.left)
     and (proposed.buys_anything() or books.costs.purchase.units == 0)
 }

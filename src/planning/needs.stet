@@ -1,6 +1,7 @@
 // Adds up the sites' draws by region, since that's how pieces are ordered and sent.
 import time { Date }
 import /src/units { Code }
+import ./books
 import ./proposal { Assignment, Draw, Proposal, Source }
 import ./rollout { Rollout, Site }
 
@@ -30,18 +31,20 @@ pub type Channel = purchase | new_supply | sent_by(Code)
 // The pieces of a part that come by one channel, either to one region or to all of them.
 pub data Selection { part: Code, channel: Channel, region: Code? }
 
-pub spec fn Need.share(self, rollout: Rollout, selected: Selection) -> Int {
-  is_by_channel = match selected.channel {
-    :purchase => @source is :purchase
-    :new_supply => @source is :new_supply
-    :sent_by(holder) => @source is :lot(position)
-      and rollout.lots.get(position) is some(lot)
-      and lot.holder == holder
+pub spec fn Selection.has(self, part: Code, channel: Channel, region: Code) -> Bool {
+  @part == part and @channel == channel and (@region is none or @region == some(region))
+}
+
+spec fn Need.share(self, rollout: Rollout, selected: Selection) -> Int {
+  is_selected = match @source {
+    :purchase => selected.has(@part, :purchase, @region)
+    :new_supply => selected.has(@part, :new_supply, @region)
+    :lot(position) => rollout.lots.get(position) is some(lot)
       and lot.region != @region
+      and selected.has(@part, :sent_by(lot.holder), @region)
   }
 
-  is_to_region = selected.region is none or selected.region == some(@region)
-  if @part == selected.part and is_by_channel and is_to_region { @quantity } else { 0 }
+  if is_selected { @quantity } else { 0 }
 }
 
 pub spec fn needed(rollout: Rollout, needs: [Need], selected: Selection) -> Int {
@@ -101,6 +104,19 @@ pub spec fn stand_for(totals: [Need], items: [Need], rollout: Rollout) -> Bool {
     })
     and purchase_cost(rollout, totals) == purchase_cost(rollout, items)
     and transfer_cost(rollout, totals) == transfer_cost(rollout, items)
+}
+
+// The books count the same draws in their own way.
+pub proof fn agree_with_the_books(rollout: Rollout, sites: [Assignment]) {
+  spec items = itemized(rollout, sites)
+  claim purchase_cost(rollout, items)
+    == sites.sum(each => books.price_of_purchases(rollout, each.draws))
+  claim transfer_cost(rollout, items)
+    == sites.sum(each => books.price_of_transfers(rollout, each.site.region, each.draws))
+  claim every part: Code {
+    needed(rollout, items, Selection { part, channel: :purchase, region: none })
+      == books.purchased(sites.flat_map(each => each.draws), part)
+  }
 }
 
 // ## Gathering them

@@ -19,8 +19,10 @@ pub data Proposal {
   assignments: List<Assignment>,
 }
 
+pub spec fn Proposal.every_draw(self) -> [Draw] { @assignments.flat_map(each => each.draws) }
+
 pub fn Proposal.draws(self) -> List<Draw> {
-  claim result == @assignments.flat_map(assignment => assignment.draws)
+  claim result == @every_draw()
 
   @assignments.flat_map(assignment => copy assignment.draws)
 }

@@ -3,9 +3,10 @@ import json { Json }
 import time { Date }
 import /src/catalog { Model, PerSite }
 import /src/units { Code, Money }
-import ./advice { Advice }
+import ./advice { Advice, Audited }
 import ./books { Balance, Costs }
-import ./needs { Need }
+import ./deliveries { Deliveries, NewParts, Order, Transfer }
+import ./needs { Selection }
 import ./proposal { Assignment, Draw, Source }
 import ./rollout { Lot, Rollout }
 import ./search { Thoroughness }
@@ -38,18 +39,7 @@ pub Changeover is Json { writes_null = true }
 pub data NearbyDate { new_from: Date?, total_cost: Money }
 pub NearbyDate is Json { writes_null = true }
 
-pub data Transfer {
-  part: Code,
-  quantity: Int,
-  holder: Code,
-  to_region: Code,
-  send_by: Date,
-  cost: Money,
-}
-
 pub data FinalPurchase { cost: Money, saves: Money, orders: List<Order> }
-pub data Order { part: Code, quantity: Int, region: Code, order_by: Date, cost: Money }
-pub data NewParts { part: Code, quantity: Int, region: Code, needed_from: Date }
 pub data Leftover { part: Code, quantity: Int, holder: Code, value: Money }
 
 pub fn plan(rollout: Rollout, advised: Advice) -> Plan {
@@ -63,9 +53,8 @@ pub fn plan(rollout: Rollout, advised: Advice) -> Plan {
       and purchase.saves.units == advice.saving(advised)
   }
 
+  claim carry_out(result.deliveries(), advised.chosen, rollout)
   claim lists_what_is_left(result.leftovers, rollout, advised.chosen.accounts.left)
-
-  // Whoever adds up the plan's lists gets its balances and its costs.
   claim every balance in result.balances {
     balance.leftover == left_over(result.leftovers, balance.part)
   }
@@ -73,12 +62,12 @@ pub fn plan(rollout: Rollout, advised: Advice) -> Plan {
   claim result.costs.leftovers.units == result.leftovers.sum(each => each.value.units)
 
   accounts = advised.chosen.accounts
-  gathered = needs.gather(rollout, advised.chosen.proposed)
+  arranged = deliveries_for(rollout, advised.chosen)
   final_purchase: FinalPurchase? = if advised.chosen.proposed.buys_anything() {
     FinalPurchase {
       cost: accounts.costs.purchase,
       saves: advised.purchase_saves(),
-      orders: gathered.filter(need => need.source is :purchase).map(need => order(rollout, need)),
+      orders: arranged.orders,
     }
   } else {
     none
@@ -89,20 +78,62 @@ pub fn plan(rollout: Rollout, advised: Advice) -> Plan {
     search: advised.thoroughness,
     costs: accounts.costs,
     changeovers: changeovers(advised),
-    transfers: gathered.filter_map(need => transfer(rollout, need)),
+    transfers: arranged.transfers,
     final_purchase,
-    new_parts: gathered.filter(need => need.source is :new_supply).map(need => {
-      NewParts {
-        part: need.part,
-        quantity: need.quantity,
-        region: need.region,
-        needed_from: need.first_day,
-      }
-    }),
+    new_parts: arranged.new_parts,
     balances: accounts.balances,
     leftovers: leftovers(rollout, accounts.left),
   }
 }
+
+// ## Deliveries
+
+spec fn Plan.deliveries(self) -> Deliveries {
+  orders = if @final_purchase is some(purchase) { purchase.orders } else { [] }
+  Deliveries { transfers: @transfers, orders, new_parts: @new_parts }
+}
+
+spec fn ordered(orders: [Order], part: Code) -> Int {
+  orders.sum(each => if each.part == part { each.quantity } else { 0 })
+}
+
+// They bring what each site draws, and add up to the plan's costs and balances.
+spec fn carry_out(arranged: Deliveries, chosen: Audited, rollout: Rollout) -> Bool {
+  costs = chosen.accounts.costs
+  arranged.meet(needs.itemized(rollout, chosen.proposed.assignments), rollout)
+    and arranged.transfers.sum(each => each.cost.units) == costs.transfers.units
+    and arranged.orders.sum(each => each.cost.units) == costs.purchase.units
+    and every balance in chosen.accounts.balances {
+      ordered(arranged.orders, balance.part) == balance.purchased
+    }
+}
+
+fn deliveries_for(rollout: Rollout, chosen: Audited) -> Deliveries {
+  proved require advice.keeps_the_rules(chosen, rollout)
+  claim carry_out(result, chosen, rollout)
+  claim chosen.proposed.buys_anything() or result.orders.is_empty()
+
+  arranged = deliveries.arrange(rollout, needs.gather(rollout, chosen.proposed))
+  proof needs.agree_with_the_books(rollout, chosen.proposed.assignments)
+  prove every part: Code {
+    ordered(arranged.orders, part)
+      == arranged.bring(Selection { part, channel: :purchase, region: none })
+  }
+
+  prove every part: Code {
+    ordered(arranged.orders, part) == books.purchased(chosen.proposed.every_draw(), part)
+  }
+
+  prove every part: Code {
+    chosen.proposed.buys_anything() or books.purchased(chosen.proposed.every_draw(), part) == 0
+  }
+
+  prove if arranged.orders.first() is some(first) { ordered(arranged.orders, first.part) > 0 }
+
+  arranged
+}
+
+// ## Changeovers
 
 fn changeovers(advised: Advice) -> List<Changeover> {
   proposed = advised.chosen.proposed
@@ -118,38 +149,6 @@ fn changeovers(advised: Advice) -> List<Changeover> {
       NearbyDate { new_from: other.changeover, total_cost: other.total }
     }),
   })
-}
-
-fn transfer(rollout: Rollout, need: Need) -> Transfer? {
-  :lot(position) = need.source else return none
-  lot = rollout.lots[position]
-  if lot.region == need.region { return none }
-
-  Transfer {
-    part: need.part,
-    quantity: need.quantity,
-    holder: lot.holder,
-    to_region: need.region,
-    send_by: days_before(need.first_day, rollout.regions[need.region].transfer_days),
-    cost: rollout.parts[need.part].transfer_cost * need.quantity,
-  }
-}
-
-fn order(rollout: Rollout, need: Need) -> Order {
-  part = rollout.parts[need.part]
-  last_day = part.last_order_day else panic("only a part that has a last order day is bought")
-  in_time = days_before(need.first_day, part.lead_days)
-  Order {
-    part: need.part,
-    quantity: need.quantity,
-    region: need.region,
-    order_by: if in_time < last_day { in_time } else { last_day },
-    cost: part.price * need.quantity,
-  }
-}
-
-fn days_before(date: Date, days: Int) -> Date {
-  date.plus_days(-days) else panic("nothing has to be done before today")
 }
 
 // ## Leftovers
