@@ -7,7 +7,7 @@ import ./advice { Advice, Audited }
 import ./books { Balance, Costs }
 import ./deliveries { Deliveries, NewParts, Order, Transfer }
 import ./needs { Selection }
-import ./proposal { Assignment, Draw, Source }
+import ./proposal { Assignment, Draw, Proposal, Source }
 import ./rollout { Lot, Rollout }
 import ./search { Thoroughness }
 
@@ -53,6 +53,7 @@ pub fn plan(rollout: Rollout, advised: Advice) -> Plan {
       and purchase.saves.units == advice.saving(advised)
   }
 
+  claim lists_the_dates(result.changeovers, advised.chosen.proposed)
   claim carry_out(result.deliveries(), advised.chosen, rollout)
   claim lists_what_is_left(result.leftovers, rollout, advised.chosen.accounts.left)
   claim every balance in result.balances {
@@ -60,6 +61,17 @@ pub fn plan(rollout: Rollout, advised: Advice) -> Plan {
   }
 
   claim result.costs.leftovers.units == result.leftovers.sum(each => each.value.units)
+
+  // A crew that goes by its region's date never turns up with the wrong model.
+  claim every listed in result.changeovers {
+    every each in advised.chosen.proposed.assignments {
+      if each.site.region == listed.region {
+        (each.model is :new)
+          == (listed.new_from is some(first)
+            and (first <= each.site.planned_on or first <= result.as_of))
+      }
+    }
+  }
 
   accounts = advised.chosen.accounts
   arranged = deliveries_for(rollout, advised.chosen)
@@ -135,20 +147,48 @@ fn deliveries_for(rollout: Rollout, chosen: Audited) -> Deliveries {
 
 // ## Changeovers
 
+spec fn count_sites(proposed: Proposal, region: Code, model: Model) -> Int {
+  proposed.assignments.count(each => each.site.region == region and each.model == model)
+}
+
+spec fn Changeover.is_that_of(self, proposed: Proposal) -> Bool {
+  @new_from == proposed.changeovers.get(@region)
+    and @old_sites == count_sites(proposed, @region, :old)
+    and @new_sites == count_sites(proposed, @region, :new)
+}
+
+// Each region that has a waiting site is listed.
+spec fn lists_the_dates(listed: [Changeover], proposed: Proposal) -> Bool {
+  (every each in listed { each.is_that_of(proposed) })
+    and every assignment in proposed.assignments {
+      any each in listed { each.region == assignment.site.region }
+    }
+}
+
 fn changeovers(advised: Advice) -> List<Changeover> {
+  claim lists_the_dates(result, advised.chosen.proposed)
+
+  regions = Set.of(advised.chosen.proposed.assignments.map(each => copy each.site.region))
+  regions.keys().sorted().map(region => changeover(advised, region))
+}
+
+fn changeover(advised: Advice, region: Code) -> Changeover {
+  claim result.region == region and result.is_that_of(advised.chosen.proposed)
+
   proposed = advised.chosen.proposed
-  by_region = proposed.assignments
-    .map(each => (copy each.site.region, each.model))
-    .group_by(((region, _)) => copy region)
-  by_region.keys().sorted().map(region => Changeover {
+  Changeover {
     region,
     new_from: proposed.changeovers.get(region),
-    old_sites: by_region[region].count(((_, model)) => model is :old),
-    new_sites: by_region[region].count(((_, model)) => model is :new),
+    old_sites: proposed.assignments.count(
+      each => each.model is :old and each.site.region == region
+    ),
+    new_sites: proposed.assignments.count(
+      each => each.model is :new and each.site.region == region
+    ),
     nearby_dates: advised.alternatives.filter(other => other.region == region).map(other => {
       NearbyDate { new_from: other.changeover, total_cost: other.total }
     }),
-  })
+  }
 }
 
 // ## Leftovers
