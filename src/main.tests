@@ -2,11 +2,13 @@
 // clock starts on 2027-03-01.
 import json
 import keys { FakeKeys }
+import random
 import tasks
 import server/access_test { Customer }
 import server/db { Schema }
 import server/scenarios { Reply, TestClient, anonymous, as_user, day, kill, start, wait }
 import server/test_db
+import ./ledger { Action, Ledger }
 
 with scenarios
 
@@ -435,6 +437,110 @@ test "when two contractors record one site at once, only one's stock is used" {
     statuses = tasks.map_index(2, i => install(crews[i], "S1").status())
     expect statuses.sorted() == [201, 409]
     expect test_db.rows("select sum(quantity) from stock") == [["7"]]
+  })
+}
+
+// ## Pieces are neither made nor lost
+
+// Sets up what ledger.tests takes for granted, with four of each part for each holder. Returns each
+// account's client.
+fn stocked_holders() -> Map<Text, TestClient> {
+  (depot, crew) = depot_and_crew()
+  rival = add_holder("rival", "south")
+  enter("/substitutions/B2/for/B1", "")
+  expect schedule([
+    ("N1", "north", "2027-04-01"),
+    ("S1", "south", "2027-04-01"),
+    ("S2", "south", "2027-04-02"),
+  ]).status() == 204
+  for holder in [depot, crew, rival] {
+    for part in ["R1", "R2", "B1", "B2"] { count(holder, part, 4) }
+  }
+
+  Map.of_pairs([("admin", planner()), ("depot", depot), ("crew", crew), ("rival", rival)])
+}
+
+test "the server agrees with a plain ledger, and only a count or an order changes a total" (
+  seed: u64,
+) {
+  set_time_limit(120s)
+  with_server(() => {
+    clients = stocked_holders()
+    var rng = random.new(seed), before = Ledger.seen_by(planner())
+    for _ in 0..40 {
+      action = before.any_action(edit rng)
+      reply = action.send(clients[action.caller()])
+      after = Ledger.seen_by(planner())
+      expect before.explains([(action, reply)], after)
+
+      may_change_totals = match action {
+        :count(_) => true
+        :ship(sent) => sent.sender is none
+        :cancel(_, id) => before.shipments.get(id) is some(sent) and sent.sender is none
+        :receive(_, _) | :install(_) | :undo(_, _) => false
+      }
+
+      expect may_change_totals or after.totals() == before.totals()
+      before = after
+    }
+  })
+}
+
+test "actions that race have the outcome of taking them one at a time" (seed: u64) {
+  set_time_limit(120s)
+  with_server(() => {
+    clients = stocked_holders()
+    var rng = random.new(seed), before = Ledger.seen_by(planner())
+    for _ in 0..8 {
+      // Each is sent twice, so that every one has a rival for the same rows.
+      actions = List.filled_by(2, _ => before.any_action(edit rng))
+      calls = tasks.map_index(4, i => {
+        action = actions[i % 2]
+        (copy action, action.send(clients[action.caller()]))
+      })
+
+      after = Ledger.seen_by(planner())
+      expect before.explains(calls, after)
+      before = after
+    }
+  })
+}
+
+test "whatever fails, an action is done whole or not at all, and a retry does it once" {
+  set_time_limit(120s)
+  with_server(() => {
+    clients = stocked_holders()
+    id = clients["depot"].post("/transfers", shipment("crew", "R1", 2)).int_at("id")
+    expect install(clients["crew"], "S1").status() == 201
+
+    before = Ledger.seen_by(planner())
+    action: Action = each(
+      :ship(before.shipments[id]),
+      :receive("crew", id),
+      :cancel("depot", id),
+      :install(ledger.Installation { ..before.installations["S1"], site: "S2" }),
+      :undo("crew", "S1"),
+    )
+
+    retrying = clients[action.caller()].with_header("idempotency-key", "k")
+    _ = simulate(() => action.send(retrying))
+    wait(1m)  // A request that was cut off could otherwise commit between the ledger's three reads.
+    meanwhile = Ledger.seen_by(planner())
+
+    reply = action.send(retrying)
+    after = Ledger.seen_by(planner())
+    expect reply.status() < 300 and before.explains([(action, reply)], after)
+    expect meanwhile == before or meanwhile == after
+  })
+}
+
+test "an undo gives back what was installed, even if the site's set has since changed" {
+  with_server(() => {
+    crew = crew_with_sites()
+    expect install(crew, "S1").status() == 201
+    enter("/site-types/rooftop", rooftop.replace(`"B1","quantity":2`, `"B2","quantity":3`))
+    expect crew.delete("/sites/S1/installation").status() == 204
+    expect stock_seen_by(crew) == "crew:B1=3 crew:R1=2"
   })
 }
 
