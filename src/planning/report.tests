@@ -97,3 +97,60 @@ test "following a plan equips every site, and leaves just the leftovers that it 
   expect made.costs.transfers == made.transfers.sum(each => each.cost)
   expect made.costs.purchase == orders.sum(each => each.cost)
 }
+
+test "no holder is asked for pieces before it has them, or is left with others" (seed: u64) {
+  world =
+    samples.scattered(seed, samples.generated(seed, region_count: 3, site_count: 12, day_count: 6))
+  advised = advice.advise(world)
+  made = plan(world, advised)
+
+  // Each is a day, a holder, a part and a change in what the holder has.
+  var events = List<(Date, Text, Text, Int)>()
+  for lot in world.lots {
+    events.push((lot.due_on else world.today, lot.holder, lot.part, lot.quantity))
+  }
+
+  for each in made.transfers {
+    events.push((each.send_by, each.holder, each.part, -each.quantity))
+  }
+
+  for assignment in advised.chosen.proposed.assignments {
+    set = site_set(world, assignment)
+    for pieces in set.pieces {
+      if pieces.holder is some(holder) and holder.starts_with("{set.region}-") {
+        events.push((set.date, holder, pieces.part, -pieces.quantity))
+      }
+    }
+  }
+
+  expect remaining_after(events)
+    == Map.of(made.leftovers, each => (("{each.holder}", "{each.part}"), each.quantity))
+}
+
+// A day's arrivals come before its departures.
+fn remaining_after(events: [(Date, Text, Text, Int)]) -> Map<(Text, Text), Int> {
+  var held = Map<(Text, Text), Int>()
+  for (_, holder, part, change) in events.sorted_by(event => (event.0, -event.3)) {
+    edit quantity = held.get_or_insert((copy holder, copy part), 0)
+    quantity += change
+    expect quantity >= 0
+  }
+
+  held.retain((_, quantity) => quantity > 0)
+  held
+}
+
+test "each region's nearby dates are shown with its changeover" {
+  var world = samples.empty()
+  add_sites(edit world, "north", [10])
+  add_sites(edit world, "south", [11, 12])
+  add_stock(edit world, "north", "R1", 3)
+  add_stock(edit world, "north", "B1", 6)
+
+  nearby = plan(world, advice.advise(world)).changeovers.map(each => copy each.nearby_dates)
+  expect nearby[0] == [NearbyDate { new_from: day(10), total_cost: 1050 }]
+  expect nearby[1] == [
+    NearbyDate { new_from: day(11), total_cost: 1960 },
+    NearbyDate { new_from: day(12), total_cost: 1015 },
+  ]
+}

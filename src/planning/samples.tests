@@ -125,3 +125,23 @@ pub fn generated(seed: u64, region_count: Int, site_count: Int, day_count: Int) 
 
   world
 }
+
+// Spreads each lot over its region's depot, its crew and shipments to them. The shares are small,
+// so some shipments are exactly alike.
+pub fn scattered(seed: u64, take world: Rollout) -> Rollout {
+  var rng = random.new(seed), lots = List<Lot>()
+  for lot in world.lots {
+    var left: Int = lot.quantity
+    while left > 0 {
+      quantity = min(left, rng.between(1, 2))
+      left -= quantity
+
+      holder: Code = if rng.chance(0.5) { lot.holder } else { "{lot.region}-crew" }
+      is_counted = lots.any(other => other.holder == holder and other.part == lot.part)
+      due_on: Date? = if is_counted { day(3 * rng.below(3) - 1) } else { lot.due_on }
+      lots.push(Lot { ..lot, holder, quantity, due_on })
+    }
+  }
+
+  Rollout { ..world, lots }
+}
