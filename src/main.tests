@@ -8,7 +8,11 @@ import server/access_test { Customer }
 import server/db { Schema }
 import server/scenarios { Reply, TestClient, anonymous, as_user, day, kill, start, wait }
 import server/test_db
+import ./entering
 import ./ledger { Action, Ledger }
+import ./planning/advice
+import ./planning/report
+import ./planning/samples
 
 with scenarios
 
@@ -683,6 +687,44 @@ test "a plan that's made while stock moves counts every piece once" {
 
       i
     })
+  })
+}
+
+test "a rollout that's been through the database gets the plan that it would have got" (seed: u64) {
+  set_time_limit(120s)
+  generated = samples.generated(seed, region_count: 3, site_count: 10, day_count: 6)
+  world = entering.in_order(samples.scattered(seed, generated))
+  advised = advice.advise(world)
+  sets = advised.chosen.proposed.assignments.map(each => report.site_set(world, each))
+
+  with_server(() => {
+    entering.enter(planner(), world)
+    path = "/plans/{make_plan().int_at("id")}"
+    expect planner().get(path).json_at("plan") == json.encode(report.plan(world, advised))
+    expect planner().get("{path}/sites").json_at("items")
+      == json.encode(sets.sorted_by(set => set.site[..]))
+    expect planner().get("/plans").json_at("0.total_cost")
+      == "{advised.chosen.accounts.costs.total}"
+  })
+}
+
+test "the earliest and latest dates are saved, and can be planned" {
+  with_server(() => {
+    _ = stranded_radios()
+    expect schedule([("S1", "south", "0000-12-31")]).status() == 400  // Postgres has no year 0.
+
+    date = each("0001-01-01", "9999-12-31")
+    expect schedule([("S1", "south", date)]).status() == 204
+    expect planner().post("/orders", shipment("crew", "R1", 1, date)).status() == 201
+    enter(
+      "/parts/B1",
+      `{"kind":"bracket","model":"old","price":40,"last_order_day":"DATE"}`.replace("DATE", date),
+    )
+
+    expect planner().get("/sites").text_at("items.0.planned_on") == date
+    expect planner().get("/shipments").text_at("items.0.due_on") == date
+    expect planner().get("/parts").text_at("0.last_order_day") == date
+    expect make_plan().int_at("plan.balances.1.stock") == 4
   })
 }
 
