@@ -8,6 +8,7 @@ import server/access_test { Customer }
 import server/db { Schema }
 import server/scenarios { Reply, TestClient, anonymous, as_user, day, kill, start, wait }
 import server/test_db
+import server/two_worlds
 import ./entering
 import ./ledger { Action, Ledger }
 import ./planning/advice
@@ -746,13 +747,23 @@ fn set_up_holder(name: Str) -> Customer {
   enter_catalog()
   enter("/regions/{name}", `{"transfer_days":1}`)
   (holder, _) = (add_holder(name, name, "contractor"), add_holder("{name}-depot", name))
-  codes = ["a", "b", "c", "d", "e"].map(letter => "{name}-{letter}")
+  enter("/parts/C1", `{"kind":"cable","model":"old","price":8}`)
+  enter("/parts/X1", `{"kind":"other","model":"old","price":3}`)
+  colleague = json.object().put("name", "{name}-planner").put("role", "planner").finish()
+  expect planner().post("/accounts", colleague).status() == 201
+
+  codes = ["a", "b", "c", "d", "e", "f", "g"].map(letter => "{name}-{letter}")
   expect schedule(codes.map(code => (code[..], name, "2027-04-20"))).status() == 204
   expect planner().delete("/sites/{codes[4]}").status() == 204
   count(holder, "R1", 9)
   count(holder, "B1", 20)
   for code in codes[..3] { expect install(holder, code).status() == 201 }
   expect holder.delete("/sites/{codes[2]}/installation").status() == 204
+
+  count(holder, "R2", 9)
+  count(holder, "B2", 20)
+  new_set = `{"model":"new","pieces":[{"part":"R2","quantity":1},{"part":"B2","quantity":2}]}`
+  expect install(holder, codes[5], new_set).status() == 201
 
   orders = List.filled_by(2, _ => planner().post("/orders", shipment(name, "B1", 2)).int_at("id"))
   expect holder.post("/shipments/{orders[0]}/arrival", "").status() == 204
@@ -787,4 +798,24 @@ test "each route keeps holders apart" {
     :shared("GET /sites"),
     :shared_input("POST /transfers", "receiver"),
   ])
+}
+
+// The rival is in the crew's region, and a holder's limit is where a refusal could tell.
+test "nothing that another holder is sent depends on what the crew holds" {
+  set_time_limit(5m)
+  two_worlds.run(with_server, worlds => {
+    clients = stocked_holders()
+    (crew, rival) = (clients["crew"], clients["rival"])
+    _ = worlds.secretly_either(
+      owner: crew,
+      outsiders: [rival, clients["depot"], anonymous()],
+      () => crew.put("/stock/R1", `{"quantity":1000000}`),
+      () => crew.put("/stock/R1", `{"quantity":0}`),
+    )
+
+    id = rival.post("/transfers", shipment("crew", "R1", 1)).int_at("id")
+    expect rival.delete("/shipments/{id}").status() == 204
+    expect rival.post("/transfers", shipment("crew", "R1", 5)).status() == 409
+    expect install(rival, "S1").status() == 201
+  })
 }
