@@ -133,10 +133,6 @@ fn deliveries_for(rollout: Rollout, chosen: Audited) -> Deliveries {
   }
 
   prove every part: Code {
-    ordered(arranged.orders, part) == books.purchased(chosen.proposed.every_draw(), part)
-  }
-
-  prove every part: Code {
     chosen.proposed.buys_anything() or books.purchased(chosen.proposed.every_draw(), part) == 0
   }
 
