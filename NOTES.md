@@ -2,6 +2,7 @@
 
 ## Open questions
 SPEC.md is a short brief. These are the choices that its owner is most likely to want changed.
+- **Should a large rollout get a purchase whose saving can't be confirmed?** It does, if the purchase beats the best plan that was found without one. Past ten million combinations of dates, or if effort runs out, that may not be the best there is, so a purchase with a small margin could be needless. The other choice is to recommend none there, which would leave most large rollouts with a dearer plan than one that's known.
 - **Can the new model always be had in time?** A plan assumes so. It lists how many current parts each region needs and from when, but doesn't check their stock or lead times.
 - **What does a purchase save?** Only the value of old stock that's no longer stranded, net of transfers and stand-ins. The new equipment that a site doesn't need isn't counted, or a plan would buy whole old sets whenever they were cheaper than new ones.
 - **Are there pack sizes or minimum orders?** None are assumed, so a plan buys exactly the pieces that it uses.
