@@ -78,6 +78,14 @@ test "only planners hand out tokens, and a new token ends the last one" {
   })
 }
 
+test "the admin's token is a setting, so a planner isn't told that it has been replaced" {
+  with_server(() => {
+    refused = planner().post("/accounts/admin/token", "")
+    expect refused.status() == 409 and refused.text_at("code") == "token_is_a_setting"
+    expect planner().get("/parts").status() == 200
+  })
+}
+
 test "a holder needs a region that exists, and a name of its own" {
   with_server(() => {
     expect planner().post("/accounts", `{"name":"crew","role":"contractor"}`).status() == 400
