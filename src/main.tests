@@ -86,6 +86,37 @@ test "the admin's token is a setting, so a planner isn't told that it has been r
   })
 }
 
+type Account = admin | pat | depot
+type TokenChange = replace(Account) | change_setting
+
+test "an account's latest token works, and no earlier one does" (changes: [TokenChange; 5]) {
+  with_server(() => {
+    enter("/regions/north", `{"transfer_days":3}`)
+    _ = add_holder("depot", "north")
+    expect planner().post("/accounts", `{"name":"pat","role":"planner"}`).status() == 201
+
+    var latest = Map<Text, Text>(), issued: List<Text> = [admin_token]
+    latest["admin"] = admin_token
+    for change in changes {
+      match change {
+        :replace(account) => {
+          reply = with_token("admin", latest["admin"]).post("/accounts/{account.name}/token", "")
+          if reply.status() == 201 { latest[account.name] = reply.text_at("token") }
+        }
+        :change_setting => {
+          latest["admin"] = "{admin_token} {issued.size}"
+          Keys.put("ADMIN_TOKEN", latest["admin"])
+          start([])
+        }
+      }
+
+      for _, token in latest { issued.push_unique(token) }
+      expect issued.filter(token => with_token("anyone", token).get("/regions").status() == 200)
+        == issued.filter(token => latest.values().has(token))
+    }
+  })
+}
+
 test "a holder needs a region that exists, and a name of its own" {
   with_server(() => {
     expect planner().post("/accounts", `{"name":"crew","role":"contractor"}`).status() == 400
