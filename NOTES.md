@@ -30,6 +30,6 @@ SPEC.md is a short brief. These are the choices that its owner is most likely to
 - A set needs a radio of its own model and none of the other, and a new set can't list an old part.
 - A substitution is one piece for one, of the same kind, and applies in every set that lists the part. A radio can only stand in for one of its own model.
 - An installed site can't be changed or removed until its installation is undone. An installation takes new parts from stock too.
-- Regions, parts, types of site and accounts can't be removed. To lock someone out, replace their token.
+- Regions, parts, types of site and accounts can't be removed. To lock someone out, replace their token. For `admin`, that means changing `ADMIN_TOKEN` and restarting every copy of the server.
 - Money has two decimal places and one currency, and a price is at most 1,000,000. A holder has at most 1,000,000 of a part, and a set has at most 20 lines of up to 1,000 pieces.
 - There's room for 100 regions, 500 accounts, 100 parts, 100 types of site, 200 substitutions, 20,000 sites, 1,000 open shipments and 200 saved plans. One more gets 409 `over_quota`.

@@ -11,7 +11,7 @@ Postgres 14 or later has to be installed.
     export ADMIN_TOKEN=$(openssl rand -hex 16)
     kit/bin/with-database tmp/main &
 
-That serves http://127.0.0.1:8080 from a development database. For a real one, set `DATABASE_URL` and run the program by itself. `HOST` and `PORT` say where it listens, and `HOSTS` lists the names that it answers to. `ADMIN_TOKEN` signs in the first planner.
+That serves http://127.0.0.1:8080 from a development database. For a real one, set `DATABASE_URL` and run the program by itself. `HOST` and `PORT` say where it listens, and `HOSTS` lists the names that it answers to. `ADMIN_TOKEN` signs in the first planner, `admin`.
 
 Here three old radios have brackets for only two sites:
 
@@ -40,7 +40,7 @@ The plan changes over on 2040-04-04, and buys two brackets for 80.00, which save
 | Route | Who | What it takes or does |
 |-|-|-|
 | `POST /accounts` | planner | `name`, `role` (`planner`, `warehouse` or `contractor`), and a holder's `region` |
-| `POST /accounts/:name/token` | planner | Returns a new token, and ends the last |
+| `POST /accounts/:name/token` | planner | Returns a new token, and ends the last. It refuses `admin`, whose only token is `ADMIN_TOKEN` |
 | `PUT /regions/:code` | planner | `transfer_days` to reach it, and `has_switched` once it takes no more old sets |
 | `PUT /parts/:code` | planner | `kind` (`radio`, `bracket`, `cable` or `other`), `model` (`old` or `new`) and `price`. An old part may have a `stranded_value` (else its price), a `transfer_cost` and `lead_days` (else 0), and a `last_order_day` (else it can't be ordered) |
 | `PUT /site-types/:code` | planner | `old_set` and `new_set`, the compatible combination for each model |
@@ -92,6 +92,6 @@ A plan for 20 regions and 5,000 sites takes about 10 seconds. The largest that t
 - Reading a rollout from the database, and saving and showing its plan. Generated rollouts are entered through the routes, and have to get the plan that they get without a database.
 - That the routes save only sets and substitutions that pass their checks, and that a part's kind and model don't change afterward.
 - That pieces are neither made nor lost between stock, shipments and installations. Generated actions are compared with a plain ledger, one at a time and racing, and each kind of move is retried through crashes and lost replies. The database also refuses negative stock.
-- Who may see and change what, and that no reply to one holder depends on another's stock count.
+- Who may see and change what, that only an account's latest token works, and that no reply to one holder depends on another's stock count.
 
 test/large_rollout.py checks a plan for 20,000 sites through the built program, and slow/largest.sh does the same at the largest size.

@@ -28,7 +28,7 @@ pub Role is Row
 pub data Account is Json, Row { name: Code, role: Role, region: Code? }
 
 // The first migration adds this account, which is a planner's.
-const admin_name: Str = "admin"
+pub const admin_name: Str = "admin"
 
 // The admin's token is a setting. Every other is stored, as its hash.
 pub fn sign_in(request: http.SignInRequest, admin_token: keys.Key) -> auth.SignIn<Text> {

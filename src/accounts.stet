@@ -45,6 +45,13 @@ fn add_account(planner: Staff<Text>, edit tx: Tx, new: Account) -> http.Response
 
 // The account's last token stops working.
 fn replace_token(planner: Staff<Text>, edit tx: Tx, name: Code) -> http.Response {
+  if name == access.admin_name {
+    fail error.conflict(
+      "To replace the admin's token, change ADMIN_TOKEN and restart.",
+      code: "token_is_a_setting",
+    )
+  }
+
   token = auth.new_token()
   tx.must_change(
     "update {access.editable_accounts(planner)} set token_hash = {token.hash} where name = {name}"

@@ -128,5 +128,13 @@ pub Migrations is db.Schema {
           primary key (plan_id, site))
         """,
     ),
+    db.step(
+      "admin_has_no_stored_token",
+      """
+        update account set token_hash = null where name = 'admin';
+        alter table account add constraint admin_has_no_stored_token
+          check (name <> 'admin' or token_hash is null)
+        """,
+    ),
   ]
 }

@@ -3,6 +3,7 @@
 import json
 import keys { FakeKeys }
 import random
+import sql
 import tasks
 import server/access_test { Customer }
 import server/db { Schema }
@@ -83,6 +84,18 @@ test "the admin's token is a setting, so a planner isn't told that it has been r
     refused = planner().post("/accounts/admin/token", "")
     expect refused.status() == 409 and refused.text_at("code") == "token_is_a_setting"
     expect planner().get("/parts").status() == 200
+  })
+}
+
+test "an upgrade ends a second token that the admin was given, and no one else's" {
+  before = database.Migrations.steps[..12]
+  tokens: List<Sql> = [
+    "insert into account (name, role) values ('pat', 'planner')",
+    "update account set token_hash = sha256(convert_to(name || '-token', 'UTF8'))",
+  ]
+  test_db.run(main, before, inserts: tokens, () => {
+    expect with_token("admin", "admin-token").get("/parts").status() == 401
+    expect with_token("pat", "pat-token").get("/parts").status() == 200
   })
 }
 
