@@ -374,6 +374,21 @@ test "a shipment that its receiver has no room for stays on its way" {
   })
 }
 
+test "a warehouse that sends a thousand transfers doesn't stop anyone else's shipment" {
+  set_time_limit(120s)
+  with_server(() => {
+    (depot, crew) = depot_and_crew()
+    count(depot, "B1", 1000)
+    for _ in 0..1000 {
+      expect depot.post("/transfers", shipment("crew", "B1", 1)).status() == 201
+    }
+
+    count(crew, "R1", 1)
+    expect crew.post("/transfers", shipment("depot", "R1", 1)).status() == 201
+    expect planner().post("/orders", shipment("crew", "B1", 2)).status() == 201
+  })
+}
+
 test "transfers that are sent at once can't overdraw the stock" {
   with_server(() => {
     (depot, _) = depot_and_crew()
