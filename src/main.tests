@@ -15,6 +15,7 @@ import ./ledger { Action, Ledger }
 import ./planning/advice
 import ./planning/report
 import ./planning/samples
+import ./quotas
 
 with scenarios
 
@@ -386,6 +387,27 @@ test "a warehouse that sends a thousand transfers doesn't stop anyone else's shi
     count(crew, "R1", 1)
     expect crew.post("/transfers", shipment("depot", "R1", 1)).status() == 201
     expect planner().post("/orders", shipment("crew", "B1", 2)).status() == 201
+  })
+}
+
+// Sends single brackets until one is refused, and returns how many weren't.
+fn ship_until_refused(sender: Str, client: TestClient) -> Int {
+  path = if sender == "admin" { "/orders" } else { "/transfers" }
+  if sender != "admin" { count(client, "B1", 1_000_000) }
+
+  var sent = 0
+  while client.post(path, shipment("rival", "B1", 1)).status() == 201 { sent += 1 }
+  sent
+}
+
+test "senders who take all that they can leave room for the next, and stay within the quota" {
+  set_time_limit(5m)
+  with_server(() => {
+    clients = stocked_holders()
+    senders = each(["admin", "depot", "crew"], ["depot", "crew", "admin"])
+    sent = senders.map(sender => ship_until_refused(sender, clients[sender]))
+    expect sent[0] >= 1000 and sent.all(total => total >= 100)
+    expect sent.sum() <= quotas.shipments
   })
 }
 
