@@ -32,4 +32,5 @@ SPEC.md is a short brief. These are the choices that its owner is most likely to
 - An installed site can't be changed or removed until its installation is undone. An installation takes new parts from stock too.
 - Regions, parts, types of site and accounts can't be removed. To lock someone out, replace their token. For `admin`, that means changing `ADMIN_TOKEN` and restarting every copy of the server.
 - Money has two decimal places and one currency, and a price is at most 1,000,000. A holder has at most 1,000,000 of a part, and a set has at most 20 lines of up to 1,000 pieces.
-- There's room for 100 regions, 500 accounts, 100 parts, 100 types of site, 200 substitutions, 20,000 sites, 1,000 open shipments and 200 saved plans. One more gets 409 `over_quota`.
+- There's room for 100 regions, 500 accounts, 100 parts, 100 types of site, 200 substitutions, 20,000 sites, 2,000 open shipments and 200 saved plans. One more gets 409 `over_quota`.
+- A sender is refused once it has as many open shipments as there's room left for. So one alone can have 1,000, and then the next 500. All orders count as one sender's.

@@ -7,7 +7,7 @@ pub const parts = 100
 pub const site_types = 100
 pub const substitutions = 200
 pub const sites = 20_000
-pub const shipments = 1000  // This counts those that are still on their way.
+pub const shipments = 2000  // This counts those that are still on their way.
 pub const plans = 200
 
 // Fails the change that has just brought a table to `count` rows, if that's too many.

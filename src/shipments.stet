@@ -61,7 +61,12 @@ fn add(
 ) -> Added {
   parts.check_exists(edit tx, new.part)
   accounts.check_is_holder(edit tx, new.receiver)
-  quotas.enforce(access.count_shipments(edit tx) + 1, quotas.shipments)
+
+  // A sender's own count twice, so it always leaves the others about as much room as it takes.
+  own = row.required(
+    tx.one<Int>("select count(*) from {shipments} where sender is not distinct from {sender}")
+  )
+  quotas.enforce(access.count_shipments(edit tx) + own + 1, quotas.shipments)
 
   row.required(tx.execute_one<Added>("""
     insert into {shipments} (sender, receiver, part, quantity, due_on)

@@ -78,7 +78,7 @@ def enter_catalog():
 
 def enter_stock(old_parts):
     """There's enough for about half of the sites."""
-    stock = collections.Counter()
+    stock, senders = collections.Counter(), []
     for number in range(HOLDERS):
         name = f"H{number}"
         call("POST", "/accounts", {"name": name, "role": "warehouse", "region": f"R{number % REGIONS}"})
@@ -86,6 +86,7 @@ def enter_stock(old_parts):
         for part in rng.sample(old_parts, min(15, len(old_parts))):
             stock[name, part] = rng.randint(1, max(2, SITES * len(old_parts) // HOLDERS // 22))
             call("PUT", f"/stock/{part}", {"quantity": stock[name, part]}, token)
+            senders.append((name, token, part))
 
     for _ in range(REGIONS * 10):
         name, part = f"H{rng.randrange(HOLDERS)}", rng.choice(old_parts)
@@ -94,6 +95,14 @@ def enter_stock(old_parts):
 
     if REGIONS == 100:
         call("POST", "/orders", {"receiver": name, "part": part, "quantity": 5, "due_on": day(1)}, refusal=409)
+
+    # With 100 regions, these take nearly all the room that the orders have left.
+    for name, token, part in rng.sample(senders, min(990, REGIONS * 10)):
+        receiver = rng.choice([f"H{number}" for number in range(HOLDERS) if f"H{number}" != name])
+        transfer = {"receiver": receiver, "part": part, "quantity": 1, "due_on": day(rng.randrange(90))}
+        call("POST", "/transfers", transfer, token)
+        stock[name, part] -= 1
+        stock[receiver, part] += 1
 
     return stock
 

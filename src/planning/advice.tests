@@ -169,5 +169,5 @@ test "the most stock that the quotas allow, at the highest price, can be valued"
     add_stock(edit world, "south", "R1", 1_000_000)
   }
 
-  expect advise(world).chosen.accounts.costs.leftovers == 50_999_999_999_000_000
+  expect advise(world).chosen.accounts.costs.leftovers == 51_999_999_999_000_000
 }
