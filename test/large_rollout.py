@@ -153,18 +153,27 @@ def check(saved, sites, site_types, substitutions, stock):
     assert purchase is None or purchase["saves"] > purchase["cost"]
 
 
+def timed(work):
+    started = time.monotonic()
+    return work(), time.monotonic() - started
+
+
 def main():
     wait_for_server()
+    empty_plans = [call("POST", "/plans")["id"] for _ in range(200)]
     for number in range(REGIONS):
         call("PUT", f"/regions/R{number}", {"transfer_days": rng.randint(1, 10)})
     old_parts, site_types, substitutions = enter_catalog()
     stock = enter_stock(old_parts)
     sites = enter_sites(list(site_types))
 
-    started = time.monotonic()
-    saved = call("POST", "/plans")
+    _, refused_in = timed(lambda: call("POST", "/plans", refusal=409))
+    call("DELETE", f"/plans/{empty_plans[0]}")
+
+    saved, planned_in = timed(lambda: call("POST", "/plans"))
     plan = saved["plan"]
-    print(f"planned in {time.monotonic() - started:.1f} s, search {plan['search']}, total {plan['costs']['total']}")
+    print(f"planned in {planned_in:.1f} s, search {plan['search']}, total {plan['costs']['total']}")
+    assert refused_in < planned_in / 4, f"a plan that there's no room for took {refused_in:.1f} s to refuse"
     assert plan["search"] != "cut_short"
     check(saved, sites, site_types, substitutions, stock)
     call("DELETE", f"/plans/{saved['id']}")
