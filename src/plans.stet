@@ -40,6 +40,9 @@ data SavedSet is Row { site: Code, region: Code, content: AsText<RawJson> }
 type Made { plan: RawJson, total_cost: Money, sets: List<SavedSet> }
 
 fn make_plan(planner: Staff<Text>, request: http.Request) -> Created<SavedPlan> {
+  // Nobody waits for a search whose plan there was already no room to save.
+  claim before advice.advise(_, _) { quotas.enforce(_, quotas.plans) returned _ }
+
   rollout = db.snapshot(tx => read_rollout(edit tx, planner))
   made = request.compute(() => Frozen.of(make(rollout)))
   Created(db.transaction(tx => save(edit tx, planner, made)))
