@@ -829,6 +829,17 @@ test "an empty rollout has an empty plan, which can be deleted" {
   })
 }
 
+test "of the plans that are made at once, only one gets the last of the room" {
+  saved: Sql = """
+    insert into plan (made_by, total_cost, plan) select 'admin', 0, 'null' from generate_series(1, 199)
+    """
+  test_db.run(main, database.Migrations.steps, inserts: [saved], () => {
+    expect tasks.map_index(3, _ => planner().post("/plans", "").status()).sorted()
+      == [201, 409, 409]
+    expect planner().get("/plans").int_at("size") == 200
+  })
+}
+
 // ## Access
 
 // Both holders share one catalog, and each gets a region and sites of their own.

@@ -43,9 +43,18 @@ fn make_plan(planner: Staff<Text>, request: http.Request) -> Created<SavedPlan> 
   // Nobody waits for a search whose plan there was already no room to save.
   claim before advice.advise(_, _) { quotas.enforce(_, quotas.plans) returned _ }
 
-  rollout = db.snapshot(tx => read_rollout(edit tx, planner))
+  rollout = db.snapshot(tx => {
+    check_room(edit tx, planner)
+    read_rollout(edit tx, planner)
+  })
+
   made = request.compute(() => Frozen.of(make(rollout)))
   Created(db.transaction(tx => save(edit tx, planner, made)))
+}
+
+fn check_room(edit tx: Tx, planner: Staff<Text>) {
+  saved = row.required(tx.one<Int>("select count(*) from {access.plans(planner)}"))
+  quotas.enforce(saved + 1, quotas.plans)
 }
 
 fn read_rollout(edit tx: Tx, planner: Staff<Text>) -> Rollout {
@@ -97,13 +106,12 @@ fn make(rollout: Rollout) -> Made {
 data SetRow is Row { plan_id: Int, set: SavedSet }
 
 fn save(edit tx: Tx, planner: Staff<Text>, made: Made) -> SavedPlan {
-  plans = access.plans(planner)
+  check_room(edit tx, planner)  // Another plan may have been saved during the search.
   saved = row.required(tx.execute_one<SavedPlan>("""
-    insert into {plans} (made_by, total_cost, plan)
+    insert into {access.plans(planner)} (made_by, total_cost, plan)
     values ({planner.id}, {made.total_cost}, {AsText(copy made.plan)})
     returning id, made_by, made_at, plan
     """))
-  quotas.enforce(row.required(tx.one<Int>("select count(*) from {plans}")), quotas.plans)
 
   for sets in made.sets.chunks(1000) {
     _ = tx.insert_all(

@@ -10,7 +10,7 @@ pub const sites = 20_000
 pub const shipments = 2000  // This counts those that are still on their way.
 pub const plans = 200
 
-// Fails the change that has just brought a table to `count` rows, if that's too many.
+// Fails the change that brings a table to `count` rows, if that's too many.
 pub fn enforce(count: Int, most: Int) {
   if count > most {
     fail error.conflict("There's no room for more of those.", code: "over_quota")
