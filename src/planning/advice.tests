@@ -139,6 +139,14 @@ test "a purchase isn't credited with what other dates in several regions would h
   expect advice.without_purchase.accounts.costs.total.units == least_without * 100
 }
 
+// Effort runs out while every combination is being tried, after one that costs 52,233 was reached.
+// Step by step, the best that's found costs 52,491.15.
+test "a saving is measured from the best dates that were tried, even if effort then ran out" {
+  set_time_limit(5m)
+  world = samples.varied(56, region_count: 5, site_count: 200, day_count: 23)
+  expect advise(world, Limits.suited_to(world)).without_purchase.accounts.costs.total <= 52_233
+}
+
 test "the totals at nearby dates agree with the plain model" (seed: u64) {
   world = samples.generated(seed, region_count: 2, site_count: 4, day_count: 6)
   advice = advise(world)

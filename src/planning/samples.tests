@@ -1,5 +1,5 @@
 // A small rollout that the planning tests build on.
-import random
+import random { Rng }
 import time { Date }
 import /src/catalog { Kind, Line, Model, Part, SiteType, Substitution }
 import /src/units { Code, Money, Price, Quantity }
@@ -144,4 +144,64 @@ pub fn scattered(seed: u64, take world: Rollout) -> Rollout {
   }
 
   Rollout { ..world, lots }
+}
+
+// Makes up a rollout that's harder to search. Each set has a radio and three cables, each from its
+// own family of two old parts and a new one, and every region holds some of each old part.
+pub fn varied(seed: u64, region_count: Int, site_count: Int, day_count: Int) -> Rollout {
+  var rng = random.new(seed), world = Rollout { ..empty(), parts: Map(), site_types: Map() }
+  for family in 0..4 { add_family(edit world, edit rng, family) }
+
+  for number in 0..4 {
+    world.site_types["T{number}"] = SiteType {
+      code: "T{number}",
+      old_set: List.filled_by(4, family => Line {
+        part: "P{family}-{rng.below(2)}",
+        quantity: rng.between(1, 3),
+      }),
+      new_set: List.filled_by(4, family => Line {
+        part: "P{family}-2",
+        quantity: rng.between(1, 3),
+      }),
+    }
+  }
+
+  for number in 0..region_count {
+    code: Code = "r{number}"
+    world.regions[code] = Region { code, transfer_days: rng.between(1, 7), has_switched: false }
+    for stocked in world.parts.values().filter(each => each.model is :old) {
+      add_stock(edit world, code, stocked.code, rng.below(site_count / region_count + 1))
+    }
+  }
+
+  for _ in 0..site_count {
+    add_sites(
+      edit world,
+      "r{rng.below(region_count)}",
+      [20 + rng.below(day_count)],
+      "T{rng.below(4)}",
+    )
+  }
+
+  world
+}
+
+fn add_family(edit world: Rollout, edit rng: Rng, family: Int) {
+  kind: Kind = if family == 0 { :radio } else { :cable }
+  models: List<Model> = [:old, :old, :new]
+  for i, model in models {
+    price = if kind is :radio { rng.between(500, 1500) } else { rng.between(10, 400) }
+    var added = part("P{family}-{i}", kind, model, Money.units(price * 100), Money.units(price * 5))
+    added.lead_days = rng.between(5, 20)
+    if model is :old and kind is :cable and rng.chance(0.5) { added.last_order_day = day(30) }
+    world.parts[added.code] = added
+  }
+
+  for i, model in models {
+    for j, listed in models {
+      if i != j and (kind is :cable or model == listed) and rng.chance(0.2) {
+        allow(edit world, "P{family}-{i}", "P{family}-{j}")
+      }
+    }
+  }
 }
