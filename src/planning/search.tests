@@ -45,6 +45,21 @@ test "a search that runs out of effort says so, and still leaves a sound plan" (
   expect thoroughness == :cut_short or found.cost() == searched(world, Limits {}).0.cost()
 }
 
+test "wherever effort runs out, no combination that was reached costs less" (
+  seed: u64,
+  effort: u16,
+) {
+  world = samples.generated(seed, region_count: 4, site_count: 40, day_count: 8)
+  var found = Allocation(world, Terms { may_transfer: true, may_buy: false })
+  var walked = copy found
+  deadline = found.effort() + effort
+
+  _ = try_all(edit found, deadline)
+  while next_combination(edit walked) and walked.effort() < deadline {
+    expect found.cost() <= walked.cost()
+  }
+}
+
 test "a search that ends by itself leaves no region with a better date" (seed: u64) {
   world = samples.generated(seed, region_count: 5, site_count: 60, day_count: 20)
   var found = Allocation(world, Terms { may_transfer: true, may_buy: true })
