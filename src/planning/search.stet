@@ -220,7 +220,10 @@ fn try_shake(edit allocation: Allocation, regions: [Int], edit rng: Rng) {
 // Tries every combination of up to fifty times as many as `improve` does, if the effort lasts.
 pub fn try_harder(edit allocation: Allocation, limits: Limits) {
   if has_few_combinations(allocation, 50 * limits.combinations) {
-    _ = try_all(edit allocation, deadline: allocation.effort() + limits.effort)
+    if try_all(edit allocation, deadline: allocation.effort() + limits.effort) { return }
+
+    // It stopped partway, perhaps a step from better dates.
+    _ = sweep(edit allocation, deadline: allocation.effort() + limits.effort)
   }
 }
 
@@ -234,12 +237,11 @@ fn has_few_combinations(allocation: Allocation, most: Int) -> Bool {
   true
 }
 
-// If effort runs out first, this returns false and leaves the dates as they were.
+// Leaves the allocation at the best dates that it reaches. Returns false if effort runs out first.
 fn try_all(edit allocation: Allocation, deadline: Int) -> Bool {
-  from = copy allocation.positions
-  var best = copy from, lowest = allocation.cost()
+  var best = copy allocation.positions, lowest = allocation.cost()
 
-  allocation.move_all(List.filled(from.size, 0))
+  allocation.move_all(List.filled(best.size, 0))
   loop {
     if allocation.cost() < lowest {
       (best, lowest) = (copy allocation.positions, allocation.cost())
@@ -247,7 +249,7 @@ fn try_all(edit allocation: Allocation, deadline: Int) -> Bool {
 
     if not next_combination(edit allocation) { break }
     if allocation.effort() >= deadline {
-      allocation.move_all(from)
+      allocation.move_all(best)
       return false
     }
   }
