@@ -128,6 +128,13 @@ test "a hurried search measures a saving from a plan that no one region's date i
   expect judged >= 20
 }
 
+// The search without a purchase overtakes the one with, at dates that cost 400.
+test "a purchase that pays at the dates that were found last isn't missed" {
+  world = samples.generated(30_571, region_count: 4, site_count: 12, day_count: 6)
+  advice = advise(world, Limits { combinations: 0, effort: 2000 })
+  expect advice.thoroughness == :local and advice.chosen.accounts.costs.total <= 370
+}
+
 // Each has over a million combinations of dates. Step by step, the best plans that are found
 // without a purchase cost 645, 1150, 3435 and 990, and so a purchase that saves nothing would seem
 // to pay.
