@@ -128,6 +128,43 @@ test "a hurried search measures a saving from a plan that no one region's date i
   expect judged >= 20
 }
 
+// Returns the least total, in cents, at a plan's dates or with any one region's moved.
+fn least_one_move_from(world: Rollout, plan: Audited, may_buy: Bool) -> Int? {
+  var trial = Allocation(world, Terms { may_transfer: true, may_buy })
+  for region in 0..trial.positions.size {
+    date = plan.proposed.changeovers.get(trial.region_code(region))
+    while trial.changeover(region, trial.positions[region]) != date {
+      trial.move(region, trial.positions[region] + 1)
+    }
+  }
+
+  stock = world.lots.sum(lot => world.parts[lot.part].stranded_value.units * lot.quantity)
+  var totals = List<Int>()
+  for region, chosen in copy trial.positions {
+    for position in 0..=trial.last_position(region) {
+      trial.move(region, position)
+      if trial.cost().missing == 0 { totals.push(stock + trial.cost().cents) }
+    }
+
+    trial.move(region, chosen)
+  }
+
+  totals.min()
+}
+
+test "whichever search comes out ahead, no one region's date improves a local plan" {
+  set_time_limit(5m)
+  for seed in 0..400 {
+    world = samples.varied(u64(seed), region_count: 6, site_count: 30, day_count: 5)
+    advice = advise(world, Limits { combinations: 0, effort: 30_000 })
+    if advice.thoroughness is :cut_short { continue }
+
+    (chosen, frugal) = (advice.chosen, advice.without_purchase)
+    expect least_one_move_from(world, chosen, may_buy: true) == chosen.accounts.costs.total.units
+    expect least_one_move_from(world, frugal, may_buy: false) == frugal.accounts.costs.total.units
+  }
+}
+
 // The search without a purchase overtakes the one with, at dates that cost 400.
 test "a purchase that pays at the dates that were found last isn't missed" {
   world = samples.generated(30_571, region_count: 4, site_count: 12, day_count: 6)
