@@ -104,26 +104,44 @@ fn search_both_ways(rollout: Rollout, limits: Limits) -> Found {
   buying.move_all(frugal.positions)
   var thoroughness = search.improve(edit buying, limits)
 
-  // The purchase mustn't get the credit for better dates that would have worked without it.
-  if frugal_search is not :exhaustive and buying.positions != frugal.positions {
-    var retried = copy frugal
-    retried.move_all(buying.positions)
-    retried_search = search.improve(edit retried, limits)
-    thoroughness = search.weaker(thoroughness, retried_search)
-    if retried.cost() < frugal.cost() { (frugal, frugal_search) = (retried, retried_search) }
-  }
+  // Each further round lowers a cost, so this ends.
+  var is_first_round = true, has_tried_harder = false
+  loop {
+    // The purchase mustn't get the credit for better dates that would have worked without it.
+    if frugal_search is not :exhaustive and buying.positions != frugal.positions {
+      var retried = copy frugal
+      retried.move_all(buying.positions)
+      retried_search = if is_first_round {
+        search.improve(edit retried, limits)
+      } else {
+        search.resume(edit retried, limits)
+      }
 
-  // Nor for dates that the steps missed, so more are tried before one is recommended.
-  if frugal_search is :local and buying.cost().cents < frugal.cost().cents {
-    search.try_harder(edit frugal, limits)
-    if frugal.cost() < buying.cost() {
-      buying.move_all(frugal.positions)
-      thoroughness = search.weaker(thoroughness, search.improve(edit buying, limits))
+      thoroughness = search.weaker(thoroughness, retried_search)
+      if retried.cost() < frugal.cost() { (frugal, frugal_search) = (retried, retried_search) }
     }
+
+    // Nor for dates that the steps missed, so more are tried before one is recommended.
+    if frugal_search is :local and is_cheaper(buying, frugal) and not has_tried_harder {
+      search.try_harder(edit frugal, limits)
+      has_tried_harder = true
+    }
+
+    if thoroughness is not :local or is_cheaper(buying, frugal) { break }
+    if buying.positions == frugal.positions { break }
+
+    // The best dates were found without a purchase, and one may pay there.
+    buying.move_all(frugal.positions)
+    thoroughness = search.weaker(thoroughness, search.resume(edit buying, limits))
+    if buying.cost() == frugal.cost() { break }
+
+    is_first_round = false
   }
 
   Found { frugal, buying, thoroughness: search.weaker(thoroughness, frugal_search) }
 }
+
+fn is_cheaper(a: Allocation, b: Allocation) -> Bool { a.cost().cents < b.cost().cents }
 
 const nearby_days = 3
 

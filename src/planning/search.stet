@@ -37,7 +37,18 @@ pub fn weaker(a: Thoroughness, b: Thoroughness) -> Thoroughness {
 
 // Leaves the allocation at the best dates that it finds, which are no worse than it began with.
 pub fn improve(edit allocation: Allocation, limits: Limits) -> Thoroughness {
-  deadline = allocation.effort() + limits.effort
+  improve_until(edit allocation, limits, deadline: allocation.effort() + limits.effort)
+}
+
+// Always takes a better date for one region, if there is one. It looks further only while all the
+// effort that the allocation has had is under the limit.
+pub fn resume(edit allocation: Allocation, limits: Limits) -> Thoroughness {
+  if not sweep(edit allocation, allocation.effort() + limits.effort) { return :cut_short }
+  if allocation.effort() >= limits.effort { return :local }
+  improve_until(edit allocation, limits, deadline: limits.effort)
+}
+
+fn improve_until(edit allocation: Allocation, limits: Limits, deadline: Int) -> Thoroughness {
   if has_few_combinations(allocation, limits.combinations) {
     if try_all(edit allocation, share_of(allocation, deadline, 50)) { return :exhaustive }
   }
