@@ -183,6 +183,16 @@ test "a purchase isn't credited with what other dates in several regions would h
   expect advice.without_purchase.accounts.costs.total.units == least_without * 100
 }
 
+// Each has too many combinations to try. From its first start, the search settles in under a second
+// on dates that make a needless purchase seem to pay. A longer one found these totals without any.
+test "a purchase isn't recommended just because the first search without one got stuck" {
+  set_time_limit(5m)
+  (seed, known_without) = each((26, 190_882_75), (40, 162_951_60), (68, 148_071_25))
+  world = samples.varied(u64(seed), region_count: 8, site_count: 400, day_count: 60)
+  chosen = advise(world, Limits.suited_to(world)).chosen
+  expect not chosen.proposed.buys_anything() or chosen.accounts.costs.total.units < known_without
+}
+
 // Effort runs out while every combination is being tried, after one that costs 52,233 was reached.
 // Step by step, the best that's found costs 52,491.15.
 test "a saving is measured from the best dates that were tried, even if effort then ran out" {
