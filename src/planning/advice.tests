@@ -193,6 +193,24 @@ test "a purchase isn't recommended just because the first search without one got
   expect not chosen.proposed.buys_anything() or chosen.accounts.costs.total.units < known_without
 }
 
+test "on these harder rollouts, a local search's saving is the one that trying everything gives" {
+  set_time_limit(5m)
+  var judged = 0
+  for seed in 0..24 {
+    world = samples.varied(u64(seed), region_count: 3, site_count: 200, day_count: 25)
+    advice = advise(world, Limits { combinations: 0 })
+    if not advice.chosen.proposed.buys_anything() { continue }
+
+    exact = advise(world)
+    expect exact.thoroughness == :exhaustive
+    expect advice.without_purchase.accounts.costs.total
+      == exact.without_purchase.accounts.costs.total
+    judged += 1
+  }
+
+  expect judged >= 5
+}
+
 // Effort runs out while every combination is being tried, after one that costs 52,233 was reached.
 // Step by step, the best that's found costs 52,491.15.
 test "a saving is measured from the best dates that were tried, even if effort then ran out" {
