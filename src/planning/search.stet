@@ -59,6 +59,40 @@ fn improve_until(edit allocation: Allocation, limits: Limits, deadline: Int) -> 
   if sweep(edit allocation, deadline + limits.effort) { :local } else { :cut_short }
 }
 
+// Tries every combination of up to fifty times as many as `improve` does, if the effort lasts. With
+// more than that, it starts afresh from other dates.
+pub fn try_harder(edit allocation: Allocation, limits: Limits) {
+  if not has_few_combinations(allocation, 50 * limits.combinations) {
+    return restart(edit allocation, limits)
+  }
+
+  if not try_all(edit allocation, deadline: allocation.effort() + limits.effort) {
+    // It stopped partway, perhaps a step from better dates.
+    _ = sweep(edit allocation, deadline: allocation.effort() + limits.effort)
+  }
+}
+
+const most_restarts = 10
+
+// Steps can settle far from the best dates. This spends the effort that they left on random starts,
+// and keeps the best outcome.
+fn restart(edit allocation: Allocation, limits: Limits) {
+  var rng = random.new(2), best = copy allocation.positions, lowest = allocation.cost()
+  for _ in 0..most_restarts {
+    if allocation.effort() >= limits.effort { break }
+
+    allocation.move_all(
+      List.filled_by(best.size, region => rng.between(0, allocation.last_position(region)))
+    )
+    _ = improve_until(edit allocation, limits, deadline: limits.effort)
+    if allocation.cost() < lowest {
+      (best, lowest) = (copy allocation.positions, allocation.cost())
+    }
+  }
+
+  allocation.move_all(best)
+}
+
 // Returns an earlier deadline, so that a step leaves some effort for those after it.
 fn share_of(allocation: Allocation, deadline: Int, percent: Int) -> Int {
   allocation.effort() + (deadline - allocation.effort()) * percent / 100
@@ -227,16 +261,6 @@ fn try_shake(edit allocation: Allocation, regions: [Int], edit rng: Rng) {
 }
 
 // ## Every combination
-
-// Tries every combination of up to fifty times as many as `improve` does, if the effort lasts.
-pub fn try_harder(edit allocation: Allocation, limits: Limits) {
-  if has_few_combinations(allocation, 50 * limits.combinations) {
-    if try_all(edit allocation, deadline: allocation.effort() + limits.effort) { return }
-
-    // It stopped partway, perhaps a step from better dates.
-    _ = sweep(edit allocation, deadline: allocation.effort() + limits.effort)
-  }
-}
 
 fn has_few_combinations(allocation: Allocation, most: Int) -> Bool {
   var combinations = 1
