@@ -2,7 +2,8 @@
 
 ## Open questions
 SPEC.md is a short brief. These are the choices that its owner is most likely to want changed.
-- **Should a large rollout get a purchase whose saving can't be confirmed?** It does, if the purchase beats the best plan that was found without one. Past ten million combinations of dates, or if effort runs out, that may not be the best there is, so a purchase with a small margin could be needless. The other choice is to recommend none there, which would leave most large rollouts with a dearer plan than one that's known.
+- **Should a plan recommend a purchase whose saving can't be confirmed?** It does, if the purchase beats the best plan that was found without one. A `local` search may miss a better one, and five regions with a month of dates each are enough to need such a search. So rule 4 can fail there. On made-up rollouts of 20 regions and 400 sites, a longer search showed 2 of 34 purchases to be needless, and about half of the savings to be overstated. Both purchases gained under 1% of the plan's total. One other choice is to require a gain of 5% in a `local` plan, which would have dropped those two and nine others. The only sure one is to recommend none there. Either leaves planners with a dearer plan than one that's known.
+- **Should a shipment's due date be trusted?** It is. A holder may say that a transfer is due sooner than its region's `transfer_days`, a planner may record an order after its last order day, and a shipment that's long overdue counts as arriving today. A plan then counts on those pieces. The other choice is to refuse such dates, and to leave out overdue shipments until they're given new ones.
 - **Can the new model always be had in time?** A plan assumes so. It lists how many current parts each region needs and from when, but doesn't check their stock or lead times.
 - **What does a purchase save?** Only the value of old stock that's no longer stranded, net of transfers and stand-ins. The new equipment that a site doesn't need isn't counted, or a plan would buy whole old sets whenever they were cheaper than new ones.
 - **Are there pack sizes or minimum orders?** None are assumed, so a plan buys exactly the pieces that it uses.
@@ -25,6 +26,7 @@ SPEC.md is a short brief. These are the choices that its owner is most likely to
 - Within a region, any holder's stock can serve any site, at no cost and with no delay. A central warehouse is a holder in a region that has no sites.
 - A final purchase is delivered straight to the region that needs it.
 - A plan's old stock includes shipments that are on their way. A plan reserves nothing and never changes.
+- A region's `nearby_dates` are up to three working days on either side of its changeover. They allow for a purchase only if the plan has one, and a date whose sites couldn't be equipped is left out.
 - Among plans that cost the same, one that buys fewer pieces is preferred, and then one that moves or substitutes fewer.
 - A part that both models use is entered as new. A part's kind and model can't be changed.
 - A set needs a radio of its own model and none of the other, and a new set can't list an old part.

@@ -62,10 +62,10 @@ Long lists come in pages: pass a reply's `next` as `?after=`. A write that's ret
 
 A plan has `changeovers` (with the total cost at nearby dates), `transfers`, `final_purchase`, `new_parts`, `balances`, `leftovers` and `costs`. Its `search` says how good it is:
 - `exhaustive`: no combination of dates costs less. That's usual up to 200,000 combinations.
-- `local`: no one region has a better date, but a better combination may exist. On made-up rollouts of 10 to 100 regions, a far longer search found totals up to a tenth lower. Before it recommends a purchase, it tries every combination without one, if there are at most ten million and its effort lasts. Otherwise the saving is an estimate, and dates that it missed may do as well without the purchase.
+- `local`: no one region has a better date, but a better combination may exist. On made-up rollouts of 10 to 100 regions, a far longer search found totals up to a tenth lower. It searches harder without a purchase before it recommends one, but take the saving as an estimate. If a purchase gains only a few percent of the plan's total, dates that it missed may do as well without buying.
 - `cut_short`: the search ran out of effort. The plan is still workable, but it recommends no purchase.
 
-A plan for 20 regions and 5,000 sites takes about 10 seconds. The largest that the quotas allow takes a little over two minutes and 450 MB, so allow for that in any proxy.
+A plan for 20 regions and 5,000 sites takes about 10 seconds. The largest that the quotas allow takes about three minutes and 450 MB, so allow for that in any proxy.
 
 ## What's proved, and what's tested
 **Checked on every plan,** by a check that's proved to enforce these. A plan that failed it would get a 500, and wouldn't be saved.
@@ -75,7 +75,7 @@ A plan for 20 regions and 5,000 sites takes about 10 seconds. The largest that t
 
 **Proved** of every plan that passes that check. These proofs start from the rollout as it was read, and end before the plan is written as JSON.
 - For each old part, stock plus purchases equals use plus leftovers, with each figure counted from the pieces themselves.
-- All four costs are those of their pieces. A final purchase is recommended only if it lowers the other three by more than it costs, against the best plan *that was found* without one, and `saves` is that fall.
+- All four costs are those of their pieces. A final purchase is recommended only if it lowers the other three by more than it costs, against a workable plan without one, and `saves` is that fall. The search picks that other plan, and it isn't proved to be a good one.
 - The orders, transfers and new parts bring each region just what its sites take from each of those sources, and in time even if each is left to its deadline. No deadline for an order or a transfer is before the plan's day, and none for an order is after its last order day.
 - The leftovers are what each holder has, less what the sites take from it. The orders, transfers and leftovers add up to the plan's costs, and the orders and leftovers to its balances.
 - Every region with a waiting site has a changeover, whose date and counts agree with its sites' models. Each site's set shows its day, and each piece's source and holder.
@@ -86,12 +86,14 @@ A plan for 20 regions and 5,000 sites takes about 10 seconds. The largest that t
 - If those have passed, a complete set has a radio and none of the other model, and each stand-in is of the kind that it replaces.
 
 **Only tested:**
-- That the search finds the cheapest plan. So it's only tested that a purchase is recommended when it does pay, and that no plan without one would do as well. Small rollouts are compared with a plain planner that tries everything, after both exhaustive and local searches. For a large `local` plan, neither is certain.
+- That the search finds the cheapest plan. So it's only tested that a purchase is recommended when it does pay, and that no plan without one would do as well. Small rollouts are compared with a plain planner that tries everything, after both exhaustive and local searches. For a `local` plan neither is certain, and needless purchases have been seen (NOTES.md).
+- That no one region's date improves a `local` plan, and that a search that runs out of effort keeps the best combination that it reached.
 - The totals at nearby dates, against the same planner.
 - That a holder has enough on the day for all that it's asked to send, by following generated plans day by day.
 - Reading a rollout from the database, and saving and showing its plan. Generated rollouts are entered through the routes, and have to get the plan that they get without a database.
 - That the routes save only sets and substitutions that pass their checks, and that a part's kind and model don't change afterward.
 - That pieces are neither made nor lost between stock, shipments and installations. Generated actions are compared with a plain ledger, one at a time and racing, and each kind of move is retried through crashes and lost replies. The database also refuses negative stock.
+- That one sender can't take all the room for shipments, and that a plan there's no room for is refused before its search.
 - Who may see and change what, that only an account's latest token works, and that no reply to one holder depends on another's stock count.
 
 test/large_rollout.py checks a plan for 20,000 sites through the built program, and slow/largest.sh does the same at the largest size.

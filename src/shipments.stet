@@ -62,7 +62,7 @@ fn add(
   parts.check_exists(edit tx, new.part)
   accounts.check_is_holder(edit tx, new.receiver)
 
-  // A sender's own count twice, so it always leaves the others about as much room as it takes.
+  // The sender's own shipments are counted twice, so it leaves others as much room as it takes.
   own = row.required(
     tx.one<Int>("select count(*) from {shipments} where sender is not distinct from {sender}")
   )
