@@ -1,22 +1,17 @@
 # Notes
 
 ## Open questions
-SPEC.md is a short brief. These are the choices that its owner is most likely to want changed.
-- **Should a plan recommend a purchase whose saving can't be confirmed?** It does, if the purchase beats the best plan that was found without one. A `local` search may miss a better one, and five regions with a month of dates each are enough to need such a search. So rule 4 can fail there. On made-up rollouts of 20 regions and 400 sites, a longer search showed 2 of 34 purchases to be needless, and about half of the savings to be overstated. Both purchases gained under 1% of the plan's total. One other choice is to require a gain of 5% in a `local` plan, which would have dropped those two and nine others. The only sure one is to recommend none there. Either leaves planners with a dearer plan than one that's known.
-- **Should a shipment's due date be trusted?** It is. A holder may say that a transfer is due sooner than its region's `transfer_days`, a planner may record an order after its last order day, and a shipment that's long overdue counts as arriving today. A plan then counts on those pieces. The other choice is to refuse such dates, and to leave out overdue shipments until they're given new ones.
-- **Can the new model always be had in time?** A plan assumes so. It lists how many current parts each region needs and from when, but doesn't check their stock or lead times.
-- **What does a purchase save?** Only the value of old stock that's no longer stranded, net of transfers and stand-ins. The new equipment that a site doesn't need isn't counted, or a plan would buy whole old sets whenever they were cheaper than new ones.
-- **Are there pack sizes or minimum orders?** None are assumed, so a plan buys exactly the pieces that it uses.
-- **Does a transfer's cost depend on the distance?** Here it doesn't. Each part has one cost for each piece that changes region, and each region has one number of days for a transfer to reach it.
+- **Should `nearby_dates` allow for a purchase when the plan has none?** The ticket on terms asks for the cheapest total at those dates, and also that plans without terms stay as they were, and those leave such a purchase out. So they allow for one as soon as any part has terms, and otherwise only if the plan has one. One rule for both would be simpler, but would break one of the two requests.
 
 ## Rules that must always hold
 1. Every site gets one complete, compatible set, of the model that its region is on that day.
 2. A part that may stand in for another is never taken to work the other way round, or through a third part.
-3. For each old part, stock plus the final purchase equals planned use plus leftovers, exactly, and no piece is promised twice.
-4. A final purchase is recommended only if it saves more than it costs.
+3. For each old part, stock plus all that's bought, spare pieces included, equals planned use plus leftovers, exactly, and no piece is promised twice.
+4. A final purchase is recommended only if it saves more than its whole cost, spare pieces included. The saving is measured from the best plan that was found without one, with no margin.
 5. Nothing is ordered after its last order day, or counted on before it can arrive.
 6. Recorded stock never goes below zero, and a shipment or an installation moves its pieces exactly once.
 7. A warehouse or a contractor can't see or change another's stock, and only planners change what plans are made from.
+8. Every recommended order can be placed as written: it's whole packs, and each bought part reaches its minimum. No order is wholly spare.
 
 ## Other rules
 - Days are in UTC. An order can still be placed on its last order day, and pieces that arrive on a site's day are in time.
@@ -24,10 +19,15 @@ SPEC.md is a short brief. These are the choices that its owner is most likely to
 - Sites on the changeover date get the new model, so all of a region's sites on one day get the same one. A region's `new_from` is null if all its waiting sites get old sets, and a region with no waiting sites isn't listed.
 - Installing a new set doesn't mark a region as switched. Only a planner's `has_switched` does, and it doesn't stop an old installation from being recorded.
 - Within a region, any holder's stock can serve any site, at no cost and with no delay. A central warehouse is a holder in a region that has no sites.
+- A transfer's cost ignores distance, and each region has one number of days for a transfer to reach it.
+- New parts are assumed to be in time. A plan lists them, but doesn't check their stock or lead times.
+- A saving counts only old stock that's no longer stranded, net of transfers, stand-ins and spare pieces. The new equipment that a site doesn't need isn't counted.
 - A final purchase is delivered straight to the region that needs it.
+- Packs that are bought only to reach a minimum all go on one of that part's orders.
+- An old part that can't be ordered may still be given terms.
 - A plan's old stock includes shipments that are on their way. A plan reserves nothing and never changes.
-- A region's `nearby_dates` are up to three working days on either side of its changeover. They allow for a purchase only if the plan has one, and a date whose sites couldn't be equipped is left out.
-- Among plans that cost the same, one that buys fewer pieces is preferred, and then one that moves or substitutes fewer.
+- A region's `nearby_dates` are up to three working days on either side of its changeover. They allow for a purchase if the plan has one or any part has terms, and a date whose sites couldn't be equipped is left out.
+- Among plans that cost the same, one that buys fewer pieces is preferred, counting spare ones. Next is one that moves or substitutes fewer, and then one that uses fewer bought pieces.
 - A part that both models use is entered as new. A part's kind and model can't be changed.
 - A set needs a radio of its own model and none of the other, and a new set can't list an old part.
 - A substitution is one piece for one, of the same kind, and applies in every set that lists the part. A radio can only stand in for one of its own model.

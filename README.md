@@ -62,8 +62,10 @@ Long lists come in pages: pass a reply's `next` as `?after=`. A write that's ret
 
 A plan has `changeovers` (with the total cost at nearby dates), `transfers`, `final_purchase`, `new_parts`, `balances`, `leftovers` and `costs`. Its `search` says how good it is:
 - `exhaustive`: no combination of dates costs less. That's usual up to 200,000 combinations.
-- `local`: no one region has a better date, but a better combination may exist. On made-up rollouts of 10 to 100 regions, a far longer search found totals up to a tenth lower. It searches harder without a purchase before it recommends one, but take the saving as an estimate. If a purchase gains only a few percent of the plan's total, dates that it missed may do as well without buying.
+- `local`: no one region has a better date, but a better combination may exist. On made-up rollouts of 10 to 100 regions, a far longer search found totals up to a tenth lower. It searches harder without a purchase before it recommends one, but take the saving as an estimate. If a purchase gains only a few percent of the plan's total, dates that it missed may do as well without buying. At 20 regions and 400 sites, a longer search showed 2 of 34 purchases to be needless, and about half of the savings to be overstated.
 - `cut_short`: the search ran out of effort. The plan is still workable, but it recommends no purchase.
+
+**Cancel a shipment that won't come.** Plans trust due dates, and count an overdue shipment as arriving today, so one that's left open can hide a purchase that's needed.
 
 A plan for 20 regions and 5,000 sites takes about 10 seconds. The largest that the quotas allow takes about three minutes and 450 MB, so allow for that in any proxy.
 
@@ -86,7 +88,7 @@ A plan for 20 regions and 5,000 sites takes about 10 seconds. The largest that t
 - If those have passed, a complete set has a radio and none of the other model, and each stand-in is of the kind that it replaces.
 
 **Only tested:**
-- That the search finds the cheapest plan. So it's only tested that a purchase is recommended when it does pay, and that no plan without one would do as well. Small rollouts are compared with a plain planner that tries everything, after both exhaustive and local searches. For a `local` plan neither is certain, and needless purchases have been seen (NOTES.md).
+- That the search finds the cheapest plan. So it's only tested that a purchase is recommended when it does pay, and that no plan without one would do as well. Small rollouts are compared with a plain planner that tries everything, after both exhaustive and local searches. For a `local` plan neither is certain, and needless purchases have been seen.
 - That no one region's date improves a `local` plan, and that a search that runs out of effort keeps the best combination that it reached.
 - The totals at nearby dates, against the same planner.
 - That a holder has enough on the day for all that it's asked to send, by following generated plans day by day.
