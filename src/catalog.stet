@@ -13,6 +13,9 @@ pub type Model = old | new
 pub Model is Json
 pub Model is Row
 
+pub type PackSize = Int where 1 <= it <= 10_000
+pub type MinimumOrder = Int where 0 <= it <= 100_000
+
 // Each amount of money is for one piece.
 pub data Part {
   code: Code,
@@ -23,10 +26,16 @@ pub data Part {
   transfer_cost: Price,   // The cost of moving it to another region.
   lead_days: Days,        // How long an order takes to arrive.
   last_order_day: Date?,  // An old part that has none can't be ordered.
+
+  // The supplier's terms, both in pieces.
+  pack_size: PackSize = 1,          // Each region's order is whole packs.
+  minimum_order: MinimumOrder = 0,  // For all regions together, unless none is bought.
 }
 
 pub Part is Json
 pub Part is Row { keyed_by = ["code"] }
+
+pub fn Part.has_terms(self) -> Bool { @pack_size > 1 or @minimum_order > 0 }
 
 spec fn part_named(code: Code, parts: [Part]) -> Part? {
   parts.get(try parts.find_where(each => each.code == code))

@@ -136,5 +136,13 @@ pub Migrations is db.Schema {
           check (name <> 'admin' or token_hash is null)
         """,
     ),
+    db.step(
+      "part_has_terms",
+      """
+        alter table part
+          add column pack_size bigint not null default 1 check (pack_size >= 1),
+          add column minimum_order bigint not null default 0 check (minimum_order >= 0)
+        """,
+    ),
   ]
 }

@@ -182,6 +182,66 @@ test "a part with terms that make no sense is refused" {
   })
 }
 
+// Puts a bracket that can be ordered if it's old. `more` has any other fields, each after a comma.
+fn put_bracket(code: Str, more: Str, model: Str = "old", price: Int = 40) -> Reply {
+  days = if model == "old" { `,"lead_days":14,"last_order_day":"2040-01-31"` } else { "" }
+  planner().put(
+    "/parts/{code}",
+    "\{\"kind\":\"bracket\",\"model\":\"{model}\",\"price\":{price}{days}{more}}",
+  )
+}
+
+fn first_parts_terms() -> (Int, Int) {
+  listed = planner().get("/parts")
+  (listed.int_at("0.pack_size"), listed.int_at("0.minimum_order"))
+}
+
+test "an old part has a pack size and a minimum order, until it's put without them" {
+  with_server(() => {
+    expect put_bracket("B1", `,"pack_size":10000,"minimum_order":100000`).status() == 204
+    expect put_bracket("B1", `,"pack_size":5,"minimum_order":10`).status() == 204
+    for terms in [
+      `,"pack_size":0`,
+      `,"pack_size":2.5`,
+      `,"pack_size":10001`,
+      `,"pack_size":null`,
+      `,"pack_size":"4"`,
+      `,"minimum_order":-1`,
+      `,"minimum_order":100001`,
+    ] {
+      expect put_bracket("B1", terms).status() == 400
+    }
+
+    expect first_parts_terms() == (5, 10)
+    expect put_bracket("B1", "").status() == 204
+    expect first_parts_terms() == (1, 0)
+  })
+}
+
+test "a new part can only have the default pack size and minimum order" {
+  with_server(() => {
+    expect put_bracket("B2", `,"pack_size":5`, "new").status() == 400
+    expect put_bracket("B2", `,"minimum_order":1`, "new").status() == 400
+    expect planner().get("/parts").body == "[]"
+    expect put_bracket("B2", `,"pack_size":1,"minimum_order":0`, "new").status() == 204
+  })
+}
+
+test "an upgrade gives parts the default terms, and leaves saved plans as they were" {
+  rows: List<Sql> = [
+    "insert into part values ('B1', 'bracket', 'old', 40, 40, 0, 14, null)",
+    """
+      insert into plan (made_by, total_cost, plan) values
+      ('admin', 40, '\{"leftovers":[\{"part":"B1","quantity":1,"holder":"depot","value":40.00}]}')
+      """,
+  ]
+  test_db.run(main, database.Migrations.steps[..13], inserts: rows, () => {
+    expect first_parts_terms() == (1, 0)
+    expect planner().get("/plans/1").json_at("plan")
+      == `{"leftovers":[{"part":"B1","quantity":1,"holder":"depot","value":40.00}]}`
+  })
+}
+
 // ## Combinations
 
 const rooftop: Str = """

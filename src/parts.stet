@@ -1,4 +1,4 @@
-// The routes for parts: what each is, what it's worth and until when it can be ordered.
+// The routes for parts: what each is, what it's worth and how it can be ordered.
 import error
 import json { Json }
 import time { Date }
@@ -7,7 +7,7 @@ import server/http { Staff }
 import server/row
 import server/verbs { Verbs }
 import ./access
-import ./catalog { Flaw, Kind, Model, Part }
+import ./catalog { Flaw, Kind, MinimumOrder, Model, PackSize, Part }
 import ./quotas
 import ./units { Code, Days, Price }
 
@@ -28,6 +28,8 @@ data PartDetails is Json {
   transfer_cost: Price = 0,
   lead_days: Days = 0,
   last_order_day: Date? = none,
+  pack_size: PackSize = 1,
+  minimum_order: MinimumOrder = 0,
 }
 
 fn put_part(planner: Staff<Text>, edit tx: Tx, code: Code, details: PartDetails) {
@@ -44,6 +46,12 @@ fn put_part(planner: Staff<Text>, edit tx: Tx, code: Code, details: PartDetails)
     transfer_cost: details.transfer_cost,
     lead_days: details.lead_days,
     last_order_day: details.last_order_day,
+    pack_size: details.pack_size,
+    minimum_order: details.minimum_order,
+  }
+
+  if part.model is :new and part.has_terms() {
+    fail error.bad_request("Only an old part has a pack size or a minimum order.")
   }
 
   parts = access.editable_parts(planner)
