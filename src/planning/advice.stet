@@ -6,7 +6,7 @@ import ./books { Books }
 import ./proposal { Proposal }
 import ./rollout { Rollout }
 import ./search { Limits, Thoroughness }
-import ./supplies { Terms }
+import ./supplies { Options }
 
 pub data Audited { proposed: Proposal, accounts: Books }
 
@@ -93,14 +93,14 @@ type Found { frugal: Allocation, buying: Allocation, thoroughness: Thoroughness 
 // Each search starts from the dates of the one before.
 fn search_both_ways(rollout: Rollout, limits: Limits) -> Found {
   // Without this start, the first region to be tried would take every other's stock.
-  var isolated = Allocation(rollout, Terms { may_transfer: false, may_buy: false })
+  var isolated = Allocation(rollout, Options { may_transfer: false, may_buy: false })
   search.descend(edit isolated, deadline: isolated.effort() + limits.effort)
 
-  var frugal = Allocation(rollout, Terms { may_transfer: true, may_buy: false })
+  var frugal = Allocation(rollout, Options { may_transfer: true, may_buy: false })
   frugal.move_all(isolated.positions)
   var frugal_search = search.improve(edit frugal, limits)
 
-  var buying = Allocation(rollout, Terms { may_transfer: true, may_buy: true })
+  var buying = Allocation(rollout, Options { may_transfer: true, may_buy: true })
   buying.move_all(frugal.positions)
   var thoroughness = search.improve(edit buying, limits)
 

@@ -130,7 +130,7 @@ test "a hurried search measures a saving from a plan that no one region's date i
 
 // Returns the least total, in cents, at a plan's dates or with any one region's moved.
 fn least_one_move_from(world: Rollout, plan: Audited, may_buy: Bool) -> Int? {
-  var trial = Allocation(world, Terms { may_transfer: true, may_buy })
+  var trial = Allocation(world, Options { may_transfer: true, may_buy })
   for region in 0..trial.positions.size {
     date = plan.proposed.changeovers.get(trial.region_code(region))
     while trial.changeover(region, trial.positions[region]) != date {

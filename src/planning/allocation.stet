@@ -8,7 +8,7 @@ import /src/units { Code }
 import ./flow { Cost, Tracer }
 import ./proposal { Assignment, Draw, Proposal }
 import ./rollout { Region, Rollout }
-import ./supplies { Supplies, Terms }
+import ./supplies { Supplies, Options }
 
 type Demand { node: Int, quantity: Int }
 
@@ -30,8 +30,8 @@ pub type Allocation {
 }
 
 // It starts with every region on the new model.
-pub fn Allocation.new(rollout: Rollout, terms: Terms) -> Allocation {
-  var supplies = Supplies(rollout, terms), needs = List<Needs>(), all_new = Map<Int, Int>()
+pub fn Allocation.new(rollout: Rollout, options: Options) -> Allocation {
+  var supplies = Supplies(rollout, options), needs = List<Needs>(), all_new = Map<Int, Int>()
   var to_old = Map<Code, Map<Date, Map<Int, Int>>>()
   for site in rollout.sites {
     date = rollout.work_day(site)

@@ -2,7 +2,7 @@ import ./books
 import ./samples { add_sites, add_stock, allow, day }
 
 fn allocate(world: Rollout, positions: [Int], may_buy: Bool = false) -> Allocation {
-  var allocated = Allocation(world, Terms { may_transfer: true, may_buy })
+  var allocated = Allocation(world, Options { may_transfer: true, may_buy })
   allocated.move_all(positions)
   allocated
 }

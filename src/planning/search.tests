@@ -2,10 +2,10 @@ import ./books
 import ./model
 import ./rollout { Rollout }
 import ./samples { add_sites, add_stock }
-import ./supplies { Terms }
+import ./supplies { Options }
 
 fn searched(world: Rollout, limits: Limits, may_buy: Bool = true) -> (Allocation, Thoroughness) {
-  var found = Allocation(world, Terms { may_transfer: true, may_buy })
+  var found = Allocation(world, Options { may_transfer: true, may_buy })
   thoroughness = improve(edit found, limits)
   (found, thoroughness)
 }
@@ -50,7 +50,7 @@ test "wherever effort runs out, no combination that was reached costs less" (
   effort: u16,
 ) {
   world = samples.generated(seed, region_count: 4, site_count: 40, day_count: 8)
-  var found = Allocation(world, Terms { may_transfer: true, may_buy: false })
+  var found = Allocation(world, Options { may_transfer: true, may_buy: false })
   var walked = copy found
   deadline = found.effort() + effort
 
@@ -62,7 +62,7 @@ test "wherever effort runs out, no combination that was reached costs less" (
 
 test "a search that ends by itself leaves no region with a better date" (seed: u64) {
   world = samples.generated(seed, region_count: 5, site_count: 60, day_count: 20)
-  var found = Allocation(world, Terms { may_transfer: true, may_buy: true })
+  var found = Allocation(world, Options { may_transfer: true, may_buy: true })
   expect sweep(edit found, deadline: Int.max_value())
 
   (best, lowest) = (copy found.positions, found.cost())

@@ -11,7 +11,7 @@ import ./flow { Cost, Link, Network, Supply, unlimited }
 import ./proposal { Source }
 import ./rollout { Rollout }
 
-pub data Terms { may_transfer: Bool, may_buy: Bool }
+pub data Options { may_transfer: Bool, may_buy: Bool }
 
 pub data Origin { part: Code, source: Source }
 
@@ -46,15 +46,15 @@ type Ways { links: List<Link>, outside: Origin?, outside_cost: Cost }
 pub type Supplies {
   pub network: Network = Network(),
   pub readonly origins: List<Origin?> = [],  // By supply id. It's none for pieces that are missing.
-  terms: Terms,
+  options: Options,
   candidates: Map<Code, List<Code>> = Map(),     // The parts that can serve for each listed part.
   shelves: Map<(Code, Code), Timeline> = Map(),  // By region and part.
   pools: Map<Code, Timeline> = Map(),
   needs: Map<Ways, Int> = Map(),
 }
 
-pub fn Supplies.new(rollout: Rollout, terms: Terms) -> Supplies {
-  var supplies = Supplies { terms }
+pub fn Supplies.new(rollout: Rollout, options: Options) -> Supplies {
+  var supplies = Supplies { options }
   for listed, _ in rollout.parts {
     supplies.candidates[listed] =
       rollout.parts.keys().filter(part => catalog.can_serve(part, listed, rollout.substitutions))
@@ -94,7 +94,7 @@ fn Supplies.add_lots(edit self, rollout: Rollout, day: Int, part: Part, position
     transfers.push(Link { from: shelf.add_stop(edit @network, day, lots, []), cost: transfer })
   }
 
-  if @terms.may_transfer {
+  if @options.may_transfer {
     _ = @pools.get_or_insert(part.code, Timeline {}).add_stop(edit @network, day, [], transfers)
   }
 }
@@ -135,7 +135,7 @@ fn Supplies.ways_to_meet(self, rollout: Rollout, listed: Code, region: Code, dat
     if part.model is :new {
       cents = if code == listed { 0 } else { part.price.units }
       ways.offer(part, :new_supply, Cost { cents, handled })
-    } else if @terms.may_buy and rollout.can_order(part, date) {
+    } else if @options.may_buy and rollout.can_order(part, date) {
       ways.offer(part, :purchase, Cost { cents: part.price.units, bought: 1, handled })
     }
   }
