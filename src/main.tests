@@ -732,7 +732,7 @@ test "a plan recommends a date, a transfer and a final purchase" {
     expect made.json_at("plan.transfers")
       == `[{"part":"R1","quantity":2,"holder":"depot","to_region":"south","send_by":"2027-04-18","cost":50.00}]`
     expect made.json_at("plan.final_purchase")
-      == `{"cost":80.00,"saves":875.00,"orders":[{"part":"B1","quantity":2,"region":"south","order_by":"2027-03-31","cost":80.00}]}`
+      == `{"cost":80.00,"saves":875.00,"orders":[{"part":"B1","quantity":2,"spare":0,"region":"south","order_by":"2027-03-31","cost":80.00}]}`
     expect made.json_at("plan.balances")
       == `[{"part":"B1","stock":4,"purchased":2,"used":6,"leftover":0},{"part":"R1","stock":3,"purchased":0,"used":3,"leftover":0}]`
 
@@ -779,7 +779,7 @@ test "after the last order day a new plan strands a radio, and the saved one is 
     after = make_plan()
     expect after.json_at("plan.final_purchase") == "null"
     expect after.json_at("plan.leftovers")
-      == `[{"part":"R1","quantity":1,"holder":"depot","value":900.00}]`
+      == `[{"part":"R1","quantity":1,"region":"north","holder":"depot","value":900.00}]`
     expect planner().get("/plans/{before.int_at("id")}").body == before.body
     expect planner().get("/plans").json_at("0.total_cost") == "925.00"
   })

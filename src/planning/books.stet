@@ -1,7 +1,7 @@
 // The accounts of a proposal: what's used, what's left over, and what it all costs.
 import json { Json }
 import /src/units { Code, Money, Quantity }
-import ./proposal { Draw, Proposal }
+import ./proposal { Draw, Proposal, Spare }
 import ./rollout { Lot, Rollout, Site }
 
 // ## Pieces
@@ -17,6 +17,15 @@ spec fn used(draws: [Draw], part: Code) -> Int {
 pub spec fn purchased(draws: [Draw], part: Code) -> Int {
   draws.sum(draw => if draw.pieces.part == part and draw.source is :purchase {
     draw.pieces.quantity
+  } else {
+    0
+  })
+}
+
+// This counts those of one region, or of all.
+pub spec fn spare(spares: [Spare], part: Code, region: Code?) -> Int {
+  spares.sum(each => if each.part == part and (region is none or region == some(each.region)) {
+    each.quantity
   } else {
     0
   })
@@ -41,6 +50,7 @@ spec fn taken_from_lot(draws: [Draw], position: Int) -> Int {
 spec fn is_what_remains(left: [Lot], lots: [Lot], draws: [Draw]) -> Bool {
   left.size == lots.size and every i, lot in lots {
     left[i].holder == lot.holder
+      and left[i].region == lot.region
       and left[i].part == lot.part
       and left[i].quantity + taken_from_lot(draws, i) == lot.quantity
   }
@@ -72,37 +82,44 @@ fn leftovers(lots: [Lot], draws: [Draw]) -> List<Lot> {
 
 pub data Balance is Json { part: Code, stock: Int, purchased: Int, used: Int, leftover: Int }
 
-spec fn is_exact(figures: Balance, lots: [Lot], draws: [Draw], left: [Lot]) -> Bool {
+spec fn is_exact(
+  figures: Balance,
+  lots: [Lot],
+  draws: [Draw],
+  spares: [Spare],
+  left: [Lot],
+) -> Bool {
   figures.stock + figures.purchased == figures.used + figures.leftover
     and figures.stock == held(lots, figures.part)
-    and figures.purchased == purchased(draws, figures.part)
+    and figures.purchased == purchased(draws, figures.part) + spare(spares, figures.part, none)
     and figures.used == used(draws, figures.part)
-    and figures.leftover == held(left, figures.part)
+    and figures.leftover == held(left, figures.part) + spare(spares, figures.part, none)
 }
 
 // Each figure is counted for itself, and none is worked out from the other three.
-fn balance(part: Code, lots: [Lot], draws: [Draw], left: [Lot]) -> Balance {
+fn balance(part: Code, lots: [Lot], draws: [Draw], spares: [Spare], left: [Lot]) -> Balance {
   proved require held(left, part) + taken_from_stock(draws, part) == held(lots, part)
   proved require every draw in draws { draw.pieces.part != part or draw.source is not :new_supply }
-  claim result.part == part and is_exact(result, lots, draws, left)
+  claim result.part == part and is_exact(result, lots, draws, spares, left)
 
+  unused = spares.sum(each => if each.part == part { Int(each.quantity) } else { 0 })
   Balance {
     part,
     stock: lots.sum(lot => if lot.part == part { Int(lot.quantity) } else { 0 }),
-    purchased: draws.sum(draw => if draw.source is :purchase and draw.pieces.part == part {
+    purchased: unused + draws.sum(draw => if draw.source is :purchase and draw.pieces.part == part {
       Int(draw.pieces.quantity)
     } else {
       0
     }),
     used: draws.sum(draw => if draw.pieces.part == part { Int(draw.pieces.quantity) } else { 0 }),
-    leftover: left.sum(lot => if lot.part == part { Int(lot.quantity) } else { 0 }),
+    leftover: unused + left.sum(lot => if lot.part == part { Int(lot.quantity) } else { 0 }),
   }
 }
 
 // ## Money
 
 pub data Costs is Json {
-  leftovers: Money,  // The value of the old stock that's stranded.
+  leftovers: Money,  // The value of the old stock that's stranded, and of spare pieces.
   transfers: Money,
   stand_ins: Money,  // The price of new parts that take the place of old ones.
   purchase: Money,
@@ -164,6 +181,22 @@ pub spec fn value_of(rollout: Rollout, lots: [Lot]) -> Int {
   })
 }
 
+pub spec fn price_of_spares(rollout: Rollout, spares: [Spare]) -> Int {
+  spares.sum(each => if rollout.parts.get(each.part) is some(part) {
+    part.price.units * each.quantity
+  } else {
+    0
+  })
+}
+
+pub spec fn value_of_spares(rollout: Rollout, spares: [Spare]) -> Int {
+  spares.sum(each => if rollout.parts.get(each.part) is some(part) {
+    part.stranded_value.units * each.quantity
+  } else {
+    0
+  })
+}
+
 // What a plan costs apart from its purchase.
 pub spec fn losses(costs: Costs) -> Int {
   costs.leftovers.units + costs.transfers.units + costs.stand_ins.units
@@ -171,11 +204,13 @@ pub spec fn losses(costs: Costs) -> Int {
 
 spec fn are_true(costs: Costs, rollout: Rollout, proposed: Proposal, left: [Lot]) -> Bool {
   sites = proposed.assignments
-  costs.purchase.units == sites.sum(each => price_of_purchases(rollout, each.draws))
+  costs.purchase.units
+      == sites.sum(each => price_of_purchases(rollout, each.draws))
+        + price_of_spares(rollout, proposed.spares)
     and costs.transfers.units
       == sites.sum(each => price_of_transfers(rollout, each.site.region, each.draws))
     and costs.stand_ins.units == sites.sum(each => price_of_stand_ins(rollout, each.draws))
-    and costs.leftovers.units == value_of(rollout, left)
+    and costs.leftovers.units == value_of(rollout, left) + value_of_spares(rollout, proposed.spares)
     and costs.total.units == losses(costs) + costs.purchase.units
 }
 
@@ -212,7 +247,10 @@ fn add_costs(rollout: Rollout, proposed: Proposal, left: [Lot]) -> Costs {
     purchase += spent.purchase
   }
 
+  // A spare piece is paid for, and then it's stranded too.
+  purchase += proposed.spares.sum(each => rollout.parts[each.part].price * each.quantity)
   stranded = left.sum(lot => stranded_value(rollout, lot))
+    + proposed.spares.sum(each => rollout.parts[each.part].stranded_value * each.quantity)
   Costs {
     leftovers: stranded,
     transfers,
@@ -226,17 +264,17 @@ fn add_costs(rollout: Rollout, proposed: Proposal, left: [Lot]) -> Costs {
 
 pub data Books { left: List<Lot>, balances: List<Balance>, costs: Costs }
 
-// Every old part has a balance, whose figures are those of the rollout and the draws, and add up.
-spec fn add_up(books: Books, rollout: Rollout, draws: [Draw]) -> Bool {
+// Every old part has a balance, whose figures are counted from the pieces, and add up.
+spec fn add_up(books: Books, rollout: Rollout, draws: [Draw], spares: [Spare]) -> Bool {
   (every code, part in rollout.parts {
     if part.model is :old {
       any each in books.balances { each.part == code }
     }
-  }) and (every each in books.balances { is_exact(each, rollout.lots, draws, books.left) })
+  }) and (every each in books.balances { is_exact(each, rollout.lots, draws, spares, books.left) })
 }
 
 pub spec fn are_right(books: Books, rollout: Rollout, proposed: Proposal) -> Bool {
-  add_up(books, rollout, proposed.every_draw())
+  add_up(books, rollout, proposed.every_draw(), proposed.spares)
     and is_what_remains(books.left, rollout.lots, proposed.every_draw())
     and (every i, lot in rollout.lots { taken_from_lot(proposed.every_draw(), i) <= lot.quantity })
     and are_true(books.costs, rollout, proposed, books.left)
@@ -255,7 +293,9 @@ pub fn audit(rollout: Rollout, proposed: Proposal) -> Books {
   left = leftovers(rollout.lots, draws)
   var balances = List<Balance>()
   for code, part in rollout.parts {
-    if part.model is :old { balances.push(balance(code, rollout.lots, draws, left)) }
+    if part.model is :old {
+      balances.push(balance(code, rollout.lots, draws, proposed.spares, left))
+    }
   }
 
   Books { balances, costs: add_costs(rollout, proposed, left), left }

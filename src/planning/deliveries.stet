@@ -1,7 +1,9 @@
 // The transfers, orders and new parts that meet the regions' needs, each with its deadline.
 import time { Date }
 import /src/units { Code, Money }
+import ./books
 import ./needs { Channel, Need, Selection }
+import ./proposal { Spare }
 import ./rollout { Rollout }
 
 pub data Transfer {
@@ -13,7 +15,15 @@ pub data Transfer {
   cost: Money,
 }
 
-pub data Order { part: Code, quantity: Int, region: Code, order_by: Date, cost: Money }
+pub data Order {
+  part: Code,
+  quantity: Int,
+  spare: Int,  // How many of them no site uses.
+  region: Code,
+  order_by: Date,
+  cost: Money,
+}
+
 pub data NewParts { part: Code, quantity: Int, region: Code, needed_from: Date }
 
 pub data Deliveries { transfers: List<Transfer>, orders: List<Order>, new_parts: List<NewParts> }
@@ -25,7 +35,20 @@ spec fn Transfer.share(self, selected: Selection) -> Int {
 }
 
 spec fn Order.share(self, selected: Selection) -> Int {
-  if selected.has(@part, :purchase, @region) { @quantity } else { 0 }
+  if selected.has(@part, :purchase, @region) { @quantity - @spare } else { 0 }
+}
+
+// This counts those of one region, or of all.
+pub spec fn spare_on(orders: [Order], part: Code, region: Code?) -> Int {
+  orders.sum(each => if each.part == part and (region is none or region == some(each.region)) {
+    each.spare
+  } else {
+    0
+  })
+}
+
+pub spec fn ordered(orders: [Order], part: Code) -> Int {
+  orders.sum(each => if each.part == part { each.quantity } else { 0 })
 }
 
 spec fn NewParts.share(self, selected: Selection) -> Int {
@@ -72,35 +95,42 @@ spec fn Transfer.can_be_sent(self, rollout: Rollout) -> Bool {
 spec fn Order.can_be_placed(self, rollout: Rollout) -> Bool {
   part = rollout.parts.get(@part) else return false
   last_day = part.last_order_day else return false
-  @quantity > 0
+  0 <= @spare < @quantity
     and @cost.units == part.price.units * @quantity
     and part.model is :old
     and rollout.today.day_number() <= @order_by.day_number() <= last_day.day_number()
 }
 
-// They bring just what's wanted, and in time. None has a deadline that can't be kept.
-pub spec fn Deliveries.meet(self, wanted: [Need], rollout: Rollout) -> Bool {
+// They bring just what's wanted, in time, and just those spares. None has a deadline that can't be
+// kept.
+pub spec fn Deliveries.meet(self, wanted: [Need], spares: [Spare], rollout: Rollout) -> Bool {
   (every selected: Selection { @bring(selected) == needs.needed(rollout, wanted, selected) })
     and (every selected: Selection {
       every day: Int {
         @bring_by(rollout, selected, day) >= needs.needed_by(rollout, wanted, selected, day)
       }
     })
+    and (every part: Code {
+      every region: Code? {
+        spare_on(@orders, part, region) == books.spare(spares, part, region)
+      }
+    })
     and (every each in @transfers { each.can_be_sent(rollout) })
     and (every each in @orders { each.can_be_placed(rollout) })
     and @transfers.sum(each => each.cost.units) == needs.transfer_cost(rollout, wanted)
-    and @orders.sum(each => each.cost.units) == needs.purchase_cost(rollout, wanted)
+    and @orders.sum(each => each.cost.units)
+      == needs.purchase_cost(rollout, wanted) + books.price_of_spares(rollout, spares)
 }
 
 // ## Arranging them
 
-pub fn arrange(rollout: Rollout, wanted: [Need]) -> Deliveries {
+pub fn arrange(rollout: Rollout, wanted: [Need], spares: [Spare]) -> Deliveries {
   proved require every need in wanted { need.can_be_met(rollout) }
-  claim result.meet(wanted, rollout)
+  claim result.meet(wanted, spares, rollout)
 
   var arranged = Deliveries { transfers: [], orders: [], new_parts: [] }
   for at, need in wanted {
-    invariant arranged.meet(wanted[..at], rollout)
+    invariant arranged.meet(wanted[..at], [], rollout)
 
     match need.source {
       :lot(position) => if rollout.lots[position].region != need.region {
@@ -116,7 +146,24 @@ pub fn arrange(rollout: Rollout, wanted: [Need]) -> Deliveries {
     }
   }
 
+  for at, spare in spares {
+    invariant arranged.meet(wanted, spares[..at], rollout)
+
+    add_spare(edit arranged.orders, spare, rollout)
+  }
+
   arranged
+}
+
+fn add_spare(edit orders: List<Order>, spare: Spare, rollout: Rollout) {
+  at = orders.find_where(each => each.part == spare.part and each.region == spare.region)
+    else panic("no order is wholly spare")
+  orders[at] = Order {
+    ..orders[at],
+    quantity: orders[at].quantity + spare.quantity,
+    spare: orders[at].spare + spare.quantity,
+    cost: orders[at].cost + rollout.parts[spare.part].price * spare.quantity,
+  }
 }
 
 fn transfer(rollout: Rollout, need: Need, holder: Code) -> Transfer {
@@ -137,6 +184,7 @@ fn order(rollout: Rollout, need: Need) -> Order {
   Order {
     part: need.part,
     quantity: need.quantity,
+    spare: 0,
     region: need.region,
     order_by: if in_time < last_day { in_time } else { last_day },
     cost: part.price * need.quantity,

@@ -13,10 +13,16 @@ pub type Source =
 pub data Draw { pieces: Pieces, source: Source }
 pub data Assignment { site: Site, model: Model, draws: List<Draw> }
 
+pub type SpareCount = Int where it > 0
+
+// Pieces that are on a region's order only to meet the supplier's terms, and that no site uses.
+pub data Spare { region: Code, part: Code, quantity: SpareCount }
+
 pub data Proposal {
   // The first day of the new model in each region. One that isn't here stays on the old.
   changeovers: Map<Code, Date>,
   assignments: List<Assignment>,
+  spares: List<Spare> = [],
 }
 
 pub spec fn Proposal.every_draw(self) -> [Draw] { @assignments.flat_map(each => each.draws) }
@@ -28,11 +34,13 @@ pub fn Proposal.draws(self) -> List<Draw> {
 }
 
 pub fn Proposal.buys_anything(self) -> Bool {
-  claim result == any assignment in @assignments {
-    any draw in assignment.draws { draw.source is :purchase }
-  }
+  claim result
+    == (@spares.size > 0 or any assignment in @assignments {
+      any draw in assignment.draws { draw.source is :purchase }
+    })
 
-  @assignments.any(assignment => assignment.draws.any(draw => draw.source is :purchase))
+  not @spares.is_empty()
+    or @assignments.any(assignment => assignment.draws.any(draw => draw.source is :purchase))
 }
 
 // ## The rules

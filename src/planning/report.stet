@@ -5,9 +5,9 @@ import /src/catalog { Model, PerSite }
 import /src/units { Code, Money }
 import ./advice { Advice, Audited }
 import ./books { Balance, Costs }
-import ./deliveries { Deliveries, NewParts, Order, Transfer }
+import ./deliveries { Deliveries, NewParts, Order, Transfer, ordered }
 import ./needs { Selection }
-import ./proposal { Assignment, Draw, Proposal, Source }
+import ./proposal { Assignment, Draw, Proposal, Source, Spare }
 import ./rollout { Lot, Rollout }
 import ./search { Thoroughness }
 
@@ -40,7 +40,10 @@ pub data NearbyDate { new_from: Date?, total_cost: Money }
 pub NearbyDate is Json { writes_null = true }
 
 pub data FinalPurchase { cost: Money, saves: Money, orders: List<Order> }
-pub data Leftover { part: Code, quantity: Int, holder: Code, value: Money }
+
+// An order's spare pieces have no holder.
+pub data Leftover { part: Code, quantity: Int, region: Code, holder: Code?, value: Money }
+pub Leftover is Json { writes_null = true }
 
 pub fn plan(rollout: Rollout, advised: Advice) -> Plan {
   proved require advice.keeps_the_rules(advised.chosen, rollout)
@@ -55,7 +58,9 @@ pub fn plan(rollout: Rollout, advised: Advice) -> Plan {
 
   claim lists_the_dates(result.changeovers, advised.chosen.proposed)
   claim carry_out(result.deliveries(), advised.chosen, rollout)
-  claim lists_what_is_left(result.leftovers, rollout, advised.chosen.accounts.left)
+  claim lists_what_is_left(
+    result.leftovers, rollout, advised.chosen.accounts.left, advised.chosen.proposed.spares,
+  )
   claim every balance in result.balances {
     balance.leftover == left_over(result.leftovers, balance.part)
   }
@@ -94,7 +99,7 @@ pub fn plan(rollout: Rollout, advised: Advice) -> Plan {
     final_purchase,
     new_parts: arranged.new_parts,
     balances: accounts.balances,
-    leftovers: leftovers(rollout, accounts.left),
+    leftovers: leftovers(rollout, accounts.left, advised.chosen.proposed.spares),
   }
 }
 
@@ -105,14 +110,14 @@ spec fn Plan.deliveries(self) -> Deliveries {
   Deliveries { transfers: @transfers, orders, new_parts: @new_parts }
 }
 
-spec fn ordered(orders: [Order], part: Code) -> Int {
-  orders.sum(each => if each.part == part { each.quantity } else { 0 })
-}
-
 // They bring what each site draws, and add up to the plan's costs and balances.
 spec fn carry_out(arranged: Deliveries, chosen: Audited, rollout: Rollout) -> Bool {
   costs = chosen.accounts.costs
-  arranged.meet(needs.itemized(rollout, chosen.proposed.assignments), rollout)
+  arranged.meet(
+    needs.itemized(rollout, chosen.proposed.assignments),
+    chosen.proposed.spares,
+    rollout,
+  )
     and arranged.transfers.sum(each => each.cost.units) == costs.transfers.units
     and arranged.orders.sum(each => each.cost.units) == costs.purchase.units
     and every balance in chosen.accounts.balances {
@@ -125,11 +130,13 @@ fn deliveries_for(rollout: Rollout, chosen: Audited) -> Deliveries {
   claim carry_out(result, chosen, rollout)
   claim chosen.proposed.buys_anything() or result.orders.is_empty()
 
-  arranged = deliveries.arrange(rollout, needs.gather(rollout, chosen.proposed))
+  arranged =
+    deliveries.arrange(rollout, needs.gather(rollout, chosen.proposed), chosen.proposed.spares)
   proof needs.agree_with_the_books(rollout, chosen.proposed.assignments)
   prove every part: Code {
     ordered(arranged.orders, part)
       == arranged.bring(Selection { part, channel: :purchase, region: none })
+        + deliveries.spare_on(arranged.orders, part, none)
   }
 
   prove every part: Code {
@@ -193,13 +200,21 @@ spec fn left_over(listed: [Leftover], part: Code) -> Int {
   listed.sum(each => if each.part == part { each.quantity } else { 0 })
 }
 
-spec fn left_with(listed: [Leftover], holder: Code, part: Code) -> Int {
-  listed.sum(each => if each.part == part and each.holder == holder { each.quantity } else { 0 })
+spec fn left_with(listed: [Leftover], holder: Code?, region: Code, part: Code) -> Int {
+  listed.sum(each => if each.part == part and each.region == region and each.holder == holder {
+    each.quantity
+  } else {
+    0
+  })
 }
 
 // A holder's stock and its shipments are added together.
-spec fn held_by(lots: [Lot], holder: Code, part: Code) -> Int {
-  lots.sum(lot => if lot.part == part and lot.holder == holder { lot.quantity } else { 0 })
+spec fn held_by(lots: [Lot], holder: Code, region: Code, part: Code) -> Int {
+  lots.sum(lot => if lot.part == part and lot.region == region and lot.holder == holder {
+    lot.quantity
+  } else {
+    0
+  })
 }
 
 spec fn is_valued_right(each: Leftover, rollout: Rollout) -> Bool {
@@ -208,45 +223,80 @@ spec fn is_valued_right(each: Leftover, rollout: Rollout) -> Bool {
     and each.value.units == part.stranded_value.units * each.quantity
 }
 
-spec fn lists_what_is_left(listed: [Leftover], rollout: Rollout, left: [Lot]) -> Bool {
-  (every part: Code { left_over(listed, part) == books.held(left, part) })
+spec fn lists_what_is_left(
+  listed: [Leftover],
+  rollout: Rollout,
+  left: [Lot],
+  spares: [Spare],
+) -> Bool {
+  (every part: Code {
+    left_over(listed, part) == books.held(left, part) + books.spare(spares, part, none)
+  })
     and (every part: Code {
-      every holder: Code {
-        left_with(listed, holder, part) == held_by(left, holder, part)
+      every region: Code {
+        every holder: Code {
+          left_with(listed, some(holder), region, part) == held_by(left, holder, region, part)
+        }
+      }
+    })
+    and (every part: Code {
+      every region: Code {
+        left_with(listed, none, region, part) == books.spare(spares, part, some(region))
       }
     })
     and (every each in listed { is_valued_right(each, rollout) })
-    and listed.sum(each => each.value.units) == books.value_of(rollout, left)
+    and listed.sum(each => each.value.units)
+      == books.value_of(rollout, left) + books.value_of_spares(rollout, spares)
 }
 
-fn leftovers(rollout: Rollout, left: [Lot]) -> List<Leftover> {
-  claim lists_what_is_left(result, rollout, left)
+fn leftovers(rollout: Rollout, left: [Lot], spares: [Spare]) -> List<Leftover> {
+  claim lists_what_is_left(result, rollout, left, spares)
 
-  var listed = Map<(Code, Code), Leftover>()
+  var listed = left_with_holders(rollout, left)
+  for at, spare in spares {
+    invariant lists_what_is_left(listed, rollout, left, spares[..at])
+
+    listed.push(Leftover {
+      part: spare.part,
+      quantity: spare.quantity,
+      region: spare.region,
+      holder: none,
+      value: rollout.parts[spare.part].stranded_value * spare.quantity,
+    })
+  }
+
+  listed.sorted_by(
+    each => (each.part[..], each.holder is none, copy (each.holder else each.region))
+  )
+}
+
+fn left_with_holders(rollout: Rollout, left: [Lot]) -> List<Leftover> {
+  claim lists_what_is_left(result, rollout, left, [])
+
+  var listed = Map<(Code, Code, Code), Leftover>()
   for at, lot in left {
-    invariant every key, each in listed { key.0 == each.part and key.1 == each.holder }
+    invariant every key, each in listed {
+      key.0 == each.part and key.1 == each.region and some(key.2) == each.holder
+    }
+
     invariant every _, each in listed { is_valued_right(each, rollout) }
-    invariant every part: Code {
-      left_over(listed.values(), part) == books.held(left[..at], part)
-    }
-
-    invariant every part: Code {
-      every holder: Code {
-        left_with(listed.values(), holder, part) == held_by(left[..at], holder, part)
-      }
-    }
-
-    invariant listed.values().sum(each => each.value.units) == books.value_of(rollout, left[..at])
+    invariant lists_what_is_left(listed.values(), rollout, left[..at], [])
 
     if lot.quantity == 0 { continue }
 
-    key = (copy lot.part, copy lot.holder)
+    key = (copy lot.part, copy lot.region, copy lot.holder)
     quantity = (listed.get(key)?.quantity else 0) + lot.quantity
     value = rollout.parts[lot.part].stranded_value * quantity
-    listed[key] = Leftover { part: lot.part, quantity, holder: lot.holder, value }
+    listed[key] = Leftover {
+      part: lot.part,
+      quantity,
+      region: lot.region,
+      holder: lot.holder,
+      value,
+    }
   }
 
-  listed.values().sorted_by(each => (each.part[..], each.holder[..]))
+  listed.values()
 }
 
 // ## Each site's set

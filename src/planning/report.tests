@@ -22,7 +22,9 @@ test "a plan says what to send and what to order, and by when" {
   expect made.final_purchase == FinalPurchase {
     cost: 120,
     saves: 1790,
-    orders: [Order { part: "B1", quantity: 3, region: "north", order_by: day(6), cost: 120 }],
+    orders: [
+      Order { part: "B1", quantity: 3, spare: 0, region: "north", order_by: day(6), cost: 120 },
+    ],
   }
 
   expect made.new_parts == [
@@ -37,6 +39,33 @@ test "an order for a late site is still due by the last order day" {
   add_stock(edit world, "north", "R1", 1)
   purchase = plan(world, advice.advise(world)).final_purchase else panic("brackets pay")
   expect purchase.orders[0].order_by == day(30)
+}
+
+test "spare pieces are ordered, paid for and left over, with no holder" {
+  var world = samples.empty()
+  add_sites(edit world, "north", [20])
+  add_stock(edit world, "north", "R1", 2)
+  world.parts["B1"].stranded_value = 10
+
+  var advised = advice.advise(world)
+  advised.chosen.proposed.spares = [Spare { region: "north", part: "B1", quantity: 3 }]
+  advised.chosen.accounts = books.audit(world, advised.chosen.proposed)
+  made = plan(world, advised)
+  expect made.final_purchase == FinalPurchase {
+    cost: 200,
+    saves: 870,
+    orders: [
+      Order { part: "B1", quantity: 5, spare: 3, region: "north", order_by: day(6), cost: 200 },
+    ],
+  }
+
+  expect made.leftovers == [
+    Leftover { part: "B1", quantity: 3, region: "north", holder: none, value: 30 },
+    Leftover { part: "R1", quantity: 1, region: "north", holder: "north-depot", value: 900 },
+  ]
+  expect made.balances[1] == Balance { part: "B1", stock: 0, purchased: 5, used: 2, leftover: 3 }
+  expect made.costs
+    == Costs { leftovers: 930, transfers: 0, stand_ins: 0, purchase: 200, total: 1130 }
 }
 
 // This reads only what a planner would: the plan's orders and transfers, and the sites' sets.
@@ -85,13 +114,13 @@ test "following a plan equips every site, and leaves just the leftovers that it 
 
   var held = Map<(Text, Text), Int>()
   for (_, region, part, change) in events.sorted_by(event => (event.0, -event.3)) {
-    edit quantity = held.get_or_insert(("{region}-depot", copy part), 0)
+    edit quantity = held.get_or_insert((copy region, copy part), 0)
     quantity += change
     expect quantity >= 0
   }
 
-  held.retain((_, quantity) => quantity > 0)
-  expect held == Map.of(made.leftovers, each => (("{each.holder}", "{each.part}"), each.quantity))
+  for each in made.leftovers { held[("{each.region}", "{each.part}")] -= each.quantity }
+  expect held.all((_, quantity) => quantity == 0)
 
   expect made.costs.leftovers == made.leftovers.sum(each => each.value)
   expect made.costs.transfers == made.transfers.sum(each => each.cost)
@@ -123,8 +152,12 @@ test "no holder is asked for pieces before it has them, or is left with others" 
     }
   }
 
-  expect remaining_after(events)
-    == Map.of(made.leftovers, each => (("{each.holder}", "{each.part}"), each.quantity))
+  var named = Map<(Text, Text), Int>()
+  for each in made.leftovers {
+    if each.holder is some(holder) { named[("{holder}", "{each.part}")] = each.quantity }
+  }
+
+  expect remaining_after(events) == named
 }
 
 // A day's arrivals come before its departures.
