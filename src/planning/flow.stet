@@ -1,4 +1,5 @@
-// A network that meets its demands at the least cost, and keeps doing so as they rise and fall.
+// A network that meets its demands at the least cost, and keeps doing so as they rise and fall,
+// and as its valves are opened and closed.
 //
 // The search for changeover dates changes a few demands at a time, many thousands of times, and
 // `graph.min_cost_flow` would start from nothing after each. Here a change is sent along the
@@ -10,6 +11,7 @@ pub data Cost {
   cents: Int = 0,
   bought: Int = 0,   // Pieces in the final purchase.
   handled: Int = 0,  // Pieces that are transferred, or that stand in for others.
+  used: Int = 0,     // Pieces in the final purchase that aren't spare.
 }
 
 pub Cost is Ordered
@@ -20,10 +22,11 @@ pub fn Cost.plus(self, other: Cost, times: Int = 1) -> Cost {
     cents: @cents + other.cents * times,
     bought: @bought + other.bought * times,
     handled: @handled + other.handled * times,
+    used: @used + other.used * times,
   }
 }
 
-fn Cost.minus(self, other: Cost) -> Cost { @plus(other, -1) }
+pub fn Cost.minus(self, other: Cost) -> Cost { @plus(other, -1) }
 
 pub const unlimited = 1 << 60
 
@@ -98,6 +101,34 @@ pub fn Network.change_demand(edit self, node: Int, change: Int) {
     @find_cheapest_path(node, is_rising)
     left -= @send_along_path(node, is_rising, left)
   }
+}
+
+// A supply or a link whose capacity can be changed.
+pub type Valve { arc: Int }
+
+// Returns one for each of a node's links, and then one for each of its supplies.
+pub fn Network.valves(self, node: Int) -> List<Valve> {
+  @nodes[node].arcs.filter(arc => arc % 2 == 1).map(back => Valve { arc: back ^ 1 })
+}
+
+pub fn Network.carried(self, valve: Valve) -> Int { @arcs[valve.arc ^ 1].room }
+
+// A link has to come from a node with an unlimited supply. The capacity may be filled for a moment,
+// so it can't be `unlimited`, whose cost would overflow.
+pub fn Network.set_capacity(edit self, valve: Valve, capacity: Int) {
+  (from, to) = (@arcs[valve.arc ^ 1].to, @arcs[valve.arc].to)
+  (cost, before) = (@arcs[valve.arc].cost, @carried(valve))
+
+  // An arc that costs less than the rise in potential along it mustn't be left with room.
+  is_bargain = cost < @nodes[to].potential.minus(@nodes[from].potential)
+  after = if is_bargain { capacity } else { min(before, capacity) }
+  @arcs[valve.arc].room = capacity - after
+  @arcs[valve.arc ^ 1].room = after
+  @total = @total.plus(cost, after - before)
+
+  // That leaves pieces over at one end and lacking at the other, just as changed demands would.
+  if from != source { @change_demand(from, after - before) }
+  @change_demand(to, before - after)
 }
 
 // What one more piece would cost at a node that feeds no other. If any demands change, the total

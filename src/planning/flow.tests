@@ -79,3 +79,59 @@ test "the flow stays the cheapest as demands rise and fall" (world: World, steps
     expect network.total == cheapest_by_trying(world, capacities, wanted_by)
   }
 }
+
+// A hub has a stock that's worth 3 a piece, and can buy more. It's linked to three demands, each of
+// which can also buy for itself.
+data Hub { price: Small, links: [Small; 3], own_prices: [Small; 3] }
+
+// Tries every number of pieces along each link. The last capacity is the stock's.
+fn Hub.cheapest(
+  self,
+  capacities: [Int; 4],
+  demands: [Int; 3],
+  link: Int = 0,
+  sent: Int = 0,
+) -> Int {
+  if link == 3 {
+    return -3 * min(sent, capacities[3]) + @price * max(sent - capacities[3], 0)
+  }
+
+  var lowest = Int.max_value()
+  for taken in 0..=min(capacities[link], demands[link]) {
+    cost = taken * @links[link] + (demands[link] - taken) * @own_prices[link]
+    lowest = min(lowest, cost + @cheapest(capacities, demands, link + 1, sent + taken))
+  }
+
+  lowest
+}
+
+type Setting = link(Few) | stock | demand(Few)
+
+test "the flow stays the cheapest as valves open and close" (
+  hub: Hub,
+  steps: [(Setting, Small); 24],
+) {
+  var network = Network(), capacities = [9; 4], demands = [0; 3]
+  stock = Supply { id: 0, capacity: 0, cost: cents(-3) }
+  from = network.add_node([stock, Supply { ..shortage, cost: cents(hub.price) }], [])
+  nodes = List.filled_by(3, i => {
+    own = Supply { ..shortage, cost: cents(hub.own_prices[i]) }
+    network.add_node([own], [Link { from, cost: cents(hub.links[i]) }])
+  })
+
+  valves = (nodes + [from]).map(node => network.valves(node)[0])
+  for i, valve in valves { network.set_capacity(valve, capacities[i]) }
+
+  for (setting, amount) in steps {
+    if setting is :demand(at) {
+      network.change_demand(nodes[at], amount - demands[at])
+      demands[at] = amount
+    } else {
+      valve: Int = if setting is :link(link) { link } else { 3 }
+      network.set_capacity(valves[valve], amount)
+      capacities[valve] = amount
+    }
+
+    expect network.total == cents(hub.cheapest(capacities, demands))
+  }
+}

@@ -136,7 +136,7 @@ fn Supplies.ways_to_meet(self, rollout: Rollout, listed: Code, region: Code, dat
       cents = if code == listed { 0 } else { part.price.units }
       ways.offer(part, :new_supply, Cost { cents, handled })
     } else if @options.may_buy and rollout.can_order(part, date) {
-      ways.offer(part, :purchase, Cost { cents: part.price.units, bought: 1, handled })
+      ways.offer(part, :purchase, Cost { cents: part.price.units, bought: 1, handled, used: 1 })
     }
   }
 
