@@ -61,6 +61,11 @@ pub type Network {
   arcs: List<Arc> = [],
   supply_ids: Map<Int, Int> = Map(),  // By arc.
   searches: Int = 0,
+
+  // Each search starts these afresh. They're kept so that it needn't allocate.
+  queue: Heap<Visit> = Heap(),
+  settled: List<Int> = [],
+
   pub readonly total: Cost = Cost {},
   pub readonly effort: Int = 0,  // The arcs looked at so far, as a measure of time that repeats.
 }
@@ -98,7 +103,8 @@ pub fn Network.change_demand(edit self, node: Int, change: Int) {
   is_rising = change > 0
   var left = change.abs()
   while left > 0 {
-    @find_cheapest_path(node, is_rising)
+    // With its direction as a literal, each copy of the search is spared many multiplications.
+    if is_rising { @find_cheapest_path(node, true) } else { @find_cheapest_path(node, false) }
     left -= @send_along_path(node, is_rising, left)
   }
 }
@@ -154,18 +160,19 @@ type Visit { distance: Cost, node: Int }
 fn is_nearer(a: Visit, b: Visit) -> Bool { a.distance < b.distance }
 
 // Leaves the path in the nodes' `via`, to be followed back from the source.
-fn Network.find_cheapest_path(edit self, start: Int, is_rising: Bool) {
+inline fn Network.find_cheapest_path(edit self, start: Int, is_rising: Bool) {
   @searches += 1
   @reach(start, Cost {}, via: 0)
 
   sign = if is_rising { 1 } else { -1 }
-  var queue = Heap<Visit>(), settled = List<Int>()
-  queue.push(Visit { distance: Cost {}, node: start }, is_nearer)
-  while queue.pop(is_nearer) is some(visit) {
+  @queue.clear()
+  @settled.clear()
+  @queue.push(Visit { distance: Cost {}, node: start }, is_nearer)
+  while @queue.pop(is_nearer) is some(visit) {
     if not @is_shortcut_to(source, visit.distance) { break }
     if visit.distance != @nodes[visit.node].distance { continue }
 
-    settled.push(visit.node)
+    @settled.push(visit.node)
     from_here = visit.distance.plus(@nodes[visit.node].potential, -sign)
     @effort += @nodes[visit.node].arcs.size
     for i in 0..@nodes[visit.node].arcs.size {
@@ -177,7 +184,7 @@ fn Network.find_cheapest_path(edit self, start: Int, is_rising: Bool) {
       distance = from_here.plus(@arcs[carrying].cost).plus(@nodes[next].potential, sign)
       if @is_shortcut_to(source, distance) and @is_shortcut_to(next, distance) {
         @reach(next, distance, via: searched)
-        queue.push(Visit { distance, node: next }, is_nearer)
+        @queue.push(Visit { distance, node: next }, is_nearer)
       }
     }
   }
@@ -185,7 +192,7 @@ fn Network.find_cheapest_path(edit self, start: Int, is_rising: Bool) {
   if @nodes[source].reached_in != @searches { panic("there's a way to change the demand") }
 
   length = @nodes[source].distance
-  for node in settled {
+  for node in @settled {
     edit each = @nodes[node]
     each.potential = each.potential.plus(length.minus(each.distance), sign)
   }
