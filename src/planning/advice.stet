@@ -4,6 +4,7 @@ import /src/units { Code, Money }
 import ./allocation { Allocation }
 import ./books { Books }
 import ./proposal { Proposal }
+import ./purchasing
 import ./rollout { Rollout }
 import ./search { Limits, Thoroughness }
 import ./supplies { Options }
@@ -57,18 +58,18 @@ pub fn advise(rollout: Rollout, limits: Limits = Limits {}) -> Advice {
     result.chosen.accounts.costs.total < result.without_purchase.accounts.costs.total
   }
 
-  var found = search_both_ways(rollout, limits)
+  var found = search_within_terms(rollout, limits)
   without_purchase = audited(rollout, found.frugal.proposal(rollout))
   if without_purchase.proposed.buys_anything() { panic("a search that may not buy buys nothing") }
 
   with_purchase = audited(rollout, found.buying.proposal(rollout))
   pays = with_purchase.accounts.costs.total < without_purchase.accounts.costs.total
-  if pays and found.thoroughness is not :cut_short {
+  if pays and found.thoroughness() is not :cut_short {
     alternatives = nearby_dates(edit found.buying, with_purchase.accounts.costs.total)
     return Advice {
       chosen: with_purchase,
       without_purchase,
-      thoroughness: found.thoroughness,
+      thoroughness: found.thoroughness(),
       alternatives,
     }
   }
@@ -77,7 +78,7 @@ pub fn advise(rollout: Rollout, limits: Limits = Limits {}) -> Advice {
   Advice {
     chosen: without_purchase,
     without_purchase,
-    thoroughness: found.thoroughness,
+    thoroughness: found.thoroughness(),
     alternatives,
   }
 }
@@ -88,7 +89,31 @@ fn audited(rollout: Rollout, take proposed: Proposal) -> Audited {
   Audited { accounts: books.audit(rollout, proposed), proposed }
 }
 
-type Found { frugal: Allocation, buying: Allocation, thoroughness: Thoroughness }
+type Found {
+  frugal: Allocation,
+  frugal_search: Thoroughness,
+  buying: Allocation,
+  other_searches: Thoroughness,  // The weakest of those for `buying`, and of those from its dates.
+  has_tried_harder: Bool = false,
+}
+
+fn Found.thoroughness(self) -> Thoroughness { search.weaker(@frugal_search, @other_searches) }
+
+// It starts from the plan that it would make without terms, rounded up, so it never does worse.
+fn search_within_terms(rollout: Rollout, limits: Limits) -> Found {
+  if not rollout.has_terms() { return search_both_ways(rollout, limits) }
+
+  var found = search_both_ways(rollout.without_terms(), limits)
+  var rounded = Allocation(rollout, Options { may_transfer: true, may_buy: true })
+  rounded.place(rounded.packs_for(found.buying.proposal(rollout)))
+  rounded.move_all(found.buying.positions)
+  found.buying = rounded
+  if found.thoroughness() is :cut_short { return found }
+
+  found.other_searches = purchasing.improve(edit found.buying, limits)
+  found.take_turns(limits)
+  found
+}
 
 // Each search starts from the dates of the one before.
 fn search_both_ways(rollout: Rollout, limits: Limits) -> Found {
@@ -98,47 +123,58 @@ fn search_both_ways(rollout: Rollout, limits: Limits) -> Found {
 
   var frugal = Allocation(rollout, Options { may_transfer: true, may_buy: false })
   frugal.move_all(isolated.positions)
-  var frugal_search = search.improve(edit frugal, limits)
+  frugal_search = search.improve(edit frugal, limits)
 
   var buying = Allocation(rollout, Options { may_transfer: true, may_buy: true })
   buying.move_all(frugal.positions)
-  var thoroughness = search.improve(edit buying, limits)
+  other_searches = search.improve(edit buying, limits)
 
-  // Each further round lowers a cost, so this ends.
-  var is_first_round = true, has_tried_harder = false
+  var found = Found { frugal, frugal_search, buying, other_searches }
+  found.take_turns(limits)
+  found
+}
+
+// Gives each search the other's dates. Each further round lowers a cost, so this ends.
+fn Found.take_turns(edit self, limits: Limits) {
+  var is_first_round = true
   loop {
     // The purchase mustn't get the credit for better dates that would have worked without it.
-    if frugal_search is not :exhaustive and buying.positions != frugal.positions {
-      var retried = copy frugal
-      retried.move_all(buying.positions)
+    if @frugal_search is not :exhaustive and @buying.positions != @frugal.positions {
+      var retried = copy @frugal
+      retried.move_all(@buying.positions)
       retried_search = if is_first_round {
         search.improve(edit retried, limits)
       } else {
         search.resume(edit retried, limits)
       }
 
-      thoroughness = search.weaker(thoroughness, retried_search)
-      if retried.cost() < frugal.cost() { (frugal, frugal_search) = (retried, retried_search) }
+      @other_searches = search.weaker(@other_searches, retried_search)
+      if retried.cost() < @frugal.cost() { (@frugal, @frugal_search) = (retried, retried_search) }
     }
 
     // Nor for dates that the steps missed, so more are tried before one is recommended.
-    if frugal_search is :local and is_cheaper(buying, frugal) and not has_tried_harder {
-      search.try_harder(edit frugal, limits)
-      has_tried_harder = true
+    if @frugal_search is :local and is_cheaper(@buying, @frugal) and not @has_tried_harder {
+      search.try_harder(edit @frugal, limits)
+      @has_tried_harder = true
     }
 
-    if thoroughness is not :local or is_cheaper(buying, frugal) { break }
-    if buying.positions == frugal.positions { break }
+    if @other_searches is not :local or is_cheaper(@buying, @frugal) { break }
+    if @buying.positions == @frugal.positions and @buying.cost() == @frugal.cost() { break }
 
     // The best dates were found without a purchase, and one may pay there.
-    buying.move_all(frugal.positions)
-    thoroughness = search.weaker(thoroughness, search.resume(edit buying, limits))
-    if buying.cost() == frugal.cost() { break }
+    @other_searches = @resume_buying(limits)
+    if @buying.cost() == @frugal.cost() { break }
 
     is_first_round = false
   }
+}
 
-  Found { frugal, buying, thoroughness: search.weaker(thoroughness, frugal_search) }
+fn Found.resume_buying(edit self, limits: Limits) -> Thoroughness {
+  @buying.move_all(@frugal.positions)
+  if @buying.suppliers().is_empty() { return search.resume(edit @buying, limits) }
+
+  @buying.place(@buying.suppliers().map(_ => List.filled(@buying.positions.size, 0)))
+  purchasing.resume(edit @buying, limits)
 }
 
 fn is_cheaper(a: Allocation, b: Allocation) -> Bool { a.cost().cents < b.cost().cents }
@@ -148,7 +184,7 @@ const nearby_days = 3
 // Values the working days on either side of each region's changeover, if their sites can be
 // equipped.
 fn nearby_dates(edit allocated: Allocation, total: Money) -> List<Alternative> {
-  cents = allocated.cost().cents
+  cents = allocated.rounded_cost().cents
   var alternatives = List<Alternative>()
   for region, chosen in copy allocated.positions {
     for position in max(chosen - nearby_days, 0)..=min(
@@ -161,7 +197,7 @@ fn nearby_dates(edit allocated: Allocation, total: Money) -> List<Alternative> {
       alternatives.push(Alternative {
         region: allocated.region_code(region),
         changeover: allocated.changeover(region, position),
-        total: total + Money.units(allocated.cost().cents - cents),
+        total: total + Money.units(allocated.rounded_cost().cents - cents),
       })
     }
 

@@ -251,3 +251,102 @@ test "the most stock that the quotas allow, at the highest price, can be valued"
 
   expect advise(world).chosen.accounts.costs.leftovers == 51_999_999_999_000_000
 }
+
+// ## With terms
+
+// It has more radios than usual, and dearer ones, so that a purchase often pays in spite of the
+// terms.
+fn under_terms(seed: u64, region_count: Int, site_count: Int) -> Rollout {
+  var world = samples.generated(seed, region_count, site_count, day_count: 6)
+  world.parts["R1"].stranded_value *= 4
+  add_stock(edit world, "south", "R1", site_count)
+  samples.with_terms(seed, world)
+}
+
+// The region and part of each piece that's bought for a site, if the part has terms.
+fn bought_pieces(world: Rollout, proposed: Proposal) -> List<(Text, Text)> {
+  var pieces = List<(Text, Text)>()
+  for each in proposed.assignments {
+    for draw in each.draws {
+      if draw.source is :purchase and world.parts[draw.pieces.part].has_terms() {
+        pieces.grow_by(draw.pieces.quantity, (each.site.region, draw.pieces.part))
+      }
+    }
+  }
+
+  pieces
+}
+
+fn orders_of(world: Rollout, proposed: Proposal) -> model.Orders {
+  var orders = model.Orders()
+  for key in bought_pieces(world, proposed) { orders.increment(key) }
+  for spare in proposed.spares { orders[("{spare.region}", "{spare.part}")] += spare.quantity }
+  orders
+}
+
+// Every way to add or drop one pack that keeps to the terms.
+fn one_pack_from(world: Rollout, orders: model.Orders) -> List<model.Orders> {
+  var rivals = List<model.Orders>()
+  for part in world.parts.values().filter(each => each.has_terms()) {
+    for region in world.waiting_regions() {
+      for packs in [-1, 1] {
+        var rival = copy orders
+        rival.get_or_insert(("{region}", "{part.code}"), 0) += packs * part.pack_size
+        is_too_few = 0 < model.total_of(rival, part.code) < part.minimum_order
+        if rival.all((_, quantity) => quantity >= 0) and not is_too_few { rivals.push(rival) }
+      }
+    }
+  }
+
+  rivals
+}
+
+test "the plain model can't improve a local plan by one region's date, or by one pack" {
+  set_time_limit(5m)
+  effort = each(1000, 20_000)
+  var with_orders = 0
+  for seed in 0..200 {
+    world = under_terms(u64(seed), region_count: 3, site_count: 5)
+    advice = advise(world, Limits { combinations: 0, effort })
+    if advice.thoroughness is :cut_short { continue }
+
+    (dates, orders) = (advice.chosen.proposed.changeovers, orders_of(world, advice.chosen.proposed))
+    var rivals = one_pack_from(world, orders).map(rival => (copy dates, copy rival))
+    rivals.push((dates, orders))
+    for site in world.sites.filter(site => not world.regions[site.region].has_switched) {
+      rivals.push((moved(dates, site.region, site.planned_on), orders))
+      rivals.push((moved(dates, site.region, none), orders))
+    }
+
+    expect rivals.filter_map(rival => model.least_cost_with(world, rival.0, rival.1)).min()
+      == advice.chosen.accounts.costs.total.units
+    if not orders.is_empty() { with_orders += 1 }
+  }
+
+  expect with_orders >= 20
+}
+
+test "a local plan never costs more than the plan without terms would, rounded up" {
+  set_time_limit(5m)
+  var judged = 0
+  for seed in 0..200 {
+    plain = samples.varied(u64(seed), region_count: 6, site_count: 30, day_count: 5)
+    world = samples.with_terms(u64(seed), plain, scale: 8)
+    limits = Limits { combinations: 0, effort: 30_000 }
+    (before, advice) = (advise(plain, limits).chosen, advise(world, limits))
+    if advice.thoroughness is :cut_short { continue }
+
+    pieces = bought_pieces(world, before.proposed)
+    var rounded = before.accounts.costs.total
+    for key, quantity in model.rounded_up(world, pieces) {
+      part = world.parts[key.1]
+      rounded += (part.price + part.stranded_value)
+        * (quantity - pieces.count(other => other == key))
+    }
+
+    expect advice.chosen.accounts.costs.total <= rounded
+    if rounded > before.accounts.costs.total { judged += 1 }
+  }
+
+  expect judged >= 50
+}

@@ -1,13 +1,15 @@
-// The cheapest way to equip every site for one choice of changeover dates, which can be moved.
+// The cheapest way to equip every site for one choice of changeover dates and packs, which can be
+// changed.
 //
 // A region's changeover is held as a position in its calendar: the number of its working days whose
-// sites get old sets.
+// sites get old sets. A part that has terms is known by its supplier's position.
 import time { Date }
 import /src/catalog { Model, Pieces }
 import /src/units { Code }
 import ./flow { Cost, Tracer }
-import ./proposal { Assignment, Draw, Proposal }
+import ./proposal { Assignment, Draw, Proposal, Spare }
 import ./rollout { Region, Rollout }
+import ./supplier { Range, Supplier, exactly }
 import ./supplies { Supplies, Options }
 
 type Demand { node: Int, quantity: Int }
@@ -27,6 +29,7 @@ pub type Allocation {
   needs: List<Needs>,         // By site.
   calendars: List<Calendar>,  // One for each region that has sites to install.
   pub readonly positions: List<Int>,
+  prepaid: Cost = Cost {},  // To all the suppliers.
 }
 
 // It starts with every region on the new model.
@@ -57,7 +60,8 @@ pub fn Allocation.new(rollout: Rollout, options: Options) -> Allocation {
 
   for node, quantity in all_new { supplies.network.change_demand(node, quantity) }
 
-  calendars = to_old.keys().sorted().map(code => calendar_of(rollout.regions[code], to_old[code]))
+  calendars =
+    rollout.waiting_regions().map(code => calendar_of(rollout.regions[code], to_old[code]))
   Allocation { supplies, needs, positions: List.filled(calendars.size, 0), calendars }
 }
 
@@ -70,7 +74,7 @@ fn calendar_of(region: Region, to_old: Map<Date, Map<Int, Int>>) -> Calendar {
 }
 
 // Its `cents` leave out the value of all the stock, which is the same for any dates.
-pub fn Allocation.cost(self) -> Cost { @supplies.network.total }
+pub fn Allocation.cost(self) -> Cost { @supplies.network.total.plus(@prepaid) }
 
 pub fn Allocation.effort(self) -> Int { @supplies.network.effort }
 
@@ -127,6 +131,60 @@ pub fn Allocation.move_all(edit self, positions: [Int]) {
   for region, position in positions { @move(region, position) }
 }
 
+// ## Orders for the parts that have terms
+
+// Numbers of packs, by part and then by region.
+pub type Packs = List<List<Int>>
+
+pub fn Allocation.suppliers(self) -> [Supplier] { @supplies.suppliers }
+
+pub fn Allocation.limit(edit self, part: Int, region: Int, range: Range) {
+  edit seller = @supplies.suppliers[part]
+  if seller.range(region) == range { return }
+
+  before = seller.prepaid()
+  seller.limit(edit @supplies.network, region, range)
+  @prepaid = @prepaid.plus(seller.prepaid()).minus(before)
+}
+
+// Makes every order exact. If a part falls short of its minimum, the rest is paid for as spare.
+pub fn Allocation.place(edit self, packs: Packs) {
+  for part, counts in packs {
+    for region, count in counts { @limit(part, region, exactly(count)) }
+  }
+}
+
+pub fn Allocation.packs_to_order(self) -> Packs {
+  @suppliers().map(each => each.packs_to_order(@supplies.network))
+}
+
+// The packs that hold what a proposal buys, which may have been made without terms.
+pub fn Allocation.packs_for(self, proposed: Proposal) -> Packs {
+  var bought = Map<(Code, Code), Int>()
+  for assignment in proposed.assignments {
+    for draw in assignment.draws.filter(each => each.source is :purchase) {
+      bought.get_or_insert(
+        (copy assignment.site.region, copy draw.pieces.part),
+        0,
+      ) += draw.pieces.quantity
+    }
+  }
+
+  @suppliers().map(each => @calendars.map(calendar => {
+    pieces = bought.get((copy calendar.region.code, copy each.part.code)) else 0
+    pieces.ceil_div(each.part.pack_size)
+  }))
+}
+
+// The cost of its `proposal`, which rounds the orders to the terms, whatever their ranges are.
+pub fn Allocation.rounded_cost(self) -> Cost {
+  var cost = @cost()
+  for each in @suppliers() { cost = cost.plus(each.rounding(@supplies.network)) }
+  cost
+}
+
+// ## The outcome
+
 // Says where each site's pieces come from.
 pub fn Allocation.proposal(self, rollout: Rollout) -> Proposal {
   require @cost().missing == 0
@@ -150,7 +208,21 @@ pub fn Allocation.proposal(self, rollout: Rollout) -> Proposal {
     assignments.push(Assignment { site, model, draws })
   }
 
-  Proposal { changeovers, assignments }
+  Proposal { changeovers, assignments, spares: @spares() }
+}
+
+fn Allocation.spares(self) -> List<Spare> {
+  var spares = List<Spare>()
+  for each in @suppliers() {
+    for region, packs in each.packs_to_order(@supplies.network) {
+      quantity = packs * each.part.pack_size - each.used(@supplies.network, region)
+      if quantity > 0 {
+        spares.push(Spare { region: @region_code(region), part: each.part.code, quantity })
+      }
+    }
+  }
+
+  spares
 }
 
 fn Allocation.draws_for(self, edit tracer: Tracer, line: catalog.Line, node: Int) -> List<Draw> {

@@ -122,11 +122,23 @@ pub spec fn Deliveries.meet(self, wanted: [Need], spares: [Spare], rollout: Roll
       == needs.purchase_cost(rollout, wanted) + books.price_of_spares(rollout, spares)
 }
 
+// The supplier would take them as they're written.
+pub spec fn keep_to_the_terms(orders: [Order], rollout: Rollout) -> Bool {
+  every each in orders {
+    rollout.parts.get(each.part) is some(part)
+      and each.quantity % part.pack_size == 0
+      and ordered(orders, each.part) >= part.minimum_order
+  }
+}
+
 // ## Arranging them
 
+// Panics if the spares don't bring the orders within the terms, which only a fault in the search
+// could cause.
 pub fn arrange(rollout: Rollout, wanted: [Need], spares: [Spare]) -> Deliveries {
   proved require every need in wanted { need.can_be_met(rollout) }
   claim result.meet(wanted, spares, rollout)
+  claim keep_to_the_terms(result.orders, rollout)
 
   var arranged = Deliveries { transfers: [], orders: [], new_parts: [] }
   for at, need in wanted {
@@ -152,7 +164,25 @@ pub fn arrange(rollout: Rollout, wanted: [Need], spares: [Spare]) -> Deliveries 
     add_spare(edit arranged.orders, spare, rollout)
   }
 
+  if not are_within_terms(arranged.orders, rollout) { panic("the search keeps to the terms") }
+
   arranged
+}
+
+fn are_within_terms(orders: [Order], rollout: Rollout) -> Bool {
+  claim result == keep_to_the_terms(orders, rollout)
+
+  var totals = Map<Code, Int>()
+  for at, each in orders {
+    invariant every part: Code { (totals.get(part) else 0) == ordered(orders[..at], part) }
+
+    totals.get_or_insert(each.part, 0) += each.quantity
+  }
+
+  orders.all(each => {
+    part = rollout.parts[each.part]
+    each.quantity % part.pack_size == 0 and totals[each.part] >= part.minimum_order
+  })
 }
 
 fn add_spare(edit orders: List<Order>, spare: Spare, rollout: Rollout) {

@@ -4,8 +4,26 @@ import /src/catalog { Part }
 import /src/units { Code }
 import ./rollout { Rollout, Site }
 
+// Plans are ranked by these, in this order. All but the first count pieces.
+pub data Score { cents: Int = 0, bought: Int = 0, handled: Int = 0, bought_and_used: Int = 0 }
+pub Score is Ordered
+
+fn Score.plus(self, other: Score) -> Score {
+  Score {
+    cents: @cents + other.cents,
+    bought: @bought + other.bought,
+    handled: @handled + other.handled,
+    bought_and_used: @bought_and_used + other.bought_and_used,
+  }
+}
+
+// Pieces of the parts that have terms, by region and part.
+pub type Orders = Map<(Text, Text), Int>
+
 // Returns the least that any plan can cost, in cents.
-pub fn least_cost(world: Rollout, may_buy: Bool) -> Int {
+pub fn least_cost(world: Rollout, may_buy: Bool) -> Int { best_score(world, may_buy).cents }
+
+pub fn best_score(world: Rollout, may_buy: Bool) -> Score {
   var codes = List<Text>()
   for site in world.sites { codes.push_unique(site.region) }
 
@@ -14,13 +32,24 @@ pub fn least_cost(world: Rollout, may_buy: Bool) -> Int {
 
 // The same for given changeover dates. It's none if some site couldn't be equipped.
 pub fn least_cost_at(world: Rollout, may_buy: Bool, new_from: Map<Code, Date>) -> Int? {
+  cost_of_dates(world, may_buy, in_days(world, new_from))?.cents
+}
+
+// The same for given orders too.
+pub fn least_cost_with(world: Rollout, new_from: Map<Code, Date>, orders: Orders) -> Int? {
+  outcomes_of(world, true, in_days(world, new_from))
+    .filter_map((state, spent) => final_score(world, state, spent, orders))
+    .min()?.cents
+}
+
+fn in_days(world: Rollout, new_from: Map<Code, Date>) -> Map<Text, Int> {
   var changeovers = Map<Text, Int>()
   for region, _ in world.regions {
     changeovers[region] =
       new_from.get(region).map(date => days_from_now(world, date)) else Int.max_value()
   }
 
-  cost_of_dates(world, may_buy, changeovers)
+  changeovers
 }
 
 // Tries each site's date as the changeover of each undecided region, and a date after them all.
@@ -29,7 +58,7 @@ fn least_with(
   may_buy: Bool,
   undecided: [Text],
   changeovers: Map<Text, Int>,
-) -> Int? {
+) -> Score? {
   region = undecided.first() else return cost_of_dates(world, may_buy, changeovers)
   var days = Set.of([0])
   if not world.regions[region].has_switched {
@@ -50,12 +79,62 @@ fn least_with(
 
 fn days_from_now(world: Rollout, date: Date) -> Int { max(time.days_between(world.today, date), 0) }
 
-// For each way that the lots could stand, the least that can have been spent to get there.
-type Outcomes = Map<List<Int>, Int>
+// What's left of each lot, and the region and part of each piece that's been bought under terms.
+type State { left: List<Int>, bought: List<(Text, Text)> }
 
-fn cost_of_dates(world: Rollout, may_buy: Bool, changeovers: Map<Text, Int>) -> Int? {
+// For each way that things could stand, the least that can have been spent to get there.
+type Outcomes = Map<State, Score>
+
+fn cost_of_dates(world: Rollout, may_buy: Bool, changeovers: Map<Text, Int>) -> Score? {
+  outcomes_of(world, may_buy, changeovers)
+    .filter_map((state, spent) => final_score(world, state, spent, rounded_up(world, state.bought)))
+    .min()
+}
+
+// The smallest orders within the terms that have these pieces.
+pub fn rounded_up(world: Rollout, pieces: [(Text, Text)]) -> Orders {
+  var orders = Orders()
+  for key in pieces {
+    pack_size = world.parts[key.1].pack_size
+    orders[key] = pieces.count(other => other == key).round_up(pack_size)
+  }
+
+  for key in pieces {
+    part = world.parts[key.1]
+    while total_of(orders, part.code) < part.minimum_order { orders[key] += part.pack_size }
+  }
+
+  orders
+}
+
+pub fn total_of(orders: Orders, part: Str) -> Int {
+  orders.map((key, quantity) => if key.1 == part { quantity } else { 0 }).sum()
+}
+
+// Pays for the orders, and for all that's left over. It's none if an order is too small.
+fn final_score(world: Rollout, state: State, spent: Score, orders: Orders) -> Score? {
+  if not state.bought.all(key => orders.has(key)) { return none }
+
+  var total = spent
+  for i, lot in world.lots {
+    total.cents += state.left[i] * world.parts[lot.part].stranded_value.units
+  }
+
+  for key, quantity in orders {
+    part = world.parts[key.1]
+    used = state.bought.count(other => other == key)
+    if used > quantity { return none }
+
+    cents = quantity * part.price.units + (quantity - used) * part.stranded_value.units
+    total = total.plus(Score { cents, bought: quantity, bought_and_used: used })
+  }
+
+  total
+}
+
+fn outcomes_of(world: Rollout, may_buy: Bool, changeovers: Map<Text, Int>) -> Outcomes {
   var outcomes = Outcomes()
-  outcomes[world.lots.map(lot => Int(lot.quantity))] = 0
+  outcomes[State { left: world.lots.map(lot => Int(lot.quantity)), bought: [] }] = Score {}
   for site in world.sites {
     sets = world.site_types[site.site_type]
     is_old = days_from_now(world, site.planned_on) < changeovers[site.region]
@@ -67,15 +146,6 @@ fn cost_of_dates(world: Rollout, may_buy: Bool, changeovers: Map<Text, Int>) -> 
   }
 
   outcomes
-    .map((left, spent) => {
-      var total = spent
-      for i, lot in world.lots {
-        total += left[i] * world.parts[lot.part].stranded_value.units
-      }
-
-      total
-    })
-    .min()
 }
 
 fn with_one_piece(
@@ -95,24 +165,42 @@ fn with_one_piece(
       continue
     }
 
-    for left, spent in before {
+    handled = if code == listed { 0 } else { 1 }
+    for state, spent in before {
       if part.model is :new {
-        keep_least(edit after, left, spent + if code == listed { 0 } else { part.price.units })
+        keep_least(edit after, state, spent.plus(Score {
+          cents: handled * part.price.units,
+          handled,
+        }))
       }
 
       if may_buy and is_on_sale(world, part) and part.lead_days <= days_left {
-        keep_least(edit after, left, spent + part.price.units)
+        if part.pack_size == 1 and part.minimum_order == 0 {
+          one = Score { cents: part.price.units, bought: 1, handled, bought_and_used: 1 }
+          keep_least(edit after, state, spent.plus(one))
+        } else {
+          var more = copy state
+          more.bought.push((site.region, code))
+          more.bought.sort()
+          keep_least(edit after, more, spent.plus(Score { handled }))
+        }
       }
 
       for i, lot in world.lots {
         is_far = lot.region != site.region
         wait = days_from_now(world, lot.due_on else world.today)
           + if is_far { world.regions[site.region].transfer_days } else { 0 }
-        if lot.part != code or left[i] == 0 or wait > days_left { continue }
+        if lot.part != code or state.left[i] == 0 or wait > days_left { continue }
 
-        var fewer = copy left
-        fewer[i] -= 1
-        keep_least(edit after, fewer, spent + if is_far { part.transfer_cost.units } else { 0 })
+        var fewer = copy state
+        fewer.left[i] -= 1
+        journey = if is_far {
+          Score { cents: part.transfer_cost.units, handled: 1 }
+        } else {
+          Score {}
+        }
+
+        keep_least(edit after, fewer, spent.plus(Score { handled }).plus(journey))
       }
     }
   }
@@ -124,6 +212,6 @@ fn is_on_sale(world: Rollout, part: Part) -> Bool {
   part.last_order_day is some(last_day) and not last_day.is_before(world.today)
 }
 
-fn keep_least(edit outcomes: Outcomes, left: List<Int>, spent: Int) {
-  outcomes[left] = min(spent, outcomes.get(left) else spent)
+fn keep_least(edit outcomes: Outcomes, state: State, spent: Score) {
+  if outcomes.get(state) is not some(other) or spent < other { outcomes[state] = spent }
 }

@@ -110,7 +110,7 @@ spec fn Plan.deliveries(self) -> Deliveries {
   Deliveries { transfers: @transfers, orders, new_parts: @new_parts }
 }
 
-// They bring what each site draws, and add up to the plan's costs and balances.
+// They bring what each site draws, keep to the terms, and add up to the plan's costs and balances.
 spec fn carry_out(arranged: Deliveries, chosen: Audited, rollout: Rollout) -> Bool {
   costs = chosen.accounts.costs
   arranged.meet(
@@ -118,6 +118,7 @@ spec fn carry_out(arranged: Deliveries, chosen: Audited, rollout: Rollout) -> Bo
     chosen.proposed.spares,
     rollout,
   )
+    and deliveries.keep_to_the_terms(arranged.orders, rollout)
     and arranged.transfers.sum(each => each.cost.units) == costs.transfers.units
     and arranged.orders.sum(each => each.cost.units) == costs.purchase.units
     and every balance in chosen.accounts.balances {

@@ -68,9 +68,14 @@ test "spare pieces are ordered, paid for and left over, with no holder" {
     == Costs { leftovers: 930, transfers: 0, stand_ins: 0, purchase: 200, total: 1130 }
 }
 
+fn generated(seed: u64, has_terms: Bool) -> Rollout {
+  world = samples.generated(seed, region_count: 3, site_count: 12, day_count: 6)
+  if has_terms { samples.with_terms(seed, world) } else { world }
+}
+
 // This reads only what a planner would: the plan's orders and transfers, and the sites' sets.
 test "following a plan equips every site, and leaves just the leftovers that it names" (seed: u64) {
-  world = samples.generated(seed, region_count: 3, site_count: 12, day_count: 6)
+  world = generated(seed, has_terms: each(false, true))
   advised = advice.advise(world)
   made = plan(world, advised)
   orders = made.final_purchase?.orders else []
@@ -87,6 +92,13 @@ test "following a plan equips every site, and leaves just the leftovers that it 
   for each in orders {
     part = world.parts[each.part]
     expect part.last_order_day is some(last_day) and world.today <= each.order_by <= last_day
+    expect each.quantity % part.pack_size == 0 and 0 <= each.spare < each.quantity
+    expect orders.filter(other => other.part == each.part).sum(other => other.quantity)
+      >= part.minimum_order
+    expect each.spare
+      == made.leftovers
+        .filter(left => (left.part, left.region, left.holder) == (each.part, each.region, none))
+        .sum(left => left.quantity)
     events.push(
       (each.order_by.day_number() + part.lead_days, each.region, each.part, each.quantity)
     )
@@ -128,8 +140,7 @@ test "following a plan equips every site, and leaves just the leftovers that it 
 }
 
 test "no holder is asked for pieces before it has them, or is left with others" (seed: u64) {
-  world =
-    samples.scattered(seed, samples.generated(seed, region_count: 3, site_count: 12, day_count: 6))
+  world = samples.scattered(seed, generated(seed, has_terms: each(false, true)))
   advised = advice.advise(world)
   made = plan(world, advised)
 

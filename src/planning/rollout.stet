@@ -45,3 +45,15 @@ pub fn Rollout.can_order(self, part: Part, needed_on: Date) -> Bool {
     and @today <= last_day
     and @today.day_number() + part.lead_days <= needed_on.day_number()
 }
+
+pub fn Rollout.has_terms(self) -> Bool { @parts.any((_, part) => part.has_terms()) }
+
+pub fn Rollout.without_terms(self) -> Rollout {
+  parts = @parts.values().map(part => Part { ..part, pack_size: 1, minimum_order: 0 })
+  Rollout { ..self, parts: Map.of(parts, part => (copy part.code, copy part)) }
+}
+
+// The codes of the regions that have sites to install, in order. The search numbers them by this.
+pub fn Rollout.waiting_regions(self) -> List<Code> {
+  Set.of(@sites.map(site => copy site.region)).keys().sorted()
+}

@@ -126,6 +126,20 @@ pub fn generated(seed: u64, region_count: Int, site_count: Int, day_count: Int) 
   world
 }
 
+// Gives most old parts a pack size of up to `scale`, and about half a minimum of up to twice that.
+pub fn with_terms(seed: u64, take world: Rollout, scale: Int = 4) -> Rollout {
+  var rng = random.new(seed +% 1)
+  for code in world.parts.keys() {
+    edit each = world.parts[code]
+    if each.model is :new { continue }
+
+    if rng.chance(0.7) { each.pack_size = rng.between(2, scale) }
+    if rng.chance(0.5) { each.minimum_order = rng.between(1, 2 * scale) }
+  }
+
+  world
+}
+
 // Spreads each lot over its region's depot, its crew and shipments to them. The shares are small,
 // so some shipments are exactly alike.
 pub fn scattered(seed: u64, take world: Rollout) -> Rollout {

@@ -12,8 +12,8 @@ import ./rollout { Rollout }
 // From the weakest to the strongest.
 pub type Thoroughness =
   | cut_short   // It ran out of effort, and a better date may be near.
-  | local       // No one region has a better date.
-  | exhaustive  // No combination of dates is better.
+  | local       // No one region has a better date, and no one pack more or fewer does better.
+  | exhaustive  // No combination of dates and packs is better.
 
 pub Thoroughness is Json
 
@@ -150,7 +150,7 @@ fn try_step(edit allocation: Allocation, region: Int, step: Int, to_beat: Cost) 
 }
 
 // Considers every date of each region, until none moves. Returns false if effort runs out first.
-fn sweep(edit allocation: Allocation, deadline: Int) -> Bool {
+pub fn sweep(edit allocation: Allocation, deadline: Int) -> Bool {
   loop {
     before = allocation.cost()
     for region in movable_regions(allocation) {

@@ -3,13 +3,15 @@
 //
 // A lot enters at its region's shelf, and earns its stranded value by being used. From there it can
 // go to that region's sites, or pay for a transfer to its part's pool, which any region may draw
-// on. A need can also be met from outside, by a purchase or by a new part.
+// on. A need can also be met from outside, by a purchase or by a new part. A part that has
+// terms can only be bought through the region's order with its supplier.
 import time { Date }
 import /src/catalog { Part }
 import /src/units { Code }
 import ./flow { Cost, Link, Network, Supply, unlimited }
 import ./proposal { Source }
 import ./rollout { Rollout }
+import ./supplier { Supplier }
 
 pub data Options { may_transfer: Bool, may_buy: Bool }
 
@@ -46,9 +48,11 @@ type Ways { links: List<Link>, outside: Origin?, outside_cost: Cost }
 pub type Supplies {
   pub network: Network = Network(),
   pub readonly origins: List<Origin?> = [],  // By supply id. It's none for pieces that are missing.
+  pub suppliers: List<Supplier> = [],        // One for each part that has terms, if it may buy.
   options: Options,
   candidates: Map<Code, List<Code>> = Map(),     // The parts that can serve for each listed part.
   shelves: Map<(Code, Code), Timeline> = Map(),  // By region and part.
+  orders: Map<(Code, Code), Int> = Map(),        // Their nodes, by region and part.
   pools: Map<Code, Timeline> = Map(),
   needs: Map<Ways, Int> = Map(),
 }
@@ -69,7 +73,26 @@ pub fn Supplies.new(rollout: Rollout, options: Options) -> Supplies {
     supplies.add_lots(rollout, day, rollout.parts[part], arrivals[(day, copy part)])
   }
 
+  if options.may_buy and rollout.has_terms() { supplies.add_suppliers(rollout) }
+
   supplies
+}
+
+fn Supplies.add_suppliers(edit self, rollout: Rollout) {
+  regions = rollout.waiting_regions()
+  most_pieces = rollout.sites.sum(site => {
+    sets = rollout.site_types[site.site_type]
+    max(sets.old_set.sum(line => Int(line.quantity)), sets.new_set.sum(line => Int(line.quantity)))
+  })
+
+  for code, part in rollout.parts {
+    if not part.has_terms() { continue }
+
+    @origins.push(Origin { part: code, source: :purchase })
+    added = Supplier(edit @network, part, @origins.size - 1, regions.size, most_pieces)
+    for at, region in regions { @orders[(copy region, copy code)] = added.node(at) }
+    @suppliers.push(added)
+  }
 }
 
 // Adds the lots of one part that are ready on one day. The days have to come in order.
@@ -120,6 +143,7 @@ fn Supplies.ways_to_meet(self, rollout: Rollout, listed: Code, region: Code, dat
   last_sending_day = day - rollout.regions[region].transfer_days
 
   var ways = Ways { links: [], outside: none, outside_cost: Cost { missing: 1 } }
+  var orders = List<Link>()
   for code in @candidates[listed] {
     part = rollout.parts[code]
     handled = if code == listed { 0 } else { 1 }
@@ -136,10 +160,15 @@ fn Supplies.ways_to_meet(self, rollout: Rollout, listed: Code, region: Code, dat
       cents = if code == listed { 0 } else { part.price.units }
       ways.offer(part, :new_supply, Cost { cents, handled })
     } else if @options.may_buy and rollout.can_order(part, date) {
-      ways.offer(part, :purchase, Cost { cents: part.price.units, bought: 1, handled, used: 1 })
+      if @orders.get((copy region, copy code)) is some(from) {
+        orders.push(Link { from, cost: Cost { handled } })
+      } else {
+        ways.offer(part, :purchase, Cost { cents: part.price.units, bought: 1, handled, used: 1 })
+      }
     }
   }
 
+  ways.links.append(orders)  // These go last, so that the first sites get stock.
   ways
 }
 

@@ -1,0 +1,122 @@
+// The orders for one part that has terms, as nodes in the network. There's one for each region.
+//
+// A flow can't keep to whole packs, so each order is given a range of them. The packs up to its
+// `least` are paid for in advance, as if they'd all be spare, and each piece earns its stranded
+// value back by being used, as stock does. Beyond those, pieces are bought one by one. So no order
+// in the range costs less than the network says, and if the range is one number, that's exact.
+import /src/catalog { Part }
+import ./flow { Cost, Link, Network, Supply, Valve, unlimited }
+
+// Both are numbers of packs.
+pub data Range { least: Int, most: Int }
+
+pub fn exactly(packs: Int) -> Range { Range { least: packs, most: packs } }
+
+type Order { node: Int, prepaid: Valve, beyond: Valve, range: Range }
+
+pub type Supplier {
+  pub readonly part: Part,
+  pub readonly widest: Range,  // No region could use more.
+  orders: List<Order>,
+  least_packs: Int = 0,  // Of all the orders together.
+
+  // Once any order has a pack, the rest of the minimum is prepaid too, and any order may draw on
+  // it.
+  shortfall: Valve,
+  one_by_one: Valve,
+}
+
+// Every order starts at no packs. `id` is the supply id of all that's bought.
+pub fn Supplier.new(
+  edit network: Network,
+  part: Part,
+  id: Int,
+  regions: Int,
+  most_pieces: Int,
+) -> Supplier {
+  prepaid = Supply { id, capacity: 0, cost: Cost { cents: -part.stranded_value.units, used: 1 } }
+  priced = Supply {
+    id,
+    capacity: unlimited,
+    cost: Cost { cents: part.price.units, bought: 1, used: 1 },
+  }
+
+  from = network.add_node([prepaid, priced], [])
+
+  var orders = List<Order>()
+  for _ in 0..regions {
+    node = network.add_node([prepaid], [Link { from, cost: Cost {} }])
+    valves = network.valves(node)
+    network.set_capacity(valves[0], 0)
+    orders.push(Order { node, beyond: valves[0], prepaid: valves[1], range: exactly(0) })
+  }
+
+  valves = network.valves(from)
+  widest = Range { least: 0, most: most_pieces.ceil_div(part.pack_size) }
+  Supplier { part, widest, orders, shortfall: valves[0], one_by_one: valves[1] }
+}
+
+pub fn Supplier.node(self, region: Int) -> Int { @orders[region].node }
+
+pub fn Supplier.range(self, region: Int) -> Range { @orders[region].range }
+
+pub fn Supplier.limit(edit self, edit network: Network, region: Int, range: Range) {
+  require 0 <= range.least <= range.most
+
+  order = @orders[region]
+  @orders[region].range = range
+  @least_packs += range.least - order.range.least
+
+  // Opening a valve before closing another saves a long search for pieces in the meantime.
+  beyond = (range.most - range.least) * @part.pack_size
+  if range.least < order.range.least { network.set_capacity(order.beyond, beyond) }
+  network.set_capacity(order.prepaid, range.least * @part.pack_size)
+  network.set_capacity(order.beyond, beyond)
+  network.set_capacity(@shortfall, @packs_lacking(@least_packs) * @part.pack_size)
+}
+
+// How many more it takes to reach the minimum, which doesn't apply if none are bought.
+fn Supplier.packs_lacking(self, packs: Int) -> Int {
+  if packs == 0 {
+    0
+  } else {
+    max(Int(@part.minimum_order).ceil_div(@part.pack_size) - packs, 0)
+  }
+}
+
+fn Supplier.pieces_billed(self, packs: Int) -> Int {
+  (packs + @packs_lacking(packs)) * @part.pack_size
+}
+
+pub fn Supplier.cost_if_spare(self, pieces: Int) -> Cost {
+  Cost { cents: (@part.price.units + @part.stranded_value.units) * pieces, bought: pieces }
+}
+
+// The network's total leaves this out.
+pub fn Supplier.prepaid(self) -> Cost { @cost_if_spare(@pieces_billed(@least_packs)) }
+
+// How many of the pieces that a region buys go to its sites.
+pub fn Supplier.used(self, network: Network, region: Int) -> Int {
+  network.carried(@orders[region].prepaid) + network.carried(@orders[region].beyond)
+}
+
+// For each region, the fewest packs that hold what it uses.
+pub fn Supplier.packs_needed(self, network: Network) -> List<Int> {
+  List.filled_by(@orders.size, region => @used(network, region).ceil_div(@part.pack_size))
+}
+
+// The same, with the rest of the minimum on the first order, so that none is wholly spare.
+pub fn Supplier.packs_to_order(self, network: Network) -> List<Int> {
+  var packs = @packs_needed(network)
+  if packs.find_where(count => count > 0) is some(first) {
+    packs[first] += @packs_lacking(packs.sum())
+  }
+
+  packs
+}
+
+// How the cost would change if just those were ordered, and every site kept its pieces.
+pub fn Supplier.rounding(self, network: Network) -> Cost {
+  paid_for = @pieces_billed(@least_packs) + network.carried(@one_by_one)
+  @cost_if_spare(@pieces_billed(@packs_needed(network).sum()) - paid_for)
+}
