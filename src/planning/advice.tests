@@ -254,15 +254,6 @@ test "the most stock that the quotas allow, at the highest price, can be valued"
 
 // ## With terms
 
-// It has more radios than usual, and dearer ones, so that a purchase often pays in spite of the
-// terms.
-fn under_terms(seed: u64, region_count: Int, site_count: Int) -> Rollout {
-  var world = samples.generated(seed, region_count, site_count, day_count: 6)
-  world.parts["R1"].stranded_value *= 4
-  add_stock(edit world, "south", "R1", site_count)
-  samples.with_terms(seed, world)
-}
-
 // The region and part of each piece that's bought for a site, if the part has terms.
 fn bought_pieces(world: Rollout, proposed: Proposal) -> List<(Text, Text)> {
   var pieces = List<(Text, Text)>()
@@ -306,7 +297,7 @@ test "the plain model can't improve a local plan by one region's date, or by one
   effort = each(1000, 20_000)
   var with_orders = 0
   for seed in 0..200 {
-    world = under_terms(u64(seed), region_count: 3, site_count: 5)
+    world = samples.under_terms(u64(seed), region_count: 3, site_count: 5)
     advice = advise(world, Limits { combinations: 0, effort })
     if advice.thoroughness is :cut_short { continue }
 

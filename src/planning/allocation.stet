@@ -78,6 +78,8 @@ pub fn Allocation.cost(self) -> Cost { @supplies.network.total.plus(@prepaid) }
 
 pub fn Allocation.effort(self) -> Int { @supplies.network.effort }
 
+pub fn Allocation.regions(self) -> List<Int> { List.filled_by(@positions.size, region => region) }
+
 pub fn Allocation.region_code(self, region: Int) -> Code { @calendars[region].region.code }
 
 pub fn Allocation.last_position(self, region: Int) -> Int {
@@ -138,6 +140,8 @@ pub type Packs = List<List<Int>>
 
 pub fn Allocation.suppliers(self) -> [Supplier] { @supplies.suppliers }
 
+pub fn Allocation.families(self) -> [List<Int>] { @supplies.families }
+
 pub fn Allocation.limit(edit self, part: Int, region: Int, range: Range) {
   edit seller = @supplies.suppliers[part]
   if seller.range(region) == range { return }
@@ -152,6 +156,26 @@ pub fn Allocation.place(edit self, packs: Packs) {
   for part, counts in packs {
     for region, count in counts { @limit(part, region, exactly(count)) }
   }
+}
+
+pub fn Allocation.used(self, part: Int, region: Int) -> Int {
+  @suppliers()[part].used(@supplies.network, region)
+}
+
+pub fn Allocation.unpaid_minimum(self, part: Int) -> Int {
+  @suppliers()[part].unpaid_minimum(@supplies.network)
+}
+
+pub fn Allocation.rounding(self, part: Int) -> Cost {
+  @suppliers()[part].rounding(@supplies.network)
+}
+
+pub fn Allocation.packs_needed_of(self, part: Int) -> List<Int> {
+  @suppliers()[part].packs_needed(@supplies.network)
+}
+
+pub fn Allocation.packs_needed(self) -> Packs {
+  @suppliers().map(each => each.packs_needed(@supplies.network))
 }
 
 pub fn Allocation.packs_to_order(self) -> Packs {

@@ -140,6 +140,15 @@ pub fn with_terms(seed: u64, take world: Rollout, scale: Int = 4) -> Rollout {
   world
 }
 
+// It has more radios than usual, and dearer ones, so that a purchase often pays in spite of the
+// terms.
+pub fn under_terms(seed: u64, region_count: Int, site_count: Int) -> Rollout {
+  var world = generated(seed, region_count, site_count, day_count: 6)
+  world.parts["R1"].stranded_value *= 4
+  add_stock(edit world, "south", "R1", site_count)
+  with_terms(seed, world)
+}
+
 // Spreads each lot over its region's depot, its crew and shipments to them. The shares are small,
 // so some shipments are exactly alike.
 pub fn scattered(seed: u64, take world: Rollout) -> Rollout {

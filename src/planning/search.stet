@@ -99,9 +99,7 @@ fn share_of(allocation: Allocation, deadline: Int, percent: Int) -> Int {
 }
 
 fn movable_regions(allocation: Allocation) -> List<Int> {
-  List
-    .filled_by(allocation.positions.size, region => region)
-    .filter(region => allocation.last_position(region) > 0)
+  allocation.regions().filter(region => allocation.last_position(region) > 0)
 }
 
 // Steps are counted in working days. They start at this size, and are halved when none helps.

@@ -120,3 +120,8 @@ pub fn Supplier.rounding(self, network: Network) -> Cost {
   paid_for = @pieces_billed(@least_packs) + network.carried(@one_by_one)
   @cost_if_spare(@pieces_billed(@packs_needed(network).sum()) - paid_for)
 }
+
+// How far the pieces in use fall short of the minimum, if nothing is being paid for that.
+pub fn Supplier.unpaid_minimum(self, network: Network) -> Int {
+  if @least_packs > 0 { 0 } else { max(@part.minimum_order - network.carried(@one_by_one), 0) }
+}

@@ -48,7 +48,8 @@ type Ways { links: List<Link>, outside: Origin?, outside_cost: Cost }
 pub type Supplies {
   pub network: Network = Network(),
   pub readonly origins: List<Origin?> = [],  // By supply id. It's none for pieces that are missing.
-  pub suppliers: List<Supplier> = [],        // One for each part that has terms, if it may buy.
+  pub suppliers: List<Supplier> = [],  // One for each part that has terms, if it may buy.
+  pub readonly families: List<List<Int>> = [],  // The suppliers, grouped by `family_names`.
   options: Options,
   candidates: Map<Code, List<Code>> = Map(),     // The parts that can serve for each listed part.
   shelves: Map<(Code, Code), Timeline> = Map(),  // By region and part.
@@ -93,6 +94,29 @@ fn Supplies.add_suppliers(edit self, rollout: Rollout) {
     for at, region in regions { @orders[(copy region, copy code)] = added.node(at) }
     @suppliers.push(added)
   }
+
+  names = family_names(rollout)
+  @families = List
+    .filled_by(@suppliers.size, at => at)
+    .group_by(at => copy names[@suppliers[at].part.code])
+    .values()
+}
+
+// Parts get the same name if buying one can change how the other is used, by any chain of
+// stand-ins.
+fn family_names(rollout: Rollout) -> Map<Code, Code> {
+  var names = Map.of(rollout.parts.keys(), code => (copy code, copy code))
+  for entry in rollout.substitutions {
+    // Nothing competes for a new part.
+    if rollout.parts[entry.part].model is :new { continue }
+
+    (merged, kept) = (copy names[entry.part], copy names[entry.stands_in_for])
+    for code, _ in rollout.parts {
+      if names[code] == merged { names[code] = kept }
+    }
+  }
+
+  names
 }
 
 // Adds the lots of one part that are ready on one day. The days have to come in order.
