@@ -1,8 +1,8 @@
 // Finds the best plan with a final purchase and the best without, and chooses between them.
-import time { Date }
-import /src/units { Code, Money }
+import /src/units { Money }
 import ./allocation { Allocation }
 import ./books { Books }
+import ./nearby { Alternative }
 import ./proposal { Proposal }
 import ./purchasing
 import ./rollout { Rollout }
@@ -10,9 +10,6 @@ import ./search { Limits, Thoroughness }
 import ./supplies { Options }
 
 pub data Audited { proposed: Proposal, accounts: Books }
-
-// What the whole plan would cost if one region changed over on another date.
-pub data Alternative { region: Code, changeover: Date?, total: Money }
 
 pub data Advice {
   chosen: Audited,
@@ -58,27 +55,20 @@ pub fn advise(rollout: Rollout, limits: Limits = Limits {}) -> Advice {
     result.chosen.accounts.costs.total < result.without_purchase.accounts.costs.total
   }
 
-  var found = search_within_terms(rollout, limits)
+  found = search_within_terms(rollout, limits)
   without_purchase = audited(rollout, found.frugal.proposal(rollout))
   if without_purchase.proposed.buys_anything() { panic("a search that may not buy buys nothing") }
 
   with_purchase = audited(rollout, found.buying.proposal(rollout))
   pays = with_purchase.accounts.costs.total < without_purchase.accounts.costs.total
-  if pays and found.thoroughness() is not :cut_short {
-    alternatives = nearby_dates(edit found.buying, with_purchase.accounts.costs.total)
-    return Advice {
-      chosen: with_purchase,
-      without_purchase,
-      thoroughness: found.thoroughness(),
-      alternatives,
-    }
-  }
+  buys = pays and found.thoroughness() is not :cut_short
 
-  alternatives = nearby_dates(edit found.frugal, without_purchase.accounts.costs.total)
+  stock = without_purchase.accounts.costs.total - Money.units(found.frugal.cost().cents)
+  (alternatives, thoroughness) = found.nearby_dates(buys, stock, limits)
   Advice {
-    chosen: without_purchase,
+    chosen: if buys { with_purchase } else { without_purchase },
     without_purchase,
-    thoroughness: found.thoroughness(),
+    thoroughness,
     alternatives,
   }
 }
@@ -169,40 +159,43 @@ fn Found.take_turns(edit self, limits: Limits) {
   }
 }
 
-fn Found.resume_buying(edit self, limits: Limits) -> Thoroughness {
-  @buying.move_all(@frugal.positions)
-  if @buying.suppliers().is_empty() { return search.resume(edit @buying, limits) }
+fn Found.has_terms(self) -> Bool { not @buying.suppliers().is_empty() }
 
+// Gives `buying` the other's dates, and no packs.
+fn Found.reset_buying(edit self) {
+  @buying.move_all(@frugal.positions)
   @buying.place(@buying.suppliers().map(_ => List.filled(@buying.positions.size, 0)))
-  purchasing.resume(edit @buying, limits)
+}
+
+fn Found.resume_buying(edit self, limits: Limits) -> Thoroughness {
+  @reset_buying()
+  if @has_terms() {
+    purchasing.resume(edit @buying, limits)
+  } else {
+    search.resume(edit @buying, limits)
+  }
+}
+
+// Also returns how thorough the plan is, since it's only exhaustive if these are the cheapest too.
+fn Found.nearby_dates(
+  take self,
+  buys: Bool,
+  stock: Money,
+  limits: Limits,
+) -> (List<Alternative>, Thoroughness) {
+  claim (result.1 is :cut_short) == ((old self).thoroughness() is :cut_short)
+
+  thoroughness = @thoroughness()
+  if not @has_terms() or thoroughness is :cut_short {
+    return (nearby.without_packs(if buys { @buying } else { @frugal }, stock), thoroughness)
+  }
+
+  if not buys { @reset_buying() }
+  if thoroughness is :exhaustive and nearby.cheapest(@buying, stock, limits) is some(alternatives) {
+    return (alternatives, :exhaustive)
+  }
+
+  (nearby.workable(@buying, stock, limits), :local)
 }
 
 fn is_cheaper(a: Allocation, b: Allocation) -> Bool { a.cost().cents < b.cost().cents }
-
-const nearby_days = 3
-
-// Values the working days on either side of each region's changeover, if their sites can be
-// equipped.
-fn nearby_dates(edit allocated: Allocation, total: Money) -> List<Alternative> {
-  cents = allocated.rounded_cost().cents
-  var alternatives = List<Alternative>()
-  for region, chosen in copy allocated.positions {
-    for position in max(chosen - nearby_days, 0)..=min(
-      chosen + nearby_days,
-      allocated.last_position(region),
-    ) {
-      allocated.move(region, position)
-      if position == chosen or allocated.cost().missing > 0 { continue }
-
-      alternatives.push(Alternative {
-        region: allocated.region_code(region),
-        changeover: allocated.changeover(region, position),
-        total: total + Money.units(allocated.rounded_cost().cents - cents),
-      })
-    }
-
-    allocated.move(region, chosen)
-  }
-
-  alternatives
-}

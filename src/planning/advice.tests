@@ -1,5 +1,6 @@
+import time { Date }
 import /src/quotas
-import /src/units { Price }
+import /src/units { Code, Price }
 import ./model
 import ./samples { add_sites, add_stock, day }
 
@@ -340,4 +341,99 @@ test "a local plan never costs more than the plan without terms would, rounded u
   }
 
   expect judged >= 50
+}
+
+fn score_of(world: Rollout, plan: Audited) -> model.Score {
+  var score = model.Score {
+    cents: plan.accounts.costs.total.units,
+    bought: plan.accounts.balances.sum(each => each.purchased),
+  }
+
+  for each in plan.proposed.assignments {
+    for draw in each.draws {
+      is_sent = draw.source is :lot(at) and world.lots[at].region != each.site.region
+      score.handled += draw.pieces.quantity
+        * (Int(is_sent) + Int(draw.pieces.in_place_of is not none))
+      if draw.source is :purchase { score.bought_and_used += draw.pieces.quantity }
+    }
+  }
+
+  score
+}
+
+test "with terms, a small rollout gets the plain model's best plan, down to its ties" (seed: u64) {
+  world = samples.under_terms(seed, region_count: 2, site_count: 5)
+  advice = advise(world)
+  expect advice.thoroughness == :exhaustive
+  expect score_of(world, advice.chosen) == model.best_score(world, true)
+  expect score_of(world, advice.without_purchase) == model.best_score(world, false)
+}
+
+test "with terms, every nearby date that can be equipped is listed, at its cheapest if the plan is exhaustive" (
+  seed: u64,
+) {
+  // With three sites, every date is nearby.
+  world = samples.under_terms(seed, region_count: 2, site_count: 3)
+  advice = advise(world, each(Limits {}, Limits { combinations: 0 }))
+  chosen = advice.chosen.proposed.changeovers
+  for site in world.sites.filter(site => not world.regions[site.region].has_switched) {
+    dates: List<Date?> = [world.work_day(site), none]
+    for date in dates.filter(each => each != chosen.get(site.region)) {
+      listed = advice.alternatives.first_where(
+        other => other.region == site.region and other.changeover == date
+      )
+      shown = listed.map(other => other.total.units)
+      least = model.least_cost_at(world, true, moved(chosen, site.region, date))
+      expect shown == least
+        or (advice.thoroughness is :local
+          and shown is some(total)
+          and least is some(floor)
+          and total > floor)
+    }
+  }
+}
+
+test "stock is used before bought pieces, so that it's the order that has the spares" {
+  var world = short_of_brackets(40)
+  world.parts["B1"].pack_size = each(5, 6, 10)
+  world.parts["B1"].stranded_value = each(0, 40)
+  expect advise(world).chosen.proposed.spares.map(spare => Int(spare.quantity))
+    == [world.parts["B1"].pack_size - 2]
+}
+
+test "the largest terms are still searched exhaustively" {
+  var world = short_of_brackets(0)
+  add_sites(edit world, "south", [20])
+  add_stock(edit world, "south", "R1", 1)
+  (pack_size, bought) = each((1, 100_000), (9999, 109_989), (10_000, 100_000))
+  world.parts["B1"].stranded_value = 0
+  world.parts["B1"].pack_size = pack_size
+  world.parts["B1"].minimum_order = 100_000
+
+  advice = advise(world)
+  expect advice.thoroughness == :exhaustive
+  expect score_of(world, advice.chosen) == model.Score { bought, bought_and_used: 4 }
+}
+
+test "with terms and no sites, everything is left over" {
+  var world = short_of_brackets(40)
+  world.sites.clear()
+  world.parts["B1"].minimum_order = 5
+  advice = advise(world)
+  expect advice.thoroughness == :exhaustive and advice.chosen.accounts.costs.total == 2860
+}
+
+test "wherever effort runs out, a plan with terms only says that it's exhaustive if it is" (
+  seed: u64,
+  effort: u8,
+) {
+  world = samples.under_terms(seed, region_count: 2, site_count: 5)
+  (hurried, exact) = (advise(world, Limits { effort: 20 * Int(effort) }), advise(world))
+  if hurried.thoroughness is :exhaustive {
+    expect score_of(world, hurried.chosen) == score_of(world, exact.chosen)
+    for other in hurried.alternatives {
+      dates = moved(hurried.chosen.proposed.changeovers, other.region, other.changeover)
+      expect model.least_cost_at(world, true, dates) == other.total.units
+    }
+  }
 }

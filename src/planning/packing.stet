@@ -38,6 +38,9 @@ pub data Budget {
   tries: Int? = none,  // For each order that's being chosen.
 }
 
+// This is nearly always enough for the orders of a region or two.
+pub fn quick(deadline: Int) -> Budget { Budget { deadline, tries: 16 } }
+
 // Chooses the orders of the regions that have been loosened, and leaves them loose. All the others'
 // have to be exact. It replaces `best` if it finds better, and returns false if the budget ran out
 // before it was sure of its answer.

@@ -1,17 +1,39 @@
 // Looks for the dates and the packs that cost least together, where some parts have terms.
 import ./allocation { Allocation }
+import ./packing { Budget }
 import ./search { Limits, Thoroughness }
 import ./supplier { exactly }
 
 // Takes an allocation whose orders are exact, and leaves it with the best dates and exact orders
 // that it finds, which are no worse.
 pub fn improve(edit allocation: Allocation, limits: Limits) -> Thoroughness {
+  if search.has_few_combinations(allocation, limits.combinations) {
+    if try_all(edit allocation, allocation.effort() + limits.effort) { return :exhaustive }
+  }
+
   resume(edit allocation, limits)
 }
 
 // The same, but it looks only near where the allocation is.
 pub fn resume(edit allocation: Allocation, limits: Limits) -> Thoroughness {
   if polish(edit allocation, allocation.effort() + limits.effort) { :local } else { :cut_short }
+}
+
+// ## Every combination
+
+// Leaves the allocation at the best choice that it reaches. Returns false if effort runs out first.
+fn try_all(edit allocation: Allocation, deadline: Int) -> Bool {
+  var best = packing.rounded_up(allocation), is_done = false
+  regions = allocation.regions()
+  packing.loosen(edit allocation, regions)
+  allocation.move_all(List.filled(regions.size, 0))
+  while not is_done and allocation.effort() < deadline {
+    if not packing.fit(edit allocation, regions, edit best, Budget { deadline }) { break }
+    is_done = not search.next_combination(edit allocation)
+  }
+
+  packing.adopt(edit allocation, best)
+  is_done
 }
 
 // ## One date or one pack at a time

@@ -260,7 +260,7 @@ fn try_shake(edit allocation: Allocation, regions: [Int], edit rng: Rng) {
 
 // ## Every combination
 
-fn has_few_combinations(allocation: Allocation, most: Int) -> Bool {
+pub fn has_few_combinations(allocation: Allocation, most: Int) -> Bool {
   var combinations = 1
   for region in 0..allocation.positions.size {
     combinations *= allocation.last_position(region) + 1
@@ -292,7 +292,7 @@ fn try_all(edit allocation: Allocation, deadline: Int) -> Bool {
 }
 
 // Counts up as an odometer does, but carries early once a region's sites can't all be equipped.
-fn next_combination(edit allocation: Allocation) -> Bool {
+pub fn next_combination(edit allocation: Allocation) -> Bool {
   for region in 0..allocation.positions.size {
     if allocation.positions[region] < allocation.last_position(region) {
       allocation.move(region, allocation.positions[region] + 1)
