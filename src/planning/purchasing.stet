@@ -7,16 +7,102 @@ import ./supplier { exactly }
 // Takes an allocation whose orders are exact, and leaves it with the best dates and exact orders
 // that it finds, which are no worse.
 pub fn improve(edit allocation: Allocation, limits: Limits) -> Thoroughness {
+  // A good choice to beat lets `try_all` pass over most dates without fitting any orders.
+  refit(edit allocation, allocation.effort() + limits.effort)
   if search.has_few_combinations(allocation, limits.combinations) {
     if try_all(edit allocation, allocation.effort() + limits.effort) { return :exhaustive }
   }
 
+  choose_parts(edit allocation, allocation.effort() + limits.effort / 2)
   resume(edit allocation, limits)
 }
 
 // The same, but it looks only near where the allocation is.
 pub fn resume(edit allocation: Allocation, limits: Limits) -> Thoroughness {
+  refit(edit allocation, allocation.effort() + limits.effort / 2)
   if polish(edit allocation, allocation.effort() + limits.effort) { :local } else { :cut_short }
+}
+
+// ## A region's date and its orders together
+
+fn refit(edit allocation: Allocation, deadline: Int) {
+  loop {
+    before = allocation.cost()
+    for region in allocation.regions() {
+      if allocation.effort() >= deadline { return }
+      refit_region(edit allocation, region, deadline)
+    }
+
+    if allocation.cost() == before { refit_orders(edit allocation, deadline) }
+    if allocation.cost() == before { return }
+  }
+}
+
+// While its orders are loose, the cost is a lower bound, and so rules out most of its dates.
+fn refit_region(edit allocation: Allocation, region: Int, deadline: Int) {
+  from = allocation.positions[region]
+  var best = packing.rounded_up(allocation)
+  packing.loosen(edit allocation, [region])
+  _ = packing.fit(edit allocation, [region], edit best, packing.quick(deadline))
+  for direction in [-1, 1] {
+    allocation.move(region, from)
+    while allocation.effort() < deadline
+        and search.next_hope(edit allocation, region, direction, best.cost) is some(position) {
+      allocation.move(region, position)
+      _ = packing.fit(edit allocation, [region], edit best, packing.quick(deadline))
+    }
+  }
+
+  packing.adopt(edit allocation, best)
+}
+
+// This finds where one region should buy, and send its stock to another.
+fn refit_orders(edit allocation: Allocation, deadline: Int) {
+  regions = allocation.regions()
+  var best = packing.rounded_up(allocation)
+  packing.loosen(edit allocation, regions)
+  _ = packing.fit(edit allocation, regions, edit best, packing.quick(deadline))
+  packing.adopt(edit allocation, best)
+}
+
+// ## Which parts to buy at all
+
+// A minimum is shared by all regions, so no one of them gains by starting or stopping to buy a
+// part.
+fn choose_parts(edit allocation: Allocation, deadline: Int) {
+  try_parts(edit allocation, allocation.suppliers().map(_ => false), deadline)
+  loop {
+    before = allocation.cost()
+    for part in 0..allocation.suppliers().size {
+      if allocation.effort() >= deadline { return }
+
+      var may_buy = allocation.packs_needed().map(packs => packs.sum() > 0)
+      may_buy[part] = not may_buy[part]
+      try_parts(edit allocation, may_buy, deadline)
+    }
+
+    if allocation.cost() == before { return }
+  }
+}
+
+// Lets the dates settle as if just those parts could be bought, by the piece. Then it fits orders
+// to them, and keeps the outcome if it's better.
+fn try_parts(edit allocation: Allocation, may_buy: [Bool], deadline: Int) {
+  before = packing.rounded_up(allocation)
+  for part, is_allowed in may_buy {
+    range = if is_allowed { allocation.suppliers()[part].widest } else { exactly(0) }
+    for region in allocation.regions() { allocation.limit(part, region, range) }
+  }
+
+  search.descend(edit allocation, deadline)
+  search.exchange(edit allocation, deadline)
+  if allocation.cost() < before.cost {
+    allocation.place(allocation.packs_needed())
+    refit(edit allocation, deadline)
+    if allocation.cost() < before.cost { return }
+  }
+
+  packing.adopt(edit allocation, before)
 }
 
 // ## Every combination

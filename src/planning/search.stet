@@ -180,7 +180,7 @@ fn sweep_region(edit allocation: Allocation, region: Int, deadline: Int) -> Bool
 }
 
 // Returns the nearest position in that direction that might cost less than `to_beat`.
-fn next_hope(edit allocation: Allocation, region: Int, direction: Int, to_beat: Cost) -> Int? {
+pub fn next_hope(edit allocation: Allocation, region: Int, direction: Int, to_beat: Cost) -> Int? {
   var position = allocation.positions[region], least = allocation.cost()
   while 0 <= position + direction <= allocation.last_position(region) {
     least = least.plus(allocation.least_change(region, position, position + direction))
@@ -194,7 +194,7 @@ fn next_hope(edit allocation: Allocation, region: Int, direction: Int, to_beat: 
 // ## Several regions at once
 
 // Once the stock is all spoken for, one region has to give some up before another can gain.
-fn exchange(edit allocation: Allocation, deadline: Int) {
+pub fn exchange(edit allocation: Allocation, deadline: Int) {
   var step = first_step(allocation)
   while step > 0 {
     before = allocation.cost()
