@@ -1,4 +1,5 @@
 // Looks for the dates and the packs that cost least together, where some parts have terms.
+import random { Rng }
 import ./allocation { Allocation }
 import ./packing { Budget }
 import ./search { Limits, Thoroughness }
@@ -14,6 +15,7 @@ pub fn improve(edit allocation: Allocation, limits: Limits) -> Thoroughness {
   }
 
   choose_parts(edit allocation, allocation.effort() + limits.effort / 2)
+  shake(edit allocation, allocation.effort() + limits.effort)
   resume(edit allocation, limits)
 }
 
@@ -103,6 +105,39 @@ fn try_parts(edit allocation: Allocation, may_buy: [Bool], deadline: Int) {
   }
 
   packing.adopt(edit allocation, before)
+}
+
+// ## Several regions at once
+
+// As in search.stet, but the regions that are pushed also choose their orders again.
+fn shake(edit allocation: Allocation, deadline: Int) {
+  regions = allocation.regions()
+  if regions.size < 2 { return }
+
+  patience = 500 + 20 * regions.size * regions.size
+  var rng = random.new(3), fruitless = 0
+  while fruitless < patience and allocation.effort() < deadline {
+    before = allocation.cost()
+    try_shake(
+      edit allocation,
+      rng.sample(regions, min(regions.size, rng.between(2, 4))),
+      edit rng,
+      deadline,
+    )
+    fruitless = if allocation.cost() < before { 0 } else { fruitless + 1 }
+  }
+}
+
+fn try_shake(edit allocation: Allocation, regions: [Int], edit rng: Rng, deadline: Int) {
+  var best = packing.rounded_up(allocation)
+  packing.loosen(edit allocation, regions)
+  reach = search.push(edit allocation, regions, edit rng)
+
+  // Dates settle as if pieces came singly, which may be away from those that finish a pack.
+  if rng.chance(0.5) { search.settle(edit allocation, regions, reach) }
+
+  _ = packing.fit(edit allocation, regions, edit best, packing.quick(deadline))
+  packing.adopt(edit allocation, best)
 }
 
 // ## Every combination

@@ -80,3 +80,14 @@ test "polishing by itself leaves no better date, and no better number of packs" 
     }
   }
 }
+
+test "on these rollouts with terms, stepwise search finds what trying everything does" {
+  set_time_limit(5m)
+  for seed in 0..60 {
+    plain = samples.varied(u64(seed), region_count: 3, site_count: 12, day_count: 4)
+    world = samples.with_terms(u64(seed), plain, scale: 6)
+    var best = starting_from(world, [], [])
+    expect improve(edit best, Limits {}) == :exhaustive
+    expect improved(world, [], []).2 == books.audit(world, best.proposal(world)).costs.total
+  }
+}

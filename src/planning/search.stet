@@ -239,7 +239,13 @@ fn shake(edit allocation: Allocation, deadline: Int) {
 
 fn try_shake(edit allocation: Allocation, regions: [Int], edit rng: Rng) {
   (from, before) = (copy allocation.positions, allocation.cost())
+  reach = push(edit allocation, regions, edit rng)
+  settle(edit allocation, regions, reach)
+  if before < allocation.cost() { allocation.move_all(from) }
+}
 
+// Moves each of the regions' dates at random. Returns how far they might have gone.
+pub fn push(edit allocation: Allocation, regions: [Int], edit rng: Rng) -> Int {
   // Short pushes are the cheapest and the likeliest to help, so they're the commonest.
   var reach = 2
   while reach < allocation.last_position(regions[0]) and rng.chance(0.5) { reach *= 2 }
@@ -248,14 +254,16 @@ fn try_shake(edit allocation: Allocation, regions: [Int], edit rng: Rng) {
     allocation.move(region, position_after(allocation, region, rng.between(-reach, reach)))
   }
 
+  reach
+}
+
+pub fn settle(edit allocation: Allocation, regions: [Int], reach: Int) {
   for region in regions {
     var step = reach
     while step > 0 {
       if not try_either_way(edit allocation, region, step) { step /= 2 }
     }
   }
-
-  if before < allocation.cost() { allocation.move_all(from) }
 }
 
 // ## Every combination
