@@ -2,11 +2,11 @@
 """Gives the built program a large rollout, asks for a plan, and checks that plan from outside.
 
 Its sets are short, so that it's quick. To try another size, as slow/largest.sh does, pass the
-numbers of regions, sites, lines in a set and days in the rollout.
+numbers of regions, sites, lines in a set, days in the rollout and parts that have terms.
 """
-import collections, datetime, decimal, http.client, json, os, random, subprocess, sys, time
+import collections, datetime, decimal, http.client, json, math, os, random, subprocess, sys, time
 
-REGIONS, SITES, LINES, DAYS = map(int, sys.argv[1:] or (100, 20_000, 4, 730))
+REGIONS, SITES, LINES, DAYS, WITH_TERMS = map(int, sys.argv[1:] or (100, 20_000, 4, 730, 0))
 HOLDERS = min(499, REGIONS * 5)
 ADMIN = "a token that is only for this test"
 rng = random.Random(1)
@@ -20,7 +20,7 @@ def day(offset):
 def call(method, path, body=None, token=ADMIN, refusal=None):
     connection = http.client.HTTPConnection("127.0.0.1", int(os.environ["PORT"]), timeout=900)
     headers = {"Authorization": f"Bearer {token}", "Content-Type": "application/json"}
-    connection.request(method, path, None if body is None else json.dumps(body), headers)
+    connection.request(method, path, None if body is None else json.dumps(body, default=float), headers)
     reply = connection.getresponse()
     text = reply.read()
     connection.close()
@@ -124,8 +124,42 @@ def enter_sites(site_types):
     return {site["code"]: site for site in sites}
 
 
+def orders_of(plan):
+    return plan["final_purchase"]["orders"] if plan["final_purchase"] else []
+
+
+def enter_terms(plan):
+    """Gives terms to the parts that the plan buys most of. Returns its total, rounded up to them."""
+    parts = {part.pop("code"): part for part in call("GET", "/parts")}
+    on_sale = [each for each in plan["balances"] if parts[each["part"]]["kind"] == "cable"]
+    total = plan["costs"]["total"]
+    for balance in sorted(on_sale, key=lambda each: -each["purchased"])[:WITH_TERMS]:
+        code, used = balance["part"], balance["purchased"]
+        size, minimum = rng.choice([6, 25, 100]), rng.choice([0, used // 2, used * 5 // 4 + 50])
+        call("PUT", f"/parts/{code}", {**parts[code], "pack_size": size, "minimum_order": minimum})
+
+        packs = sum(math.ceil(each["quantity"] / size) for each in orders_of(plan) if each["part"] == code)
+        if packs:
+            spare = max(packs, math.ceil(minimum / size)) * size - used
+            total += spare * (parts[code]["price"] + parts[code]["stranded_value"])
+
+    return total
+
+
+def check_orders(plan, bought):
+    parts = {part["code"]: part for part in call("GET", "/parts")}
+    orders = {(each["region"], each["part"]): each for each in orders_of(plan)}
+    assert {key: each["quantity"] - each["spare"] for key, each in orders.items()} == bought
+
+    spares = {(each["region"], each["part"]): each["quantity"] for each in plan["leftovers"] if not each["holder"]}
+    assert {key: each["spare"] for key, each in orders.items() if each["spare"]} == spares
+    for (_, part), order in orders.items():
+        assert order["quantity"] % parts[part]["pack_size"] == 0
+        assert sum(each["quantity"] for each in orders.values() if each["part"] == part) >= parts[part]["minimum_order"]
+
+
 def check(saved, sites, site_types, substitutions, stock):
-    plan = saved["plan"]
+    plan, sites, bought = saved["plan"], dict(sites), collections.Counter()
     new_from = {each["region"]: each["new_from"] or "never" for each in plan["changeovers"]}
     left, used = collections.Counter(stock), collections.Counter()
     for shown in every_item(f"/plans/{saved['id']}/sites"):
@@ -139,12 +173,15 @@ def check(saved, sites, site_types, substitutions, stock):
             used[pieces["part"]] += pieces["quantity"]
             if pieces["source"] == "stock":
                 left[pieces["holder"], pieces["part"]] -= pieces["quantity"]
+            if pieces["source"] == "final_purchase":
+                bought[site["region"], pieces["part"]] += pieces["quantity"]
 
         assert filled == {line["part"]: line["quantity"] for line in site_types[site["site_type"]][f"{model}_set"]}
 
     assert not sites, "a site has no set"
     assert min(left.values()) >= 0, "a piece is promised twice"
-    assert +left == {(each["holder"], each["part"]): each["quantity"] for each in plan["leftovers"]}
+    assert +left == {(each["holder"], each["part"]): each["quantity"] for each in plan["leftovers"] if each["holder"]}
+    check_orders(plan, bought)
     for each in plan["balances"]:
         assert each["used"] == used[each["part"]]
         assert each["stock"] + each["purchased"] == each["used"] + each["leftover"]
@@ -177,6 +214,15 @@ def main():
     assert plan["search"] != "cut_short"
     check(saved, sites, site_types, substitutions, stock)
     call("DELETE", f"/plans/{saved['id']}")
+
+    if WITH_TERMS:
+        rounded_up = enter_terms(plan)
+        saved, planned_in = timed(lambda: call("POST", "/plans"))
+        plan = saved["plan"]
+        print(f"with terms in {planned_in:.1f} s, search {plan['search']}, total {plan['costs']['total']}, against {rounded_up}")
+        assert plan["search"] != "cut_short" and orders_of(plan)
+        assert plan["costs"]["total"] <= rounded_up
+        check(saved, sites, site_types, substitutions, stock)
 
 
 with open("server.log", "w") as log:
