@@ -130,16 +130,7 @@ fn Found.take_turns(edit self, limits: Limits) {
   loop {
     // The purchase mustn't get the credit for better dates that would have worked without it.
     if @frugal_search is not :exhaustive and @buying.positions != @frugal.positions {
-      var retried = copy @frugal
-      retried.move_all(@buying.positions)
-      retried_search = if is_first_round {
-        search.improve(edit retried, limits)
-      } else {
-        search.resume(edit retried, limits)
-      }
-
-      @other_searches = search.weaker(@other_searches, retried_search)
-      if retried.cost() < @frugal.cost() { (@frugal, @frugal_search) = (retried, retried_search) }
+      @retry_frugal(limits, is_first_round)
     }
 
     // Nor for dates that the steps missed, so more are tried before one is recommended.
@@ -157,6 +148,23 @@ fn Found.take_turns(edit self, limits: Limits) {
 
     is_first_round = false
   }
+}
+
+fn Found.retry_frugal(edit self, limits: Limits, is_first_round: Bool) {
+  var retried = copy @frugal
+  retried.move_all(@buying.positions)
+
+  // It has already searched from the dates that were best without terms, which are much the same.
+  if @has_terms() and retried.cost() >= @frugal.cost() { return }
+
+  retried_search = if is_first_round {
+    search.improve(edit retried, limits)
+  } else {
+    search.resume(edit retried, limits)
+  }
+
+  @other_searches = search.weaker(@other_searches, retried_search)
+  if retried.cost() < @frugal.cost() { (@frugal, @frugal_search) = (retried, retried_search) }
 }
 
 fn Found.has_terms(self) -> Bool { not @buying.suppliers().is_empty() }

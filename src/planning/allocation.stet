@@ -140,6 +140,8 @@ pub type Packs = List<List<Int>>
 
 pub fn Allocation.suppliers(self) -> [Supplier] { @supplies.suppliers }
 
+pub fn Allocation.parts(self) -> List<Int> { List.filled_by(@suppliers().size, part => part) }
+
 pub fn Allocation.families(self) -> [List<Int>] { @supplies.families }
 
 pub fn Allocation.limit(edit self, part: Int, region: Int, range: Range) {
@@ -156,6 +158,10 @@ pub fn Allocation.place(edit self, packs: Packs) {
   for part, counts in packs {
     for region, count in counts { @limit(part, region, exactly(count)) }
   }
+}
+
+pub fn Allocation.least_change_of_order(self, part: Int, region: Int, packs: Int) -> Cost {
+  @suppliers()[part].least_change(@supplies.network, region, packs)
 }
 
 pub fn Allocation.used(self, part: Int, region: Int) -> Int {

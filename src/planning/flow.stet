@@ -119,6 +119,18 @@ pub fn Network.valves(self, node: Int) -> List<Valve> {
 
 pub fn Network.carried(self, valve: Valve) -> Int { @arcs[valve.arc ^ 1].room }
 
+// Its cost, less the rise in potential along it.
+fn Network.reduced_cost(self, valve: Valve) -> Cost {
+  (from, to) = (@arcs[valve.arc ^ 1].to, @arcs[valve.arc].to)
+  @arcs[valve.arc].cost.plus(@nodes[from].potential).minus(@nodes[to].potential)
+}
+
+// Returns a quick lower bound on how the total would change if the valve had that capacity.
+pub fn Network.least_change(self, valve: Valve, capacity: Int) -> Cost {
+  reduced = @reduced_cost(valve)
+  if reduced < (Cost {}) { Cost {}.plus(reduced, capacity - @carried(valve)) } else { Cost {} }
+}
+
 // A link has to come from a node with an unlimited supply. The capacity may be filled for a moment,
 // so it can't be `unlimited`, whose cost would overflow.
 pub fn Network.set_capacity(edit self, valve: Valve, capacity: Int) {
@@ -126,8 +138,7 @@ pub fn Network.set_capacity(edit self, valve: Valve, capacity: Int) {
   (cost, before) = (@arcs[valve.arc].cost, @carried(valve))
 
   // An arc that costs less than the rise in potential along it mustn't be left with room.
-  is_bargain = cost < @nodes[to].potential.minus(@nodes[from].potential)
-  after = if is_bargain { capacity } else { min(before, capacity) }
+  after = if @reduced_cost(valve) < (Cost {}) { capacity } else { min(before, capacity) }
   @arcs[valve.arc].room = capacity - after
   @arcs[valve.arc ^ 1].room = after
   @total = @total.plus(cost, after - before)

@@ -128,7 +128,9 @@ test "the flow stays the cheapest as valves open and close" (
       demands[at] = amount
     } else {
       valve: Int = if setting is :link(link) { link } else { 3 }
+      least = network.total.plus(network.least_change(valves[valve], amount))
       network.set_capacity(valves[valve], amount)
+      expect network.total >= least
       capacities[valve] = amount
     }
 

@@ -26,7 +26,7 @@ pub fn adopt(edit allocation: Allocation, choice: Choice) {
 
 // Lets those regions order any number of packs.
 pub fn loosen(edit allocation: Allocation, regions: [Int]) {
-  for part in 0..allocation.suppliers().size {
+  for part in allocation.parts() {
     for region in regions {
       allocation.limit(part, region, allocation.suppliers()[part].widest)
     }

@@ -9,13 +9,15 @@ import ./supplier { exactly }
 // that it finds, which are no worse.
 pub fn improve(edit allocation: Allocation, limits: Limits) -> Thoroughness {
   // A good choice to beat lets `try_all` pass over most dates without fitting any orders.
-  refit(edit allocation, allocation.effort() + limits.effort)
+  refit(edit allocation, allocation.effort() + limits.effort / 2)
   if search.has_few_combinations(allocation, limits.combinations) {
     if try_all(edit allocation, allocation.effort() + limits.effort) { return :exhaustive }
   }
 
-  choose_parts(edit allocation, allocation.effort() + limits.effort / 2)
-  shake(edit allocation, allocation.effort() + limits.effort)
+  skip_wasteful_parts(edit allocation, allocation.effort() + limits.effort)
+  refit_orders(edit allocation, brief_deadline(allocation, limits))
+  choose_parts(edit allocation, brief_deadline(allocation, limits))
+  shake(edit allocation, brief_deadline(allocation, limits))
   resume(edit allocation, limits)
 }
 
@@ -23,6 +25,12 @@ pub fn improve(edit allocation: Allocation, limits: Limits) -> Thoroughness {
 pub fn resume(edit allocation: Allocation, limits: Limits) -> Thoroughness {
   refit(edit allocation, allocation.effort() + limits.effort / 2)
   if polish(edit allocation, allocation.effort() + limits.effort) { :local } else { :cut_short }
+}
+
+// Allows a second or two, however large the rollout is. On large ones, five times as much gained
+// under 1%, and the search without terms has already taken most of the time that there is.
+fn brief_deadline(allocation: Allocation, limits: Limits) -> Int {
+  allocation.effort() + min(limits.effort, 50_000_000)
 }
 
 // ## A region's date and its orders together
@@ -35,7 +43,6 @@ fn refit(edit allocation: Allocation, deadline: Int) {
       refit_region(edit allocation, region, deadline)
     }
 
-    if allocation.cost() == before { refit_orders(edit allocation, deadline) }
     if allocation.cost() == before { return }
   }
 }
@@ -75,16 +82,36 @@ fn choose_parts(edit allocation: Allocation, deadline: Int) {
   try_parts(edit allocation, allocation.suppliers().map(_ => false), deadline)
   loop {
     before = allocation.cost()
-    for part in 0..allocation.suppliers().size {
+    for part in allocation.parts() {
       if allocation.effort() >= deadline { return }
-
-      var may_buy = allocation.packs_needed().map(packs => packs.sum() > 0)
-      may_buy[part] = not may_buy[part]
-      try_parts(edit allocation, may_buy, deadline)
+      try_switching(edit allocation, [part], deadline)
     }
 
     if allocation.cost() == before { return }
   }
+}
+
+// Parts whose orders are mostly spare can cost more than all the rest, so they're tried first.
+fn skip_wasteful_parts(edit allocation: Allocation, deadline: Int) {
+  wasteful = allocation.parts().filter(part => is_mostly_spare(allocation, part))
+  if wasteful.size > 1 { try_switching(edit allocation, wasteful, deadline) }
+
+  for part in wasteful {
+    if allocation.effort() >= deadline { return }
+    try_switching(edit allocation, [part], deadline)
+  }
+}
+
+fn is_mostly_spare(allocation: Allocation, part: Int) -> Bool {
+  ordered = allocation.packs_to_order()[part].sum() * allocation.suppliers()[part].part.pack_size
+  ordered > 2 * allocation.regions().sum(region => allocation.used(part, region))
+}
+
+// Tries skipping each of the parts if it's bought, and buying it if it's skipped.
+fn try_switching(edit allocation: Allocation, parts: [Int], deadline: Int) {
+  var may_buy = allocation.packs_needed().map(packs => packs.sum() > 0)
+  for part in parts { may_buy[part] = not may_buy[part] }
+  try_parts(edit allocation, may_buy, deadline)
 }
 
 // Lets the dates settle as if just those parts could be bought, by the piece. Then it fits orders
@@ -97,7 +124,6 @@ fn try_parts(edit allocation: Allocation, may_buy: [Bool], deadline: Int) {
   }
 
   search.descend(edit allocation, deadline)
-  search.exchange(edit allocation, deadline)
   if allocation.cost() < before.cost {
     allocation.place(allocation.packs_needed())
     refit(edit allocation, deadline)
@@ -169,7 +195,7 @@ fn polish(edit allocation: Allocation, deadline: Int) -> Bool {
     before = allocation.cost()
     if not search.sweep(edit allocation, deadline) { return false }
 
-    for part in 0..shown.size {
+    for part in allocation.parts() {
       for region in 0..allocation.positions.size {
         if allocation.effort() >= deadline { return false }
         adjust_order(edit allocation, part, region)
@@ -191,6 +217,9 @@ fn adjust_order(edit allocation: Allocation, part: Int, region: Int) {
 fn try_packs(edit allocation: Allocation, part: Int, region: Int, step: Int) -> Bool {
   (from, before) = (allocation.suppliers()[part].range(region).least, allocation.cost())
   if from + step < 0 { return false }
+  if before.plus(allocation.least_change_of_order(part, region, from + step)) >= before {
+    return false
+  }
 
   allocation.limit(part, region, exactly(from + step))
   if allocation.cost() < before { return true }

@@ -91,3 +91,16 @@ test "on these rollouts with terms, stepwise search finds what trying everything
     expect improved(world, [], []).2 == books.audit(world, best.proposal(world)).costs.total
   }
 }
+
+test "parts whose orders are mostly spare are skipped, and the others are kept" {
+  var world = samples.empty()
+  add_sites(edit world, "north", [20, 21])
+  add_stock(edit world, "north", "R1", 1)
+  world.parts["R1"].last_order_day = samples.day(30)
+  world.parts["R1"].minimum_order = 50
+  world.parts["B1"].pack_size = 2
+
+  var found = starting_from(world, [2], [[1], [2]])
+  skip_wasteful_parts(edit found, deadline: Int.max_value())
+  expect found.positions == [1] and found.packs_to_order() == [[0], [1]]
+}

@@ -194,7 +194,7 @@ pub fn next_hope(edit allocation: Allocation, region: Int, direction: Int, to_be
 // ## Several regions at once
 
 // Once the stock is all spoken for, one region has to give some up before another can gain.
-pub fn exchange(edit allocation: Allocation, deadline: Int) {
+fn exchange(edit allocation: Allocation, deadline: Int) {
   var step = first_step(allocation)
   while step > 0 {
     before = allocation.cost()

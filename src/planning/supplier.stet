@@ -95,6 +95,14 @@ pub fn Supplier.cost_if_spare(self, pieces: Int) -> Cost {
 // The network's total leaves this out.
 pub fn Supplier.prepaid(self) -> Cost { @cost_if_spare(@pieces_billed(@least_packs)) }
 
+// Returns a quick lower bound on how the cost would change if one order became that many packs.
+// All the orders have to be exact.
+pub fn Supplier.least_change(self, network: Network, region: Int, packs: Int) -> Cost {
+  order = @orders[region]
+  prepaid = @cost_if_spare(@pieces_billed(@least_packs + packs - order.range.least))
+  prepaid.minus(@prepaid()).plus(network.least_change(order.prepaid, packs * @part.pack_size))
+}
+
 // How many of the pieces that a region buys go to its sites.
 pub fn Supplier.used(self, network: Network, region: Int) -> Int {
   network.carried(@orders[region].prepaid) + network.carried(@orders[region].beyond)
