@@ -67,6 +67,18 @@ pub fn plan(rollout: Rollout, advised: Advice) -> Plan {
 
   claim result.costs.leftovers.units == result.leftovers.sum(each => each.value.units)
 
+  // The supplier has no reason to refuse an order, or to bill more for it than the plan says.
+  claim if result.final_purchase is some(purchase) {
+    every order in purchase.orders {
+      rollout.parts.get(order.part) is some(part)
+        and order.quantity % part.pack_size == 0
+        and order.cost.units == part.price.units * order.quantity
+        and every balance in result.balances {
+          if balance.part == order.part { balance.purchased >= part.minimum_order }
+        }
+    }
+  }
+
   // A crew that goes by its region's date never turns up with the wrong model.
   claim every listed in result.changeovers {
     every each in advised.chosen.proposed.assignments {
