@@ -1,4 +1,5 @@
 import time { Date }
+import /src/catalog { Line, Part }
 import /src/quotas
 import /src/units { Code, Price }
 import ./model
@@ -436,4 +437,24 @@ test "wherever effort runs out, a plan with terms only says that it's exhaustive
       expect model.least_cost_at(world, true, dates) == other.total.units
     }
   }
+}
+
+test "with terms, the most pieces that the quotas allow can be planned at the highest price" {
+  set_time_limit(5m)
+  var world = samples.empty(), lines: List<Line> = [Line { part: "R1", quantity: 1000 }]
+  for number in 1..20 {
+    part = Part { ..world.parts["B1"], code: "X{number}", pack_size: 9999, minimum_order: 100_000 }
+    world.parts[part.code] = Part { ..part, price: 1_000_000, stranded_value: 1_000_000 }
+    lines.push(Line { part: part.code, quantity: 1000 })
+  }
+
+  world.site_types["rooftop"].old_set = lines
+  add_sites(edit world, "north", List.filled(quotas.sites, 20))
+  for line in lines[..19] {
+    for _ in 0..20 { add_stock(edit world, "south", line.part, 1_000_000) }
+  }
+
+  advice = advise(world)
+  expect advice.thoroughness == :exhaustive
+  expect advice.chosen.accounts.balances.sum(each => each.purchased) == 2001 * 9999
 }

@@ -9,9 +9,8 @@
 pub data Cost {
   missing: Int = 0,  // Pieces that can't be had at all.
   cents: Int = 0,
-  bought: Int = 0,   // Pieces in the final purchase.
-  handled: Int = 0,  // Pieces that are transferred, or that stand in for others.
-  used: Int = 0,     // Pieces in the final purchase that aren't spare.
+  bought: Int = 0,     // Pieces in the final purchase.
+  last_ties: Int = 0,  // The last two tie-breaks, as supplies.stet weighs them.
 }
 
 pub Cost is Ordered
@@ -21,8 +20,7 @@ pub fn Cost.plus(self, other: Cost, times: Int = 1) -> Cost {
     missing: @missing + other.missing * times,
     cents: @cents + other.cents * times,
     bought: @bought + other.bought * times,
-    handled: @handled + other.handled * times,
-    used: @used + other.used * times,
+    last_ties: @last_ties + other.last_ties * times,
   }
 }
 

@@ -34,11 +34,16 @@ pub fn Supplier.new(
   regions: Int,
   most_pieces: Int,
 ) -> Supplier {
-  prepaid = Supply { id, capacity: 0, cost: Cost { cents: -part.stranded_value.units, used: 1 } }
+  prepaid = Supply {
+    id,
+    capacity: 0,
+    cost: Cost { cents: -part.stranded_value.units, last_ties: 1 },
+  }
+
   priced = Supply {
     id,
     capacity: unlimited,
-    cost: Cost { cents: part.price.units, bought: 1, used: 1 },
+    cost: Cost { cents: part.price.units, bought: 1, last_ties: 1 },
   }
 
   from = network.add_node([prepaid, priced], [])

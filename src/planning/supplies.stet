@@ -56,10 +56,16 @@ pub type Supplies {
   orders: Map<(Code, Code), Int> = Map(),        // Their nodes, by region and part.
   pools: Map<Code, Timeline> = Map(),
   needs: Map<Ways, Int> = Map(),
+
+  // What a piece adds to a cost's `last_ties` by being transferred, or by standing in for another.
+  // A bought piece that's used adds only one, so that counts last. A field for each would slow
+  // every search by a fifth.
+  handling: Int,
 }
 
 pub fn Supplies.new(rollout: Rollout, options: Options) -> Supplies {
-  var supplies = Supplies { options }
+  // The weight mustn't depend on the options or the terms, since their searches compare costs.
+  var supplies = Supplies { options, handling: most_pieces(rollout) + 1 }
   for listed, _ in rollout.parts {
     supplies.candidates[listed] =
       rollout.parts.keys().filter(part => catalog.can_serve(part, listed, rollout.substitutions))
@@ -79,18 +85,22 @@ pub fn Supplies.new(rollout: Rollout, options: Options) -> Supplies {
   supplies
 }
 
-fn Supplies.add_suppliers(edit self, rollout: Rollout) {
-  regions = rollout.waiting_regions()
-  most_pieces = rollout.sites.sum(site => {
+// No plan uses more.
+fn most_pieces(rollout: Rollout) -> Int {
+  rollout.sites.sum(site => {
     sets = rollout.site_types[site.site_type]
     max(sets.old_set.sum(line => Int(line.quantity)), sets.new_set.sum(line => Int(line.quantity)))
   })
+}
 
+fn Supplies.add_suppliers(edit self, rollout: Rollout) {
+  regions = rollout.waiting_regions()
+  most = most_pieces(rollout)
   for code, part in rollout.parts {
     if not part.has_terms() { continue }
 
     @origins.push(Origin { part: code, source: :purchase })
-    added = Supplier(edit @network, part, @origins.size - 1, regions.size, most_pieces)
+    added = Supplier(edit @network, part, @origins.size - 1, regions.size, most)
     for at, region in regions { @orders[(copy region, copy code)] = added.node(at) }
     @suppliers.push(added)
   }
@@ -122,7 +132,7 @@ fn family_names(rollout: Rollout) -> Map<Code, Code> {
 // Adds the lots of one part that are ready on one day. The days have to come in order.
 fn Supplies.add_lots(edit self, rollout: Rollout, day: Int, part: Part, positions: [Int]) {
   earned = Cost { cents: -part.stranded_value.units }
-  transfer = Cost { cents: part.transfer_cost.units, handled: 1 }
+  transfer = Cost { cents: part.transfer_cost.units, last_ties: @handling }
 
   var transfers = List<Link>()
   for region, in_region in positions.group_by(position => copy rollout.lots[position].region) {
@@ -170,24 +180,28 @@ fn Supplies.ways_to_meet(self, rollout: Rollout, listed: Code, region: Code, dat
   var orders = List<Link>()
   for code in @candidates[listed] {
     part = rollout.parts[code]
-    handled = if code == listed { 0 } else { 1 }
+    last_ties = if code == listed { 0 } else { @handling }
     if @shelves.get((copy region, copy code))?.node_on(day) is some(from) {
-      ways.links.push(Link { from, cost: Cost { handled } })
+      ways.links.push(Link { from, cost: Cost { last_ties } })
     }
 
     if @pools.get(code)?.node_on(last_sending_day) is some(from) {
-      ways.links.push(Link { from, cost: Cost { handled } })
+      ways.links.push(Link { from, cost: Cost { last_ties } })
     }
 
     // A new part that the set lists would be bought anyway, so it adds nothing to a plan's cost.
     if part.model is :new {
       cents = if code == listed { 0 } else { part.price.units }
-      ways.offer(part, :new_supply, Cost { cents, handled })
+      ways.offer(part, :new_supply, Cost { cents, last_ties })
     } else if @options.may_buy and rollout.can_order(part, date) {
       if @orders.get((copy region, copy code)) is some(from) {
-        orders.push(Link { from, cost: Cost { handled } })
+        orders.push(Link { from, cost: Cost { last_ties } })
       } else {
-        ways.offer(part, :purchase, Cost { cents: part.price.units, bought: 1, handled, used: 1 })
+        ways.offer(part, :purchase, Cost {
+          cents: part.price.units,
+          bought: 1,
+          last_ties: last_ties + 1,
+        })
       }
     }
   }
