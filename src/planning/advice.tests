@@ -304,15 +304,17 @@ test "the plain model can't improve a local plan by one region's date, or by one
     if advice.thoroughness is :cut_short { continue }
 
     (dates, orders) = (advice.chosen.proposed.changeovers, orders_of(world, advice.chosen.proposed))
-    var rivals = one_pack_from(world, orders).map(rival => (copy dates, copy rival))
-    rivals.push((dates, orders))
+    var rivals = List<Map<Code, Date>>()
     for site in world.sites.filter(site => not world.regions[site.region].has_switched) {
-      rivals.push((moved(dates, site.region, site.planned_on), orders))
-      rivals.push((moved(dates, site.region, none), orders))
+      rivals.push_unique(moved(dates, site.region, site.planned_on))
+      rivals.push_unique(moved(dates, site.region, none))
     }
 
-    expect rivals.filter_map(rival => model.least_cost_with(world, rival.0, rival.1)).min()
-      == advice.chosen.accounts.costs.total.units
+    total = advice.chosen.accounts.costs.total.units
+    expect model.least_cost_with(world, dates, one_pack_from(world, orders) + [orders]) == total
+    expect rivals
+      .filter_map(rival => model.least_cost_with(world, rival, [orders]))
+      .all(cost => cost >= total)
     if not orders.is_empty() { with_orders += 1 }
   }
 

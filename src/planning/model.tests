@@ -35,11 +35,14 @@ pub fn least_cost_at(world: Rollout, may_buy: Bool, new_from: Map<Code, Date>) -
   cost_of_dates(world, may_buy, in_days(world, new_from))?.cents
 }
 
-// The same for given orders too.
-pub fn least_cost_with(world: Rollout, new_from: Map<Code, Date>, orders: Orders) -> Int? {
-  outcomes_of(world, true, in_days(world, new_from))
-    .filter_map((state, spent) => final_score(world, state, spent, orders))
-    .min()?.cents
+// The same, if it has to place one of those sets of orders.
+pub fn least_cost_with(world: Rollout, new_from: Map<Code, Date>, choices: [Orders]) -> Int? {
+  outcomes = outcomes_of(world, true, in_days(world, new_from))
+  scores = choices.flat_map(orders => {
+    outcomes.filter_map((state, spent) => final_score(world, state, spent, orders))
+  })
+
+  scores.min()?.cents
 }
 
 fn in_days(world: Rollout, new_from: Map<Code, Date>) -> Map<Text, Int> {
