@@ -36,19 +36,28 @@ Here three old radios have brackets for only two sites:
 
 The plan changes over on 2040-04-04, and buys two brackets for 80.00, which saves 900.00.
 
+## The supplier's terms
+An old part may have two terms, and every order that a plan recommends can be placed as written.
+- `pack_size`, from 1 to 10,000 (else 1). Each region's order is whole packs. It goes straight to that region, and a plan never sends bought pieces onward, though it may send the stock that they free.
+- `minimum_order`, from 0 to 100,000 (else 0). A plan buys none of the part, or at least that many pieces over all regions together. Recorded orders don't count toward it.
+
+An order's `spare` is how many of its `quantity` no site uses, which is never all of them. A spare piece counts twice: it's paid for, and it's a leftover at its stranded value, in `balances`, `costs` and `saves`. In `leftovers` it has its order's `region`, and its `holder` is null. So with `"pack_size": 5` for B1, the plan above orders five brackets for 200.00, three are spare, and it saves 780.00.
+
+Dates, transfers, stand-ins and packs are chosen together. A plan may round down, skip a part, buy in one region and send its stock to another, or change over later to finish a pack.
+
 ## Routes
 | Route | Who | What it takes or does |
 |-|-|-|
 | `POST /accounts` | planner | `name`, `role` (`planner`, `warehouse` or `contractor`), and a holder's `region` |
 | `POST /accounts/:name/token` | planner | Returns a new token, and ends the last. It refuses `admin`, whose only token is `ADMIN_TOKEN` |
 | `PUT /regions/:code` | planner | `transfer_days` to reach it, and `has_switched` once it takes no more old sets |
-| `PUT /parts/:code` | planner | `kind` (`radio`, `bracket`, `cable` or `other`), `model` (`old` or `new`) and `price`. An old part may have a `stranded_value` (else its price), a `transfer_cost` and `lead_days` (else 0), and a `last_order_day` (else it can't be ordered) |
+| `PUT /parts/:code` | planner | `kind` (`radio`, `bracket`, `cable` or `other`), `model` (`old` or `new`) and `price`. An old part may have a `stranded_value` (else its price), a `transfer_cost` and `lead_days` (else 0), a `last_order_day` (else it can't be ordered), and a `pack_size` and a `minimum_order` |
 | `PUT /site-types/:code` | planner | `old_set` and `new_set`, the compatible combination for each model |
 | `PUT`, `DELETE /substitutions/:part/for/:other` | planner | Lets one part stand in for another, in that direction |
 | `POST /sites`, `DELETE /sites/:code` | planner | Adds or replaces up to 2,000 `sites`, or removes one |
 | `PUT /stock/:part` | holder | The `quantity` that they've counted |
 | `POST /transfers` | holder | Sends their own stock: `receiver`, `part`, `quantity`, `due_on` |
-| `POST /orders` | planner | Records an order placed with the supplier, with the same fields |
+| `POST /orders` | planner | Records an order placed with the supplier, with the same fields. It ignores the part's terms |
 | `POST /shipments/:id/arrival` | its receiver | Adds a transfer or an order to their stock |
 | `DELETE /shipments/:id` | its sender, or a planner | Cancels it. A transfer goes back to its sender |
 | `POST /sites/:code/installation` | a holder in its region | `model`, and `pieces` (`part`, `quantity`, `in_place_of`) if there were stand-ins. Takes them from stock |
@@ -61,25 +70,28 @@ The plan changes over on 2040-04-04, and buys two brackets for 80.00, which save
 Long lists come in pages: pass a reply's `next` as `?after=`. A write that's retried with the same `Idempotency-Key` header is done once, except that making a plan or a token always makes another.
 
 A plan has `changeovers` (with the total cost at nearby dates), `transfers`, `final_purchase`, `new_parts`, `balances`, `leftovers` and `costs`. Its `search` says how good it is:
-- `exhaustive`: no combination of dates costs less. That's usual up to 200,000 combinations.
-- `local`: no one region has a better date, but a better combination may exist. On made-up rollouts of 10 to 100 regions, a far longer search found totals up to a tenth lower. It searches harder without a purchase before it recommends one, but take the saving as an estimate. If a purchase gains only a few percent of the plan's total, dates that it missed may do as well without buying. At 20 regions and 400 sites, a longer search showed 2 of 34 purchases to be needless, and about half of the savings to be overstated.
+- `exhaustive`: no combination of dates, and no purchase within the terms, costs less. That's usual up to 200,000 combinations of dates, though with terms it can take too long to confirm, and the plan is then `local`.
+- `local`: no one region has a better date. With terms, that's with the same orders, and also no one pack more or fewer does better at the same dates, and the plan never costs more than the one without terms would, rounded up to meet them. A better combination may exist. On made-up rollouts of 10 to 100 regions, a far longer search found totals up to a tenth lower. It searches harder without a purchase before it recommends one, but take the saving as an estimate. If a purchase gains only a few percent of the plan's total, dates that it missed may do as well without buying. At 20 regions and 400 sites, a longer search showed 2 of 34 purchases to be needless, and about half of the savings to be overstated.
 - `cut_short`: the search ran out of effort. The plan is still workable, but it recommends no purchase.
+
+Each total at a nearby date is that of a workable plan within the terms, and in an `exhaustive` plan it's the cheapest at those dates. If no part has terms and the plan buys nothing, those totals leave out a purchase too.
 
 **Cancel a shipment that won't come.** Plans trust due dates, and count an overdue shipment as arriving today, so one that's left open can hide a purchase that's needed.
 
-A plan for 20 regions and 5,000 sites takes about 10 seconds. The largest that the quotas allow takes about three minutes and 450 MB, so allow for that in any proxy.
+A plan for 20 regions and 5,000 sites takes about 10 seconds, or 15 with terms on four parts. If every set has 20 lines, it's 30 and 40. The largest that the quotas allow takes about three minutes and 450 MB, or seven minutes and 550 MB with terms on 57 parts, so allow for that in any proxy.
 
 ## What's proved, and what's tested
 **Checked on every plan,** by a check that's proved to enforce these. A plan that failed it would get a 500, and wouldn't be saved.
 - Every waiting site gets exactly one complete set, of its region's model on that day. Each stand-in was allowed for that very part, in that direction. Installations go through the same check of their set.
 - No more is taken from a holder's stock or a shipment than it has.
 - Each old piece can reach its site in time, and nothing is bought once its last order day has passed.
+- Each order is whole packs, each bought part's orders together reach its minimum, and no order is wholly spare.
 
 **Proved** of every plan that passes that check. These proofs start from the rollout as it was read, and end before the plan is written as JSON.
-- For each old part, stock plus purchases equals use plus leftovers, with each figure counted from the pieces themselves.
-- All four costs are those of their pieces. A final purchase is recommended only if it lowers the other three by more than it costs, against a workable plan without one, and `saves` is that fall. The search picks that other plan, and it isn't proved to be a good one.
-- The orders, transfers and new parts bring each region just what its sites take from each of those sources, and in time even if each is left to its deadline. No deadline for an order or a transfer is before the plan's day, and none for an order is after its last order day.
-- The leftovers are what each holder has, less what the sites take from it. The orders, transfers and leftovers add up to the plan's costs, and the orders and leftovers to its balances.
+- For each old part, stock plus purchases equals use plus leftovers, with each figure counted from the pieces themselves. Spare pieces are in both the purchases and the leftovers.
+- All four costs are those of their pieces, spare ones included. A final purchase is recommended only if it lowers the other three by more than it costs, against a workable plan without one, and `saves` is that fall. The search picks that other plan, and it isn't proved to be a good one.
+- The orders, transfers and new parts bring each region just what its sites take from each of those sources, apart from each order's `spare`, and in time even if each is left to its deadline. No deadline for an order or a transfer is before the plan's day, and none for an order is after its last order day.
+- The leftovers are what each holder has, less what the sites take from it, and each region's spare pieces. The orders, transfers and leftovers add up to the plan's costs, and the orders and leftovers to its balances.
 - Every region with a waiting site has a changeover, whose date and counts agree with its sites' models. Each site's set shows its day, and each piece's source and holder.
 
 **Proved** of the checks on what planners enter:
@@ -88,8 +100,8 @@ A plan for 20 regions and 5,000 sites takes about 10 seconds. The largest that t
 - If those have passed, a complete set has a radio and none of the other model, and each stand-in is of the kind that it replaces.
 
 **Only tested:**
-- That the search finds the cheapest plan. So it's only tested that a purchase is recommended when it does pay, and that no plan without one would do as well. Small rollouts are compared with a plain planner that tries everything, after both exhaustive and local searches. For a `local` plan neither is certain, and needless purchases have been seen.
-- That no one region's date improves a `local` plan, and that a search that runs out of effort keeps the best combination that it reached.
+- That the search finds the cheapest plan. So it's only tested that a purchase is recommended when it does pay, and that no plan without one would do as well. Small rollouts, with and without terms, are compared with a plain planner that tries everything, after both exhaustive and local searches. For a `local` plan neither is certain, and needless purchases have been seen.
+- What `local` promises about one region's date, one pack and the rounded-up plan, the order of ties, and that a search that runs out of effort keeps the best combination that it reached.
 - The totals at nearby dates, against the same planner.
 - That a holder has enough on the day for all that it's asked to send, by following generated plans day by day.
 - Reading a rollout from the database, and saving and showing its plan. Generated rollouts are entered through the routes, and have to get the plan that they get without a database.
@@ -98,4 +110,4 @@ A plan for 20 regions and 5,000 sites takes about 10 seconds. The largest that t
 - That one sender can't take all the room for shipments, and that a plan there's no room for is refused before its search.
 - Who may see and change what, that only an account's latest token works, and that no reply to one holder depends on another's stock count.
 
-test/large_rollout.py checks a plan for 20,000 sites through the built program, and slow/largest.sh does the same at the largest size.
+test/large_rollout.py checks a plan for 20,000 sites through the built program. test/rollout_with_terms.sh does that for 5,000 sites with terms, and slow/largest.sh at the largest size, without terms and with them.
