@@ -379,6 +379,7 @@ test "with terms, every nearby date that can be equipped is listed, at its cheap
   world = samples.under_terms(seed, region_count: 2, site_count: 3)
   advice = advise(world, each(Limits {}, Limits { combinations: 0 }))
   chosen = advice.chosen.proposed.changeovers
+  may_buy = world.has_terms() or advice.chosen.proposed.buys_anything()  // A few draw no terms.
   for site in world.sites.filter(site => not world.regions[site.region].has_switched) {
     dates: List<Date?> = [world.work_day(site), none]
     for date in dates.filter(each => each != chosen.get(site.region)) {
@@ -386,7 +387,7 @@ test "with terms, every nearby date that can be equipped is listed, at its cheap
         other => other.region == site.region and other.changeover == date
       )
       shown = listed.map(other => other.total.units)
-      least = model.least_cost_at(world, true, moved(chosen, site.region, date))
+      least = model.least_cost_at(world, may_buy, moved(chosen, site.region, date))
       expect shown == least
         or (advice.thoroughness is :local
           and shown is some(total)
@@ -394,6 +395,16 @@ test "with terms, every nearby date that can be equipped is listed, at its cheap
           and total > floor)
     }
   }
+}
+
+test "if a plan buys nothing, its nearby totals allow for a purchase only once a part has terms" {
+  var world = samples.under_terms(16_921_823_240_923_865_647, region_count: 2, site_count: 3)
+  expect not world.has_terms() and not buys(world)
+  expect advise(world).alternatives.map(other => other.total) == [135, 190, 280]
+
+  world.parts["B1"].minimum_order = 1
+  expect not buys(world)
+  expect advise(world).alternatives.map(other => other.total) == [135, 160, 190]
 }
 
 test "stock is used before bought pieces, so that it's the order that has the spares" {
