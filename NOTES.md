@@ -1,7 +1,8 @@
 # Notes
 
 ## Open questions
-- **Should `nearby_dates` allow for a purchase when the plan has none?** The ticket on terms asks for the cheapest total at those dates, and also that plans without terms stay as they were, and those leave such a purchase out. So they allow for one as soon as any part has terms, and otherwise only if the plan has one. One rule for both would be simpler, but would break one of the two requests.
+- **What should a plan do when the sites before an earliest changeover can't all get old sets?** The ticket doesn't say. A short set would break rule 1, and a new set rule 9. So no plan is made, for any region, and the 409 says what's short.
+- **Should a purchase that those sites need be recommended even if it doesn't pay?** Rule 4 says no, so that gets a 409 too, and a planner who wants it anyway records the order. No plan keeps the dates without that purchase, so its saving is measured from the best plan that buys nothing and ignores every earliest changeover. That's strict, since the purchase has to make up for all that the dates cost, in any region.
 
 ## Rules that must always hold
 1. Every site gets one complete, compatible set, of the model that its region is on that day.
@@ -12,10 +13,11 @@
 6. Recorded stock never goes below zero, and a shipment or an installation moves its pieces exactly once.
 7. A warehouse or a contractor can't see or change another's stock, and only planners change what plans are made from.
 8. Every recommended order can be placed as written: it's whole packs, and each bought part reaches its minimum. No order is wholly spare.
+9. Unless a region has switched, no plan gives one of its sites a new set before its earliest changeover.
 
 ## Other rules
 - Days are in UTC. An order can still be placed on its last order day, and pieces that arrive on a site's day are in time.
-- A site or a shipment that's overdue counts as due today.
+- A site or a shipment that's overdue counts as due today. So an overdue site needs an old set only if its region's earliest changeover is tomorrow or later.
 - Sites on the changeover date get the new model, so all of a region's sites on one day get the same one. A region's `new_from` is null if all its waiting sites get old sets, and a region with no waiting sites isn't listed.
 - Installing a new set doesn't mark a region as switched. Only a planner's `has_switched` does, and it doesn't stop an old installation from being recorded.
 - Within a region, any holder's stock can serve any site, at no cost and with no delay. A central warehouse is a holder in a region that has no sites.
