@@ -144,5 +144,9 @@ pub Migrations is db.Schema {
           add column minimum_order bigint not null default 0 check (minimum_order >= 0)
         """,
     ),
+    db.step(
+      "region_has_earliest_changeover",
+      "alter table region add column earliest_changeover date",
+    ),
   ]
 }

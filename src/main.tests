@@ -43,7 +43,7 @@ test "a planner enters a region, and then corrects it" {
     enter("/regions/north", `{"transfer_days":3}`)
     enter("/regions/north", `{"transfer_days":5,"has_switched":true}`)
     expect planner().get("/regions").body
-      == `[{"code":"north","transfer_days":5,"has_switched":true}]`
+      == `[{"code":"north","transfer_days":5,"has_switched":true,"earliest_changeover":null}]`
     expect planner().put("/regions/north", `{"transfer_days":-1}`).status() == 400
     expect anonymous().get("/regions").status() == 401
   })
@@ -55,6 +55,42 @@ test "a region over the quota is refused, but one that's there can still be chan
     expect planner().put("/regions/extra", `{"transfer_days":3}`).status() == 409
     enter("/regions/r0", `{"transfer_days":4}`)
     expect planner().get("/regions").int_at("size") == 100
+  })
+}
+
+fn set_earliest(region: Str, date: Str, has_switched: Bool = false) {
+  body = json.object()
+    .put("transfer_days", 3)
+    .put("has_switched", has_switched)
+    .put("earliest_changeover", date)
+  enter("/regions/{region}", body.finish())
+}
+
+test "a region has an earliest changeover, until a planner puts it without one" {
+  with_server(() => {
+    set_earliest("north", "2040-04-03")
+    depot = add_holder("depot", "north")
+    body = `{"transfer_days":9,"earliest_changeover":DATE}`
+    for date in [`"2040-02-30"`, `"soon"`, "5", `""`, `"0000-12-31"`, `"2040-04-05T00:00:00Z"`] {
+      expect planner().put("/regions/north", body.replace("DATE", date)).status() == 400
+    }
+
+    expect depot.put("/regions/north", body.replace("DATE", `"2040-04-01"`)).status() == 403
+    expect depot.get("/regions").body
+      == `[{"code":"north","transfer_days":3,"has_switched":false,"earliest_changeover":"2040-04-03"}]`
+
+    enter(
+      "/regions/north",
+      each(`{"transfer_days":3}`, `{"transfer_days":3,"earliest_changeover":null}`),
+    )
+    expect planner().get("/regions").json_at("0.earliest_changeover") == "null"
+  })
+}
+
+test "an upgrade leaves regions with no earliest changeover" {
+  north: Sql = "insert into region values ('north', 3, false)"
+  test_db.run(main, database.Migrations.steps[..14], inserts: [north], () => {
+    expect planner().get("/regions").json_at("0.earliest_changeover") == "null"
   })
 }
 

@@ -1,6 +1,7 @@
 // The routes for rollout regions.
 import error
 import json { Json }
+import time { Date }
 import server/db { Tx }
 import server/http { SignedIn, Staff }
 import server/row
@@ -19,15 +20,20 @@ fn list_regions(caller: SignedIn<Text>) -> List<Region> {
   db.all<Region>("select * from {access.regions(caller)} order by code")
 }
 
-data RegionDetails is Json { transfer_days: Days, has_switched: Bool = false }
+data RegionDetails is Json {
+  transfer_days: Days,
+  has_switched: Bool = false,
+  earliest_changeover: Date? = none,
+}
 
 fn put_region(planner: Staff<Text>, edit tx: Tx, code: Code, details: RegionDetails) {
   regions = access.editable_regions(planner)
   tx.execute("""
-    insert into {regions} (code, transfer_days, has_switched)
-    values ({code}, {details.transfer_days}, {details.has_switched})
+    insert into {regions} (code, transfer_days, has_switched, earliest_changeover)
+    values ({code}, {details.transfer_days}, {details.has_switched}, {details.earliest_changeover})
     on conflict (code) do update
-    set transfer_days = excluded.transfer_days, has_switched = excluded.has_switched
+    set transfer_days = excluded.transfer_days, has_switched = excluded.has_switched,
+      earliest_changeover = excluded.earliest_changeover
     """)
   quotas.enforce(row.required(tx.one<Int>("select count(*) from {regions}")), quotas.regions)
 }

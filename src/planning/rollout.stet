@@ -5,11 +5,14 @@ import time { Date }
 import /src/catalog { Part, SiteType, Substitution }
 import /src/units { Code, Days, Quantity }
 
-pub data Region is Json, Row {
+pub data Region is Row {
   code: Code,
   transfer_days: Days,  // How long stock takes to get here from another region.
-  has_switched: Bool,   // Whether it has already changed over, and takes no more old sets.
+  has_switched: Bool,  // Whether it has already changed over, and takes no more old sets.
+  earliest_changeover: Date? = none,  // When its crews will be ready for the new model.
 }
+
+pub Region is Json { writes_null = true }
 
 pub data Site is Json, Row { code: Code, region: Code, site_type: Code, planned_on: Date }
 
