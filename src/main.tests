@@ -1087,6 +1087,118 @@ test "the rest of a pack stands in for a part that would need a pack of its own"
   })
 }
 
+// ## Plans that wait for the crews
+
+// README.md's example, with six brackets, and two sites in the south. Returns the depot.
+fn with_southern_sites(terms: Str = "") -> TestClient {
+  depot = three_radios_and_four_brackets(terms)
+  count(depot, "B1", 6)
+  expect schedule([("S1", "south", "2040-04-01"), ("S2", "south", "2040-04-02")]).status() == 204
+  depot
+}
+
+fn transfers_in(made: Reply) -> List<Text> {
+  listed(made, "transfers", ["holder", "part", "quantity", "to_region"])
+}
+
+test "nearby dates leave out those before the earliest changeover" {
+  with_server(() => {
+    _ = three_radios_and_four_brackets("")
+    set_earliest("north", "2040-04-03")
+    made = make_plan()
+    expect outline(made) == "2040-04-04, total 80.00, 80.00 saves 900.00"
+    expect orders_in(made) == ["north B1 2 0"]
+    expect listed(made, "changeovers.0.nearby_dates", ["new_from", "total_cost"])
+      == ["2040-04-03 900.00"]
+  })
+}
+
+test "a region changes over sooner, and sends its stock to one whose crews aren't ready" {
+  with_server(() => {
+    _ = with_southern_sites()
+    before = make_plan()
+    expect outline(before) == "2040-04-04 2040-04-01, total 0.00, no purchase"
+
+    set_earliest("south", "2040-04-02")
+    made = make_plan()
+    expect outline(made) == "2040-04-03 2040-04-02, total 25.00, no purchase"
+    expect transfers_in(made) == ["depot B1 2 south", "depot R1 1 south"]
+    expect planner().get("/plans/{before.int_at("id")}").body == before.body
+  })
+}
+
+test "a region changes over on a working day, even if its crews are ready sooner" {
+  with_server(() => {
+    _ = with_southern_sites()
+    set_earliest("south", "2040-04-05")
+    expect schedule([("S2", "south", "2040-04-10")]).status() == 204
+    expect outline(make_plan()) == "2040-04-03 2040-04-10, total 25.00, no purchase"
+  })
+}
+
+test "a region whose crews are ready after its last site never changes over" {
+  with_server(() => {
+    _ = with_southern_sites()
+    set_earliest("south", each("2040-05-01", "9999-12-31"))
+    made = make_plan()
+    expect outline(made) == "2040-04-02 null, total 50.00, no purchase"
+    expect made.json_at("plan.changeovers.1.nearby_dates") == "[]"
+    expect transfers_in(made) == ["depot B1 4 south", "depot R1 2 south"]
+  })
+}
+
+test "packs are chosen together with the dates that are allowed" {
+  with_server(() => {
+    count(with_southern_sites(`,"pack_size":5,"transfer_cost":5`), "B1", 4)
+    set_earliest("south", "2040-04-02")
+    made = make_plan()
+    expect outline(made) == "2040-04-03 2040-04-02, total 345.00, 200.00 saves 790.00"
+    expect transfers_in(made) == ["depot R1 1 south"] and orders_in(made) == ["south B1 5 3"]
+  })
+}
+
+test "an earliest changeover has no effect once its region has switched, or its day has come" {
+  with_server(() => {
+    _ = with_southern_sites()
+    set_earliest("south", "2040-05-01", has_switched: true)
+    expect outline(make_plan()) == "2040-04-04 2040-04-01, total 0.00, no purchase"
+    expect planner().get("/regions").text_at("1.earliest_changeover") == "2040-05-01"
+
+    set_earliest("south", each("0001-01-01", "2020-01-01", "2027-03-01"))
+    expect schedule([("S1", "south", "2019-12-01")]).status() == 204
+    expect outline(make_plan()) == "2040-04-04 2027-03-01, total 0.00, no purchase"
+  })
+}
+
+test "an installation ignores the earliest changeover" {
+  with_server(() => {
+    depot = three_radios_and_four_brackets("")
+    set_earliest("north", "2040-04-03")
+    count(depot, "R2", 1)
+    count(depot, "B2", 2)
+    expect install(depot, "N1", `{"model":"new"}`).status() == 201
+  })
+}
+
+// Asks for the first plan, which has to be refused. Returns the code and the message.
+fn refusal_of_plan() -> Text {
+  reply = planner().post("/plans", "")
+  expect reply.status() == 409 and planner().get("/plans").body == "[]"
+  "{reply.text_at("code")} {reply.text_at("error")}"
+}
+
+test "there's no plan until the sites before an earliest changeover can all get old sets" {
+  with_server(() => {
+    count(three_radios_and_four_brackets(""), "B1", 8)
+    set_earliest("north", "2040-04-05")
+    expect refusal_of_plan()
+      == "not_enough_old_parts N4.R1: This site's region is 1 short before its earliest changeover."
+
+    expect planner().post("/orders", shipment("depot", "R1", 1, "2040-04-04")).status() == 201
+    expect outline(make_plan()) == "null, total 0.00, no purchase"
+  })
+}
+
 // ## Access
 
 // Both holders share one catalog, and each gets a region and sites of their own.

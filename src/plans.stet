@@ -10,7 +10,7 @@ import server/row
 import server/verbs { Verbs }
 import ./access
 import ./parts
-import ./planning/advice
+import ./planning/advice { Refusal }
 import ./planning/report
 import ./planning/rollout { Lot, Region, Rollout, Site }
 import ./planning/search { Limits }
@@ -92,7 +92,7 @@ fn read_old_stock(edit tx: Tx, planner: Staff<Text>) -> List<Lot> {
 }
 
 fn make(rollout: Rollout) -> Made {
-  advised = advice.advise(rollout, Limits.suited_to(rollout))
+  advised = advice.advise(rollout, Limits.suited_to(rollout)) catch why { fail explain(why) }
   Made {
     plan: json.encode_raw(report.plan(rollout, advised)),
     total_cost: advised.chosen.accounts.costs.total,
@@ -100,6 +100,18 @@ fn make(rollout: Rollout) -> Made {
       set = report.site_set(rollout, assignment)
       SavedSet { site: set.site, region: set.region, content: AsText(json.encode_raw(set)) }
     }),
+  }
+}
+
+fn explain(why: Refusal) -> error.Error {
+  match why {
+    :cannot_be_equipped(short) => error.with_field(
+      error.conflict(
+        "This site's region is {short.quantity} short before its earliest changeover.",
+        code: "not_enough_old_parts",
+      ),
+      "{short.first_site.code}.{short.part}",
+    )
   }
 }
 

@@ -1,6 +1,6 @@
 // Finds the best plan with a final purchase and the best without, and chooses between them.
 import /src/units { Money }
-import ./allocation { Allocation }
+import ./allocation { Allocation, Shortage }
 import ./books { Books }
 import ./nearby { Alternative }
 import ./proposal { Proposal }
@@ -17,6 +17,9 @@ pub data Advice {
   thoroughness: Thoroughness,
   alternatives: List<Alternative>,
 }
+
+// Why there's no plan that gives old sets to all the sites that need them.
+pub type Refusal = cannot_be_equipped(Shortage)
 
 // How much less is lost to leftovers, transfers and stand-ins than without the final purchase.
 pub spec fn saving(advised: Advice) -> Int {
@@ -39,20 +42,29 @@ pub spec fn keeps_the_rules(plan: Audited, rollout: Rollout) -> Bool {
 }
 
 pub fn advise(rollout: Rollout, limits: Limits = Limits {}) -> Advice {
-  claim keeps_the_rules(result.chosen, rollout)
-  claim keeps_the_rules(result.without_purchase, rollout)
-  claim not result.without_purchase.proposed.buys_anything()
-  claim if result.chosen.proposed.buys_anything() {
+  claim if succeeds { keeps_the_rules(result.chosen, rollout) }
+  claim if succeeds { keeps_the_rules(result.without_purchase, rollout) }
+  claim if succeeds { not result.without_purchase.proposed.buys_anything() }
+  claim if succeeds and result.chosen.proposed.buys_anything() {
     saving(result) > result.chosen.accounts.costs.purchase.units
   }
 
   // A search that was cut short may have missed a plan that does as well without buying.
-  claim if result.thoroughness is :cut_short { not result.chosen.proposed.buys_anything() }
+  claim if succeeds and result.thoroughness is :cut_short {
+    not result.chosen.proposed.buys_anything()
+  }
 
   // However the saving is worked out, nobody who follows the advice ends up paying more for it.
-  claim result.chosen.accounts.costs.total <= result.without_purchase.accounts.costs.total
-  claim if result.chosen.proposed.buys_anything() {
+  claim if succeeds {
+    result.chosen.accounts.costs.total <= result.without_purchase.accounts.costs.total
+  }
+
+  claim if succeeds and result.chosen.proposed.buys_anything() {
     result.chosen.accounts.costs.total < result.without_purchase.accounts.costs.total
+  }
+
+  if allocation.first_shortage(rollout, may_buy: false) is some(shortage) {
+    fail Refusal.cannot_be_equipped(shortage)
   }
 
   found = search_within_terms(rollout, limits)
@@ -113,7 +125,7 @@ fn search_both_ways(rollout: Rollout, limits: Limits) -> Found {
 
   var frugal = Allocation(rollout, Options { may_transfer: true, may_buy: false })
   frugal.move_all(isolated.positions)
-  frugal_search = search.improve(edit frugal, limits)
+  frugal_search = search.find_workable(edit frugal, limits)
 
   var buying = Allocation(rollout, Options { may_transfer: true, may_buy: true })
   buying.move_all(frugal.positions)

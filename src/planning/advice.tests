@@ -471,3 +471,24 @@ test "with terms, the most pieces that the quotas allow can be planned at the hi
   expect advice.thoroughness == :exhaustive
   expect advice.chosen.accounts.balances.sum(each => each.purchased) == 2001 * 9999
 }
+
+// ## With earliest changeovers
+
+test "an overdue site needs an old set if its crews are ready tomorrow, and it has to be in time" {
+  var world = short_of_brackets(40)
+  add_sites(edit world, "south", [0, -5])
+  world.regions["south"].earliest_changeover = day(1)
+  expect allocation.first_shortage(world, may_buy: true)
+    == Shortage { first_site: world.sites[4], part: "R1", quantity: 2 }
+  expect advise(world) fails :cannot_be_equipped(_)
+}
+
+test "a search that's cut short still leaves stock for the sites that need old sets" {
+  var world = short_of_brackets(40)
+  add_sites(edit world, "south", [20, 21])
+  world.regions["south"].earliest_changeover = day(30)
+  for effort in 0..300 {
+    expect advise(world, Limits { effort }).without_purchase.proposed.changeovers["north"]
+      == day(20)
+  }
+}

@@ -2,13 +2,15 @@
 // changed.
 //
 // A region's changeover is held as a position in its calendar: the number of its working days whose
-// sites get old sets. A part that has terms is known by its supplier's position.
+// sites get old sets. The calendar leaves out the days before the region's earliest changeover,
+// whose sites always do, so every position is allowed. A part that has terms is known by its
+// supplier's position.
 import time { Date }
 import /src/catalog { Model, Pieces }
 import /src/units { Code }
 import ./flow { Cost, Tracer }
 import ./proposal { Assignment, Draw, Proposal, Spare }
-import ./rollout { Region, Rollout }
+import ./rollout { Region, Rollout, Site }
 import ./supplier { Range, Supplier, exactly }
 import ./supplies { Supplies, Options }
 
@@ -32,37 +34,39 @@ pub type Allocation {
   prepaid: Cost = Cost {},  // To all the suppliers.
 }
 
-// It starts with every region on the new model.
+// It starts with every region changing over as soon as it may.
 pub fn Allocation.new(rollout: Rollout, options: Options) -> Allocation {
-  var supplies = Supplies(rollout, options), needs = List<Needs>(), all_new = Map<Int, Int>()
-  var to_old = Map<Code, Map<Date, Map<Int, Int>>>()
+  regions = rollout.waiting_regions()
+  var supplies = Supplies(rollout, options), needs = List<Needs>(), at_start = Map<Int, Int>()
+  var to_old = Map.of(regions, code => (copy code, Map<Date, Map<Int, Int>>()))
   for site in rollout.sites {
     date = rollout.work_day(site)
-    site_type = rollout.site_types[site.site_type]
-    edit changes = to_old.get_or_insert(site.region, Map()).get_or_insert(date, Map())
-
-    var nodes = Needs { old_set: [], new_set: [] }
-    for line in site_type.old_set {
-      node = supplies.need(rollout, line.part, site.region, date)
-      nodes.old_set.push(node)
-      changes.get_or_insert(node, 0) += line.quantity
+    sets = rollout.site_types[site.site_type]
+    nodes = Needs {
+      old_set: sets.old_set.map(line => supplies.need(rollout, line.part, site.region, date)),
+      new_set: sets.new_set.map(line => supplies.need(rollout, line.part, site.region, date)),
     }
 
-    for line in site_type.new_set {
-      node = supplies.need(rollout, line.part, site.region, date)
-      nodes.new_set.push(node)
-      changes.get_or_insert(node, 0) -= line.quantity
-      all_new.get_or_insert(node, 0) += line.quantity
+    if rollout.needs_old_set(site) {
+      add_demands(edit at_start, sets.old_set, nodes.old_set)
+    } else {
+      add_demands(edit at_start, sets.new_set, nodes.new_set)
+      edit changes = to_old[site.region].get_or_insert(date, Map())
+      add_demands(edit changes, sets.old_set, nodes.old_set)
+      add_demands(edit changes, sets.new_set, nodes.new_set, sign: -1)
     }
 
     needs.push(nodes)
   }
 
-  for node, quantity in all_new { supplies.network.change_demand(node, quantity) }
+  for node, quantity in at_start { supplies.network.change_demand(node, quantity) }
 
-  calendars =
-    rollout.waiting_regions().map(code => calendar_of(rollout.regions[code], to_old[code]))
+  calendars = regions.map(code => calendar_of(rollout.regions[code], to_old[code]))
   Allocation { supplies, needs, positions: List.filled(calendars.size, 0), calendars }
+}
+
+fn add_demands(edit by_node: Map<Int, Int>, lines: [catalog.Line], nodes: [Int], sign: Int = 1) {
+  for i, line in lines { by_node.get_or_insert(nodes[i], 0) += sign * line.quantity }
 }
 
 fn calendar_of(region: Region, to_old: Map<Date, Map<Int, Int>>) -> Calendar {
@@ -267,4 +271,46 @@ fn Allocation.draws_for(self, edit tracer: Tracer, line: catalog.Line, node: Int
   }
 
   draws
+}
+
+// ## Sites that need old sets
+
+// Pieces that one region's sites lack.
+pub data Shortage { first_site: Site, part: Code, quantity: Int }
+
+// Returns the earliest shortage among the sites that need old sets, when no other site gets one. If
+// there is one, no choice of dates equips every site.
+pub fn first_shortage(rollout: Rollout, may_buy: Bool) -> Shortage? {
+  if not rollout.sites.any(site => rollout.needs_old_set(site)) { return none }
+
+  // Terms change what a purchase costs, and not what can be had.
+  soonest = Allocation(rollout.without_terms(), Options { may_transfer: true, may_buy })
+  var tracer = soonest.supplies.network.tracer(), shortages = List<Shortage>()
+  for at, site in rollout.sites {
+    if not rollout.needs_old_set(site) { continue }
+
+    for i, line in rollout.site_types[site.site_type].old_set {
+      quantity = soonest.count_missing(edit tracer, line, soonest.needs[at].old_set[i])
+      if quantity > 0 {
+        shortages.push(Shortage { first_site: site, part: line.part, quantity })
+      }
+    }
+  }
+
+  first = try shortages.min_by(each => each.first_site.planned_on)
+  alike = shortages.filter(
+    each => each.first_site.region == first.first_site.region and each.part == first.part
+  )
+  Shortage { ..first, quantity: alike.sum(each => each.quantity) }
+}
+
+fn Allocation.count_missing(self, edit tracer: Tracer, line: catalog.Line, node: Int) -> Int {
+  var missing = 0, left: Int = line.quantity
+  while left > 0 {
+    traced = tracer.take_from(node, left)
+    if @supplies.origins[traced.supply_id] is none { missing += traced.quantity }
+    left -= traced.quantity
+  }
+
+  missing
 }

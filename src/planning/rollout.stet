@@ -36,6 +36,14 @@ pub fn Rollout.work_day(self, site: Site) -> Date {
   if site.planned_on < @today { @today } else { site.planned_on }
 }
 
+// Whether the site will be built before its region's crews are ready for the new model.
+pub fn Rollout.needs_old_set(self, site: Site) -> Bool {
+  region = @regions[site.region]
+  not region.has_switched
+    and region.earliest_changeover is some(earliest)
+    and @work_day(site) < earliest
+}
+
 // Returns the day number from which the lot's holder has it.
 pub fn Rollout.ready_day(self, lot: Lot) -> Int {
   max(@today.day_number(), (lot.due_on else @today).day_number())

@@ -40,6 +40,17 @@ pub fn improve(edit allocation: Allocation, limits: Limits) -> Thoroughness {
   improve_until(edit allocation, limits, deadline: allocation.effort() + limits.effort)
 }
 
+// The same, from dates that may use up stock which the sites that need old sets can't do without.
+// If effort runs out before that's mended, every region changes over as soon as it may.
+pub fn find_workable(edit allocation: Allocation, limits: Limits) -> Thoroughness {
+  thoroughness = improve(edit allocation, limits)
+  if thoroughness is :cut_short and allocation.cost().missing > 0 {
+    allocation.move_all(List.filled(allocation.positions.size, 0))
+  }
+
+  thoroughness
+}
+
 // Always takes a better date for one region, if there is one. It looks further only while all the
 // effort that the allocation has had is under the limit.
 pub fn resume(edit allocation: Allocation, limits: Limits) -> Thoroughness {
