@@ -1199,6 +1199,30 @@ test "there's no plan until the sites before an earliest changeover can all get 
   })
 }
 
+test "an earliest changeover that the plan already keeps by a purchase leaves it as it was" {
+  with_server(() => {
+    _ = three_radios_and_four_brackets(each("", `,"pack_size":5`))
+    before = make_plan()
+    set_earliest("north", "2040-04-04")
+    made = make_plan()
+    expect outline(made) == outline(before) and orders_in(made) == orders_in(before)
+    expect made.json_at("plan.changeovers.0.nearby_dates") == "[]"
+  })
+}
+
+test "a purchase that an earliest changeover needs still has to pay, or be the planner's own" {
+  with_server(() => {
+    _ = three_radios_and_four_brackets("")
+    expect put_bracket("B1", "", price: 450).status() == 204
+    set_earliest("north", "2040-04-04")
+    expect refusal_of_plan()
+      .starts_with("purchase_does_not_pay N3.B1: This site's region is 2 short")
+
+    expect planner().post("/orders", shipment("depot", "B1", 2, "2040-03-01")).status() == 201
+    expect outline(make_plan()) == "2040-04-04, total 0.00, no purchase"
+  })
+}
+
 // ## Access
 
 // Both holders share one catalog, and each gets a region and sites of their own.

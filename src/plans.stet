@@ -104,15 +104,24 @@ fn make(rollout: Rollout) -> Made {
 }
 
 fn explain(why: Refusal) -> error.Error {
-  match why {
-    :cannot_be_equipped(short) => error.with_field(
+  (shortage, conflict) = match why {
+    :cannot_be_equipped(short) => (
+      short,
       error.conflict(
         "This site's region is {short.quantity} short before its earliest changeover.",
         code: "not_enough_old_parts",
       ),
-      "{short.first_site.code}.{short.part}",
+    )
+    :purchase_does_not_pay(short) => (
+      short,
+      error.conflict(
+        "This site's region is {short.quantity} short before its earliest changeover, and no purchase was found that saves more than it costs.",
+        code: "purchase_does_not_pay",
+      ),
     )
   }
+
+  error.with_field(conflict, "{shortage.first_site.code}.{shortage.part}")
 }
 
 data SetRow is Row { plan_id: Int, set: SavedSet }

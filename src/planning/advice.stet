@@ -13,13 +13,15 @@ pub data Audited { proposed: Proposal, accounts: Books }
 
 pub data Advice {
   chosen: Audited,
-  without_purchase: Audited,
+  without_purchase: Audited,  // It ignores earliest changeovers if only a purchase can meet them.
   thoroughness: Thoroughness,
   alternatives: List<Alternative>,
 }
 
 // Why there's no plan that gives old sets to all the sites that need them.
-pub type Refusal = cannot_be_equipped(Shortage)
+pub type Refusal =
+  | cannot_be_equipped(Shortage)     // They're short whatever is bought.
+  | purchase_does_not_pay(Shortage)  // They're short without a purchase, and none was found to pay.
 
 // How much less is lost to leftovers, transfers and stand-ins than without the final purchase.
 pub spec fn saving(advised: Advice) -> Int {
@@ -63,17 +65,20 @@ pub fn advise(rollout: Rollout, limits: Limits = Limits {}) -> Advice {
     result.chosen.accounts.costs.total < result.without_purchase.accounts.costs.total
   }
 
-  if allocation.first_shortage(rollout, may_buy: false) is some(shortage) {
+  short_of_stock = allocation.first_shortage(rollout, may_buy: false)
+  must_buy = short_of_stock is not none
+  if must_buy and allocation.first_shortage(rollout, may_buy: true) is some(shortage) {
     fail Refusal.cannot_be_equipped(shortage)
   }
 
-  found = search_within_terms(rollout, limits)
+  found = search_within_terms(rollout, must_buy, limits)
   without_purchase = audited(rollout, found.frugal.proposal(rollout))
   if without_purchase.proposed.buys_anything() { panic("a search that may not buy buys nothing") }
 
   with_purchase = audited(rollout, found.buying.proposal(rollout))
   pays = with_purchase.accounts.costs.total < without_purchase.accounts.costs.total
   buys = pays and found.thoroughness() is not :cut_short
+  if not buys and short_of_stock is some(shortage) { fail Refusal.purchase_does_not_pay(shortage) }
 
   stock = without_purchase.accounts.costs.total - Money.units(found.frugal.cost().cents)
   (alternatives, thoroughness) = found.nearby_dates(buys, stock, limits)
@@ -96,16 +101,17 @@ type Found {
   frugal_search: Thoroughness,
   buying: Allocation,
   other_searches: Thoroughness,  // The weakest of those for `buying`, and of those from its dates.
+  must_buy: Bool,  // If so, `frugal` ignores earliest changeovers, and only measures the saving.
   has_tried_harder: Bool = false,
 }
 
 fn Found.thoroughness(self) -> Thoroughness { search.weaker(@frugal_search, @other_searches) }
 
 // It starts from the plan that it would make without terms, rounded up, so it never does worse.
-fn search_within_terms(rollout: Rollout, limits: Limits) -> Found {
-  if not rollout.has_terms() { return search_both_ways(rollout, limits) }
+fn search_within_terms(rollout: Rollout, must_buy: Bool, limits: Limits) -> Found {
+  if not rollout.has_terms() { return search_both_ways(rollout, must_buy, limits) }
 
-  var found = search_both_ways(rollout.without_terms(), limits)
+  var found = search_both_ways(rollout.without_terms(), must_buy, limits)
   var rounded = Allocation(rollout, Options { may_transfer: true, may_buy: true })
   rounded.place(rounded.packs_for(found.buying.proposal(rollout)))
   rounded.move_all(found.buying.positions)
@@ -118,20 +124,22 @@ fn search_within_terms(rollout: Rollout, limits: Limits) -> Found {
 }
 
 // Each search starts from the dates of the one before.
-fn search_both_ways(rollout: Rollout, limits: Limits) -> Found {
+fn search_both_ways(rollout: Rollout, must_buy: Bool, limits: Limits) -> Found {
+  from_stock = if must_buy { rollout.with_crews_ready() } else { rollout }
+
   // Without this start, the first region to be tried would take every other's stock.
-  var isolated = Allocation(rollout, Options { may_transfer: false, may_buy: false })
+  var isolated = Allocation(from_stock, Options { may_transfer: false, may_buy: false })
   search.descend(edit isolated, deadline: isolated.effort() + limits.effort)
 
-  var frugal = Allocation(rollout, Options { may_transfer: true, may_buy: false })
+  var frugal = Allocation(from_stock, Options { may_transfer: true, may_buy: false })
   frugal.move_all(isolated.positions)
   frugal_search = search.find_workable(edit frugal, limits)
 
   var buying = Allocation(rollout, Options { may_transfer: true, may_buy: true })
-  buying.move_all(frugal.positions)
-  other_searches = search.improve(edit buying, limits)
+  buying.follow(frugal)
+  other_searches = search.find_workable(edit buying, limits)
 
-  var found = Found { frugal, frugal_search, buying, other_searches }
+  var found = Found { frugal, frugal_search, buying, other_searches, must_buy }
   found.take_turns(limits)
   found
 }
@@ -141,7 +149,7 @@ fn Found.take_turns(edit self, limits: Limits) {
   var is_first_round = true
   loop {
     // The purchase mustn't get the credit for better dates that would have worked without it.
-    if @frugal_search is not :exhaustive and @buying.positions != @frugal.positions {
+    if @frugal_search is not :exhaustive and (@must_buy or @buying.positions != @frugal.positions) {
       @retry_frugal(limits, is_first_round)
     }
 
@@ -151,7 +159,7 @@ fn Found.take_turns(edit self, limits: Limits) {
       @has_tried_harder = true
     }
 
-    if @other_searches is not :local or is_cheaper(@buying, @frugal) { break }
+    if @must_buy or @other_searches is not :local or is_cheaper(@buying, @frugal) { break }
     if @buying.positions == @frugal.positions and @buying.cost() == @frugal.cost() { break }
 
     // The best dates were found without a purchase, and one may pay there.
@@ -164,7 +172,7 @@ fn Found.take_turns(edit self, limits: Limits) {
 
 fn Found.retry_frugal(edit self, limits: Limits, is_first_round: Bool) {
   var retried = copy @frugal
-  retried.move_all(@buying.positions)
+  retried.follow(@buying)
 
   // It has already searched from the dates that were best without terms, which are much the same.
   if @has_terms() and retried.cost() >= @frugal.cost() { return }

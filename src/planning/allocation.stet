@@ -137,6 +137,14 @@ pub fn Allocation.move_all(edit self, positions: [Int]) {
   for region, position in positions { @move(region, position) }
 }
 
+// Takes the other's dates, or the earliest that are allowed. Its calendars may start on other days.
+pub fn Allocation.follow(edit self, other: Allocation) {
+  for region, position in other.positions {
+    extra_days = @last_position(region) - other.last_position(region)
+    @move(region, max(position + extra_days, 0))
+  }
+}
+
 // ## Orders for the parts that have terms
 
 // Numbers of packs, by part and then by region.

@@ -64,6 +64,11 @@ pub fn Rollout.without_terms(self) -> Rollout {
   Rollout { ..self, parts: Map.of(parts, part => (copy part.code, copy part)) }
 }
 
+pub fn Rollout.with_crews_ready(self) -> Rollout {
+  regions = @regions.values().map(region => Region { ..region, earliest_changeover: none })
+  Rollout { ..self, regions: Map.of(regions, region => (copy region.code, copy region)) }
+}
+
 // The codes of the regions that have sites to install, in order. The search numbers them by this.
 pub fn Rollout.waiting_regions(self) -> List<Code> {
   Set.of(@sites.map(site => copy site.region)).keys().sorted()
