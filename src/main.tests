@@ -14,6 +14,7 @@ import ./entering
 import ./ledger { Action, Ledger }
 import ./planning/advice
 import ./planning/report
+import ./planning/rollout { Rollout }
 import ./planning/samples
 import ./quotas
 
@@ -885,12 +886,27 @@ test "a rollout that's been through the database gets the plan that it would hav
     plain
   }
 
-  world = entering.in_order(samples.scattered(seed, generated))
-  advised = advice.advise(world)
-  sets = advised.chosen.proposed.assignments.map(each => report.site_set(world, each))
+  compare_with_server(samples.scattered(seed, generated))
+}
 
+test "earliest changeovers that have been through the database get the same plan, or refusal" (
+  seed: u64,
+) {
+  set_time_limit(120s)
+  generated = samples.in_training(seed, region_count: 3, site_count: 10)
+  compare_with_server(samples.scattered(seed, generated))
+}
+
+fn compare_with_server(generated: Rollout) {
+  world = entering.in_order(generated)
   with_server(() => {
     entering.enter(planner(), world)
+    advised = advice.advise(world) catch _ {
+      _ = refusal_of_plan()
+      return
+    }
+
+    sets = advised.chosen.proposed.assignments.map(each => report.site_set(world, each))
     path = "/plans/{make_plan().int_at("id")}"
     expect planner().get(path).json_at("plan") == json.encode(report.plan(world, advised))
     expect planner().get("{path}/sites").json_at("items")

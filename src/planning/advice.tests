@@ -492,3 +492,142 @@ test "a search that's cut short still leaves stock for the sites that need old s
       == day(20)
   }
 }
+
+fn advice_if_any(world: Rollout, limits: Limits = Limits {}) -> Advice? {
+  advise(world, limits) catch _ { return none }
+}
+
+// The dates that a region could be given. None is for staying on the old model.
+fn allowed_dates(world: Rollout, code: Code) -> List<Date?> {
+  region = world.regions[code]
+  var days = world.sites
+    .filter(site => site.region == code)
+    .map(site => max(site.planned_on, world.today))
+    .sorted()
+  days.dedup()
+  if region.has_switched { return [days[0]] }
+
+  days.retain(date => date >= (region.earliest_changeover else date))
+  days.map(date => some(date)) + [none]
+}
+
+// Checks the advice, or the reason that there's none, and says which kind of outcome it was.
+fn judge_by_model(world: Rollout) -> Text {
+  best = model.best_if_any(world, may_buy: true) else {
+    expect advise(world) fails :cannot_be_equipped(_)
+    return "can't be equipped"
+  }
+
+  from_stock = model.best_if_any(world, may_buy: false)
+  frugal = from_stock else model.best_score(world.with_crews_ready(), may_buy: false)
+  if from_stock is none and best.cents >= frugal.cents {
+    expect advise(world) fails :purchase_does_not_pay(_)
+    return "doesn't pay"
+  }
+
+  advice = advise(world)
+  expect advice.thoroughness == :exhaustive
+  expect score_of(world, advice.chosen) == best
+  expect score_of(world, advice.without_purchase) == frugal
+  if from_stock is none { "must buy" } else if best.bought > 0 { "buys" } else { "buys nothing" }
+}
+
+test "with earliest changeovers, the plain model agrees with each plan and each refusal" (
+  seed: u64,
+) {
+  _ = judge_by_model(samples.in_training(seed, region_count: 2, site_count: 4))
+  _ = judge_by_model(
+    samples.with_training(seed, samples.under_terms(seed, region_count: 2, site_count: 4))
+  )
+}
+
+test "these rollouts with earliest changeovers have every kind of outcome" {
+  set_time_limit(5m)
+  var outcomes = Map<Text, Int>()
+  for seed in 0..800 {
+    outcomes.increment(
+      judge_by_model(samples.in_training(u64(seed), region_count: 2, site_count: 4))
+    )
+  }
+
+  expect outcomes.size == 5 and outcomes.all((_, count) => count >= 10)
+}
+
+test "the nearby dates are the allowed ones that can be equipped" (seed: u64) {
+  // With three sites, every date is nearby.
+  world = samples.in_training(seed, region_count: 2, site_count: 3)
+  advice = advice_if_any(world) else return
+  chosen = advice.chosen.proposed.changeovers
+  may_buy = world.has_terms() or advice.chosen.proposed.buys_anything()
+
+  var expected = List<Alternative>()
+  for region in world.waiting_regions() {
+    for date in allowed_dates(world, region).filter(each => each != chosen.get(region)) {
+      cents = model.least_cost_at(world, may_buy, moved(chosen, region, date)) else continue
+      expected.push(Alternative { region, changeover: date, total: Money.units(cents) })
+    }
+  }
+
+  expect advice.alternatives == expected
+}
+
+test "the plain model can't improve a local plan by one allowed date, or by one pack" {
+  set_time_limit(5m)
+  var judged = 0
+  for seed in 0..200 {
+    world = samples.in_training(u64(seed), region_count: 3, site_count: 4)
+    advice = advice_if_any(world, Limits { combinations: 0, effort: 1000 }) else continue
+    if advice.thoroughness is :cut_short { continue }
+
+    (dates, orders) = (advice.chosen.proposed.changeovers, orders_of(world, advice.chosen.proposed))
+    total = advice.chosen.accounts.costs.total.units
+    expect model.least_cost_with(world, dates, one_pack_from(world, orders) + [orders]) == total
+    for region in world.waiting_regions() {
+      expect allowed_dates(world, region)
+          .filter_map(date => model.least_cost_with(world, moved(dates, region, date), [orders]))
+          .min()
+        == total
+    }
+
+    if world.sites.any(site => world.needs_old_set(site)) { judged += 1 }
+  }
+
+  expect judged >= 40
+}
+
+test "however little effort is allowed, the dates are allowed, and stock that suffices gets a plan" (
+  seed: u64,
+  effort: u16,
+) {
+  world = samples.in_training(seed, region_count: 5, site_count: 20)
+  advice = advice_if_any(world, Limits { combinations: each(0, 200_000), effort }) else {
+    expect allocation.first_shortage(world, may_buy: false) is not none
+    return
+  }
+
+  for region in world.waiting_regions() {
+    expect allowed_dates(world, region).has(advice.chosen.proposed.changeovers.get(region))
+  }
+
+  expect advice.alternatives.all(other => allowed_dates(world, other.region).has(other.changeover))
+}
+
+test "ordering what each refusal says is short leads to a plan" (seed: u64) {
+  var world =
+    samples.with_training(seed, samples.under_terms(seed, region_count: 3, site_count: 12))
+  var named = Set<(Code, Code)>()
+  loop {
+    _ = advise(world) catch why {
+      short = match why {
+        :cannot_be_equipped(each) | :purchase_does_not_pay(each) => each
+      }
+
+      site = short.first_site
+      expect named.add((site.region, short.part))
+      add_stock(edit world, site.region, short.part, short.quantity, site.planned_on)
+      continue
+    }
+
+    break
+  }
+}

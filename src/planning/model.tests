@@ -24,10 +24,14 @@ pub type Orders = Map<(Text, Text), Int>
 pub fn least_cost(world: Rollout, may_buy: Bool) -> Int { best_score(world, may_buy).cents }
 
 pub fn best_score(world: Rollout, may_buy: Bool) -> Score {
+  best_if_any(world, may_buy) else panic("some dates let every site be equipped")
+}
+
+pub fn best_if_any(world: Rollout, may_buy: Bool) -> Score? {
   var codes = List<Text>()
   for site in world.sites { codes.push_unique(site.region) }
 
-  least_with(world, may_buy, codes, Map()) else panic("new sets everywhere make a plan")
+  least_with(world, may_buy, codes, Map())
 }
 
 // The same for given changeover dates. It's none if some site couldn't be equipped.
@@ -68,6 +72,10 @@ fn least_with(
     days.add(Int.max_value())
     for site in world.sites {
       if site.region == region { days.add(days_from_now(world, site.planned_on)) }
+    }
+
+    if world.regions[region].earliest_changeover is some(earliest) {
+      days.retain(first_day => first_day >= time.days_between(world.today, earliest))
     }
   }
 

@@ -149,6 +149,29 @@ pub fn under_terms(seed: u64, region_count: Int, site_count: Int) -> Rollout {
   with_terms(seed, world)
 }
 
+// Gives about half of the regions an earliest changeover, from yesterday to `last_day`.
+pub fn with_training(seed: u64, take world: Rollout, last_day: Int = 6) -> Rollout {
+  var rng = random.new(seed +% 2)
+  for code in world.regions.keys() {
+    if rng.chance(0.5) {
+      world.regions[code].earliest_changeover = day(rng.between(-1, last_day))
+    }
+  }
+
+  world
+}
+
+// Its sites are three days off or more, so that those that need old sets can often get them. Every
+// other one has terms.
+pub fn in_training(seed: u64, region_count: Int, site_count: Int) -> Rollout {
+  var world = under_terms(seed, region_count, site_count)
+  for edit site in world.sites {
+    site.planned_on = Date.from_day_number(site.planned_on.day_number() + 4)
+  }
+
+  with_training(seed, if seed % 2 == 0 { world } else { world.without_terms() }, last_day: 10)
+}
+
 // Spreads each lot over its region's depot, its crew and shipments to them. The shares are small,
 // so some shipments are exactly alike.
 pub fn scattered(seed: u64, take world: Rollout) -> Rollout {
