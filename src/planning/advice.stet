@@ -45,6 +45,10 @@ pub spec fn keeps_the_rules(plan: Audited, rollout: Rollout) -> Bool {
 
 pub fn advise(rollout: Rollout, limits: Limits = Limits {}) -> Advice {
   claim if succeeds { keeps_the_rules(result.chosen, rollout) }
+  claim if succeeds {
+    proposal.waits_for_every_crew(rollout, result.chosen.proposed)
+  }
+
   claim if succeeds { keeps_the_rules(result.without_purchase, rollout) }
   claim if succeeds { not result.without_purchase.proposed.buys_anything() }
   claim if succeeds and result.chosen.proposed.buys_anything() {
@@ -65,6 +69,8 @@ pub fn advise(rollout: Rollout, limits: Limits = Limits {}) -> Advice {
     result.chosen.accounts.costs.total < result.without_purchase.accounts.costs.total
   }
 
+  claim succeeds or rollout.sites.any(site => rollout.needs_old_set(site))
+
   short_of_stock = allocation.first_shortage(rollout, may_buy: false)
   must_buy = short_of_stock is not none
   if must_buy and allocation.first_shortage(rollout, may_buy: true) is some(shortage) {
@@ -80,14 +86,14 @@ pub fn advise(rollout: Rollout, limits: Limits = Limits {}) -> Advice {
   buys = pays and found.thoroughness() is not :cut_short
   if not buys and short_of_stock is some(shortage) { fail Refusal.purchase_does_not_pay(shortage) }
 
+  chosen = if buys { with_purchase } else { without_purchase }
+  if chosen.proposed.is_too_soon(rollout) {
+    panic("the search proposes only dates that are allowed")
+  }
+
   stock = without_purchase.accounts.costs.total - Money.units(found.frugal.cost().cents)
   (alternatives, thoroughness) = found.nearby_dates(buys, stock, limits)
-  Advice {
-    chosen: if buys { with_purchase } else { without_purchase },
-    without_purchase,
-    thoroughness,
-    alternatives,
-  }
+  Advice { chosen, without_purchase, thoroughness, alternatives }
 }
 
 fn audited(rollout: Rollout, take proposed: Proposal) -> Audited {

@@ -289,6 +289,8 @@ pub data Shortage { first_site: Site, part: Code, quantity: Int }
 // Returns the earliest shortage among the sites that need old sets, when no other site gets one. If
 // there is one, no choice of dates equips every site.
 pub fn first_shortage(rollout: Rollout, may_buy: Bool) -> Shortage? {
+  claim result is none or rollout.sites.any(site => rollout.needs_old_set(site))
+
   if not rollout.sites.any(site => rollout.needs_old_set(site)) { return none }
 
   // Terms change what a purchase costs, and not what can be had.

@@ -72,6 +72,15 @@ spec fn gets_its_regions_set(
     )
 }
 
+// This is apart from the other rules, since a plan that only measures a saving may break it.
+pub spec fn waits_for_every_crew(rollout: Rollout, proposal: Proposal) -> Bool {
+  every code, first_day in proposal.changeovers {
+    if rollout.regions.get(code) is some(region) and region.earliest_changeover is some(earliest) {
+      region.has_switched or earliest <= first_day
+    }
+  }
+}
+
 pub spec fn has_everything_in_time(rollout: Rollout, proposal: Proposal) -> Bool {
   every assignment in proposal.assignments {
     every draw in assignment.draws { is_there_in_time(rollout, assignment.site, draw) }
@@ -127,6 +136,17 @@ pub fn Proposal.is_sound(self, rollout: Rollout) -> Bool {
   @assignments.all(
     assignment => assignment.draws.all(draw => can_arrive(rollout, assignment.site, draw))
   )
+}
+
+pub fn Proposal.is_too_soon(self, rollout: Rollout) -> Bool {
+  claim result == not waits_for_every_crew(rollout, self)
+
+  @changeovers.any((code, first_day) => {
+    region = rollout.regions[code]
+    not region.has_switched
+      and region.earliest_changeover is some(earliest)
+      and first_day < earliest
+  })
 }
 
 fn has_right_set(rollout: Rollout, changeovers: Map<Code, Date>, assignment: Assignment) -> Bool {

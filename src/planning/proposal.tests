@@ -65,3 +65,17 @@ test "no site is left out, or gets an old set once its region has changed over" 
   world.regions["north"].has_switched = true
   expect not accepts(world)
 }
+
+test "a changeover is too soon only before the earliest, in a region that hasn't switched" {
+  var world = one_site(20), proposal = old_set(world, old_brackets(:purchase))
+  world.regions["north"].earliest_changeover = day(22)
+  expect not proposal.is_too_soon(world)
+
+  proposal.changeovers["north"] = day(22)
+  expect not proposal.is_too_soon(world)
+  proposal.changeovers["north"] = day(21)
+  expect proposal.is_too_soon(world)
+
+  world.regions["north"].has_switched = true
+  expect not proposal.is_too_soon(world)
+}

@@ -47,6 +47,7 @@ pub Leftover is Json { writes_null = true }
 
 pub fn plan(rollout: Rollout, advised: Advice) -> Plan {
   proved require advice.keeps_the_rules(advised.chosen, rollout)
+  proved require proposal.waits_for_every_crew(rollout, advised.chosen.proposed)
   claim result.as_of == rollout.today and result.search == advised.thoroughness
   claim result.costs == advised.chosen.accounts.costs
   claim result.balances == advised.chosen.accounts.balances
@@ -87,6 +88,15 @@ pub fn plan(rollout: Rollout, advised: Advice) -> Plan {
           == (listed.new_from is some(first)
             and (first <= each.site.planned_on or first <= result.as_of))
       }
+    }
+  }
+
+  // No crew is handed a radio that it hasn't been trained on.
+  claim every each in advised.chosen.proposed.assignments {
+    if rollout.regions.get(each.site.region) is some(region)
+        and region.earliest_changeover is some(trained)
+        and each.model is :new {
+      region.has_switched or trained <= each.site.planned_on or trained <= result.as_of
     }
   }
 
