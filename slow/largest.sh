@@ -1,8 +1,9 @@
 #!/bin/sh
-# Plans the largest rollout that the quotas allow, without terms and then with them on every part
-# that can be ordered. That takes several minutes. PROGRAM is the built program's whole path, PORT is
-# a free port, and DATABASE_URL names an empty database.
+# Plans the largest rollout that the quotas allow, without terms, then with them on every part that
+# can be ordered, and then with an earliest changeover in every region too. That takes about twenty
+# minutes. PROGRAM is the built program's whole path, PORT is a free port, and DATABASE_URL names an
+# empty database.
 set -e
 script=$(cd "$(dirname "$0")/.." && pwd)/test/large_rollout.py
 cd "$(mktemp -d)"
-exec "$script" 100 20000 20 730 57
+exec "$script" 100 20000 20 730 57 100

@@ -2,11 +2,12 @@
 """Gives the built program a large rollout, asks for a plan, and checks that plan from outside.
 
 Its sets are short, so that it's quick. To try another size, as slow/largest.sh does, pass the
-numbers of regions, sites, lines in a set, days in the rollout and parts that have terms.
+numbers of regions, sites, lines in a set, days in the rollout, parts that have terms and regions
+that have an earliest changeover.
 """
 import collections, datetime, decimal, http.client, json, math, os, random, subprocess, sys, time
 
-REGIONS, SITES, LINES, DAYS, WITH_TERMS = map(int, sys.argv[1:] or (100, 20_000, 4, 730, 0))
+REGIONS, SITES, LINES, DAYS, WITH_TERMS, IN_TRAINING = map(int, sys.argv[1:] or (100, 20_000, 4, 730, 0, 0))
 HOLDERS = min(499, REGIONS * 5)
 ADMIN = "a token that is only for this test"
 rng = random.Random(1)
@@ -146,6 +147,25 @@ def enter_terms(plan):
     return total
 
 
+def enter_earliest(choose_day):
+    earliest = {}
+    for region in call("GET", "/regions")[:IN_TRAINING]:
+        code = region.pop("code")
+        earliest[code] = day(choose_day())
+        call("PUT", f"/regions/{code}", {**region, "earliest_changeover": earliest[code]})
+    return earliest
+
+
+def too_soon(plan, earliest):
+    """Returns the changeovers and the nearby dates that aren't allowed."""
+    return [
+        dated
+        for each in plan["changeovers"]
+        for dated in [each, *each["nearby_dates"]]
+        if (dated["new_from"] or "never") < earliest.get(each["region"], "")
+    ]
+
+
 def check_orders(plan, bought):
     parts = {part["code"]: part for part in call("GET", "/parts")}
     orders = {(each["region"], each["part"]): each for each in orders_of(plan)}
@@ -222,6 +242,21 @@ def main():
         print(f"with terms in {planned_in:.1f} s, search {plan['search']}, total {plan['costs']['total']}, against {rounded_up}")
         assert plan["search"] != "cut_short" and orders_of(plan)
         assert plan["costs"]["total"] <= rounded_up
+        check(saved, sites, site_types, substitutions, stock)
+
+    if IN_TRAINING:
+        call("DELETE", f"/plans/{empty_plans[1]}")
+        enter_earliest(lambda: DAYS + 1)
+        refusal, refused_in = timed(lambda: call("POST", "/plans", refusal=409))
+        print(f"refused in {refused_in:.1f} s: {refusal['error']}")
+        assert refusal["code"] == "not_enough_old_parts"
+
+        earliest = enter_earliest(lambda: rng.randint(0, DAYS // 2))
+        assert too_soon(plan, earliest), "the dates don't ask for anything new"
+        saved, planned_in = timed(lambda: call("POST", "/plans"))
+        plan = saved["plan"]
+        print(f"with earliest changeovers in {planned_in:.1f} s, search {plan['search']}, total {plan['costs']['total']}")
+        assert plan["search"] != "cut_short" and not too_soon(plan, earliest)
         check(saved, sites, site_types, substitutions, stock)
 
 

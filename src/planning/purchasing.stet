@@ -24,7 +24,8 @@ pub fn improve(edit allocation: Allocation, limits: Limits) -> Thoroughness {
 // The same, but it looks only near where the allocation is.
 pub fn resume(edit allocation: Allocation, limits: Limits) -> Thoroughness {
   refit(edit allocation, allocation.effort() + limits.effort / 2)
-  if polish(edit allocation, allocation.effort() + limits.effort) { :local } else { :cut_short }
+  deadline = allocation.effort() + limits.polishing * limits.effort
+  if polish(edit allocation, deadline) { :local } else { :cut_short }
 }
 
 // Allows a second or two, however large the rollout is. On large ones, five times as much gained

@@ -23,12 +23,18 @@ pub data Limits {
   // As `Allocation.effort` counts it. A search may spend this much on finding good dates, and as
   // much again on making sure that no region has a better one.
   effort: Int = 100_000_000,
+
+  // With terms, making sure that no date or pack is better may take this many times `effort`.
+  polishing: Int = 1,
 }
 
 // A larger rollout is allowed more effort. The smallest get a few seconds' worth.
 pub fn Limits.suited_to(rollout: Rollout) -> Limits {
   lines = rollout.sites.sum(site => rollout.site_types[site.site_type].old_set.size)
-  Limits { effort: 100_000_000 + 2000 * lines }
+
+  // Where sites need old sets, being cut short can leave no plan. The largest have needed three.
+  polishing = if rollout.sites.any(site => rollout.needs_old_set(site)) { 4 } else { 1 }
+  Limits { effort: 100_000_000 + 2000 * lines, polishing }
 }
 
 pub fn weaker(a: Thoroughness, b: Thoroughness) -> Thoroughness {
