@@ -8,7 +8,7 @@
 1. Every site gets one complete, compatible set, of the model that its region is on that day.
 2. A part that may stand in for another is never taken to work the other way round, or through a third part.
 3. For each old part, stock plus all that's bought, spare pieces included, equals planned use plus leftovers, exactly, and no piece is promised twice.
-4. A final purchase is recommended only if it saves more than its whole cost, spare pieces included. The saving is measured from the best plan that was found without one, with no margin.
+4. A final purchase is recommended only if it saves more than its whole cost, spare pieces included. The saving is measured from the best plan that was found without one, with no margin. That plan keeps the earliest changeovers, unless none can without buying.
 5. Nothing is ordered after its last order day, or counted on before it can arrive.
 6. Recorded stock never goes below zero, and a shipment or an installation moves its pieces exactly once.
 7. A warehouse or a contractor can't see or change another's stock, and only planners change what plans are made from.

@@ -45,12 +45,25 @@ An order's `spare` is how many of its `quantity` no site uses, which is never al
 
 Dates, transfers, stand-ins and packs are chosen together. A plan may round down, skip a part, buy in one region and send its stock to another, or change over later to finish a pack.
 
+## When crews are ready
+A region's `earliest_changeover` is the first day that its crews can install the new model. A plan's `new_from` for it is on or after that date, or null, so its sites before then get old sets. Dates, transfers, stand-ins and packs are still chosen together, so another region may change over sooner and send its stock.
+
+    plan PUT /regions/north '{"transfer_days": 3, "earliest_changeover": "2040-04-03"}'
+
+Left out or null, there's none, so putting a region without it clears it. A date that's today or past has no effect, and nor does one on a region that `has_switched`. An installation records what really happened, so it ignores the date.
+
+**A date can leave no plan to give.** `POST /plans` then gets 409 and saves nothing, with one of these codes:
+- `not_enough_old_parts`: the sites before the dates can't all get old sets in time, whatever is sent or bought. Above, 2040-04-05 would need a fourth old radio.
+- `purchase_does_not_pay`: they can only with a purchase, and none was found that saves more than it costs, or the search was cut short. No plan keeps the dates without buying, so `saves` is measured from the best plan that buys nothing and ignores every earliest changeover. Above, 2040-04-04 needs the two brackets, which still save 900.00, so it's refused only if they cost 450 or more each.
+
+The reply's `field` names the first site and part that are short, as in `N4.R1`, and its message says how many that site's region lacks. There may be other shortages after it. Move the sites or the date, or get the pieces and record them by `POST /orders`, and plan again.
+
 ## Routes
 | Route | Who | What it takes or does |
 |-|-|-|
 | `POST /accounts` | planner | `name`, `role` (`planner`, `warehouse` or `contractor`), and a holder's `region` |
 | `POST /accounts/:name/token` | planner | Returns a new token, and ends the last. It refuses `admin`, whose only token is `ADMIN_TOKEN` |
-| `PUT /regions/:code` | planner | `transfer_days` to reach it, and `has_switched` once it takes no more old sets |
+| `PUT /regions/:code` | planner | `transfer_days` to reach it, `has_switched` once it takes no more old sets, and its `earliest_changeover` if it has one |
 | `PUT /parts/:code` | planner | `kind` (`radio`, `bracket`, `cable` or `other`), `model` (`old` or `new`) and `price`. An old part may have a `stranded_value` (else its price), a `transfer_cost` and `lead_days` (else 0), a `last_order_day` (else it can't be ordered), and a `pack_size` and a `minimum_order` |
 | `PUT /site-types/:code` | planner | `old_set` and `new_set`, the compatible combination for each model |
 | `PUT`, `DELETE /substitutions/:part/for/:other` | planner | Lets one part stand in for another, in that direction |
@@ -69,27 +82,28 @@ Dates, transfers, stand-ins and packs are chosen together. A plan may round down
 
 Long lists come in pages: pass a reply's `next` as `?after=`. A write that's retried with the same `Idempotency-Key` header is done once, except that making a plan or a token always makes another.
 
-A plan has `changeovers` (with the total cost at nearby dates), `transfers`, `final_purchase`, `new_parts`, `balances`, `leftovers` and `costs`. Its `search` says how good it is:
+A plan has `changeovers` (with the total cost at nearby dates), `transfers`, `final_purchase`, `new_parts`, `balances`, `leftovers` and `costs`. Its `search` says how good it is, among the dates that are allowed:
 - `exhaustive`: no combination of dates, and no purchase within the terms, costs less. That's usual up to 200,000 combinations of dates, though with terms it can take too long to confirm, and the plan is then `local`.
 - `local`: no one region has a better date. With terms, that's with the same orders, and also no one pack more or fewer does better at the same dates, and the plan never costs more than the one without terms would, rounded up to meet them. A better combination may exist. On made-up rollouts of 10 to 100 regions, a far longer search found totals up to a tenth lower. It searches harder without a purchase before it recommends one, but take the saving as an estimate. If a purchase gains only a few percent of the plan's total, dates that it missed may do as well without buying. At 20 regions and 400 sites, a longer search showed 2 of 34 purchases to be needless, and about half of the savings to be overstated.
 - `cut_short`: the search ran out of effort. The plan is still workable, but it recommends no purchase.
 
-Each total at a nearby date is that of a workable plan within the terms, and in an `exhaustive` plan it's the cheapest at those dates. If no part has terms and the plan buys nothing, those totals leave out a purchase too.
+Nearby dates leave out those before the region's earliest changeover. Each total at a nearby date is that of a workable plan within the terms, and in an `exhaustive` plan it's the cheapest at those dates. If no part has terms and the plan buys nothing, those totals leave out a purchase too.
 
 **Cancel a shipment that won't come.** Plans trust due dates, and count an overdue shipment as arriving today, so one that's left open can hide a purchase that's needed.
 
-A plan for 20 regions and 5,000 sites takes about 10 seconds, or 15 with terms on four parts. If every set has 20 lines, it's 30 and 40. The largest that the quotas allow takes about three minutes and 450 MB, or seven minutes and 550 MB with terms on 57 parts, so allow for that in any proxy.
+A plan for 20 regions and 5,000 sites takes about 10 seconds, or 15 with terms on four parts. If every set has 20 lines, it's 30 and 40. The largest that the quotas allow takes about three minutes and 450 MB, or seven minutes and 550 MB with terms on 57 parts. With an earliest changeover in every region too, those are four and ten minutes, so allow for that in any proxy.
 
 ## What's proved, and what's tested
 **Checked on every plan,** by a check that's proved to enforce these. A plan that failed it would get a 500, and wouldn't be saved.
 - Every waiting site gets exactly one complete set, of its region's model on that day. Each stand-in was allowed for that very part, in that direction. Installations go through the same check of their set.
+- Unless a region has switched, its `new_from` isn't before its earliest changeover, and none of its sites gets a new set before then.
 - No more is taken from a holder's stock or a shipment than it has.
 - Each old piece can reach its site in time, and nothing is bought once its last order day has passed.
 - Each order is whole packs, each bought part's orders together reach its minimum, and no order is wholly spare.
 
 **Proved** of every plan that passes that check. These proofs start from the rollout as it was read, and end before the plan is written as JSON.
 - For each old part, stock plus purchases equals use plus leftovers, with each figure counted from the pieces themselves. Spare pieces are in both the purchases and the leftovers.
-- All four costs are those of their pieces, spare ones included. A final purchase is recommended only if it lowers the other three by more than it costs, against a workable plan without one, and `saves` is that fall. The search picks that other plan, and it isn't proved to be a good one.
+- All four costs are those of their pieces, spare ones included. A final purchase is recommended only if it lowers the other three by more than it costs, against a plan without one that equips every site in time, and `saves` is that fall. The search picks that other plan, and it isn't proved to be a good one, or to keep the earliest changeovers.
 - The orders, transfers and new parts bring each region just what its sites take from each of those sources, apart from each order's `spare`, and in time even if each is left to its deadline. No deadline for an order or a transfer is before the plan's day, and none for an order is after its last order day.
 - The leftovers are what each holder has, less what the sites take from it, and each region's spare pieces. The orders, transfers and leftovers add up to the plan's costs, and the orders and leftovers to its balances.
 - Every region with a waiting site has a changeover, whose date and counts agree with its sites' models. Each site's set shows its day, and each piece's source and holder.
@@ -100,9 +114,10 @@ A plan for 20 regions and 5,000 sites takes about 10 seconds, or 15 with terms o
 - If those have passed, a complete set has a radio and none of the other model, and each stand-in is of the kind that it replaces.
 
 **Only tested:**
-- That the search finds the cheapest plan. So it's only tested that a purchase is recommended when it does pay, and that no plan without one would do as well. Small rollouts, with and without terms, are compared with a plain planner that tries everything, after both exhaustive and local searches. For a `local` plan neither is certain, and needless purchases have been seen.
+- That the search finds the cheapest plan. So it's only tested that a purchase is recommended when it does pay, and that no plan without one would do as well. Small rollouts, with and without terms and earliest changeovers, are compared with a plain planner that tries everything, after both exhaustive and local searches. For a `local` plan neither is certain, and needless purchases have been seen.
 - What `local` promises about one region's date, one pack and the rounded-up plan, the order of ties, and that a search that runs out of effort keeps the best combination that it reached.
-- The totals at nearby dates, against the same planner.
+- Which nearby dates are listed, and their totals, against the same planner.
+- With earliest changeovers, that a plan is refused only for the two reasons above, and that a saving is measured from a plan that keeps the dates whenever there's one without a purchase. Both are against the same planner. A local search may miss a purchase that pays, and so refuse needlessly. It's also tested that ordering what each refusal names leads to a plan.
 - That a holder has enough on the day for all that it's asked to send, by following generated plans day by day.
 - Reading a rollout from the database, and saving and showing its plan. Generated rollouts are entered through the routes, and have to get the plan that they get without a database.
 - That the routes save only sets and substitutions that pass their checks, and that a part's kind and model don't change afterward.
@@ -110,4 +125,4 @@ A plan for 20 regions and 5,000 sites takes about 10 seconds, or 15 with terms o
 - That one sender can't take all the room for shipments, and that a plan there's no room for is refused before its search.
 - Who may see and change what, that only an account's latest token works, and that no reply to one holder depends on another's stock count.
 
-test/large_rollout.py checks a plan for 20,000 sites through the built program. test/rollout_with_terms.sh does that for 5,000 sites with terms, and slow/largest.sh at the largest size, without terms and with them.
+test/large_rollout.py checks a plan for 20,000 sites through the built program. test/rollout_with_terms.sh does that for 5,000 sites with terms, test/rollout_in_training.sh with earliest changeovers, and slow/largest.sh at the largest size, with neither, with terms and with both.
