@@ -612,10 +612,11 @@ test "however little effort is allowed, the dates are allowed, and stock that su
   expect advice.alternatives.all(other => allowed_dates(world, other.region).has(other.changeover))
 }
 
-test "ordering what each refusal says is short leads to a plan" (seed: u64) {
+// Orders what each refusal says is short, until there's a plan. Returns the quantities.
+fn order_until_planned(seed: u64) -> List<Int> {
   var world =
     samples.with_training(seed, samples.under_terms(seed, region_count: 3, site_count: 12))
-  var named = Set<(Code, Code)>()
+  var named = Set<(Code, Code, Bool)>(), ordered = List<Int>()
   loop {
     _ = advise(world) catch why {
       short = match why {
@@ -623,11 +624,21 @@ test "ordering what each refusal says is short leads to a plan" (seed: u64) {
       }
 
       site = short.first_site
-      expect named.add((site.region, short.part))
+      expect named.add((site.region, short.part, why is :cannot_be_equipped(_)))
+      ordered.push(short.quantity)
       add_stock(edit world, site.region, short.part, short.quantity, site.planned_on)
       continue
     }
 
-    break
+    return ordered
   }
+}
+
+test "ordering what each refusal says is short leads to a plan" (seed: u64) {
+  _ = order_until_planned(seed)
+}
+
+// One region lacks four brackets, of which three could be bought. Then another lacks radios.
+test "pieces that can't be had are asked for first, and then those that don't pay" {
+  expect order_until_planned(11_946_317_639_389_018_209) == [1, 3, 3]
 }
