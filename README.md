@@ -56,7 +56,7 @@ Left out or null, there's none, so putting a region without it clears it. A date
 - `not_enough_old_parts`: the sites before the dates can't all get old sets in time, whatever is sent or bought. Above, 2040-04-05 would need a fourth old radio.
 - `purchase_does_not_pay`: they can only with a purchase, and none was found that saves more than it costs, or the search was cut short. No plan keeps the dates without buying, so `saves` is measured from the best plan that buys nothing and ignores every earliest changeover. Above, 2040-04-04 needs the two brackets, which still save 900.00, so it's refused only if they cost 450 or more each.
 
-The reply's `field` names the first site and part that are short, as in `N4.R1`, and its message says how many that site's region lacks. For `not_enough_old_parts`, that leaves out any that a final purchase could bring. There may be other shortages after it. Move the sites or the date, or get the pieces and record them by `POST /orders`, and plan again.
+The reply's `field` names the first site and part that are short, as in `N4.R1`, and its message says how many that site's region lacks. For `not_enough_old_parts`, that leaves out any that a final purchase could bring. There may be other shortages after it, and where regions or stand-ins share stock, the same part may be named again. Move the sites or the date, or get the pieces and record them by `POST /orders`, and plan again.
 
 ## Routes
 | Route | Who | What it takes or does |

@@ -612,11 +612,15 @@ test "however little effort is allowed, the dates are allowed, and stock that su
   expect advice.alternatives.all(other => allowed_dates(world, other.region).has(other.changeover))
 }
 
+fn pieces_missing(world: Rollout, may_buy: Bool) -> Int {
+  Allocation(world.without_terms(), Options { may_transfer: true, may_buy }).cost().missing
+}
+
 // Orders what each refusal says is short, until there's a plan. Returns the quantities.
 fn order_until_planned(seed: u64) -> List<Int> {
   var world =
     samples.with_training(seed, samples.under_terms(seed, region_count: 3, site_count: 12))
-  var named = Set<(Code, Code, Bool)>(), ordered = List<Int>()
+  var ordered = List<Int>()
   loop {
     _ = advise(world) catch why {
       short = match why {
@@ -624,9 +628,11 @@ fn order_until_planned(seed: u64) -> List<Int> {
       }
 
       site = short.first_site
-      expect named.add((site.region, short.part, why is :cannot_be_equipped(_)))
+      may_buy = why is :cannot_be_equipped(_)
+      before = pieces_missing(world, may_buy)
       ordered.push(short.quantity)
       add_stock(edit world, site.region, short.part, short.quantity, site.planned_on)
+      expect short.quantity > 0 and pieces_missing(world, may_buy) == before - short.quantity
       continue
     }
 
@@ -641,4 +647,9 @@ test "ordering what each refusal says is short leads to a plan" (seed: u64) {
 // One region lacks four brackets, of which three could be bought. Then another lacks radios.
 test "pieces that can't be had are asked for first, and then those that don't pay" {
   expect order_until_planned(11_946_317_639_389_018_209) == [1, 3, 3]
+}
+
+// One bracket stands in for the other, and the regions share both.
+test "a shortage that's shared may be put down to the same part twice" {
+  expect order_until_planned(439_088_343_528_799_567) == [2, 1, 1, 2, 1]
 }
