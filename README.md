@@ -94,19 +94,26 @@ Nearby dates leave out those before the region's earliest changeover. Each total
 A plan for 20 regions and 5,000 sites takes about 10 seconds, or 15 with terms on four parts. If every set has 20 lines, it's 30 and 40. The largest that the quotas allow takes about three minutes and 450 MB, or seven minutes and 550 MB with terms on 57 parts. With an earliest changeover in every region too, those are four and ten minutes, so allow for that in any proxy.
 
 ## What's proved, and what's tested
+The checks and proofs of a plan start from the rollout as it was read from the database, and end before the plan is written as JSON. They take two things on trust:
+- Every open shipment arrives when it's due, or today if it's overdue. It counts as its receiver's stock.
+- New parts can be had whenever they're needed, even as stand-ins. Their stock and lead times aren't looked at.
+
 **Checked on every plan,** by a check that's proved to enforce these. A plan that failed it would get a 500, and wouldn't be saved.
-- Every waiting site gets exactly one complete set, of its region's model on that day. Each stand-in was allowed for that very part, in that direction. Installations go through the same check of their set.
+- Every site that isn't installed yet gets exactly one complete set, of its region's model on that day. Each stand-in was allowed for that very part, in that direction. Installations go through the same check of their set.
 - Unless a region has switched, its `new_from` isn't before its earliest changeover, and none of its sites gets a new set before then.
 - No more is taken from a holder's stock or a shipment than it has.
 - Each old piece can reach its site in time, and nothing is bought once its last order day has passed.
 - Each order is whole packs, each bought part's orders together reach its minimum, and no order is wholly spare.
 
-**Proved** of every plan that passes that check. These proofs start from the rollout as it was read, and end before the plan is written as JSON.
+**Proved** of every plan that passes that check:
 - For each old part, stock plus purchases equals use plus leftovers, with each figure counted from the pieces themselves. Spare pieces are in both the purchases and the leftovers.
-- All four costs are those of their pieces, spare ones included. A final purchase is recommended only if it lowers the other three by more than it costs, against a plan without one that equips every site in time, and `saves` is that fall. The search picks that other plan, and it isn't proved to be a good one, or to keep the earliest changeovers.
-- The orders, transfers and new parts bring each region just what its sites take from each of those sources, apart from each order's `spare`, and in time even if each is left to its deadline. No deadline for an order or a transfer is before the plan's day, and none for an order is after its last order day.
-- The leftovers are what each holder has, less what the sites take from it, and each region's spare pieces. The orders, transfers and leftovers add up to the plan's costs, and the orders and leftovers to its balances.
-- Every region with a waiting site has a changeover, whose date and counts agree with its sites' models. Each site's set shows its day, and each piece's source and holder.
+- The costs of leftovers, transfers, stand-ins and the purchase are each the sum for their pieces, spare ones included.
+- A final purchase is recommended only if it saves more than it costs. That's all its orders together, so one of them may not pay by itself.
+- `saves` is how much less goes on leftovers, transfers and stand-ins than in another plan, which buys nothing and equips every site in time. That other plan isn't proved to be a good one, or to keep the earliest changeovers.
+- The orders and transfers bring each region just the pieces that its sites take from them, plus each order's `spare`. They're in time even if each is left to its deadline. No deadline is before the plan's day, and no order's is after its last order day.
+- `new_parts` lists just the new pieces that each region's sites take, with a date no later than they're first needed.
+- The leftovers are what each holder has, less what the sites take from it, and each region's spare pieces. The orders, transfers and leftovers add up to their lines in `costs`, and the orders and leftovers to the `balances`.
+- Every region with a site to install has a changeover, whose date and counts agree with its sites' models. Each site's set shows its day, and each piece's source and holder.
 
 **Proved** of the checks on what planners enter:
 - A set passes exactly when its parts exist, none is listed twice, it has a radio of its own model and none of the other, and it lists no old part if it's a new set.
@@ -114,10 +121,10 @@ A plan for 20 regions and 5,000 sites takes about 10 seconds, or 15 with terms o
 - If those have passed, a complete set has a radio and none of the other model, and each stand-in is of the kind that it replaces.
 
 **Only tested:**
-- That the search finds the cheapest plan. So it's only tested that a purchase is recommended when it does pay, and that no plan without one would do as well. Small rollouts, with and without terms and earliest changeovers, are compared with a plain planner that tries everything, after both exhaustive and local searches. For a `local` plan neither is certain, and needless purchases have been seen.
+- That the search finds the cheapest plan. So it's only tested that a purchase is recommended when it does pay, and that no plan without one would do as well. Small rollouts, with and without terms and earliest changeovers, are compared with a plain planner that tries everything, after both exhaustive and local searches. For a `local` plan neither is certain. Needless purchases have been seen, and so has a missed one that would have cut the total from 180,000 to 30,000 (REVIEWS.md).
 - What `local` promises about one region's date, one pack and the rounded-up plan, the order of ties, and that a search that runs out of effort keeps the best combination that it reached.
 - Which nearby dates are listed, and their totals, against the same planner.
-- With earliest changeovers, that a plan is refused only for the two reasons above, and that a saving is measured from a plan that keeps the dates whenever there's one without a purchase. Both are against the same planner. A local search may miss a purchase that pays, and so refuse needlessly. It's also tested that ordering what each refusal names leads to a plan.
+- With earliest changeovers, that a plan is refused only for the two reasons under "When crews are ready", and that a saving is measured from a plan that keeps the dates whenever there's one without a purchase. Both are against the same planner. A local search may miss a purchase that pays, and so refuse needlessly. It's also tested that recording an order for what each refusal names leads to a plan, though the supplier may no longer sell that part.
 - That a holder has enough on the day for all that it's asked to send, by following generated plans day by day.
 - Reading a rollout from the database, and saving and showing its plan. Generated rollouts are entered through the routes, and have to get the plan that they get without a database.
 - That the routes save only sets and substitutions that pass their checks, and that a part's kind and model don't change afterward.
