@@ -28,3 +28,32 @@ Each was seen, and the worst is first. Each starts from README.md's example, wit
 6. **A region that has changed over can be sent back to the old model.** After a `new` installation at N1, the next plan gives N2 to N4 old sets, unless a planner sets `has_switched`. And putting the region with just `transfer_days` and an earliest changeover, as README.md shows, clears `has_switched` without warning.
 7. **A plan counts on pieces that won't be there.** An order for 2 of B1 that was due in 2020 counts as arriving today, so the plan buys none. And if B2 may stand in for B1 and the sites start tomorrow, the plan asks for B2 in three days, even with a lead time of 365.
 8. **Planning again between two orders buys too much.** Remove N4, give B1 a minimum of 4, and add south, with 1 of R1 and two rooftop sites. The plan orders 2 for each region. Once north's order is recorded, the next plan buys 4 more, and strands 2.
+
+## 2027-01-08, at a70008e
+**No bug found.** This review looked where the one above didn't, and adds five gaps to its list.
+
+### What was tried
+All of it went through the built program, on Postgres.
+- 483 plans for up to 14 regions, 309 of them `local`, with free parts, stranded values from nothing to twice the price, and up to 990 pieces on a line. A separate program priced each again, and then with each other date for one region, and with one pack more or fewer. Every total agreed, and nothing did better.
+- 94 rollouts of up to 30 regions, whose stock was built to fit known dates. Each got a total of 0, with no purchase.
+- 80 plans carried out through the routes, from their orders and transfers to the last installation. The stock that remained was just the plan's leftovers. Planning again once all the shipments were recorded never bought more or cost more.
+- An upgrade from the build before earliest changeovers (fd76208), with both builds on one database. Its saved plan read the same. 84 rollouts got the same plans, in the same time overall, and the same again with dates that should have no effect.
+- Two copies of the server: ten batches of 2,000 sites at once, races for the last room for sites and plans, a site moved or removed as it's installed, one idempotency key at both, and a replaced token. Of 30 plans for 20,000 sites at once, 18 got 503 because their saves conflicted, and left nothing behind. Twelve at once were all saved.
+- Database connections cut during a plan, and a caller that hangs up. Both plans were saved.
+- 141 rollouts of up to 50 regions and about 5,000 sites, with the odd prices above. None was cut short or panicked. A plan of 10 MB, with every holder at the highest stock and price, was saved and read back.
+- slow/largest.sh passes. On a busy machine its plans took 4, 12 and 13 minutes, and the route's time limit is 15.
+
+### For the owner to decide
+Each was seen, and the worst is first. Each starts from README.md's example, with only the changes given, unless it says otherwise.
+
+9. **A planner who's locked out can keep a planner's access.** NOTES.md says to replace their token, but any planner can get a token for another account.
+   - Input: add the planners `pat` and `sam`. Pat calls `POST /accounts/sam/token`, and then the admin replaces Pat's token.
+   - Pat's own token gets 401, but the other still works, and Pat's next plan is `made_by` Sam. No route shows who asked for a token.
+10. **One overdue site can strand all of a region's stock, and the plan doesn't say why.** With no B1 at the depot, the plan buys 6 and uses all three radios, for a total of 240. Now move N1 to 2020-01-01. It counts as due today, which is too soon for an order, so north changes over today and the total is 2,700. No nearby date is listed, so nothing shows that a new date for N1 would save 2,460.
+11. **Stock that's been written off can go unused, even in complete sets,** since the new equipment that it would save isn't counted. Give R1 and B1 a `stranded_value` of 0. The plan gives all four sites new sets, for a total of 0. The depot's two complete old sets would have saved 2,620 of new parts.
+12. **A plan can break an earliest changeover that was set before its `made_at`.** That's when it was saved, and nothing gives the time at which its rollout was read.
+    - Input: a rollout of 20 regions whose plan takes several seconds. A second after `POST /plans`, a region was given 2027-08-06, and got 204.
+    - The plan's `made_at` was six seconds after that, and the region's `new_from` was 2027-07-27. On the largest rollouts the search takes minutes.
+13. **Terms on parts that no set lists can make a small plan slow.**
+    - Input: in place of north, 100 regions with 3 transfer days. Each holds just 1 of R1, and has rooftop sites on 2040-04-01 and 2040-04-02. B1 has `pack_size` 5, and its last order day has passed.
+    - That takes 4 s. With 96 more old cables (10, `pack_size` 10, last order day 2040-01-31) that nobody holds or needs, it takes 54 s, for the same total.
