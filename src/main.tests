@@ -1186,6 +1186,23 @@ test "an earliest changeover has no effect once its region has switched, or its 
   })
 }
 
+test "a region that's put without has_switched stays switched, and gets no old sets" {
+  with_server(() => {
+    _ = three_radios_and_four_brackets("")
+    enter("/regions/north", `{"transfer_days":3,"has_switched":true}`)
+    enter("/regions/north", `{"transfer_days":3,"earliest_changeover":"2040-04-03"}`)
+    expect planner().get("/regions").json_at("0")
+      == `{"code":"north","transfer_days":3,"has_switched":true,"earliest_changeover":"2040-04-03"}`
+    expect outline(make_plan()) == "2040-04-01, total 2860.00, no purchase"
+
+    enter("/regions/north", `{"transfer_days":3,"has_switched":false}`)
+    expect outline(make_plan()) == "2040-04-04, total 80.00, 80.00 saves 900.00"
+
+    enter("/regions/west", `{"transfer_days":3}`)
+    expect planner().get("/regions").json_at("2.has_switched") == "false"
+  })
+}
+
 test "an installation ignores the earliest changeover" {
   with_server(() => {
     depot = three_radios_and_four_brackets("")
