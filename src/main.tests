@@ -5,6 +5,7 @@ import keys { FakeKeys }
 import random
 import sql
 import tasks
+import time { Date }
 import server/access_test { Customer }
 import server/db { Schema }
 import server/scenarios { Reply, TestClient, anonymous, as_user, day, kill, start, wait }
@@ -14,9 +15,10 @@ import ./entering
 import ./ledger { Action, Ledger }
 import ./planning/advice
 import ./planning/report
-import ./planning/rollout { Rollout }
+import ./planning/rollout { Region, Rollout }
 import ./planning/samples
 import ./quotas
+import ./units { Code }
 
 with scenarios
 
@@ -85,6 +87,64 @@ test "a region has an earliest changeover, until a planner puts it without one" 
       each(`{"transfer_days":3}`, `{"transfer_days":3,"earliest_changeover":null}`),
     )
     expect planner().get("/regions").json_at("0.earliest_changeover") == "null"
+  })
+}
+
+table Mark | field: Str {
+  left_out | ""
+  yes      | `,"has_switched":true`
+  no       | `,"has_switched":false`
+  null     | `,"has_switched":null`
+}
+
+table Training | field: Str {
+  left_out     | ""
+  dated        | `,"earliest_changeover":"2040-04-03"`
+  null         | `,"earliest_changeover":null`
+}
+
+data RegionPut { is_north: Bool, days: u8, mark: Mark, training: Training }
+
+test "a region has switched just if a planner's last word on it was that it has" (
+  puts: [RegionPut; 24],
+) {
+  with_server(() => {
+    var expected = Map<Text, Region>()
+    for put in puts {
+      code: Code = if put.is_north { "north" } else { "south" }
+      body = "\{\"transfer_days\":{put.days}{put.mark.field}{put.training.field}}"
+      status = planner().put("/regions/{code}", body).status()
+      expect status == if put.mark is :null { 400 } else { 204 }
+
+      if status == 204 {
+        edit region =
+          expected.get_or_insert(code, Region { code, transfer_days: 0, has_switched: false })
+        region.transfer_days = put.days
+        region.earliest_changeover = if put.training is :dated {
+          Date { year: 2040, month: 4, day: 3 }
+        } else {
+          none
+        }
+
+        if put.mark is :yes | :no { region.has_switched = put.mark is :yes }
+      }
+
+      expect planner().get("/regions").body
+        == json.encode(expected.values().sorted_by(region => region.code[..]))
+    }
+  })
+}
+
+test "a region that's marked as switched stays so, whatever else is put at the same time" {
+  with_server(() => {
+    marking = each(0..4)
+    _ = tasks.map_index(4, i => {
+      mark: Mark = if i == marking { :yes } else { :left_out }
+      enter("/regions/north", "\{\"transfer_days\":{i}{mark.field}}")
+      i
+    })
+
+    expect planner().get("/regions").json_at("0.has_switched") == "true"
   })
 }
 
