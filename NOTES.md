@@ -14,6 +14,7 @@
 7. A warehouse or a contractor can't see or change another's stock, and only planners change what plans are made from.
 8. Every recommended order can be placed as written: it's whole packs, and each bought part reaches its minimum. No order is wholly spare.
 9. Unless a region has switched, no plan gives one of its sites a new set before its earliest changeover.
+10. A region that has switched stays so until a planner says that it hasn't.
 
 ## Other rules
 - Days are in UTC. An order can still be placed on its last order day, and pieces that arrive on a site's day are in time.

@@ -50,7 +50,7 @@ A region's `earliest_changeover` is the first day that its crews can install the
 
     plan PUT /regions/north '{"transfer_days": 3, "earliest_changeover": "2040-04-03"}'
 
-Left out or null, there's none, so putting a region without it clears it. A date that's today or past has no effect, and nor does one on a region that `has_switched`. An installation records what really happened, so it ignores the date.
+Left out or null, there's none, so putting a region without it clears it. `has_switched` is different: left out, it keeps what's stored, only `false` clears it, and null gets 400. A date that's today or past has no effect, and nor does one on a region that `has_switched`. An installation records what really happened, so it ignores the date.
 
 **A date can leave no plan to give.** `POST /plans` then gets 409 and saves nothing, with one of these codes:
 - `not_enough_old_parts`: the sites before the dates can't all get old sets in time, whatever is sent or bought. Above, 2040-04-05 would need a fourth old radio.
@@ -63,7 +63,7 @@ The reply's `field` names the first site and part that are short, as in `N4.R1`,
 |-|-|-|
 | `POST /accounts` | planner | `name`, `role` (`planner`, `warehouse` or `contractor`), and a holder's `region` |
 | `POST /accounts/:name/token` | planner | Returns a new token, and ends the last. It refuses `admin`, whose only token is `ADMIN_TOKEN` |
-| `PUT /regions/:code` | planner | `transfer_days` to reach it, `has_switched` once it takes no more old sets, and its `earliest_changeover` if it has one |
+| `PUT /regions/:code` | planner | `transfer_days` to reach it, `has_switched` once it takes no more old sets (else as it was, or false for a new region), and its `earliest_changeover` if it has one |
 | `PUT /parts/:code` | planner | `kind` (`radio`, `bracket`, `cable` or `other`), `model` (`old` or `new`) and `price`. An old part may have a `stranded_value` (else its price), a `transfer_cost` and `lead_days` (else 0), a `last_order_day` (else it can't be ordered), and a `pack_size` and a `minimum_order` |
 | `PUT /site-types/:code` | planner | `old_set` and `new_set`, the compatible combination for each model |
 | `PUT`, `DELETE /substitutions/:part/for/:other` | planner | Lets one part stand in for another, in that direction |
@@ -127,6 +127,7 @@ The checks and proofs of a plan start from the rollout as it was read from the d
 - With earliest changeovers, that a plan is refused only for the two reasons under "When crews are ready", and that a saving is measured from a plan that keeps the dates whenever there's one without a purchase. Both are against the same planner. A local search may miss a purchase that pays, and so refuse needlessly. It's also tested that recording an order for what each refusal names leads to a plan, though the supplier may no longer sell that part.
 - That a holder has enough on the day for all that it's asked to send, by following generated plans day by day.
 - Reading a rollout from the database, and saving and showing its plan. Generated rollouts are entered through the routes, and have to get the plan that they get without a database.
+- That a region stays switched until a planner puts `has_switched` as false, with generated puts and racing ones.
 - That the routes save only sets and substitutions that pass their checks, and that a part's kind and model don't change afterward.
 - That pieces are neither made nor lost between stock, shipments and installations. Generated actions are compared with a plain ledger, one at a time and racing, and each kind of move is retried through crashes and lost replies. The database also refuses negative stock.
 - That one sender can't take all the room for shipments, and that a plan there's no room for is refused before its search.

@@ -20,17 +20,22 @@ fn list_regions(caller: SignedIn<Text>) -> List<Region> {
   db.all<Region>("select * from {access.regions(caller)} order by code")
 }
 
-data RegionDetails is Json {
+data RegionDetails {
   transfer_days: Days,
-  has_switched: Bool = false,
-  earliest_changeover: Date? = none,
+  has_switched: Bool? = none,          // If it's left out, it stays as it was. It can't be null.
+  earliest_changeover: Date?? = none,  // If it's left out or null, there's none.
 }
+
+RegionDetails is Json { null_is_none = false }
 
 fn put_region(planner: Staff<Text>, edit tx: Tx, code: Code, details: RegionDetails) {
   regions = access.editable_regions(planner)
+  stored = tx.one<Region>("select * from {regions} where code = {code}")
+  has_switched = details.has_switched else stored?.has_switched else false
+  earliest: Date? = details.earliest_changeover else none
   tx.execute("""
     insert into {regions} (code, transfer_days, has_switched, earliest_changeover)
-    values ({code}, {details.transfer_days}, {details.has_switched}, {details.earliest_changeover})
+    values ({code}, {details.transfer_days}, {has_switched}, {earliest})
     on conflict (code) do update
     set transfer_days = excluded.transfer_days, has_switched = excluded.has_switched,
       earliest_changeover = excluded.earliest_changeover
