@@ -177,6 +177,28 @@ test "only planners hand out tokens, and a new token ends the last one" {
   })
 }
 
+fn add_planner(name: Str) -> TestClient {
+  body = json.object().put("name", name).put("role", "planner").finish()
+  expect planner().post("/accounts", body).status() == 201
+  with_token(name, planner().post("/accounts/{name}/token", "").text_at("token"))
+}
+
+test "another planner can add an account, but can't get a token for any" {
+  with_server(() => {
+    enter("/regions/north", `{"transfer_days":3}`)
+    (pat, sam, depot) = (add_planner("pat"), add_planner("sam"), add_holder("depot", "north"))
+    expect pat.post("/accounts", `{"name":"spare","role":"planner"}`).status() == 201
+    for name in ["sam", "spare", "depot", "pat", "admin", "nobody", "not.a.name"] {
+      expect pat.post("/accounts/{name}/token", "").status() == 403
+    }
+
+    for client in [pat, sam, depot] { expect client.get("/regions").status() == 200 }
+
+    expect planner().post("/accounts/pat/token", "").status() == 201
+    expect pat.get("/regions").status() == 401
+  })
+}
+
 test "the admin's token is a setting, so a planner isn't told that it has been replaced" {
   with_server(() => {
     refused = planner().post("/accounts/admin/token", "")
