@@ -8,3 +8,6 @@ limits src/main.stet
   // One file says which rows a statement can reach. Plain SQL can reach any (stet doc POSTGRES).
   only src/access may use server/tables
   nobody may use db.unchecked
+
+  // Tokens are made in one place, whose claim says for whom. Main is here only for http.serve.
+  only src/accounts, src/main may use auth.new_token

@@ -45,6 +45,8 @@ fn add_account(planner: Staff<Text>, edit tx: Tx, new: Account) -> http.Response
 
 // The account's last token stops working.
 fn replace_token(planner: Staff<Text>, edit tx: Tx, name: Code) -> http.Response {
+  claim before auth.new_token() { planner.id == access.admin_name }
+
   if name == access.admin_name {
     fail error.conflict(
       "To replace the admin's token, change ADMIN_TOKEN and restart.",

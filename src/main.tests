@@ -250,6 +250,36 @@ test "an account's latest token works, and no earlier one does" (changes: [Token
   })
 }
 
+data TokenRequest { by: Account, of: Account }
+
+test "whatever tokens were asked for, someone whose own is replaced has none that works" (
+  requests: [TokenRequest; 12],
+) {
+  with_server(() => {
+    enter("/regions/north", `{"transfer_days":3}`)
+    var held = Map<Account, List<TestClient>>()
+    held[:admin] = [planner()]
+    held[:pat] = [add_planner("pat")]
+    held[:depot] = [add_holder("depot", "north")]
+
+    for request in requests {
+      for client in copy held[request.by] {
+        reply = client.post("/accounts/{request.of.name}/token", "")
+        if reply.status() != 201 { continue }
+
+        // The admin hands a token on, and anyone else keeps it.
+        keeper = if request.by is :admin { request.of } else { request.by }
+        held[keeper].push(with_token(keeper.name, reply.text_at("token")))
+      }
+    }
+
+    for ousted in [Account.pat, Account.depot] {
+      expect planner().post("/accounts/{ousted.name}/token", "").status() == 201
+      for client in held[ousted] { expect client.get("/regions").status() == 401 }
+    }
+  })
+}
+
 test "a holder needs a region that exists, and a name of its own" {
   with_server(() => {
     expect planner().post("/accounts", `{"name":"crew","role":"contractor"}`).status() == 400
