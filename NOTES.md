@@ -15,6 +15,7 @@
 8. Every recommended order can be placed as written: it's whole packs, and each bought part reaches its minimum. No order is wholly spare.
 9. Unless a region has switched, no plan gives one of its sites a new set before its earliest changeover.
 10. A region that has switched stays so until a planner says that it hasn't.
+11. Only `admin` can get a token for an account.
 
 ## Other rules
 - Days are in UTC. An order can still be placed on its last order day, and pieces that arrive on a site's day are in time.
@@ -35,7 +36,7 @@
 - A set needs a radio of its own model and none of the other, and a new set can't list an old part.
 - A substitution is one piece for one, of the same kind, and applies in every set that lists the part. A radio can only stand in for one of its own model.
 - An installed site can't be changed or removed until its installation is undone. An installation takes new parts from stock too.
-- Regions, parts, types of site and accounts can't be removed. To lock someone out, replace their token. For `admin`, that means changing `ADMIN_TOKEN` and restarting every copy of the server.
+- Regions, parts, types of site and accounts can't be removed. To replace `admin`'s token, change `ADMIN_TOKEN` and restart every copy of the server.
 - Money has two decimal places and one currency, and a price is at most 1,000,000. A holder has at most 1,000,000 of a part, and a set has at most 20 lines of up to 1,000 pieces.
 - There's room for 100 regions, 500 accounts, 100 parts, 100 types of site, 200 substitutions, 20,000 sites, 2,000 open shipments and 200 saved plans. One more gets 409 `over_quota`.
 - A sender is refused once it has as many open shipments as there's room left for. So one alone can have 1,000, and then the next 500. All orders count as one sender's.

@@ -62,7 +62,7 @@ The reply's `field` names the first site and part that are short, as in `N4.R1`,
 | Route | Who | What it takes or does |
 |-|-|-|
 | `POST /accounts` | planner | `name`, `role` (`planner`, `warehouse` or `contractor`), and a holder's `region` |
-| `POST /accounts/:name/token` | planner | Returns a new token, and ends the last. It refuses `admin`, whose only token is `ADMIN_TOKEN` |
+| `POST /accounts/:name/token` | `admin` | Returns a new token, and ends the last. Anyone else gets 403, even for their own name. `admin`'s own gets 409, since its only token is `ADMIN_TOKEN` |
 | `PUT /regions/:code` | planner | `transfer_days` to reach it, `has_switched` once it takes no more old sets (else as it was, or false for a new region), and its `earliest_changeover` if it has one |
 | `PUT /parts/:code` | planner | `kind` (`radio`, `bracket`, `cable` or `other`), `model` (`old` or `new`) and `price`. An old part may have a `stranded_value` (else its price), a `transfer_cost` and `lead_days` (else 0), a `last_order_day` (else it can't be ordered), and a `pack_size` and a `minimum_order` |
 | `PUT /site-types/:code` | planner | `old_set` and `new_set`, the compatible combination for each model |
@@ -79,6 +79,8 @@ The reply's `field` names the first site and part that are short, as in `N4.R1`,
 | `GET /plans`, `/plans/:id`, `/plans/:id/sites?region=`, `/parts` | planner | `/plans/:id/sites` has each site's set, and where each piece comes from |
 | `GET /stock`, `/shipments`, `/installations` | any account | A holder sees only their own |
 | `GET /regions`, `/accounts`, `/site-types`, `/substitutions`, `/sites?region=&is_installed=` | any account | |
+
+**To lock someone out, `admin` replaces their token.** That ends only that account's. Earlier versions let any planner get a token for any account, and those tokens keep working, so replace every one that's in doubt.
 
 Long lists come in pages: pass a reply's `next` as `?after=`. A write that's retried with the same `Idempotency-Key` header is done once, except that making a plan or a token always makes another.
 
@@ -120,6 +122,8 @@ The checks and proofs of a plan start from the rollout as it was read from the d
 - A substitution passes exactly when it's between two parts of one kind, which for radios are of one model too.
 - If those have passed, a complete set has a radio and none of the other model, and each stand-in is of the kind that it replaces.
 
+**Enforced by the compiler:** the code that makes a token can't be called until its caller has passed the check for `admin`. That check itself is only tested.
+
 **Only tested:**
 - That the search finds the cheapest plan. So it's only tested that a purchase is recommended when it does pay, and that no plan without one would do as well. Small rollouts, with and without terms and earliest changeovers, are compared with a plain planner that tries everything, after both exhaustive and local searches. For a `local` plan neither is certain. Needless purchases have been seen, and so has a missed one that would have cut the total from 180,000 to 30,000 (REVIEWS.md).
 - What `local` promises about one region's date, one pack and the rounded-up plan, the order of ties, and that a search that runs out of effort keeps the best combination that it reached.
@@ -131,6 +135,6 @@ The checks and proofs of a plan start from the rollout as it was read from the d
 - That the routes save only sets and substitutions that pass their checks, and that a part's kind and model don't change afterward.
 - That pieces are neither made nor lost between stock, shipments and installations. Generated actions are compared with a plain ledger, one at a time and racing, and each kind of move is retried through crashes and lost replies. The database also refuses negative stock.
 - That one sender can't take all the room for shipments, and that a plan there's no room for is refused before its search.
-- Who may see and change what, that only an account's latest token works, and that no reply to one holder depends on another's stock count.
+- Who may see and change what, that only an account's latest token works, that someone who's locked out has no other, and that no reply to one holder depends on another's stock count.
 
 test/large_rollout.py checks a plan for 20,000 sites through the built program. test/rollout_with_terms.sh does that for 5,000 sites with terms, test/rollout_in_training.sh with earliest changeovers, and slow/largest.sh at the largest size, with neither, with terms and with both.

@@ -9,5 +9,5 @@ limits src/main.stet
   only src/access may use server/tables
   nobody may use db.unchecked
 
-  // Tokens are made in one place, whose claim says for whom. Main is here only for http.serve.
-  only src/accounts, src/main may use auth.new_token
+  // Only access.issue_token makes a token, and it takes an Admin. Main is here only for http.serve.
+  only src/access, src/main may use auth.new_token

@@ -60,6 +60,26 @@ pub fn editable_accounts(planner: Staff<Text>) -> sql.Writable<Accounts, sql.Eve
   Accounts.whole().for_staff(planner)
 }
 
+// The one planner who may get tokens. Any other could use one to outlast being locked out.
+pub check Admin { pub readonly planner: Staff<Text> }
+
+pub Admin is verbs.Caller<Text> {
+  checks = ["admin"]
+
+  fn admit(take by: Staff<Text>, _given: (), edit _tx: verbs.NoDatabase) -> Admin {
+    if by.id != admin_name { fail error.forbidden("Only admin hands out tokens.") }
+    Admin { planner: by }
+  }
+}
+
+// Returns the reply that hands it over. The account's last token stops working.
+pub fn issue_token(admin: Admin, edit tx: Tx, name: Code) -> http.Response {
+  token = auth.new_token()
+  accounts = editable_accounts(admin.planner)
+  tx.must_change("update {accounts} set token_hash = {token.hash} where name = {name}")
+  http.json_with_token(201, "token", token)
+}
+
 // A signed-in warehouse or contractor.
 pub check Holder { pub readonly caller: SignedIn<Text>, pub readonly region: Code }
 

@@ -1,12 +1,11 @@
-// Planners add accounts, and hand out their tokens. A warehouse or a contractor is a "holder": it
-// keeps stock in one region, so a contractor who works in two regions has two accounts.
+// Planners add accounts, and the admin hands out their tokens. A warehouse or a contractor is a
+// "holder": it keeps stock in one region, so a contractor who works in two has two accounts.
 import error
-import server/auth
 import server/db { Tx }
 import server/http { SignedIn, Staff }
 import server/row
 import server/verbs { Verbs }
-import ./access { Account }
+import ./access { Account, Admin }
 import ./quotas
 import ./regions
 import ./units { Code }
@@ -43,10 +42,7 @@ fn add_account(planner: Staff<Text>, edit tx: Tx, new: Account) -> http.Response
   http.empty(201)
 }
 
-// The account's last token stops working.
-fn replace_token(planner: Staff<Text>, edit tx: Tx, name: Code) -> http.Response {
-  claim before auth.new_token() { planner.id == access.admin_name }
-
+fn replace_token(admin: Admin, edit tx: Tx, name: Code) -> http.Response {
   if name == access.admin_name {
     fail error.conflict(
       "To replace the admin's token, change ADMIN_TOKEN and restart.",
@@ -54,11 +50,7 @@ fn replace_token(planner: Staff<Text>, edit tx: Tx, name: Code) -> http.Response
     )
   }
 
-  token = auth.new_token()
-  tx.must_change(
-    "update {access.editable_accounts(planner)} set token_hash = {token.hash} where name = {name}"
-  )
-  http.json_with_token(201, "token", token)
+  access.issue_token(admin, edit tx, name)
 }
 
 pub fn check_is_holder(edit tx: Tx, name: Code) {

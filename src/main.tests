@@ -163,7 +163,7 @@ fn add_holder(name: Str, region: Str, role: Str = "warehouse") -> TestClient {
   with_token(name, planner().post("/accounts/{name}/token", "").text_at("token"))
 }
 
-test "only planners hand out tokens, and a new token ends the last one" {
+test "a holder can't hand out tokens, and a new token ends the last one" {
   with_server(() => {
     enter("/regions/north", `{"transfer_days":3}`)
     depot = add_holder("depot", "north")
