@@ -1368,6 +1368,78 @@ test "a purchase that an earliest changeover needs still has to pay, or be the p
   })
 }
 
+// Adds a region with one site on 2040-04-01, whose code is the region's.
+fn add_region_with_site(region: Str, site_type: Str) {
+  enter("/regions/{region}", `{"transfer_days":3}`)
+  site =
+    `{"sites":[{"code":"REGION","region":"REGION","site_type":"TYPE","planned_on":"2040-04-01"}]}`
+  expect planner()
+      .post("/sites", site.replace("REGION", region).replace("TYPE", site_type))
+      .status()
+    == 204
+}
+
+// README.md's example, beside a south that has to be sent a radio of another kind for 850.
+fn with_a_dear_date_in_the_south() {
+  _ = three_radios_and_four_brackets("")
+  enter("/parts/R0", `{"kind":"radio","model":"old","price":900,"transfer_cost":850}`)
+  enter(
+    "/site-types/pole",
+    `{"old_set":[{"part":"R0","quantity":1}],"new_set":[{"part":"R2","quantity":1}]}`,
+  )
+  for region in ["south", "east"] { add_region_with_site(region, "pole") }
+  count(add_holder("yard", "east"), "R0", 1)
+  set_earliest("south", "2040-04-02")
+}
+
+test "a needed purchase isn't charged for an unrelated region's earliest changeover" {
+  with_server(() => {
+    with_a_dear_date_in_the_south()
+    before = make_plan()
+    expect outline(before) == "2040-04-01 2040-04-04 null, total 930.00, 80.00 saves 900.00"
+
+    set_earliest("north", "2040-04-04")
+    made = make_plan()
+    expect outline(made) == outline(before)
+    for plan in [before, made] {
+      expect orders_in(plan) == ["north B1 2 0"] and transfers_in(plan) == ["yard R0 1 south"]
+    }
+  })
+}
+
+test "beside an unrelated earliest changeover, a needed purchase still has to pay" {
+  with_server(() => {
+    with_a_dear_date_in_the_south()
+    set_earliest("north", "2040-04-04")
+    expect put_bracket("B1", "", price: 450).status() == 204
+    expect refusal_of_plan().starts_with("purchase_does_not_pay N3.B1:")
+
+    expect put_bracket("B1", "", price: 449).status() == 204
+    expect outline(make_plan()) == "2040-04-01 2040-04-04 null, total 1748.00, 898.00 saves 900.00"
+  })
+}
+
+test "dates that share a shortage are both set aside, whatever their regions are called" {
+  with_server(() => {
+    (with_r1, with_r0) = each(("east", "south"), ("south", "east"))
+    enter_catalog()
+    count(add_holder("depot", "north"), "B1", 2)
+    enter("/parts/R0", `{"kind":"radio","model":"old","price":500}`)
+    enter("/site-types/mast", rooftop.replace("R1", "R0"))
+    for (region, site_type, radio) in [(with_r1, "rooftop", "R1"), (with_r0, "mast", "R0")] {
+      add_region_with_site(region, site_type)
+      count(add_holder("{region}-yard", region), radio, 1)
+      set_earliest(region, "2040-04-02")
+    }
+
+    expect put_bracket("B1", `,"transfer_cost":5`, price: 250).status() == 204
+    expect refusal_of_plan().starts_with("purchase_does_not_pay ")
+
+    expect put_bracket("B1", `,"transfer_cost":5`).status() == 204
+    expect outline(make_plan()) == "null null, total 90.00, 80.00 saves 500.00"
+  })
+}
+
 // ## Access
 
 // Both holders share one catalog, and each gets a region and sites of their own.
