@@ -1,8 +1,9 @@
 import time { Date }
-import /src/catalog { Line, Part }
+import /src/catalog { Line, Part, SiteType }
 import /src/quotas
 import /src/units { Code, Price }
 import ./model
+import ./rollout { Region }
 import ./samples { add_sites, add_stock, day }
 
 // Three sites, three radios worth 900 each, and brackets for only two.
@@ -519,7 +520,8 @@ fn judge_by_model(world: Rollout) -> Text {
   }
 
   from_stock = model.best_if_any(world, may_buy: false)
-  frugal = from_stock else model.best_score(world.with_crews_ready(), may_buy: false)
+  frugal = from_stock
+    else model.best_score(model.without_dates_that_add_to_shortage(world), may_buy: false)
   if from_stock is none and best.cents >= frugal.cents {
     expect advise(world) fails :purchase_does_not_pay(_)
     return "doesn't pay"
@@ -551,6 +553,72 @@ test "these rollouts with earliest changeovers have every kind of outcome" {
   }
 
   expect outcomes.size == 5 and outcomes.all((_, count) => count >= 10)
+}
+
+// In few of the rollouts above does one date need a purchase while another has a cost.
+test "the plain model agrees on which dates a needed purchase has to make up for" {
+  set_time_limit(5m)
+  var with_dear_date_kept = 0
+  for seed in 0..2000 {
+    var world = samples.in_training(u64(seed), region_count: 3, site_count: 4)
+    for code in world.waiting_regions() {
+      world.regions[code].earliest_changeover = day(5 + seed % 5)
+    }
+
+    if pieces_missing(world, may_buy: false) == 0 or pieces_missing(world, may_buy: true) > 0 {
+      continue
+    }
+
+    _ = judge_by_model(world)
+    eased = model.without_dates_that_add_to_shortage(world)
+    var undated = copy world
+    for code in world.regions.keys() { undated.regions[code].earliest_changeover = none }
+    if model.least_cost(eased, false) > model.least_cost(undated, false) {
+      with_dear_date_kept += 1
+    }
+  }
+
+  expect with_dear_date_kept >= 10
+}
+
+// Adds a region that shares no old part with the others. Its date has a radio sent to it for 850.
+fn with_unrelated_date(take world: Rollout) -> Rollout {
+  world.regions["west"] = Region {
+    code: "west",
+    transfer_days: 3,
+    has_switched: false,
+    earliest_changeover: day(21),
+  }
+
+  world.parts["R0"] = Part { ..world.parts["R1"], code: "R0", transfer_cost: 850 }
+  world.parts["R0"].stranded_value = 0
+  world.parts["R0"].last_order_day = none
+  world.site_types["pole"] = SiteType {
+    ..world.site_types["rooftop"],
+    code: "pole",
+    old_set: [Line { part: "R0", quantity: 1 }],
+  }
+
+  world.site_types["pole"].new_set = [Line { part: "R2", quantity: 1 }]
+  add_sites(edit world, "west", [20], "pole")
+  add_stock(edit world, "north", "R0", 1)
+  world
+}
+
+test "a date in a region that shares no old parts changes no purchase, saving or refusal" {
+  set_time_limit(5m)
+  var needed = 0
+  for seed in 0..300 {
+    world = samples.in_training(u64(seed), region_count: 3, site_count: 8)
+    outcomes = [world, with_unrelated_date(world)].map(each => advice_if_any(each).map(advice => {
+      (advice.chosen.accounts.costs.purchase, advice.purchase_saves())
+    }))
+
+    expect outcomes[0] == outcomes[1]
+    if outcomes[0] is not none and pieces_missing(world, may_buy: false) > 0 { needed += 1 }
+  }
+
+  expect needed >= 10
 }
 
 test "the nearby dates are the allowed ones that can be equipped" (seed: u64) {

@@ -1,6 +1,6 @@
 // A slow and plain planner, to check the real one against. It calls none of the real one's code.
 import time { Date }
-import /src/catalog { Part }
+import /src/catalog { Part, Substitution }
 import /src/units { Code }
 import ./rollout { Rollout, Site }
 
@@ -47,6 +47,34 @@ pub fn least_cost_with(world: Rollout, new_from: Map<Code, Date>, choices: [Orde
   })
 
   scores.min()?.cents
+}
+
+// Sets aside each earliest changeover that, lifted alone, would leave fewer pieces missing.
+pub fn without_dates_that_add_to_shortage(world: Rollout) -> Rollout {
+  missing = fewest_missing(world)
+  var eased = copy world
+  for code, region in world.regions {
+    if region.earliest_changeover is none { continue }
+
+    var lifted = copy world
+    lifted.regions[code].earliest_changeover = none
+    if fewest_missing(lifted) < missing { eased.regions[code].earliest_changeover = none }
+  }
+
+  eased
+}
+
+// With nothing bought. All is made free but a part that stands in for any old one, at a cent each.
+fn fewest_missing(take world: Rollout) -> Int {
+  for code in world.parts.keys() {
+    world.parts[code] = Part { ..world.parts[code], price: 0, stranded_value: 0, transfer_cost: 0 }
+    if world.parts[code].model is :old {
+      world.substitutions.push(Substitution { part: "gap", stands_in_for: code })
+    }
+  }
+
+  world.parts["gap"] = Part { ..world.parts["R2"], code: "gap", price: 0.01 }
+  least_cost(world, may_buy: false)
 }
 
 fn in_days(world: Rollout, new_from: Map<Code, Date>) -> Map<Text, Int> {
