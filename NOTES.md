@@ -1,14 +1,13 @@
 # Notes
 
 ## Open questions
-- **What should a plan do when the sites before an earliest changeover can't all get old sets?** The ticket doesn't say. A short set would break rule 1, and a new set rule 9. So no plan is made, for any region, and the 409 says what's short.
-- **Should a purchase that those sites need be recommended even if it doesn't pay?** Rule 4 says no, so that gets a 409 too, and a planner who wants it anyway records the order. No plan keeps the dates without that purchase, so its saving is measured from the best plan that buys nothing and ignores every earliest changeover. That's strict, since the purchase has to make up for all that the dates cost, in any region.
+None.
 
 ## Rules that must always hold
 1. Every site gets one complete, compatible set, of the model that its region is on that day.
 2. A part that may stand in for another is never taken to work the other way round, or through a third part.
 3. For each old part, stock plus all that's bought, spare pieces included, equals planned use plus leftovers, exactly, and no piece is promised twice.
-4. A final purchase is recommended only if it saves more than its whole cost, spare pieces included. The saving is measured from the best plan that was found without one, with no margin. That plan keeps the earliest changeovers, unless none can without buying.
+4. A final purchase is recommended only if it saves more than its whole cost, spare pieces included. The saving is measured from the best plan that was found without one, with no margin. That plan keeps the earliest changeovers. If none can without buying, it sets aside just those that add to the shortage.
 5. Nothing is ordered after its last order day, or counted on before it can arrive.
 6. Recorded stock never goes below zero, and a shipment or an installation moves its pieces exactly once.
 7. A warehouse or a contractor can't see or change another's stock, and only planners change what plans are made from.

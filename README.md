@@ -54,7 +54,9 @@ Left out or null, there's none, so putting a region without it clears it. `has_s
 
 **A date can leave no plan to give.** `POST /plans` then gets 409 and saves nothing, with one of these codes:
 - `not_enough_old_parts`: the sites before the dates can't all get old sets in time, whatever is sent or bought. Above, 2040-04-05 would need a fourth old radio.
-- `purchase_does_not_pay`: they can only with a purchase, and none was found that saves more than it costs, or the search was cut short. No plan keeps the dates without buying, so `saves` is measured from the best plan that buys nothing and ignores every earliest changeover. Above, 2040-04-04 needs the two brackets, which still save 900.00, so it's refused only if they cost 450 or more each.
+- `purchase_does_not_pay`: they can only with a purchase, and none was found that saves more than it costs, or the search was cut short. No plan keeps the dates without buying, so `saves` is measured from the best plan that buys nothing and sets aside just the dates that add to the shortage. Above, 2040-04-04 needs the two brackets, which still save 900.00, so it's refused only if they cost 450 or more each.
+
+A date adds to the shortage if, with nothing bought, lifting it alone would leave fewer pieces missing. Every other date is kept, so what it costs isn't held against the purchase. **The purchase still has to make up for all that the dates which are set aside cost,** such as the transfers that they force. That includes a region that isn't short itself, if its sites take stock that a short one could use.
 
 The reply's `field` names the first site and part that are short, as in `N4.R1`, and its message says how many that site's region lacks. For `not_enough_old_parts`, that leaves out any that a final purchase could bring. There may be other shortages after it, and where regions or stand-ins share stock, the same part may be named again. Move the sites or the date, or get the pieces and record them by `POST /orders`, and plan again.
 
@@ -128,7 +130,7 @@ The checks and proofs of a plan start from the rollout as it was read from the d
 - That the search finds the cheapest plan. So it's only tested that a purchase is recommended when it does pay, and that no plan without one would do as well. Small rollouts, with and without terms and earliest changeovers, are compared with a plain planner that tries everything, after both exhaustive and local searches. For a `local` plan neither is certain. Needless purchases have been seen, and so has a missed one that would have cut the total from 180,000 to 30,000 (REVIEWS.md).
 - What `local` promises about one region's date, one pack and the rounded-up plan, the order of ties, and that a search that runs out of effort keeps the best combination that it reached.
 - Which nearby dates are listed, and their totals, against the same planner.
-- With earliest changeovers, that a plan is refused only for the two reasons under "When crews are ready", and that a saving is measured from a plan that keeps the dates whenever there's one without a purchase. Both are against the same planner. A local search may miss a purchase that pays, and so refuse needlessly. It's also tested that recording an order for what each refusal names leads to a plan, though the supplier may no longer sell that part.
+- With earliest changeovers, that a plan is refused only for the two reasons under "When crews are ready", and that a saving is measured from a plan that keeps the dates whenever there's one without a purchase, and otherwise from one that sets aside just those that add to the shortage. Both are against the same planner. A date in a region that shares no old parts is tested to change no purchase, saving or refusal. A local search may miss a purchase that pays, and so refuse needlessly. It's also tested that recording an order for what each refusal names leads to a plan, though the supplier may no longer sell that part.
 - That a holder has enough on the day for all that it's asked to send, by following generated plans day by day.
 - Reading a rollout from the database, and saving and showing its plan. Generated rollouts are entered through the routes, and have to get the plan that they get without a database.
 - That a region stays switched until a planner puts `has_switched` as false, with generated puts and racing ones.

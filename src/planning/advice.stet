@@ -1,5 +1,5 @@
 // Finds the best plan with a final purchase and the best without, and chooses between them.
-import /src/units { Money }
+import /src/units { Code, Money }
 import ./allocation { Allocation, Shortage }
 import ./books { Books }
 import ./nearby { Alternative }
@@ -13,7 +13,7 @@ pub data Audited { proposed: Proposal, accounts: Books }
 
 pub data Advice {
   chosen: Audited,
-  without_purchase: Audited,  // It ignores earliest changeovers if only a purchase can meet them.
+  without_purchase: Audited,  // It sets aside the earliest changeovers that add to a shortage.
   thoroughness: Thoroughness,
   alternatives: List<Alternative>,
 }
@@ -77,7 +77,8 @@ pub fn advise(rollout: Rollout, limits: Limits = Limits {}) -> Advice {
     fail Refusal.cannot_be_equipped(shortage)
   }
 
-  found = search_within_terms(rollout, must_buy, limits)
+  set_aside: List<Code> = if must_buy { allocation.regions_adding_to_shortage(rollout) } else { [] }
+  found = search_within_terms(rollout, set_aside, limits)
   without_purchase = audited(rollout, found.frugal.proposal(rollout))
   if without_purchase.proposed.buys_anything() { panic("a search that may not buy buys nothing") }
 
@@ -107,17 +108,17 @@ type Found {
   frugal_search: Thoroughness,
   buying: Allocation,
   other_searches: Thoroughness,  // The weakest of those for `buying`, and of those from its dates.
-  must_buy: Bool,  // If so, `frugal` ignores earliest changeovers, and only measures the saving.
+  must_buy: Bool,  // If so, `frugal` sets aside some dates, and only measures the saving.
   has_tried_harder: Bool = false,
 }
 
 fn Found.thoroughness(self) -> Thoroughness { search.weaker(@frugal_search, @other_searches) }
 
 // It starts from the plan that it would make without terms, rounded up, so it never does worse.
-fn search_within_terms(rollout: Rollout, must_buy: Bool, limits: Limits) -> Found {
-  if not rollout.has_terms() { return search_both_ways(rollout, must_buy, limits) }
+fn search_within_terms(rollout: Rollout, set_aside: [Code], limits: Limits) -> Found {
+  if not rollout.has_terms() { return search_both_ways(rollout, set_aside, limits) }
 
-  var found = search_both_ways(rollout.without_terms(), must_buy, limits)
+  var found = search_both_ways(rollout.without_terms(), set_aside, limits)
   var rounded = Allocation(rollout, Options { may_transfer: true, may_buy: true })
   rounded.place(rounded.packs_for(found.buying.proposal(rollout)))
   rounded.move_all(found.buying.positions)
@@ -129,9 +130,10 @@ fn search_within_terms(rollout: Rollout, must_buy: Bool, limits: Limits) -> Foun
   found
 }
 
-// Each search starts from the dates of the one before.
-fn search_both_ways(rollout: Rollout, must_buy: Bool, limits: Limits) -> Found {
-  from_stock = if must_buy { rollout.with_crews_ready() } else { rollout }
+// Each search starts from the dates of the one before. Those that buy nothing ignore the earliest
+// changeovers of the regions in `set_aside`.
+fn search_both_ways(rollout: Rollout, set_aside: [Code], limits: Limits) -> Found {
+  from_stock = rollout.with_crews_ready(set_aside)
 
   // Without this start, the first region to be tried would take every other's stock.
   var isolated = Allocation(from_stock, Options { may_transfer: false, may_buy: false })
@@ -145,6 +147,7 @@ fn search_both_ways(rollout: Rollout, must_buy: Bool, limits: Limits) -> Found {
   buying.follow(frugal)
   other_searches = search.find_workable(edit buying, limits)
 
+  must_buy = not set_aside.is_empty()
   var found = Found { frugal, frugal_search, buying, other_searches, must_buy }
   found.take_turns(limits)
   found

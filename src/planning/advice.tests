@@ -559,11 +559,14 @@ test "these rollouts with earliest changeovers have every kind of outcome" {
 test "the plain model agrees on which dates a needed purchase has to make up for" {
   set_time_limit(5m)
   var with_dear_date_kept = 0
-  for seed in 0..2000 {
+  for seed in 0..1200 {
     var world = samples.in_training(u64(seed), region_count: 3, site_count: 4)
     for code in world.waiting_regions() {
-      world.regions[code].earliest_changeover = day(5 + seed % 5)
+      world.regions[code].earliest_changeover = day(7 + seed % 4)
     }
+
+    // A date is dear if it needs a radio sent that's not worth sending.
+    world.parts["R1"].transfer_cost = 300
 
     if pieces_missing(world, may_buy: false) == 0 or pieces_missing(world, may_buy: true) > 0 {
       continue

@@ -324,3 +324,28 @@ fn Allocation.count_missing(self, edit tracer: Tracer, line: catalog.Line, node:
 
   missing
 }
+
+// Returns the regions whose earliest changeover, if it alone were lifted, would leave fewer pieces
+// missing with nothing bought. Lifting them all leaves none: a piece that's still missing could be
+// put down to its own region, which would then be among them.
+pub fn regions_adding_to_shortage(rollout: Rollout) -> List<Code> {
+  var soonest = Allocation(rollout, Options { may_transfer: true, may_buy: false })
+  var demands = Map<Code, Map<Int, Int>>()
+  for at, site in rollout.sites {
+    if not rollout.needs_old_set(site) { continue }
+
+    edit by_node = demands.get_or_insert(site.region, Map())
+    add_demands(edit by_node, rollout.site_types[site.site_type].old_set, soonest.needs[at].old_set)
+  }
+
+  // The new sets that those sites would get instead can always be had.
+  missing = soonest.cost().missing
+  var adding = List<Code>()
+  for region, by_node in demands {
+    for node, quantity in by_node { soonest.supplies.network.change_demand(node, -quantity) }
+    if soonest.cost().missing < missing { adding.push(region) }
+    for node, quantity in by_node { soonest.supplies.network.change_demand(node, quantity) }
+  }
+
+  adding
+}

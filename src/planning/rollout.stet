@@ -64,9 +64,9 @@ pub fn Rollout.without_terms(self) -> Rollout {
   Rollout { ..self, parts: Map.of(parts, part => (copy part.code, copy part)) }
 }
 
-pub fn Rollout.with_crews_ready(self) -> Rollout {
-  regions = @regions.values().map(region => Region { ..region, earliest_changeover: none })
-  Rollout { ..self, regions: Map.of(regions, region => (copy region.code, copy region)) }
+pub fn Rollout.with_crews_ready(take self, regions: [Code]) -> Rollout {
+  for code in regions { @regions[code].earliest_changeover = none }
+  self
 }
 
 // The codes of the regions that have sites to install, in order. The search numbers them by this.
