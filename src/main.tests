@@ -1215,6 +1215,48 @@ test "the rest of a pack stands in for a part that would need a pack of its own"
   })
 }
 
+// ## Plans with written-off stock
+
+// README.md's example, where R1 and B1 have no stranded value. Returns the depot.
+fn with_stock_written_off() -> TestClient {
+  depot = three_radios_and_four_brackets(`,"stranded_value":0`)
+  value_radios_at(0)
+  depot
+}
+
+test "written-off stock that's in complete sets is used" {
+  with_server(() => {
+    depot = with_stock_written_off()
+    made = make_plan()
+    expect outline(made) == "2040-04-03, total 0.00, no purchase"
+    expect listed(made, "leftovers", ["part", "quantity"]) == ["R1 1"]
+
+    count(depot, "B1", 6)
+    again = make_plan()
+    expect outline(again) == "2040-04-04, total 0.00, no purchase"
+    expect again.json_at("plan.leftovers") == "[]"
+  })
+}
+
+test "written-off stock isn't worth a transfer, even one that's free" {
+  with_server(() => {
+    depot = with_stock_written_off()
+    if each(false, true) {
+      enter("/parts/R1", `{"kind":"radio","model":"old","price":900,"stranded_value":0}`)
+    }
+
+    enter("/regions/central", `{"transfer_days":3}`)
+    warehouse = add_holder("warehouse", "central")
+    for (part, quantity) in [("R1", 3), ("B1", 4)] {
+      count(depot, part, 0)
+      count(warehouse, part, quantity)
+    }
+
+    made = make_plan()
+    expect outline(made) == "2040-04-01, total 0.00, no purchase" and transfers_in(made) == []
+  })
+}
+
 // ## Plans that wait for the crews
 
 // README.md's example, with six brackets, and two sites in the south. Returns the depot.
