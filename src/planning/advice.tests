@@ -1,3 +1,4 @@
+import random
 import time { Date }
 import /src/catalog { Line, Part, SiteType }
 import /src/quotas
@@ -351,6 +352,7 @@ fn score_of(world: Rollout, plan: Audited) -> model.Score {
   var score = model.Score {
     cents: plan.accounts.costs.total.units,
     bought: plan.accounts.balances.sum(each => each.purchased),
+    stock_left: world.lots.sum(lot => Int(lot.quantity)),
   }
 
   for each in plan.proposed.assignments {
@@ -359,6 +361,7 @@ fn score_of(world: Rollout, plan: Audited) -> model.Score {
       score.handled += draw.pieces.quantity
         * (Int(is_sent) + Int(draw.pieces.in_place_of is not none))
       if draw.source is :purchase { score.bought_and_used += draw.pieces.quantity }
+      if draw.source is :lot(_) { score.stock_left -= draw.pieces.quantity }
     }
   }
 
@@ -471,6 +474,49 @@ test "with terms, the most pieces that the quotas allow can be planned at the hi
   advice = advise(world)
   expect advice.thoroughness == :exhaustive
   expect advice.chosen.accounts.balances.sum(each => each.purchased) == 2001 * 9999
+}
+
+// ## With written-off stock
+
+// Writes off most of the old parts, and makes some free to buy or send, so that many plans tie.
+fn written_off(seed: u64, take world: Rollout) -> Rollout {
+  var rng = random.new(seed +% 3)
+  for code in world.parts.keys() {
+    edit part = world.parts[code]
+    if rng.chance(0.8) { part.stranded_value = 0 }
+    if rng.chance(0.5) { part.transfer_cost = 0 }
+    if rng.chance(0.3) { part.price = 0 }
+  }
+
+  world
+}
+
+test "with written-off stock, a small rollout gets the plain model's best plan, down to its ties" (
+  seed: u64,
+) {
+  plain = samples.generated(seed, region_count: 2, site_count: 4, day_count: 6)
+  world = written_off(seed, if each(false, true) { samples.with_terms(seed, plain) } else { plain })
+  advice = advise(world)
+  expect score_of(world, advice.without_purchase) == model.best_score(world, false)
+  expect score_of(world, advice.chosen) == model.best_score(world, true)
+}
+
+test "a local plan uses every complete set of written-off stock that's where it's needed" (
+  sets: [u8; 12],
+) {
+  var world = samples.empty()
+  for code in ["R1", "B1"] { world.parts[code].stranded_value = 0 }
+  world.parts["B1"].pack_size = each(1, 5)
+  for number, drawn in sets {
+    code: Code = "r{number}"
+    world.regions[code] = Region { ..world.regions["north"], code }
+    add_sites(edit world, code, List.filled_by(9, offset => 20 + offset))
+    add_stock(edit world, code, "R1", drawn % 10)
+    add_stock(edit world, code, "B1", drawn % 10 * 2)
+  }
+
+  advice = advise(world, Limits { effort: 100_000 })
+  expect advice.thoroughness == :local and score_of(world, advice.chosen) == model.Score {}
 }
 
 // ## With earliest changeovers

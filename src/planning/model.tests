@@ -5,7 +5,14 @@ import /src/units { Code }
 import ./rollout { Rollout, Site }
 
 // Plans are ranked by these, in this order. All but the first count pieces.
-pub data Score { cents: Int = 0, bought: Int = 0, handled: Int = 0, bought_and_used: Int = 0 }
+pub data Score {
+  cents: Int = 0,
+  bought: Int = 0,
+  handled: Int = 0,
+  bought_and_used: Int = 0,
+  stock_left: Int = 0,
+}
+
 pub Score is Ordered
 
 fn Score.plus(self, other: Score) -> Score {
@@ -14,6 +21,7 @@ fn Score.plus(self, other: Score) -> Score {
     bought: @bought + other.bought,
     handled: @handled + other.handled,
     bought_and_used: @bought_and_used + other.bought_and_used,
+    stock_left: @stock_left + other.stock_left,
   }
 }
 
@@ -157,6 +165,7 @@ fn final_score(world: Rollout, state: State, spent: Score, orders: Orders) -> Sc
   var total = spent
   for i, lot in world.lots {
     total.cents += state.left[i] * world.parts[lot.part].stranded_value.units
+    total.stock_left += state.left[i]
   }
 
   for key, quantity in orders {
