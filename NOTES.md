@@ -30,7 +30,7 @@ None.
 - An old part that can't be ordered may still be given terms.
 - A plan's old stock includes shipments that are on their way. A plan reserves nothing and never changes.
 - A region's `nearby_dates` are up to three working days on either side of its changeover. They allow for a purchase if the plan has one, or if any part has terms and the search wasn't cut short. A date whose sites couldn't be equipped is left out.
-- Among plans that cost the same, one that buys fewer pieces is preferred, counting spare ones. Next is one that moves or substitutes fewer, and then one that uses fewer bought pieces.
+- Among plans that cost the same, one that buys fewer pieces is preferred, counting spare ones. Next is one that moves or substitutes fewer, then one that uses fewer bought pieces, and last one whose sites use more pieces of old stock.
 - A part that both models use is entered as new. A part's kind and model can't be changed.
 - A set needs a radio of its own model and none of the other, and a new set can't list an old part.
 - A substitution is one piece for one, of the same kind, and applies in every set that lists the part. A radio can only stand in for one of its own model.

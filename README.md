@@ -45,6 +45,9 @@ An order's `spare` is how many of its `quantity` no site uses, which is never al
 
 Dates, transfers, stand-ins and packs are chosen together. A plan may round down, skip a part, buy in one region and send its stock to another, or change over later to finish a pack.
 
+## Written-off stock
+Among plans that are otherwise equal, the one whose sites use more pieces of old stock is preferred. So stock with a `stranded_value` of 0 is used where its region has it in complete sets. That's the last tie-break (NOTES.md has the others), and no cost is counted differently. So using written-off stock isn't by itself worth a transfer, a substitution or a purchase, even a free one. To have it moved or completed, give it a stranded value, such as the new equipment that it saves.
+
 ## When crews are ready
 A region's `earliest_changeover` is the first day that its crews can install the new model. A plan's `new_from` for it is on or after that date, or null, so its sites before then get old sets. Dates, transfers, stand-ins and packs are still chosen together, so another region may change over sooner and send its stock.
 

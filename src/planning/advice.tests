@@ -476,6 +476,30 @@ test "with terms, the most pieces that the quotas allow can be planned at the hi
   expect advice.chosen.accounts.balances.sum(each => each.purchased) == 2001 * 9999
 }
 
+test "ties are still counted when nearly all of the most pieces are bought, as stand-ins" {
+  set_time_limit(5m)
+  var world = samples.empty(), lines: List<Line> = [Line { part: "R1", quantity: 1000 }]
+  for number in 1..20 {
+    part = Part { ..world.parts["B1"], code: "X{number}", last_order_day: none }
+    world.parts[part.code] = part
+    samples.allow(edit world, "B1", part.code)
+    lines.push(Line { part: part.code, quantity: 1000 })
+  }
+
+  world.parts["B1"].pack_size = 10_000
+  world.site_types["rooftop"].old_set = lines
+  add_sites(edit world, "north", List.filled(quotas.sites, 20))
+  for _ in 0..20 { add_stock(edit world, "south", "R1", 1_000_000) }
+
+  (bought, sent) = (380_000_000, 20_000_000)
+  expect score_of(world, advise(world).chosen) == model.Score {
+    cents: bought * 4000 + sent * 2500,
+    bought,
+    handled: bought + sent,
+    bought_and_used: bought,
+  }
+}
+
 // ## With written-off stock
 
 // Writes off most of the old parts, and makes some free to buy or send, so that many plans tie.

@@ -9,17 +9,37 @@
 pub data Cost {
   missing: Int = 0,  // Pieces that can't be had at all.
   cents: Int = 0,
-  bought: Int = 0,     // Pieces in the final purchase.
-  last_ties: Int = 0,  // The last two tie-breaks, as supplies.stet weighs them.
+
+  // Each holds two tie-breaks, since a field for each would slow every search by a fifth or more.
+  first_ties: Int = 0,
+  last_ties: Int = 0,
 }
 
 pub Cost is Ordered
+
+// The first tie-break in a field counts this much more than the second, which has to stay below it.
+pub const tie_weight = 1 << 30
+
+// The tie-breaks count pieces, and apply in this order. Fewer is better, but for the last.
+pub fn Cost.of(
+  cents: Int = 0,
+  bought: Int = 0,
+  handled: Int = 0,  // A piece counts once if it's transferred, and once if it stands in.
+  bought_and_used: Int = 0,
+  stock_used: Int = 0,
+) -> Cost {
+  Cost {
+    cents,
+    first_ties: bought * tie_weight + handled,
+    last_ties: bought_and_used * tie_weight - stock_used,
+  }
+}
 
 pub fn Cost.plus(self, other: Cost, times: Int = 1) -> Cost {
   Cost {
     missing: @missing + other.missing * times,
     cents: @cents + other.cents * times,
-    bought: @bought + other.bought * times,
+    first_ties: @first_ties + other.first_ties * times,
     last_ties: @last_ties + other.last_ties * times,
   }
 }

@@ -37,13 +37,13 @@ pub fn Supplier.new(
   prepaid = Supply {
     id,
     capacity: 0,
-    cost: Cost { cents: -part.stranded_value.units, last_ties: 1 },
+    cost: Cost.of(cents: -part.stranded_value.units, bought_and_used: 1),
   }
 
   priced = Supply {
     id,
     capacity: unlimited,
-    cost: Cost { cents: part.price.units, bought: 1, last_ties: 1 },
+    cost: Cost.of(cents: part.price.units, bought: 1, bought_and_used: 1),
   }
 
   from = network.add_node([prepaid, priced], [])
@@ -94,7 +94,7 @@ fn Supplier.pieces_billed(self, packs: Int) -> Int {
 }
 
 pub fn Supplier.cost_if_spare(self, pieces: Int) -> Cost {
-  Cost { cents: (@part.price.units + @part.stranded_value.units) * pieces, bought: pieces }
+  Cost.of(cents: (@part.price.units + @part.stranded_value.units) * pieces, bought: pieces)
 }
 
 // The network's total leaves this out.

@@ -56,16 +56,12 @@ pub type Supplies {
   orders: Map<(Code, Code), Int> = Map(),        // Their nodes, by region and part.
   pools: Map<Code, Timeline> = Map(),
   needs: Map<Ways, Int> = Map(),
-
-  // What a piece adds to a cost's `last_ties` by being transferred, or by standing in for another.
-  // A bought piece that's used adds only one, so that counts last. A field for each would slow
-  // every search by a fifth.
-  handling: Int,
 }
 
 pub fn Supplies.new(rollout: Rollout, options: Options) -> Supplies {
-  // The weight mustn't depend on the options or the terms, since their searches compare costs.
-  var supplies = Supplies { options, handling: most_pieces(rollout) + 1 }
+  require 2 * most_pieces(rollout) < flow.tie_weight
+
+  var supplies = Supplies { options }
   for listed, _ in rollout.parts {
     supplies.candidates[listed] =
       rollout.parts.keys().filter(part => catalog.can_serve(part, listed, rollout.substitutions))
@@ -131,8 +127,8 @@ fn family_names(rollout: Rollout) -> Map<Code, Code> {
 
 // Adds the lots of one part that are ready on one day. The days have to come in order.
 fn Supplies.add_lots(edit self, rollout: Rollout, day: Int, part: Part, positions: [Int]) {
-  earned = Cost { cents: -part.stranded_value.units }
-  transfer = Cost { cents: part.transfer_cost.units, last_ties: @handling }
+  earned = Cost.of(cents: -part.stranded_value.units, stock_used: 1)
+  transfer = Cost.of(cents: part.transfer_cost.units, handled: 1)
 
   var transfers = List<Link>()
   for region, in_region in positions.group_by(position => copy rollout.lots[position].region) {
@@ -180,28 +176,25 @@ fn Supplies.ways_to_meet(self, rollout: Rollout, listed: Code, region: Code, dat
   var orders = List<Link>()
   for code in @candidates[listed] {
     part = rollout.parts[code]
-    last_ties = if code == listed { 0 } else { @handling }
+    handled = if code == listed { 0 } else { 1 }
     if @shelves.get((copy region, copy code))?.node_on(day) is some(from) {
-      ways.links.push(Link { from, cost: Cost { last_ties } })
+      ways.links.push(Link { from, cost: Cost.of(handled: handled) })
     }
 
     if @pools.get(code)?.node_on(last_sending_day) is some(from) {
-      ways.links.push(Link { from, cost: Cost { last_ties } })
+      ways.links.push(Link { from, cost: Cost.of(handled: handled) })
     }
 
     // A new part that the set lists would be bought anyway, so it adds nothing to a plan's cost.
     if part.model is :new {
       cents = if code == listed { 0 } else { part.price.units }
-      ways.offer(part, :new_supply, Cost { cents, last_ties })
+      ways.offer(part, :new_supply, Cost.of(cents, handled: handled))
     } else if @options.may_buy and rollout.can_order(part, date) {
       if @orders.get((copy region, copy code)) is some(from) {
-        orders.push(Link { from, cost: Cost { last_ties } })
+        orders.push(Link { from, cost: Cost.of(handled: handled) })
       } else {
-        ways.offer(part, :purchase, Cost {
-          cents: part.price.units,
-          bought: 1,
-          last_ties: last_ties + 1,
-        })
+        cost = Cost.of(cents: part.price.units, bought: 1, handled: handled, bought_and_used: 1)
+        ways.offer(part, :purchase, cost)
       }
     }
   }
