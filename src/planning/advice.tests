@@ -500,6 +500,62 @@ test "ties are still counted when nearly all of the most pieces are bought, as s
   }
 }
 
+// ## With a part that isn't worth ordering
+
+// Each region holds ten radios for its ten sites, which also take two brackets and a cable. B0 may
+// stand in for B1.
+fn radios_alone(region_count: Int = 20) -> Rollout {
+  var world = samples.empty()
+  bracket = world.parts["B1"]
+  world.parts["B0"] = Part {
+    ..bracket,
+    code: "B0",
+    price: 45,
+    stranded_value: 45,
+    minimum_order: 400,
+  }
+
+  world.parts["C1"] = Part {
+    ..bracket,
+    code: "C1",
+    kind: :cable,
+    price: 60,
+    stranded_value: 60,
+    minimum_order: 200,
+  }
+
+  samples.allow(edit world, "B0", "B1")
+  world.site_types["rooftop"].old_set.push(Line { part: "C1", quantity: 1 })
+  for number in 0..region_count {
+    code: Code = "r{number}"
+    world.regions[code] = Region { ..world.regions["north"], code }
+    add_sites(edit world, code, List.filled_by(10, offset => 20 + offset))
+    add_stock(edit world, code, "R1", 10)
+  }
+
+  world
+}
+
+fn purchases(advice: Advice) -> List<Text> {
+  advice.chosen.accounts.balances
+    .filter(each => each.purchased > 0)
+    .map(each => "{each.purchased} {each.part}")
+    .sorted()
+}
+
+test "a stand-in and the rest of the set are bought if a part's minimum is too large" {
+  set_time_limit(5m)
+  var world = radios_alone()
+  minimum = each(5000, 3000, 2400, 1000, 400)
+  world.parts["B1"].minimum_order = minimum
+  advice = advise(world, Limits.suited_to(world))
+
+  (total, bracket) = if minimum == 400 { (28_000, "B1") } else { (30_000, "B0") }
+  expect advice.chosen.accounts.costs.total.units == total * 100
+  expect purchases(advice) == ["200 C1", "400 {bracket}"]
+  expect advice.purchase_saves() == 180_000 and advice.chosen.proposed.changeovers.is_empty()
+}
+
 // ## With written-off stock
 
 // Writes off most of the old parts, and makes some free to buy or send, so that many plans tie.
