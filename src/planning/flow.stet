@@ -186,7 +186,18 @@ fn carrying_arc(searched_arc: Int, is_rising: Bool) -> Int {
 
 type Visit { distance: Cost, node: Int }
 
-fn is_nearer(a: Visit, b: Visit) -> Bool { a.distance < b.distance }
+// This is `<` without its branches, which are hard to predict where many distances tie. Each field
+// wins a tie just if those after it are lower.
+fn is_lower(a: Cost, b: Cost) -> Bool {
+  claim result == (a < b)
+
+  by_last_ties = Int(a.last_ties < b.last_ties)
+  by_ties = Int(a.first_ties < b.first_ties + by_last_ties)
+  by_cents = Int(a.cents < b.cents + by_ties)
+  a.missing < b.missing + by_cents
+}
+
+fn is_nearer(a: Visit, b: Visit) -> Bool { is_lower(a.distance, b.distance) }
 
 // Leaves the path in the nodes' `via`, to be followed back from the source.
 inline fn Network.find_cheapest_path(edit self, start: Int, is_rising: Bool) {
