@@ -45,6 +45,15 @@ An order's `spare` is how many of its `quantity` no site uses, which is never al
 
 Dates, transfers, stand-ins and packs are chosen together. A plan may round down, skip a part, buy in one region and send its stock to another, or change over later to finish a pack.
 
+**A part that isn't worth ordering doesn't keep a plan from buying its stand-in.** Call a part wasteful if the plan without terms would buy less than its minimum, or so little that its orders would be mostly spare. If any is, a `local` search also tries leaving parts out in all regions at once, singly and together, while their stand-ins and the rest of each set may be bought. It tries that at the dates of the plan without terms, and then moves the dates, in case a few sites can't take the stand-in. The plan costs no more than the cheapest of those trials, with its orders rounded up.
+
+It can still miss:
+- A stand-in that pays only with fewer packs, or only after several regions have moved their dates together. Trials are compared with their orders rounded up, and dates move one region at a time.
+- A better choice of parts where none is wasteful, as when a stand-in's packs would just fit better.
+- The trials that it has no effort left for. They get a few seconds, which may not be enough for a large rollout with many parts that have terms. The plan is still `local`.
+
+So making a part impossible to order can still sometimes lead to a cheaper `local` plan.
+
 ## Written-off stock
 Among plans that are otherwise equal, the one whose sites use more pieces of old stock is preferred. So stock with a `stranded_value` of 0 is used where its region has it in complete sets. That's the last tie-break (NOTES.md has the others), and no cost is counted differently. So using written-off stock isn't by itself worth a transfer, a substitution or a purchase, even a free one. To have it moved or completed, give it a stranded value, such as the new equipment that it saves.
 
@@ -130,8 +139,9 @@ The checks and proofs of a plan start from the rollout as it was read from the d
 **Enforced by the compiler:** the code that makes a token can't be called until its caller has passed the check for `admin`. That check itself is only tested.
 
 **Only tested:**
-- That the search finds the cheapest plan. So it's only tested that a purchase is recommended when it does pay, and that no plan without one would do as well. Small rollouts, with and without terms and earliest changeovers, are compared with a plain planner that tries everything, after both exhaustive and local searches. For a `local` plan neither is certain. Needless purchases have been seen, and so has a missed one that would have cut the total from 180,000 to 30,000 (REVIEWS.md).
+- That the search finds the cheapest plan. So it's only tested that a purchase is recommended when it does pay, and that no plan without one would do as well. Small rollouts, with and without terms and earliest changeovers, are compared with a plain planner that tries everything, after both exhaustive and local searches. For a `local` plan neither is certain. Needless purchases have been seen, and so have missed ones.
 - What `local` promises about one region's date, one pack and the rounded-up plan, the order of ties, and that a search that runs out of effort keeps the best combination that it reached.
+- That a wasteful part's stand-in is bought. On made-up rollouts where regions hold only radios, a `local` plan is compared with the cheapest choice of one part for each line of the set.
 - Which nearby dates are listed, and their totals, against the same planner.
 - With earliest changeovers, that a plan is refused only for the two reasons under "When crews are ready", and that a saving is measured from a plan that keeps the dates whenever there's one without a purchase, and otherwise from one that sets aside just those that add to the shortage. Both are against the same planner. A date in a region that shares no old parts is tested to change no purchase, saving or refusal. A local search may miss a purchase that pays, and so refuse needlessly. It's also tested that recording an order for what each refusal names leads to a plan, though the supplier may no longer sell that part.
 - That a holder has enough on the day for all that it's asked to send, by following generated plans day by day.

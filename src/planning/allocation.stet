@@ -172,12 +172,36 @@ pub fn Allocation.place(edit self, packs: Packs) {
   }
 }
 
+// Lets every region buy the part by the piece, or none at all.
+pub fn Allocation.allow(edit self, part: Int, may_buy: Bool) {
+  range = if may_buy { @suppliers()[part].widest } else { exactly(0) }
+  for region in @regions() { @limit(part, region, range) }
+}
+
+pub fn Allocation.allow_only(edit self, may_buy: [Bool]) {
+  for part, each in may_buy { @allow(part, each) }
+}
+
 pub fn Allocation.least_change_of_order(self, part: Int, region: Int, packs: Int) -> Cost {
   @suppliers()[part].least_change(@supplies.network, region, packs)
 }
 
 pub fn Allocation.used(self, part: Int, region: Int) -> Int {
   @suppliers()[part].used(@supplies.network, region)
+}
+
+pub fn Allocation.used_in_all(self, part: Int) -> Int {
+  @regions().sum(region => @used(part, region))
+}
+
+// How many pieces the part's orders come to, once they're rounded up to its terms.
+pub fn Allocation.ordered(self, part: Int) -> Int {
+  seller = @suppliers()[part]
+  seller.packs_to_order(@supplies.network).sum() * seller.part.pack_size
+}
+
+pub fn Allocation.is_mostly_spare(self, part: Int) -> Bool {
+  @ordered(part) > 2 * @used_in_all(part)
 }
 
 pub fn Allocation.unpaid_minimum(self, part: Int) -> Int {

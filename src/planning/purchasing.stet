@@ -1,13 +1,16 @@
 // Looks for the dates and the packs that cost least together, where some parts have terms.
 import random { Rng }
 import ./allocation { Allocation }
-import ./packing { Budget }
+import ./packing { Budget, Choice }
 import ./search { Limits, Thoroughness }
+import ./sourcing
 import ./supplier { exactly }
 
 // Takes an allocation whose orders are exact, and leaves it with the best dates and exact orders
 // that it finds, which are no worse.
 pub fn improve(edit allocation: Allocation, limits: Limits) -> Thoroughness {
+  start = copy allocation
+
   // A good choice to beat lets `try_all` pass over most dates without fitting any orders.
   refit(edit allocation, allocation.effort() + limits.effort / 2)
   if search.has_few_combinations(allocation, limits.combinations) {
@@ -15,10 +18,30 @@ pub fn improve(edit allocation: Allocation, limits: Limits) -> Thoroughness {
   }
 
   skip_wasteful_parts(edit allocation, allocation.effort() + limits.effort)
+  refine(edit allocation, limits)
+
+  // Those steps may have given up on the sites that a wasteful part's stand-in could serve.
+  if with_stand_ins(start, limits) is some(choice) and choice.cost < allocation.cost() {
+    packing.adopt(edit allocation, choice)
+    refine(edit allocation, limits)
+  }
+
+  resume(edit allocation, limits)
+}
+
+fn refine(edit allocation: Allocation, limits: Limits) {
   refit_orders(edit allocation, brief_deadline(allocation, limits))
   choose_parts(edit allocation, brief_deadline(allocation, limits))
   shake(edit allocation, brief_deadline(allocation, limits))
-  resume(edit allocation, limits)
+}
+
+fn with_stand_ins(take allocation: Allocation, limits: Limits) -> Choice? {
+  if sourcing.wasteful_parts(allocation).is_empty() { return none }
+
+  deadline = allocation.effort() + limits.effort / 4
+  sourcing.improve(edit allocation, deadline)
+  refit(edit allocation, deadline)
+  packing.rounded_up(allocation)
 }
 
 // The same, but it looks only near where the allocation is.
@@ -94,18 +117,13 @@ fn choose_parts(edit allocation: Allocation, deadline: Int) {
 
 // Parts whose orders are mostly spare can cost more than all the rest, so they're tried first.
 fn skip_wasteful_parts(edit allocation: Allocation, deadline: Int) {
-  wasteful = allocation.parts().filter(part => is_mostly_spare(allocation, part))
+  wasteful = allocation.parts().filter(part => allocation.is_mostly_spare(part))
   if wasteful.size > 1 { try_switching(edit allocation, wasteful, deadline) }
 
   for part in wasteful {
     if allocation.effort() >= deadline { return }
     try_switching(edit allocation, [part], deadline)
   }
-}
-
-fn is_mostly_spare(allocation: Allocation, part: Int) -> Bool {
-  ordered = allocation.packs_to_order()[part].sum() * allocation.suppliers()[part].part.pack_size
-  ordered > 2 * allocation.regions().sum(region => allocation.used(part, region))
 }
 
 // Tries skipping each of the parts if it's bought, and buying it if it's skipped.
@@ -119,11 +137,7 @@ fn try_switching(edit allocation: Allocation, parts: [Int], deadline: Int) {
 // to them, and keeps the outcome if it's better.
 fn try_parts(edit allocation: Allocation, may_buy: [Bool], deadline: Int) {
   before = packing.rounded_up(allocation)
-  for part, is_allowed in may_buy {
-    range = if is_allowed { allocation.suppliers()[part].widest } else { exactly(0) }
-    for region in allocation.regions() { allocation.limit(part, region, range) }
-  }
-
+  allocation.allow_only(may_buy)
   search.descend(edit allocation, deadline)
   if allocation.cost() < before.cost {
     allocation.place(allocation.packs_needed())
