@@ -77,7 +77,7 @@ pub fn advise(rollout: Rollout, limits: Limits = Limits {}) -> Advice {
     fail Refusal.cannot_be_equipped(shortage)
   }
 
-  set_aside: List<Code> = if must_buy { allocation.regions_adding_to_shortage(rollout) } else { [] }
+  set_aside = short_of_stock?.added_to_by else []
   found = search_within_terms(rollout, set_aside, limits)
   without_purchase = audited(rollout, found.frugal.proposal(rollout))
   if without_purchase.proposed.buys_anything() { panic("a search that may not buy buys nothing") }

@@ -675,7 +675,7 @@ test "an overdue site needs an old set if its crews are ready tomorrow, and it h
   add_sites(edit world, "south", [0, -5])
   world.regions["south"].earliest_changeover = day(1)
   expect allocation.first_shortage(world, may_buy: true)
-    == Shortage { first_site: world.sites[4], part: "R1", quantity: 2 }
+    == Shortage { first_site: world.sites[4], part: "R1", quantity: 2, added_to_by: ["south"] }
   expect advise(world) fails :cannot_be_equipped(_)
 }
 
@@ -777,6 +777,27 @@ test "the plain model agrees on which dates a needed purchase has to make up for
   }
 
   expect with_dear_date_kept >= 10
+}
+
+test "the dates that add to a shortage are those that the plain model sets aside" (seed: u64) {
+  world = samples.in_training(seed, region_count: 3, site_count: 4)
+  adding = allocation.first_shortage(world, may_buy: false)?.added_to_by else []
+  expect world.with_crews_ready(adding).regions
+    == model.without_dates_that_add_to_shortage(world).regions
+}
+
+test "lifting a date that adds to a shortage leaves fewer pieces missing, and lifting all leaves none" (
+  seed: u64,
+) {
+  world = samples.in_training(seed, region_count: 8, site_count: 40)
+  adding = allocation.first_shortage(world, may_buy: false)?.added_to_by else []
+  missing = pieces_missing(world, may_buy: false)
+  for code in world.waiting_regions() {
+    lifted = world.with_crews_ready([code])
+    expect adding.has(code) == (pieces_missing(lifted, may_buy: false) < missing)
+  }
+
+  expect pieces_missing(world.with_crews_ready(adding), may_buy: false) == 0
 }
 
 // Adds a region that shares no old part with the others. Its date has a radio sent to it for 850.

@@ -308,7 +308,15 @@ fn Allocation.draws_for(self, edit tracer: Tracer, line: catalog.Line, node: Int
 // ## Sites that need old sets
 
 // Pieces that one region's sites lack.
-pub data Shortage { first_site: Site, part: Code, quantity: Int }
+pub data Shortage {
+  first_site: Site,
+  part: Code,
+  quantity: Int,
+
+  // Every region whose earliest changeover, if it alone were lifted, would leave fewer pieces
+  // missing. Lifting them all leaves none, or else a region that's still short would be among them.
+  added_to_by: List<Code>,
+}
 
 // Returns the earliest shortage among the sites that need old sets, when no other site gets one. If
 // there is one, no choice of dates equips every site.
@@ -319,14 +327,20 @@ pub fn first_shortage(rollout: Rollout, may_buy: Bool) -> Shortage? {
 
   // Terms change what a purchase costs, and not what can be had.
   soonest = Allocation(rollout.without_terms(), Options { may_transfer: true, may_buy })
+  contested = soonest.supplies.network.contested_nodes()
   var tracer = soonest.supplies.network.tracer(), shortages = List<Shortage>()
+  var added_to_by = List<Code>()
   for at, site in rollout.sites {
     if not rollout.needs_old_set(site) { continue }
+
+    if soonest.needs[at].old_set.any(node => contested.has(node)) {
+      added_to_by.push_unique(site.region)
+    }
 
     for i, line in rollout.site_types[site.site_type].old_set {
       quantity = soonest.count_missing(edit tracer, line, soonest.needs[at].old_set[i])
       if quantity > 0 {
-        shortages.push(Shortage { first_site: site, part: line.part, quantity })
+        shortages.push(Shortage { first_site: site, part: line.part, quantity, added_to_by: [] })
       }
     }
   }
@@ -335,7 +349,7 @@ pub fn first_shortage(rollout: Rollout, may_buy: Bool) -> Shortage? {
   alike = shortages.filter(
     each => each.first_site.region == first.first_site.region and each.part == first.part
   )
-  Shortage { ..first, quantity: alike.sum(each => each.quantity) }
+  Shortage { ..first, quantity: alike.sum(each => each.quantity), added_to_by }
 }
 
 fn Allocation.count_missing(self, edit tracer: Tracer, line: catalog.Line, node: Int) -> Int {
@@ -347,29 +361,4 @@ fn Allocation.count_missing(self, edit tracer: Tracer, line: catalog.Line, node:
   }
 
   missing
-}
-
-// Returns the regions whose earliest changeover, if it alone were lifted, would leave fewer pieces
-// missing with nothing bought. Lifting them all leaves none: a piece that's still missing could be
-// put down to its own region, which would then be among them.
-pub fn regions_adding_to_shortage(rollout: Rollout) -> List<Code> {
-  var soonest = Allocation(rollout, Options { may_transfer: true, may_buy: false })
-  var demands = Map<Code, Map<Int, Int>>()
-  for at, site in rollout.sites {
-    if not rollout.needs_old_set(site) { continue }
-
-    edit by_node = demands.get_or_insert(site.region, Map())
-    add_demands(edit by_node, rollout.site_types[site.site_type].old_set, soonest.needs[at].old_set)
-  }
-
-  // The new sets that those sites would get instead can always be had.
-  missing = soonest.cost().missing
-  var adding = List<Code>()
-  for region, by_node in demands {
-    for node, quantity in by_node { soonest.supplies.network.change_demand(node, -quantity) }
-    if soonest.cost().missing < missing { adding.push(region) }
-    for node, quantity in by_node { soonest.supplies.network.change_demand(node, quantity) }
-  }
-
-  adding
 }

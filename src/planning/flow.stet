@@ -179,6 +179,25 @@ pub fn Network.price(edit self, node: Int) -> Cost {
   lowest else panic("a node has a supply or a link")
 }
 
+// Returns the nodes where a lower demand would leave fewer pieces missing: those that lack some,
+// and those whose pieces could be passed on to one that does.
+pub fn Network.contested_nodes(self) -> Set<Int> {
+  var waiting = @nodes[source].arcs
+    .filter(arc => @arcs[arc].cost.missing > 0 and @carried(Valve { arc }) > 0)
+    .map(arc => @arcs[arc].to)
+  var contested = Set<Int>()
+  while waiting.pop() is some(node) {
+    if node == source or contested.has(node) { continue }
+
+    contested.add(node)
+    for arc in @nodes[node].arcs {
+      if @arcs[arc ^ 1].room > 0 { waiting.push(@arcs[arc].to) }
+    }
+  }
+
+  contested
+}
+
 // The search always goes out from the demand, so for a rise it goes against the pieces' direction.
 fn carrying_arc(searched_arc: Int, is_rising: Bool) -> Int {
   if is_rising { searched_arc ^ 1 } else { searched_arc }
