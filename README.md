@@ -55,7 +55,7 @@ It can still miss:
 So making a part impossible to order can still sometimes lead to a cheaper `local` plan.
 
 ## Written-off stock
-Among plans that are otherwise equal, the one whose sites use more pieces of old stock is preferred. So stock with a `stranded_value` of 0 is used where its region has it in complete sets. That's the last tie-break (NOTES.md has the others), and no cost is counted differently. So using written-off stock isn't by itself worth a transfer, a substitution or a purchase, even a free one. To have it moved or completed, give it a stranded value, such as the new equipment that it saves.
+Among plans that are otherwise equal, the one whose sites use more pieces of old stock is preferred. So stock with a `stranded_value` of 0 is used as far as a region's own complete sets cover its sites, a whole day at a time. That's the last tie-break (NOTES.md has the others), and no cost is counted differently, so using written-off stock isn't by itself worth a transfer, a substitution or a purchase, even a free one. To have it moved or completed, give it a stranded value, such as the new equipment that it saves.
 
 ## When crews are ready
 A region's `earliest_changeover` is the first day that its crews can install the new model. A plan's `new_from` for it is on or after that date, or null, so its sites before then get old sets. Dates, transfers, stand-ins and packs are still chosen together, so another region may change over sooner and send its stock.
