@@ -1,20 +1,15 @@
 # Notes
 
-## Open questions
-None.
-
 ## Rules that must always hold
-1. Every site gets one complete, compatible set, of the model that its region is on that day.
-2. A part that may stand in for another is never taken to work the other way round, or through a third part.
-3. For each old part, stock plus all that's bought, spare pieces included, equals planned use plus leftovers, exactly, and no piece is promised twice.
-4. A final purchase is recommended only if it saves more than its whole cost, spare pieces included. The saving is measured from the best plan that was found without one, with no margin. That plan keeps the earliest changeovers. If none can without buying, it sets aside just those that add to the shortage.
-5. Nothing is ordered after its last order day, or counted on before it can arrive.
-6. Recorded stock never goes below zero, and a shipment or an installation moves its pieces exactly once.
-7. A warehouse or a contractor can't see or change another's stock, and only planners change what plans are made from.
-8. Every recommended order can be placed as written: it's whole packs, and each bought part reaches its minimum. No order is wholly spare.
-9. Unless a region has switched, no plan gives one of its sites a new set before its earliest changeover.
-10. A region that has switched stays so until a planner says that it hasn't.
-11. Only `admin` can get a token for an account.
+1. Every site gets one complete, compatible set, of the model that its region is on that day. A part that may stand in for another is never taken to work the other way round, or through a third part.
+2. For each old part, stock plus all that's bought, spare pieces included, equals planned use plus leftovers, exactly, and no piece is promised twice.
+3. A final purchase is recommended only if it saves more than its whole cost, spare pieces included. The saving is measured from the best plan that was found without one, with no margin. That plan keeps the earliest changeovers. If none can without buying, it sets aside just those that add to the shortage.
+4. Every recommended order can be placed as written: it's no later than its last order day, it's whole packs, and each bought part reaches its minimum. No order is wholly spare.
+5. No piece is counted on before it can arrive.
+6. Unless a region has switched, no plan gives one of its sites a new set before its earliest changeover.
+7. A region that has switched stays so until a planner says that it hasn't.
+8. Recorded stock never goes below zero, and a shipment or an installation moves its pieces exactly once.
+9. A warehouse or a contractor can't see or change another's stock, only planners change what plans are made from, and only `admin` can get a token for an account.
 
 ## Other rules
 - Days are in UTC. An order can still be placed on its last order day, and pieces that arrive on a site's day are in time.
