@@ -950,6 +950,70 @@ test "a region that has switched gets no more old sets" {
   })
 }
 
+test "only a planner marks a region as switched, and that doesn't stop an old installation" {
+  with_server(() => {
+    depot = three_radios_and_four_brackets("")
+    count(depot, "R2", 1)
+    count(depot, "B2", 2)
+    expect install(depot, "N1", `{"model":"new"}`).status() == 201
+    expect planner().get("/regions").json_at("0.has_switched") == "false"
+    made = make_plan()
+    expect outline(made) == "null, total 80.00, 80.00 saves 900.00"
+    expect orders_in(made) == ["north B1 2 0"]
+
+    enter("/regions/north", `{"transfer_days":3,"has_switched":true}`)
+    expect install(depot, "N2").status() == 201
+    expect outline(make_plan()) == "2040-04-03, total 1880.00, no purchase"
+  })
+}
+
+test "an overdue site counts as due today, and can force its whole region to change over" {
+  with_server(() => {
+    count(three_radios_and_four_brackets(""), "B1", 0)
+    made = make_plan()
+    expect outline(made) == "2040-04-04, total 240.00, 240.00 saves 2700.00"
+    expect orders_in(made) == ["north B1 6 0"]
+
+    expect schedule([("N1", "north", "2020-01-01")]).status() == 204
+    forced = make_plan()
+    expect outline(forced) == "2027-03-01, total 2700.00, no purchase"
+    expect forced.json_at("plan.changeovers.0.nearby_dates") == "[]"
+  })
+}
+
+test "an overdue order counts as stock until it's canceled" {
+  with_server(() => {
+    _ = three_radios_and_four_brackets("")
+    order = planner().post("/orders", shipment("depot", "B1", 2, "2020-01-01")).int_at("id")
+    made = make_plan()
+    expect outline(made) == "2040-04-04, total 0.00, no purchase"
+    expect listed(made, "balances", ["part", "stock"]) == ["B1 6", "R1 3"]
+
+    expect planner().delete("/shipments/{order}").status() == 204
+    again = make_plan()
+    expect outline(again) == "2040-04-04, total 80.00, 80.00 saves 900.00"
+    expect orders_in(again) == ["north B1 2 0"]
+  })
+}
+
+test "a plan doesn't use a stand-in through a third part" {
+  with_server(() => {
+    depot = three_radios_and_four_brackets("")
+    enter("/parts/B0", `{"kind":"bracket","model":"old","price":30}`)
+    enter("/parts/BX", `{"kind":"bracket","model":"old","price":20}`)
+    enter("/substitutions/B0/for/B1", "")
+    enter("/substitutions/BX/for/B0", "")
+    count(depot, "BX", 2)
+    made = make_plan()
+    expect outline(made) == "2040-04-04, total 120.00, 80.00 saves 900.00"
+    expect orders_in(made) == ["north B1 2 0"]
+    expect listed(made, "leftovers", ["part", "quantity"]) == ["BX 2"]
+
+    enter("/substitutions/BX/for/B1", "")
+    expect outline(make_plan()) == "2040-04-04, total 0.00, no purchase"
+  })
+}
+
 test "cables and other parts are planned and installed like the rest" {
   with_server(() => {
     crew = crew_with_sites()
@@ -1215,6 +1279,20 @@ test "the rest of a pack stands in for a part that would need a pack of its own"
   })
 }
 
+test "a recorded order doesn't count toward a minimum" {
+  with_server(() => {
+    count(three_radios_and_four_brackets(`,"minimum_order":4`), "B1", 2)
+    made = make_plan()
+    expect outline(made) == "2040-04-04, total 160.00, 160.00 saves 1800.00"
+    expect orders_in(made) == ["north B1 4 0"]
+
+    expect planner().post("/orders", shipment("depot", "B1", 2, "2040-03-01")).status() == 201
+    again = make_plan()
+    expect outline(again) == "2040-04-04, total 240.00, 160.00 saves 820.00"
+    expect orders_in(again) == ["north B1 4 2"]
+  })
+}
+
 // ## Plans with written-off stock
 
 // README.md's example, where R1 and B1 have no stranded value. Returns the depot.
@@ -1254,6 +1332,19 @@ test "written-off stock isn't worth a transfer, even one that's free" {
 
     made = make_plan()
     expect outline(made) == "2040-04-01, total 0.00, no purchase" and transfers_in(made) == []
+  })
+}
+
+test "written-off stock isn't worth a free purchase, until it's given a value" {
+  with_server(() => {
+    _ = with_stock_written_off()
+    expect put_bracket("B1", `,"stranded_value":0`, price: 0).status() == 204
+    expect outline(make_plan()) == "2040-04-03, total 0.00, no purchase"
+
+    value_radios_at(1)
+    made = make_plan()
+    expect outline(made) == "2040-04-04, total 0.00, 0.00 saves 1.00"
+    expect orders_in(made) == ["north B1 2 0"]
   })
 }
 
@@ -1479,6 +1570,64 @@ test "dates that share a shortage are both set aside, whatever their regions are
 
     expect put_bracket("B1", `,"transfer_cost":5`).status() == 204
     expect outline(make_plan()) == "null null, total 90.00, 80.00 saves 500.00"
+  })
+}
+
+// ## Quotas
+
+// The reply refuses one more, and the list at `path` still has just `most`.
+fn expect_full(reply: Reply, path: Str, most: Int) {
+  expect reply.status() == 409 and reply.text_at("code") == "over_quota"
+  expect planner().get(path).int_at("size") == most
+}
+
+const cable: Str = `{"kind":"cable","model":"old","price":8}`
+
+test "a part over the quota is refused, but one that's there can still be put" {
+  with_server(() => {
+    _ = three_radios_and_four_brackets("")
+    for number in 4..100 { enter("/parts/C{number}", cable) }
+    expect_full(planner().put("/parts/extra", cable), "/parts", 100)
+    enter("/parts/C4", cable)
+  })
+}
+
+test "a type of site over the quota is refused, but one that's there can still be put" {
+  with_server(() => {
+    _ = three_radios_and_four_brackets("")
+    for number in 1..100 { enter("/site-types/T{number}", rooftop) }
+    expect_full(planner().put("/site-types/extra", rooftop), "/site-types", 100)
+    enter("/site-types/rooftop", rooftop)
+  })
+}
+
+test "a substitution over the quota is refused, but one that's there can still be put" {
+  set_time_limit(120s)
+  with_server(() => {
+    _ = three_radios_and_four_brackets("")
+    for number in 0..30 { enter("/parts/C{number}", cable) }
+    for stand_in in 0..10 {
+      for replaced in 10..30 { enter("/substitutions/C{stand_in}/for/C{replaced}", "") }
+    }
+
+    expect_full(planner().put("/substitutions/B2/for/B1", ""), "/substitutions", 200)
+    enter("/substitutions/C0/for/C10", "")
+  })
+}
+
+fn post_planner(name: Str) -> Reply {
+  planner().post("/accounts", json.object().put("name", name).put("role", "planner").finish())
+}
+
+test "an account over the quota is refused, and one that's there still has its name taken" {
+  set_time_limit(120s)
+  with_server(() => {
+    _ = three_radios_and_four_brackets("")
+    for number in 2..500 { expect post_planner("P{number}").status() == 201 }
+    expect_full(post_planner("extra"), "/accounts", 500)
+
+    again = post_planner("depot")
+    expect again.status() == 409 and again.text_at("code") == "name_taken"
   })
 }
 

@@ -561,6 +561,15 @@ test "a stand-in and the rest of the set are bought if a part's minimum is too l
   expect advice.purchase_saves() == 180_000 and advice.chosen.proposed.changeovers.is_empty()
 }
 
+test "a stand-in and the rest of the set are bought if a part's pack is too large" {
+  set_time_limit(5m)
+  var world = short_of_brackets_and_cables()
+  world.parts["B1"].pack_size = 5000
+  advice = advise(world, Limits.suited_to(world))
+  expect purchases(advice) == ["200 C1", "400 B0"]
+  expect advice.purchase_saves() == 180_000 and advice.chosen.accounts.costs.total == 30_000
+}
+
 // The set has two or three lines besides its radio, and up to three parts can fill each, on terms
 // that may be far too large. In half of the rollouts, one region starts too soon for the stand-ins.
 fn with_choices_of_part(seed: u64) -> Rollout {
