@@ -3,9 +3,11 @@ import time { Date }
 import /src/catalog { Line, Part, SiteType }
 import /src/quotas
 import /src/units { Code, Price }
+import ./allocation { Allocation }
 import ./model
 import ./rollout { Region, Site }
 import ./samples { add_sites, add_stock, day }
+import ./supplies { Options }
 
 // Three sites, three radios worth 900 each, and brackets for only two.
 fn short_of_brackets(bracket_price: Price) -> Rollout {
@@ -791,7 +793,7 @@ test "the plain model agrees on which dates a needed purchase has to make up for
 test "the dates that add to a shortage are those that the plain model sets aside" (seed: u64) {
   world = samples.in_training(seed, region_count: 3, site_count: 4)
   adding = allocation.first_shortage(world, may_buy: false)?.added_to_by else []
-  expect world.with_crews_ready(adding).regions
+  expect world.with_dates_set_aside(adding).regions
     == model.without_dates_that_add_to_shortage(world).regions
 }
 
@@ -802,11 +804,11 @@ test "lifting a date that adds to a shortage leaves fewer pieces missing, and li
   adding = allocation.first_shortage(world, may_buy: false)?.added_to_by else []
   missing = pieces_missing(world, may_buy: false)
   for code in world.waiting_regions() {
-    lifted = world.with_crews_ready([code])
+    lifted = world.with_dates_set_aside([code])
     expect adding.has(code) == (pieces_missing(lifted, may_buy: false) < missing)
   }
 
-  expect pieces_missing(world.with_crews_ready(adding), may_buy: false) == 0
+  expect pieces_missing(world.with_dates_set_aside(adding), may_buy: false) == 0
 }
 
 // Adds a region that shares no old part with the others. Its date has a radio sent to it for 850.

@@ -3,20 +3,48 @@
 import time { Date }
 import /src/units { Code, Money }
 import ./allocation { Allocation }
+import ./contest { Contest }
 import ./flow { Cost }
 import ./packing { Budget }
-import ./search { Limits }
+import ./search { Limits, Thoroughness }
 
 // What the whole plan would cost if one region changed over on another date.
 pub data Alternative { region: Code, changeover: Date?, total: Money }
 
+// `buys` says which of the contest's plans was chosen. This also returns how thorough that plan is,
+// since it's only exhaustive if these totals are the cheapest too.
+pub fn dates(
+  take found: Contest,
+  buys: Bool,
+  stock: Money,
+  limits: Limits,
+) -> (List<Alternative>, Thoroughness) {
+  claim (result.1 is :cut_short) == ((old found).thoroughness() is :cut_short)
+
+  thoroughness = found.thoroughness()
+  if found.buying.allocation.suppliers().is_empty() or thoroughness is :cut_short {
+    chosen = if buys { found.buying.allocation } else { found.frugal.allocation }
+    return (without_packs(chosen, stock), thoroughness)
+  }
+
+  // With terms, the totals allow for a purchase even if the plan has none.
+  if not buys { found.reset_buying() }
+
+  buying = found.buying.allocation
+  if thoroughness is :exhaustive and cheapest(buying, stock, limits) is some(alternatives) {
+    return (alternatives, :exhaustive)
+  }
+
+  (workable(buying, stock, limits), :local)
+}
+
 // For an allocation that orders nothing under terms.
-pub fn without_packs(take allocation: Allocation, stock: Money) -> List<Alternative> {
+fn without_packs(take allocation: Allocation, stock: Money) -> List<Alternative> {
   value_each(edit allocation, stock, (edit moved, _) => moved.cost())
 }
 
 // Each total is the cheapest within the terms. It's none if that takes too much effort to confirm.
-pub fn cheapest(take allocation: Allocation, stock: Money, limits: Limits) -> List<Alternative>? {
+fn cheapest(take allocation: Allocation, stock: Money, limits: Limits) -> List<Alternative>? {
   budget = Budget { deadline: allocation.effort() + limits.effort }
   packing.loosen(edit allocation, allocation.regions())
 
@@ -32,7 +60,7 @@ pub fn cheapest(take allocation: Allocation, stock: Money, limits: Limits) -> Li
 
 // Each total is the lower of two plans within the terms. In one, every region buys what it would
 // without terms, rounded up. In the other, only the region that moves changes its orders.
-pub fn workable(take allocation: Allocation, stock: Money, limits: Limits) -> List<Alternative> {
+fn workable(take allocation: Allocation, stock: Money, limits: Limits) -> List<Alternative> {
   budget = packing.quick(deadline: allocation.effort() + limits.effort)
   chosen = packing.rounded_up(allocation)
   var loose = copy allocation

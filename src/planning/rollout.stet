@@ -64,7 +64,8 @@ pub fn Rollout.without_terms(self) -> Rollout {
   Rollout { ..self, parts: Map.of(parts, part => (copy part.code, copy part)) }
 }
 
-pub fn Rollout.with_crews_ready(take self, regions: [Code]) -> Rollout {
+// The rollout as if those regions had no earliest changeovers.
+pub fn Rollout.with_dates_set_aside(take self, regions: [Code]) -> Rollout {
   for code in regions { @regions[code].earliest_changeover = none }
   self
 }
