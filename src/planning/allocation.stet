@@ -208,8 +208,8 @@ pub fn Allocation.unpaid_minimum(self, part: Int) -> Int {
   @suppliers()[part].unpaid_minimum(@supplies.network)
 }
 
-pub fn Allocation.rounding(self, part: Int) -> Cost {
-  @suppliers()[part].rounding(@supplies.network)
+pub fn Allocation.rounding(self, part: Int, packs: Int) -> Cost {
+  @suppliers()[part].rounding(@supplies.network, packs)
 }
 
 pub fn Allocation.packs_needed_of(self, part: Int) -> List<Int> {
@@ -240,13 +240,6 @@ pub fn Allocation.packs_for(self, proposed: Proposal) -> Packs {
     pieces = bought.get((copy calendar.region.code, copy each.part.code)) else 0
     pieces.ceil_div(each.part.pack_size)
   }))
-}
-
-// The cost of its `proposal`, which rounds the orders to the terms, whatever their ranges are.
-pub fn Allocation.rounded_cost(self) -> Cost {
-  var cost = @cost()
-  for each in @suppliers() { cost = cost.plus(each.rounding(@supplies.network)) }
-  cost
 }
 
 // ## The outcome

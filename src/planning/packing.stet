@@ -7,15 +7,24 @@ import ./allocation { Allocation, Packs }
 import ./flow { Cost }
 import ./supplier { Range }
 
+// The packs that hold what's used of some parts, and what the allocation would cost with just those
+// and the rest of each minimum, whatever the orders' ranges are.
+pub data Rounded { cost: Cost, packs: Packs }
+
+pub fn round_orders(allocation: Allocation, parts: [Int]) -> Rounded {
+  packs = parts.map(part => allocation.packs_needed_of(part))
+  var cost = allocation.cost()
+  for i, part in parts { cost = cost.plus(allocation.rounding(part, packs[i].sum())) }
+  Rounded { cost, packs }
+}
+
 // Dates and orders that keep to the terms, once each minimum is made up.
 pub data Choice { cost: Cost, positions: List<Int>, packs: Packs }
 
+// This costs what the allocation's `proposal` does.
 pub fn rounded_up(allocation: Allocation) -> Choice {
-  Choice {
-    cost: allocation.rounded_cost(),
-    positions: allocation.positions,
-    packs: allocation.packs_needed(),
-  }
+  Rounded { cost, packs } = round_orders(allocation, allocation.parts())
+  Choice { cost, positions: allocation.positions, packs }
 }
 
 // The allocation then costs at most what the choice does.
@@ -111,13 +120,8 @@ fn Family.visit(edit self, allocation: Allocation, depth: Int) -> List<Cut> {
   least = allocation.cost().minus(@loose_cost)
   if least >= @excess { return [] }
 
-  var rounded = least
-  for part in @parts { rounded = rounded.plus(allocation.rounding(part)) }
-  if rounded < @excess {
-    @excess = rounded
-    @packs = @parts.map(part => allocation.packs_needed_of(part))
-  }
-
+  Rounded { cost, packs } = round_orders(allocation, @parts)
+  if cost.minus(@loose_cost) < @excess { (@excess, @packs) = (cost.minus(@loose_cost), packs) }
   if least >= @excess { return [] }
 
   (part, region, at_most) =

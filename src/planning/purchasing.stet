@@ -17,10 +17,11 @@ pub fn improve(edit allocation: Allocation, limits: Limits) -> Thoroughness {
     if try_all(edit allocation, allocation.effort() + limits.effort) { return :exhaustive }
   }
 
-  skip_wasteful_parts(edit allocation, allocation.effort() + limits.effort)
+  skip_mostly_spare_parts(edit allocation, allocation.effort() + limits.effort)
   refine(edit allocation, limits)
 
-  // Those steps may have given up on the sites that a wasteful part's stand-in could serve.
+  // Those steps don't start buying one part as they skip another, so they may have given up on the
+  // sites that a stand-in could serve.
   if with_stand_ins(start, limits) is some(choice) and choice.cost < allocation.cost() {
     packing.adopt(edit allocation, choice)
     refine(edit allocation, limits)
@@ -29,12 +30,20 @@ pub fn improve(edit allocation: Allocation, limits: Limits) -> Thoroughness {
   resume(edit allocation, limits)
 }
 
+// Like `improve`, but it looks only near the allocation's own dates and orders.
+pub fn resume(edit allocation: Allocation, limits: Limits) -> Thoroughness {
+  refit(edit allocation, allocation.effort() + limits.effort / 2)
+  deadline = allocation.effort() + limits.polishing * limits.effort
+  if polish(edit allocation, deadline) { :local } else { :cut_short }
+}
+
 fn refine(edit allocation: Allocation, limits: Limits) {
   refit_orders(edit allocation, brief_deadline(allocation, limits))
   choose_parts(edit allocation, brief_deadline(allocation, limits))
-  shake(edit allocation, brief_deadline(allocation, limits))
+  shake_dates_and_orders(edit allocation, brief_deadline(allocation, limits))
 }
 
+// Returns the best choice that sourcing.stet leads to, unless no part is wasteful.
 fn with_stand_ins(take allocation: Allocation, limits: Limits) -> Choice? {
   if sourcing.wasteful_parts(allocation).is_empty() { return none }
 
@@ -42,13 +51,6 @@ fn with_stand_ins(take allocation: Allocation, limits: Limits) -> Choice? {
   sourcing.improve(edit allocation, deadline)
   refit(edit allocation, deadline)
   packing.rounded_up(allocation)
-}
-
-// The same, but it looks only near where the allocation is.
-pub fn resume(edit allocation: Allocation, limits: Limits) -> Thoroughness {
-  refit(edit allocation, allocation.effort() + limits.effort / 2)
-  deadline = allocation.effort() + limits.polishing * limits.effort
-  if polish(edit allocation, deadline) { :local } else { :cut_short }
 }
 
 // Allows a second or two, however large the rollout is. On large ones, five times as much gained
@@ -115,12 +117,13 @@ fn choose_parts(edit allocation: Allocation, deadline: Int) {
   }
 }
 
-// Parts whose orders are mostly spare can cost more than all the rest, so they're tried first.
-fn skip_wasteful_parts(edit allocation: Allocation, deadline: Int) {
-  wasteful = allocation.parts().filter(part => allocation.is_mostly_spare(part))
-  if wasteful.size > 1 { try_switching(edit allocation, wasteful, deadline) }
+// Orders that are mostly spare can cost more than all the rest, so going without them is tried
+// first, with more effort than `choose_parts` gets. It starts buying nothing in their place.
+fn skip_mostly_spare_parts(edit allocation: Allocation, deadline: Int) {
+  mostly_spare = allocation.parts().filter(part => allocation.is_mostly_spare(part))
+  if mostly_spare.size > 1 { try_switching(edit allocation, mostly_spare, deadline) }
 
-  for part in wasteful {
+  for part in mostly_spare {
     if allocation.effort() >= deadline { return }
     try_switching(edit allocation, [part], deadline)
   }
@@ -150,23 +153,15 @@ fn try_parts(edit allocation: Allocation, may_buy: [Bool], deadline: Int) {
 
 // ## Several regions at once
 
-// As in search.stet, but the regions that are pushed also choose their orders again.
-fn shake(edit allocation: Allocation, deadline: Int) {
-  regions = allocation.regions()
-  if regions.size < 2 { return }
-
-  patience = 500 + 20 * regions.size * regions.size
-  var rng = random.new(3), fruitless = 0
-  while fruitless < patience and allocation.effort() < deadline {
-    before = allocation.cost()
-    try_shake(
-      edit allocation,
-      rng.sample(regions, min(regions.size, rng.between(2, 4))),
-      edit rng,
-      deadline,
-    )
-    fruitless = if allocation.cost() < before { 0 } else { fruitless + 1 }
-  }
+// The regions whose dates are pushed also choose their orders again.
+fn shake_dates_and_orders(edit allocation: Allocation, deadline: Int) {
+  search.shake(
+    edit allocation,
+    allocation.regions(),
+    seed: 3,
+    deadline,
+    (edit shaken, regions, edit rng) => try_shake(edit shaken, regions, edit rng, deadline),
+  )
 }
 
 fn try_shake(edit allocation: Allocation, regions: [Int], edit rng: Rng, deadline: Int) {

@@ -64,7 +64,7 @@ test "polishing by itself leaves no better date, and no better number of packs" 
   expect polish(edit found, deadline: Int.max_value())
 
   var shown = starting_from(world, found.positions, found.packs_to_order())
-  expect shown.cost() == found.cost() and found.rounded_cost() == found.cost()
+  expect shown.cost() == found.cost() and packing.rounded_up(found).cost == found.cost()
   for region, chosen in found.positions {
     for position in 0..=found.last_position(region) {
       shown.move(region, position)
@@ -101,6 +101,6 @@ test "parts whose orders are mostly spare are skipped, and the others are kept" 
   world.parts["B1"].pack_size = 2
 
   var found = starting_from(world, [2], [[1], [2]])
-  skip_wasteful_parts(edit found, deadline: Int.max_value())
+  skip_mostly_spare_parts(edit found, deadline: Int.max_value())
   expect found.positions == [1] and found.packs_to_order() == [[0], [1]]
 }

@@ -72,7 +72,7 @@ fn improve_until(edit allocation: Allocation, limits: Limits, deadline: Int) -> 
 
   descend(edit allocation, share_of(allocation, deadline, 70))
   exchange(edit allocation, share_of(allocation, deadline, 70))
-  shake(edit allocation, deadline)
+  shake_dates(edit allocation, deadline)
   if sweep(edit allocation, deadline + limits.effort) { :local } else { :cut_short }
 }
 
@@ -241,15 +241,27 @@ fn try_exchange(edit allocation: Allocation, giver: Int, step: Int, deadline: In
 
 // Pushes a few regions' dates at random, lets them settle, and keeps the outcome unless it's worse.
 // This finds the awkward fits that take three or four regions.
-fn shake(edit allocation: Allocation, deadline: Int) {
-  movable = movable_regions(allocation)
-  if movable.size < 2 { return }
+fn shake_dates(edit allocation: Allocation, deadline: Int) {
+  shake(edit allocation, movable_regions(allocation), seed: 1, deadline, try_shake)
+}
 
-  patience = 500 + 20 * movable.size * movable.size
-  var rng = random.new(1), fruitless = 0
+// Gives `attempt` two to four of the regions at a time, until that has stopped lowering the cost.
+pub fn shake(
+  edit allocation: Allocation,
+  regions: [Int],
+  seed: u64,
+  deadline: Int,
+  attempt: fn(edit Allocation, [Int], edit Rng),
+) {
+  if regions.size < 2 { return }
+
+  // It gives up after this many fruitless attempts in a row. That grows as the number of pairs of
+  // regions does, so that each pair has had many tries together, however many there are.
+  patience = 500 + 20 * regions.size * regions.size
+  var rng = random.new(seed), fruitless = 0
   while fruitless < patience and allocation.effort() < deadline {
     before = allocation.cost()
-    try_shake(edit allocation, rng.sample(movable, min(movable.size, rng.between(2, 4))), edit rng)
+    attempt(edit allocation, rng.sample(regions, min(regions.size, rng.between(2, 4))), edit rng)
     fruitless = if allocation.cost() < before { 0 } else { fruitless + 1 }
   }
 }

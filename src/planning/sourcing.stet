@@ -3,13 +3,13 @@
 // By the piece, the cheapest part wins whatever its terms are, so its stand-ins aren't bought until
 // it's skipped in every region at once. This skips parts, and meanwhile lets every other be bought,
 // since a stand-in is no use without the rest of its set.
-import ./allocation { Allocation, Packs }
-import ./flow { Cost }
-import ./packing { Choice }
+import ./allocation { Allocation }
+import ./packing { Choice, Rounded }
 import ./search
 import ./supplier { Range, exactly }
 
-// Those that fall short of their minimum or are mostly spare, with the dearest waste first.
+// A part is wasteful if what's used falls short of its minimum, or its orders are mostly spare. The
+// dearest waste comes first.
 pub fn wasteful_parts(allocation: Allocation) -> List<Int> {
   allocation.parts()
     .filter(part => falls_short(allocation, part) or allocation.is_mostly_spare(part))
@@ -69,17 +69,9 @@ fn explore(
 // ## At the same dates
 // There, families don't affect each other's costs, so each is searched by itself.
 
-type Orders { cost: Cost, packs: Packs }
-
-fn rounded_up(allocation: Allocation, family: [Int]) -> Orders {
-  var cost = allocation.cost()
-  for part in family { cost = cost.plus(allocation.rounding(part)) }
-  Orders { cost, packs: family.map(part => allocation.packs_needed_of(part)) }
-}
-
 // Makes a family's orders exact, skipping whichever of its parts leave them cheapest.
 fn order_cheapest(edit allocation: Allocation, family: [Int], deadline: Int) {
-  var best = rounded_up(allocation, family)
+  var best = packing.round_orders(allocation, family)
   try_skipping(edit allocation, family, kept: [], edit best, deadline)
   for i, part in family {
     for region, packs in best.packs[i] { allocation.limit(part, region, exactly(packs)) }
@@ -91,7 +83,7 @@ fn try_skipping(
   edit allocation: Allocation,
   family: [Int],
   kept: [Int],
-  edit best: Orders,
+  edit best: Rounded,
   deadline: Int,
 ) {
   if allocation.cost() >= best.cost { return }
@@ -99,7 +91,7 @@ fn try_skipping(
 
   in_use = family
     .filter(part => allocation.used_in_all(part) > 0 and not kept.has(part))
-    .sorted_by(part => -allocation.rounding(part).cents)
+    .sorted_by(part => -packing.round_orders(allocation, [part]).cost.cents)
   for at, part in in_use {
     if allocation.cost() >= best.cost or allocation.effort() >= deadline { return }
 
@@ -113,15 +105,15 @@ fn try_skipping(
 
 // Tries the orders as they are, and then with each minimum paid for, since its spare pieces may
 // take the place of another part's.
-fn try_rounding(edit allocation: Allocation, family: [Int], edit best: Orders) {
-  unpaid = rounded_up(allocation, family)
+fn try_rounding(edit allocation: Allocation, family: [Int], edit best: Rounded) {
+  unpaid = packing.round_orders(allocation, family)
   short = family.filter(part => falls_short(allocation, part))
   for part in short {
     region = allocation.regions().max_by(each => allocation.used(part, each)) else continue
     allocation.limit(part, region, Range { ..allocation.suppliers()[part].widest, least: 1 })
   }
 
-  for orders in [unpaid, rounded_up(allocation, family)] {
+  for orders in [unpaid, packing.round_orders(allocation, family)] {
     if orders.cost < best.cost { best = orders }
   }
 

@@ -128,10 +128,11 @@ pub fn Supplier.packs_to_order(self, network: Network) -> List<Int> {
   packs
 }
 
-// How the cost would change if just those were ordered, and every site kept its pieces.
-pub fn Supplier.rounding(self, network: Network) -> Cost {
+// How the cost would change if just that many packs were ordered in all, and every site kept its
+// pieces.
+pub fn Supplier.rounding(self, network: Network, packs: Int) -> Cost {
   paid_for = @pieces_billed(@least_packs) + network.carried(@one_by_one)
-  @cost_if_spare(@pieces_billed(@packs_needed(network).sum()) - paid_for)
+  @cost_if_spare(@pieces_billed(packs) - paid_for)
 }
 
 // How far the pieces in use fall short of the minimum, if nothing is being paid for that.
