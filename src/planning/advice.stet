@@ -1,12 +1,12 @@
 // Chooses between the best plan that was found with a final purchase and the best without one.
 import /src/units { Code, Money }
-import ./allocation { Shortage }
 import ./books { Books }
 import ./contest
 import ./nearby { Alternative }
 import ./proposal { Proposal }
 import ./rollout { Rollout }
 import ./search { Limits, Thoroughness }
+import ./shortages { Shortage }
 
 pub data Audited { proposed: Proposal, accounts: Books }
 
@@ -70,10 +70,9 @@ pub fn advise(rollout: Rollout, limits: Limits = Limits {}) -> Advice {
 
   claim succeeds or rollout.sites.any(site => rollout.needs_old_set(site))
 
-  short_of_stock = allocation.first_shortage(rollout, may_buy: false)
-  if short_of_stock is not none
-      and allocation.first_shortage(rollout, may_buy: true) is some(shortage) {
-    fail Refusal.cannot_be_equipped(shortage)
+  short_of_stock = shortages.find(rollout, may_buy: false)
+  if short_of_stock is not none and shortages.find(rollout, may_buy: true) is some(short) {
+    fail Refusal.cannot_be_equipped(short.first)
   }
 
   found = contest.run(rollout, set_aside: short_of_stock?.added_to_by else [], limits)
@@ -83,7 +82,7 @@ pub fn advise(rollout: Rollout, limits: Limits = Limits {}) -> Advice {
   with_purchase = audited(rollout, found.buying.allocation.proposal(rollout))
   pays = with_purchase.accounts.costs.total < without_purchase.accounts.costs.total
   buys = pays and found.thoroughness() is not :cut_short
-  if not buys and short_of_stock is some(shortage) { fail Refusal.purchase_does_not_pay(shortage) }
+  if not buys and short_of_stock is some(short) { fail Refusal.purchase_does_not_pay(short.first) }
 
   chosen = if buys { with_purchase } else { without_purchase }
   if chosen.proposed.is_too_soon(rollout) {

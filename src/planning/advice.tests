@@ -685,8 +685,11 @@ test "an overdue site needs an old set if its crews are ready tomorrow, and it h
   var world = short_of_brackets(40)
   add_sites(edit world, "south", [0, -5])
   world.regions["south"].earliest_changeover = day(1)
-  expect allocation.first_shortage(world, may_buy: true)
-    == Shortage { first_site: world.sites[4], part: "R1", quantity: 2, added_to_by: ["south"] }
+  expect shortages.find(world, may_buy: true) == shortages.Shortages {
+    first: Shortage { first_site: world.sites[4], part: "R1", quantity: 2 },
+    added_to_by: ["south"],
+  }
+
   expect advise(world) fails :cannot_be_equipped(_)
 }
 
@@ -792,7 +795,7 @@ test "the plain model agrees on which dates a needed purchase has to make up for
 
 test "the dates that add to a shortage are those that the plain model sets aside" (seed: u64) {
   world = samples.in_training(seed, region_count: 3, site_count: 4)
-  adding = allocation.first_shortage(world, may_buy: false)?.added_to_by else []
+  adding = shortages.find(world, may_buy: false)?.added_to_by else []
   expect world.with_dates_set_aside(adding).regions
     == model.without_dates_that_add_to_shortage(world).regions
 }
@@ -801,7 +804,7 @@ test "lifting a date that adds to a shortage leaves fewer pieces missing, and li
   seed: u64,
 ) {
   world = samples.in_training(seed, region_count: 8, site_count: 40)
-  adding = allocation.first_shortage(world, may_buy: false)?.added_to_by else []
+  adding = shortages.find(world, may_buy: false)?.added_to_by else []
   missing = pieces_missing(world, may_buy: false)
   for code in world.waiting_regions() {
     lifted = world.with_dates_set_aside([code])
@@ -899,7 +902,7 @@ test "however little effort is allowed, the dates are allowed, and stock that su
 ) {
   world = samples.in_training(seed, region_count: 5, site_count: 20)
   advice = advice_if_any(world, Limits { combinations: each(0, 200_000), effort }) else {
-    expect allocation.first_shortage(world, may_buy: false) is not none
+    expect shortages.find(world, may_buy: false) is not none
     return
   }
 

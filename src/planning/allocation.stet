@@ -10,7 +10,7 @@ import /src/catalog { Model, Pieces }
 import /src/units { Code }
 import ./flow { Cost, Tracer }
 import ./proposal { Assignment, Draw, Proposal, Spare }
-import ./rollout { Region, Rollout, Site }
+import ./rollout { Region, Rollout }
 import ./supplier { Range, Supplier, exactly }
 import ./supplies { Supplies, Options }
 
@@ -24,12 +24,12 @@ type Workday {
 type Calendar { region: Region, days: List<Workday> }
 
 // A site's node for each line of its sets.
-type Needs { old_set: List<Int>, new_set: List<Int> }
+pub data Needs { old_set: List<Int>, new_set: List<Int> }
 
 pub type Allocation {
-  supplies: Supplies,
-  needs: List<Needs>,         // By site.
-  calendars: List<Calendar>,  // One for each region that has sites to install.
+  pub readonly supplies: Supplies,
+  pub readonly needs: List<Needs>,  // By site.
+  calendars: List<Calendar>,        // One for each region that has sites to install.
   pub readonly positions: List<Int>,
   prepaid: Cost = Cost {},  // To all the suppliers.
 }
@@ -285,73 +285,10 @@ fn Allocation.spares(self) -> List<Spare> {
 }
 
 fn Allocation.draws_for(self, edit tracer: Tracer, line: catalog.Line, node: Int) -> List<Draw> {
-  var draws = List<Draw>(), left: Int = line.quantity
-  while left > 0 {
-    traced = tracer.take_from(node, left)
+  tracer.take_from(node, line.quantity).map(traced => {
     origin = @supplies.origins[traced.supply_id] else panic("no pieces are missing")
     in_place_of: Code? = if origin.part == line.part { none } else { line.part }
     pieces = Pieces { part: origin.part, quantity: traced.quantity, in_place_of }
-    draws.push(Draw { pieces, source: origin.source })
-    left -= traced.quantity
-  }
-
-  draws
-}
-
-// ## Sites that need old sets
-
-// Pieces that one region's sites lack.
-pub data Shortage {
-  first_site: Site,
-  part: Code,
-  quantity: Int,
-
-  // Every region whose earliest changeover, if it alone were lifted, would leave fewer pieces
-  // missing. Lifting them all leaves none, or else a region that's still short would be among them.
-  added_to_by: List<Code>,
-}
-
-// Returns the earliest shortage among the sites that need old sets, when no other site gets one. If
-// there is one, no choice of dates equips every site.
-pub fn first_shortage(rollout: Rollout, may_buy: Bool) -> Shortage? {
-  claim result is none or rollout.sites.any(site => rollout.needs_old_set(site))
-
-  if not rollout.sites.any(site => rollout.needs_old_set(site)) { return none }
-
-  // Terms change what a purchase costs, and not what can be had.
-  soonest = Allocation(rollout.without_terms(), Options { may_transfer: true, may_buy })
-  contested = soonest.supplies.network.contested_nodes()
-  var tracer = soonest.supplies.network.tracer(), shortages = List<Shortage>()
-  var added_to_by = List<Code>()
-  for at, site in rollout.sites {
-    if not rollout.needs_old_set(site) { continue }
-
-    if soonest.needs[at].old_set.any(node => contested.has(node)) {
-      added_to_by.push_unique(site.region)
-    }
-
-    for i, line in rollout.site_types[site.site_type].old_set {
-      quantity = soonest.count_missing(edit tracer, line, soonest.needs[at].old_set[i])
-      if quantity > 0 {
-        shortages.push(Shortage { first_site: site, part: line.part, quantity, added_to_by: [] })
-      }
-    }
-  }
-
-  first = try shortages.min_by(each => each.first_site.planned_on)
-  alike = shortages.filter(
-    each => each.first_site.region == first.first_site.region and each.part == first.part
-  )
-  Shortage { ..first, quantity: alike.sum(each => each.quantity), added_to_by }
-}
-
-fn Allocation.count_missing(self, edit tracer: Tracer, line: catalog.Line, node: Int) -> Int {
-  var missing = 0, left: Int = line.quantity
-  while left > 0 {
-    traced = tracer.take_from(node, left)
-    if @supplies.origins[traced.supply_id] is none { missing += traced.quantity }
-    left -= traced.quantity
-  }
-
-  missing
+    Draw { pieces, source: origin.source }
+  })
 }

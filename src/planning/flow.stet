@@ -294,9 +294,21 @@ pub fn Network.tracer(self) -> Tracer { Tracer { network: self } }
 
 pub data Traced { supply_id: Int, quantity: Int }
 
-// Takes from 1 to `most` of the pieces that reach `node`, all from one supply. Those that come by
-// its links are taken first, in order, so the first sites get stock and the last get purchases.
-pub fn Tracer.take_from(edit self, node: Int, most: Int) -> Traced {
+// Takes that many of the pieces that reach `node`. Those that come by its links are taken first, in
+// order, so the first sites get stock and the last get purchases.
+pub fn Tracer.take_from(edit self, node: Int, quantity: Int) -> List<Traced> {
+  var taken = List<Traced>(), left = quantity
+  while left > 0 {
+    traced = @take_along_one_path(node, left)
+    taken.push(traced)
+    left -= traced.quantity
+  }
+
+  taken
+}
+
+// Takes from 1 to `most` pieces, all from one supply.
+fn Tracer.take_along_one_path(edit self, node: Int, most: Int) -> Traced {
   edit network = @network
   var path = List<Int>(), at = node, quantity = most
   while at != source {

@@ -15,8 +15,8 @@ test "a piece that's been given out is taken back for a demand that has no other
   expect network.total == cents(-11)
 
   var tracer = network.tracer()
-  expect tracer.take_from(flexible, 1) == Traced { supply_id: 1, quantity: 1 }
-  expect tracer.take_from(strict, 1) == Traced { supply_id: 0, quantity: 1 }
+  expect tracer.take_from(flexible, 1) == [Traced { supply_id: 1, quantity: 1 }]
+  expect tracer.take_from(strict, 1) == [Traced { supply_id: 0, quantity: 1 }]
 
   network.change_demand(strict, -1)
   expect network.total == cents(-9)
