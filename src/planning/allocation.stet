@@ -3,15 +3,15 @@
 //
 // A region's changeover is held as a position in its calendar: the number of its working days whose
 // sites get old sets. The calendar leaves out the days before the region's earliest changeover,
-// whose sites always do, so every position is allowed. A part that has terms is known by its
-// supplier's position.
+// whose sites always do, so every position is allowed. Each part that has terms has a supplier.
+// The search knows regions and suppliers by the numbers that they have here.
 import time { Date }
 import /src/catalog { Model, Pieces }
 import /src/units { Code }
 import ./flow { Cost, Tracer }
 import ./proposal { Assignment, Draw, Proposal, Spare }
 import ./rollout { Region, Rollout }
-import ./supplier { Range, Supplier, exactly }
+import ./supplier { Orders, Range }
 import ./supplies { Supplies, Options }
 
 type Demand { node: Int, quantity: Int }
@@ -145,101 +145,23 @@ pub fn Allocation.follow(edit self, other: Allocation) {
   }
 }
 
-// ## Orders for the parts that have terms
+// ## The suppliers, which ordering.stet builds on
 
-// Numbers of packs, by part and then by region.
-pub type Packs = List<List<Int>>
-
-pub fn Allocation.suppliers(self) -> [Supplier] { @supplies.suppliers }
-
-pub fn Allocation.parts(self) -> List<Int> { List.filled_by(@suppliers().size, part => part) }
-
-pub fn Allocation.families(self) -> [List<Int>] { @supplies.families }
-
-pub fn Allocation.limit(edit self, part: Int, region: Int, range: Range) {
-  edit seller = @supplies.suppliers[part]
-  if seller.range(region) == range { return }
-
-  before = seller.prepaid()
-  seller.limit(edit @supplies.network, region, range)
-  @prepaid = @prepaid.plus(seller.prepaid()).minus(before)
+pub fn Allocation.suppliers(self) -> List<Int> {
+  List.filled_by(@supplies.suppliers.size, supplier => supplier)
 }
 
-// Makes every order exact. If a part falls short of its minimum, the rest is paid for as spare.
-pub fn Allocation.place(edit self, packs: Packs) {
-  for part, counts in packs {
-    for region, count in counts { @limit(part, region, exactly(count)) }
-  }
+pub fn Allocation.orders(self, supplier: Int) -> Orders {
+  Orders(@supplies.suppliers[supplier], @supplies.network)
 }
 
-// Lets every region buy the part by the piece, or none at all.
-pub fn Allocation.allow(edit self, part: Int, may_buy: Bool) {
-  range = if may_buy { @suppliers()[part].widest } else { exactly(0) }
-  for region in @regions() { @limit(part, region, range) }
-}
+pub fn Allocation.limit(edit self, supplier: Int, region: Int, range: Range) {
+  if @orders(supplier).range(region) == range { return }
 
-pub fn Allocation.allow_only(edit self, may_buy: [Bool]) {
-  for part, each in may_buy { @allow(part, each) }
-}
-
-pub fn Allocation.least_change_of_order(self, part: Int, region: Int, packs: Int) -> Cost {
-  @suppliers()[part].least_change(@supplies.network, region, packs)
-}
-
-pub fn Allocation.used(self, part: Int, region: Int) -> Int {
-  @suppliers()[part].used(@supplies.network, region)
-}
-
-pub fn Allocation.used_in_all(self, part: Int) -> Int {
-  @regions().sum(region => @used(part, region))
-}
-
-// How many pieces the part's orders come to, once they're rounded up to its terms.
-pub fn Allocation.ordered(self, part: Int) -> Int {
-  seller = @suppliers()[part]
-  seller.packs_to_order(@supplies.network).sum() * seller.part.pack_size
-}
-
-pub fn Allocation.is_mostly_spare(self, part: Int) -> Bool {
-  @ordered(part) > 2 * @used_in_all(part)
-}
-
-pub fn Allocation.unpaid_minimum(self, part: Int) -> Int {
-  @suppliers()[part].unpaid_minimum(@supplies.network)
-}
-
-pub fn Allocation.rounding(self, part: Int, packs: Int) -> Cost {
-  @suppliers()[part].rounding(@supplies.network, packs)
-}
-
-pub fn Allocation.packs_needed_of(self, part: Int) -> List<Int> {
-  @suppliers()[part].packs_needed(@supplies.network)
-}
-
-pub fn Allocation.packs_needed(self) -> Packs {
-  @suppliers().map(each => each.packs_needed(@supplies.network))
-}
-
-pub fn Allocation.packs_to_order(self) -> Packs {
-  @suppliers().map(each => each.packs_to_order(@supplies.network))
-}
-
-// The packs that hold what a proposal buys, which may have been made without terms.
-pub fn Allocation.packs_for(self, proposed: Proposal) -> Packs {
-  var bought = Map<(Code, Code), Int>()
-  for assignment in proposed.assignments {
-    for draw in assignment.draws.filter(each => each.source is :purchase) {
-      bought.get_or_insert(
-        (copy assignment.site.region, copy draw.pieces.part),
-        0,
-      ) += draw.pieces.quantity
-    }
-  }
-
-  @suppliers().map(each => @calendars.map(calendar => {
-    pieces = bought.get((copy calendar.region.code, copy each.part.code)) else 0
-    pieces.ceil_div(each.part.pack_size)
-  }))
+  edit limited = @supplies.suppliers[supplier]
+  before = limited.prepaid()
+  limited.limit(edit @supplies.network, region, range)
+  @prepaid = @prepaid.plus(limited.prepaid()).minus(before)
 }
 
 // ## The outcome
@@ -272,11 +194,12 @@ pub fn Allocation.proposal(self, rollout: Rollout) -> Proposal {
 
 fn Allocation.spares(self) -> List<Spare> {
   var spares = List<Spare>()
-  for each in @suppliers() {
-    for region, packs in each.packs_to_order(@supplies.network) {
-      quantity = packs * each.part.pack_size - each.used(@supplies.network, region)
+  for supplier in @suppliers() {
+    orders = @orders(supplier)
+    for region, packs in orders.packs_to_order() {
+      quantity = packs * orders.part.pack_size - orders.used(region)
       if quantity > 0 {
-        spares.push(Spare { region: @region_code(region), part: each.part.code, quantity })
+        spares.push(Spare { region: @region_code(region), part: orders.part.code, quantity })
       }
     }
   }

@@ -5,6 +5,7 @@
 // had terms, and then again within the terms if there are any.
 import /src/units { Code }
 import ./allocation { Allocation }
+import ./ordering
 import ./purchasing
 import ./rollout { Rollout }
 import ./search { Limits, Thoroughness }
@@ -78,7 +79,7 @@ fn first_frugal(rollout: Rollout, limits: Limits) -> Entry {
 // It starts from the plan that was found by the piece, rounded up, so it never does worse.
 fn Contest.bring_within_terms(edit self, rollout: Rollout, limits: Limits) {
   var rounded = Allocation(rollout, Options { may_transfer: true, may_buy: true })
-  rounded.place(rounded.packs_for(@buying.allocation.proposal(rollout)))
+  ordering.place(edit rounded, ordering.packs_for(rounded, @buying.allocation.proposal(rollout)))
   rounded.move_all(@buying.allocation.positions)
   @buying.allocation = rounded
   if @thoroughness() is :cut_short { return }
@@ -138,7 +139,7 @@ fn Contest.should_buying_catch_up(self) -> Bool {
 pub fn Contest.reset_buying(edit self) {
   edit allocation = @buying.allocation
   allocation.move_all(@frugal.allocation.positions)
-  allocation.allow_only(allocation.parts().map(_ => false))
+  ordering.allow_only(edit allocation, allocation.suppliers().map(_ => false))
 }
 
 // With dates set aside, the two have different calendars, so their positions can't be compared.

@@ -5,6 +5,7 @@ import /src/units { Code, Money }
 import ./allocation { Allocation }
 import ./contest { Contest }
 import ./flow { Cost }
+import ./ordering
 import ./packing { Budget }
 import ./search { Limits, Thoroughness }
 
@@ -46,7 +47,7 @@ fn without_packs(take allocation: Allocation, stock: Money) -> List<Alternative>
 // Each total is the cheapest within the terms. It's none if that takes too much effort to confirm.
 fn cheapest(take allocation: Allocation, stock: Money, limits: Limits) -> List<Alternative>? {
   budget = Budget { deadline: allocation.effort() + limits.effort }
-  packing.loosen(edit allocation, allocation.regions())
+  ordering.loosen(edit allocation, allocation.regions())
 
   var is_sure = true
   alternatives = value_each(edit allocation, stock, (edit moved, _) => {
@@ -64,12 +65,12 @@ fn workable(take allocation: Allocation, stock: Money, limits: Limits) -> List<A
   budget = packing.quick(deadline: allocation.effort() + limits.effort)
   chosen = packing.rounded_up(allocation)
   var loose = copy allocation
-  packing.loosen(edit loose, loose.regions())
+  ordering.loosen(edit loose, loose.regions())
 
   value_each(edit loose, stock, (edit moved, region) => {
     var best = packing.rounded_up(moved)
     if allocation.effort() < budget.deadline {
-      packing.loosen(edit allocation, [region])
+      ordering.loosen(edit allocation, [region])
       allocation.move(region, moved.positions[region])
       _ = packing.fit(edit allocation, [region], edit best, budget)
       packing.adopt(edit allocation, chosen)

@@ -3,43 +3,24 @@
 // It's a branch and bound. While an order has a range of packs, the allocation's cost is a lower
 // bound. An order that breaks the terms has its range split in two, so that neither half does that
 // in the same way, and a half is dropped once it can't beat the best orders so far.
-import ./allocation { Allocation, Packs }
+import ./allocation { Allocation }
 import ./flow { Cost }
-import ./supplier { Range }
-
-// The packs that hold what's used of some parts, and what the allocation would cost with just those
-// and the rest of each minimum, whatever the orders' ranges are.
-pub data Rounded { cost: Cost, packs: Packs }
-
-pub fn round_orders(allocation: Allocation, parts: [Int]) -> Rounded {
-  packs = parts.map(part => allocation.packs_needed_of(part))
-  var cost = allocation.cost()
-  for i, part in parts { cost = cost.plus(allocation.rounding(part, packs[i].sum())) }
-  Rounded { cost, packs }
-}
+import ./ordering { Packs, Rounded }
+import ./supplier { Range, cost_if_spare }
 
 // Dates and orders that keep to the terms, once each minimum is made up.
 pub data Choice { cost: Cost, positions: List<Int>, packs: Packs }
 
 // This costs what the allocation's `proposal` does.
 pub fn rounded_up(allocation: Allocation) -> Choice {
-  Rounded { cost, packs } = round_orders(allocation, allocation.parts())
+  Rounded { cost, packs } = ordering.round_up(allocation, allocation.suppliers())
   Choice { cost, positions: allocation.positions, packs }
 }
 
 // The allocation then costs at most what the choice does.
 pub fn adopt(edit allocation: Allocation, choice: Choice) {
   allocation.move_all(choice.positions)
-  allocation.place(choice.packs)
-}
-
-// Lets those regions order any number of packs.
-pub fn loosen(edit allocation: Allocation, regions: [Int]) {
-  for part in allocation.parts() {
-    for region in regions {
-      allocation.limit(part, region, allocation.suppliers()[part].widest)
-    }
-  }
+  ordering.place(edit allocation, choice.packs)
 }
 
 pub data Budget {
@@ -58,9 +39,9 @@ pub fn fit(edit allocation: Allocation, regions: [Int], edit best: Choice, budge
 
   // Families don't affect each other's costs, so their choices needn't be tried in combination.
   var found = Choice { ..rounded_up(allocation), cost: allocation.cost() }, is_sure = true
-  for parts in copy allocation.families() {
+  for suppliers in copy allocation.supplies.families {
     var family = Family {
-      parts,
+      suppliers,
       regions,
       loose_cost: allocation.cost(),
       excess: best.cost.minus(found.cost),
@@ -69,7 +50,7 @@ pub fn fit(edit allocation: Allocation, regions: [Int], edit best: Choice, budge
     if not family.search(edit allocation, budget) { is_sure = false }
 
     packs = family.packs else return is_sure
-    for i, part in parts { found.packs[part] = packs[i] }
+    for i, supplier in suppliers { found.packs[supplier] = packs[i] }
     found.cost = found.cost.plus(family.excess)
   }
 
@@ -79,7 +60,7 @@ pub fn fit(edit allocation: Allocation, regions: [Int], edit best: Choice, budge
 
 // The search of the orders for one family of parts, in some regions.
 type Family {
-  parts: [Int],
+  suppliers: [Int],
   regions: [Int],
   loose_cost: Cost,
   // What `packs` add to the loose cost. Until there are any, it's what they must beat.
@@ -88,7 +69,7 @@ type Family {
 }
 
 // It narrows one order's range, and applies after `depth` other cuts.
-type Cut { part: Int, region: Int, range: Range, depth: Int }
+type Cut { supplier: Int, region: Int, range: Range, depth: Int }
 
 fn Family.search(edit self, edit allocation: Allocation, budget: Budget) -> Bool {
   var waiting = List<Cut>(), undoing = List<Cut>(), tried = 0
@@ -96,12 +77,12 @@ fn Family.search(edit self, edit allocation: Allocation, budget: Budget) -> Bool
     waiting.append(@visit(allocation, depth: undoing.size))
     tried += 1
     if allocation.effort() >= budget.deadline { break }
-    if budget.tries is some(tries) and tried >= tries * @parts.size * @regions.size { break }
+    if budget.tries is some(tries) and tried >= tries * @suppliers.size * @regions.size { break }
 
     cut = waiting.pop() else break
     undo(edit allocation, edit undoing, cut.depth)
-    undoing.push(Cut { ..cut, range: allocation.suppliers()[cut.part].range(cut.region) })
-    allocation.limit(cut.part, cut.region, cut.range)
+    undoing.push(Cut { ..cut, range: allocation.orders(cut.supplier).range(cut.region) })
+    allocation.limit(cut.supplier, cut.region, cut.range)
   }
 
   undo(edit allocation, edit undoing, depth: 0)
@@ -110,7 +91,7 @@ fn Family.search(edit self, edit allocation: Allocation, budget: Budget) -> Bool
 
 fn undo(edit allocation: Allocation, edit undoing: List<Cut>, depth: Int) {
   while undoing.size > depth and undoing.pop() is some(cut) {
-    allocation.limit(cut.part, cut.region, cut.range)
+    allocation.limit(cut.supplier, cut.region, cut.range)
   }
 }
 
@@ -120,40 +101,40 @@ fn Family.visit(edit self, allocation: Allocation, depth: Int) -> List<Cut> {
   least = allocation.cost().minus(@loose_cost)
   if least >= @excess { return [] }
 
-  Rounded { cost, packs } = round_orders(allocation, @parts)
+  Rounded { cost, packs } = ordering.round_up(allocation, @suppliers)
   if cost.minus(@loose_cost) < @excess { (@excess, @packs) = (cost.minus(@loose_cost), packs) }
   if least >= @excess { return [] }
 
-  (part, region, at_most) =
+  (supplier, region, at_most) =
     @worst_fit(allocation) else panic("rounding only costs where the terms are broken")
-  seller = allocation.suppliers()[part]
-  fewer = Cut { part, region, range: Range { ..seller.range(region), most: at_most }, depth }
-  more = Cut { ..fewer, range: Range { ..seller.range(region), least: at_most + 1 } }
-  over = allocation.used(part, region) - at_most * seller.part.pack_size
-  if 2 * over < seller.part.pack_size { [more, fewer] } else { [fewer, more] }
+  orders = allocation.orders(supplier)
+  fewer = Cut { supplier, region, range: Range { ..orders.range(region), most: at_most }, depth }
+  more = Cut { ..fewer, range: Range { ..orders.range(region), least: at_most + 1 } }
+  over = orders.used(region) - at_most * orders.part.pack_size
+  if 2 * over < orders.part.pack_size { [more, fewer] } else { [fewer, more] }
 }
 
-// Returns the part and region of the order that's dearest to bring within the terms, and the number
-// of packs after which to split its range.
+// Returns the supplier and region of the order that's dearest to bring within the terms, and the
+// number of packs after which to split its range.
 fn Family.worst_fit(self, allocation: Allocation) -> (Int, Int, Int)? {
   var worst: (Int, Int, Int)? = none, highest = Cost {}
-  for part in @parts {
-    seller = allocation.suppliers()[part]
-    unpaid = allocation.unpaid_minimum(part)
+  for supplier in @suppliers {
+    orders = allocation.orders(supplier)
+    unpaid = orders.unpaid_minimum()
     for region in @regions {
-      used = allocation.used(part, region)
-      if used <= seller.range(region).least * seller.part.pack_size { continue }
+      used = orders.used(region)
+      if used <= orders.range(region).least * orders.part.pack_size { continue }
 
       // One pack is enough to make the whole minimum count, and the largest order is tried first.
       (at_most, at_stake) = if unpaid > 0 {
         (0, unpaid + used)
       } else {
-        (used / seller.part.pack_size, used.round_up(seller.part.pack_size) - used)
+        (used / orders.part.pack_size, used.round_up(orders.part.pack_size) - used)
       }
 
-      if seller.cost_if_spare(at_stake) > highest {
-        worst = (part, region, at_most)
-        highest = seller.cost_if_spare(at_stake)
+      if cost_if_spare(orders.part, at_stake) > highest {
+        worst = (supplier, region, at_most)
+        highest = cost_if_spare(orders.part, at_stake)
       }
     }
   }

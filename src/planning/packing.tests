@@ -12,7 +12,7 @@ test "at any dates, the orders that are fitted are the plain model's cheapest" (
   world = samples.under_terms(seed, region_count: 3, site_count: 5)
   var fitted = Allocation(world, Options { may_transfer: true, may_buy: true })
   var dates = Map<Code, Date>()
-  loosen(edit fitted, fitted.regions())
+  ordering.loosen(edit fitted, fitted.regions())
   for region in fitted.regions() {
     fitted.move(region, Int(picks[region]) % (fitted.last_position(region) + 1))
     if fitted.changeover(region, fitted.positions[region]) is some(date) {

@@ -1,6 +1,7 @@
 // Looks for the dates and the packs that cost least together, where some parts have terms.
 import random { Rng }
 import ./allocation { Allocation }
+import ./ordering
 import ./packing { Budget, Choice }
 import ./search { Limits, Thoroughness }
 import ./sourcing
@@ -45,7 +46,7 @@ fn refine(edit allocation: Allocation, limits: Limits) {
 
 // Returns the best choice that sourcing.stet leads to, unless no part is wasteful.
 fn with_stand_ins(take allocation: Allocation, limits: Limits) -> Choice? {
-  if sourcing.wasteful_parts(allocation).is_empty() { return none }
+  if sourcing.wasteful(allocation).is_empty() { return none }
 
   deadline = allocation.effort() + limits.effort / 4
   sourcing.improve(edit allocation, deadline)
@@ -77,7 +78,7 @@ fn refit(edit allocation: Allocation, deadline: Int) {
 fn refit_region(edit allocation: Allocation, region: Int, deadline: Int) {
   from = allocation.positions[region]
   var best = packing.rounded_up(allocation)
-  packing.loosen(edit allocation, [region])
+  ordering.loosen(edit allocation, [region])
   _ = packing.fit(edit allocation, [region], edit best, packing.quick(deadline))
   for direction in [-1, 1] {
     allocation.move(region, from)
@@ -95,7 +96,7 @@ fn refit_region(edit allocation: Allocation, region: Int, deadline: Int) {
 fn refit_orders(edit allocation: Allocation, deadline: Int) {
   regions = allocation.regions()
   var best = packing.rounded_up(allocation)
-  packing.loosen(edit allocation, regions)
+  ordering.loosen(edit allocation, regions)
   _ = packing.fit(edit allocation, regions, edit best, packing.quick(deadline))
   packing.adopt(edit allocation, best)
 }
@@ -108,9 +109,9 @@ fn choose_parts(edit allocation: Allocation, deadline: Int) {
   try_parts(edit allocation, allocation.suppliers().map(_ => false), deadline)
   loop {
     before = allocation.cost()
-    for part in allocation.parts() {
+    for supplier in allocation.suppliers() {
       if allocation.effort() >= deadline { return }
-      try_switching(edit allocation, [part], deadline)
+      try_switching(edit allocation, [supplier], deadline)
     }
 
     if allocation.cost() == before { return }
@@ -120,19 +121,20 @@ fn choose_parts(edit allocation: Allocation, deadline: Int) {
 // Orders that are mostly spare can cost more than all the rest, so going without them is tried
 // first, with more effort than `choose_parts` gets. It starts buying nothing in their place.
 fn skip_mostly_spare_parts(edit allocation: Allocation, deadline: Int) {
-  mostly_spare = allocation.parts().filter(part => allocation.is_mostly_spare(part))
+  mostly_spare =
+    allocation.suppliers().filter(supplier => allocation.orders(supplier).are_mostly_spare())
   if mostly_spare.size > 1 { try_switching(edit allocation, mostly_spare, deadline) }
 
-  for part in mostly_spare {
+  for supplier in mostly_spare {
     if allocation.effort() >= deadline { return }
-    try_switching(edit allocation, [part], deadline)
+    try_switching(edit allocation, [supplier], deadline)
   }
 }
 
-// Tries skipping each of the parts if it's bought, and buying it if it's skipped.
-fn try_switching(edit allocation: Allocation, parts: [Int], deadline: Int) {
-  var may_buy = allocation.packs_needed().map(packs => packs.sum() > 0)
-  for part in parts { may_buy[part] = not may_buy[part] }
+// Tries skipping each supplier's part if it's bought, and buying it if it's skipped.
+fn try_switching(edit allocation: Allocation, suppliers: [Int], deadline: Int) {
+  var may_buy = ordering.packs_needed(allocation).map(packs => packs.sum() > 0)
+  for supplier in suppliers { may_buy[supplier] = not may_buy[supplier] }
   try_parts(edit allocation, may_buy, deadline)
 }
 
@@ -140,10 +142,10 @@ fn try_switching(edit allocation: Allocation, parts: [Int], deadline: Int) {
 // to them, and keeps the outcome if it's better.
 fn try_parts(edit allocation: Allocation, may_buy: [Bool], deadline: Int) {
   before = packing.rounded_up(allocation)
-  allocation.allow_only(may_buy)
+  ordering.allow_only(edit allocation, may_buy)
   search.descend(edit allocation, deadline)
   if allocation.cost() < before.cost {
-    allocation.place(allocation.packs_needed())
+    ordering.place(edit allocation, ordering.packs_needed(allocation))
     refit(edit allocation, deadline)
     if allocation.cost() < before.cost { return }
   }
@@ -166,7 +168,7 @@ fn shake_dates_and_orders(edit allocation: Allocation, deadline: Int) {
 
 fn try_shake(edit allocation: Allocation, regions: [Int], edit rng: Rng, deadline: Int) {
   var best = packing.rounded_up(allocation)
-  packing.loosen(edit allocation, regions)
+  ordering.loosen(edit allocation, regions)
   reach = search.push(edit allocation, regions, edit rng)
 
   // Dates settle as if pieces came singly, which may be away from those that finish a pack.
@@ -182,7 +184,7 @@ fn try_shake(edit allocation: Allocation, regions: [Int], edit rng: Rng, deadlin
 fn try_all(edit allocation: Allocation, deadline: Int) -> Bool {
   var best = packing.rounded_up(allocation), is_done = false
   regions = allocation.regions()
-  packing.loosen(edit allocation, regions)
+  ordering.loosen(edit allocation, regions)
   allocation.move_all(List.filled(regions.size, 0))
   while not is_done and allocation.effort() < deadline {
     if not packing.fit(edit allocation, regions, edit best, Budget { deadline }) { break }
@@ -200,40 +202,40 @@ fn try_all(edit allocation: Allocation, deadline: Int) -> Bool {
 fn polish(edit allocation: Allocation, deadline: Int) -> Bool {
   loop {
     // That has to hold of the orders that the plan will show.
-    shown = allocation.packs_to_order()
-    allocation.place(shown)
+    shown = ordering.packs_to_order(allocation)
+    ordering.place(edit allocation, shown)
     before = allocation.cost()
     if not search.sweep(edit allocation, deadline) { return false }
 
-    for part in allocation.parts() {
+    for supplier in allocation.suppliers() {
       for region in 0..allocation.positions.size {
         if allocation.effort() >= deadline { return false }
-        adjust_order(edit allocation, part, region)
+        adjust_order(edit allocation, supplier, region)
       }
     }
 
-    if allocation.cost() == before and allocation.packs_to_order() == shown { return true }
+    if allocation.cost() == before and ordering.packs_to_order(allocation) == shown { return true }
   }
 }
 
 // The step doubles while it helps, since an order may be thousands of packs from its best.
-fn adjust_order(edit allocation: Allocation, part: Int, region: Int) {
+fn adjust_order(edit allocation: Allocation, supplier: Int, region: Int) {
   for direction in [-1, 1] {
     var step = direction
-    while try_packs(edit allocation, part, region, step) { step *= 2 }
+    while try_packs(edit allocation, supplier, region, step) { step *= 2 }
   }
 }
 
-fn try_packs(edit allocation: Allocation, part: Int, region: Int, step: Int) -> Bool {
-  (from, before) = (allocation.suppliers()[part].range(region).least, allocation.cost())
+fn try_packs(edit allocation: Allocation, supplier: Int, region: Int, step: Int) -> Bool {
+  (from, before) = (allocation.orders(supplier).range(region).least, allocation.cost())
   if from + step < 0 { return false }
-  if before.plus(allocation.least_change_of_order(part, region, from + step)) >= before {
+  if before.plus(allocation.orders(supplier).least_change(region, from + step)) >= before {
     return false
   }
 
-  allocation.limit(part, region, exactly(from + step))
+  allocation.limit(supplier, region, exactly(from + step))
   if allocation.cost() < before { return true }
 
-  allocation.limit(part, region, exactly(from))
+  allocation.limit(supplier, region, exactly(from))
   false
 }

@@ -1,13 +1,13 @@
 import /src/units { Money }
-import ./allocation { Packs }
 import ./books
+import ./ordering { Packs }
 import ./rollout { Rollout }
 import ./samples { add_sites, add_stock }
 import ./supplies { Options }
 
 fn starting_from(world: Rollout, positions: [Int], packs: Packs) -> Allocation {
   var start = Allocation(world, Options { may_transfer: true, may_buy: true })
-  start.place(packs)
+  ordering.place(edit start, packs)
   start.move_all(positions)
   start
 }
@@ -16,7 +16,11 @@ fn starting_from(world: Rollout, positions: [Int], packs: Packs) -> Allocation {
 fn improved(world: Rollout, positions: [Int], packs: Packs) -> (List<Int>, Packs, Money) {
   var found = starting_from(world, positions, packs)
   expect improve(edit found, Limits { combinations: 0 }) == :local
-  (found.positions, found.packs_to_order(), books.audit(world, found.proposal(world)).costs.total)
+  (
+    found.positions,
+    ordering.packs_to_order(found),
+    books.audit(world, found.proposal(world)).costs.total,
+  )
 }
 
 test "a region changes over sooner to drop a pack, though neither step pays alone" {
@@ -60,10 +64,13 @@ test "polishing by itself leaves no better date, and no better number of packs" 
 ) {
   world = samples.under_terms(seed, region_count: 4, site_count: 30)
   var found = starting_from(world, [], [])
-  found.place(found.suppliers().map(_ => found.regions().map(region => Int(packs) % (region + 4))))
+  ordering.place(
+    edit found,
+    found.suppliers().map(_ => found.regions().map(region => Int(packs) % (region + 4))),
+  )
   expect polish(edit found, deadline: Int.max_value())
 
-  var shown = starting_from(world, found.positions, found.packs_to_order())
+  var shown = starting_from(world, found.positions, ordering.packs_to_order(found))
   expect shown.cost() == found.cost() and packing.rounded_up(found).cost == found.cost()
   for region, chosen in found.positions {
     for position in 0..=found.last_position(region) {
@@ -72,9 +79,9 @@ test "polishing by itself leaves no better date, and no better number of packs" 
     }
 
     shown.move(region, chosen)
-    for part, counts in found.packs_to_order() {
+    for supplier, counts in ordering.packs_to_order(found) {
       for count in [max(counts[region] - 1, 0), counts[region] + 1, counts[region]] {
-        shown.limit(part, region, exactly(count))
+        shown.limit(supplier, region, exactly(count))
         expect shown.cost() >= found.cost()
       }
     }
@@ -102,5 +109,5 @@ test "parts whose orders are mostly spare are skipped, and the others are kept" 
 
   var found = starting_from(world, [2], [[1], [2]])
   skip_mostly_spare_parts(edit found, deadline: Int.max_value())
-  expect found.positions == [1] and found.packs_to_order() == [[0], [1]]
+  expect found.positions == [1] and ordering.packs_to_order(found) == [[0], [1]]
 }

@@ -4,29 +4,29 @@
 // it's skipped in every region at once. This skips parts, and meanwhile lets every other be bought,
 // since a stand-in is no use without the rest of its set.
 import ./allocation { Allocation }
-import ./packing { Choice, Rounded }
+import ./ordering { Rounded }
+import ./packing { Choice }
 import ./search
-import ./supplier { Range, exactly }
+import ./supplier { Range, cost_if_spare, exactly }
 
-// A part is wasteful if what's used falls short of its minimum, or its orders are mostly spare. The
-// dearest waste comes first.
-pub fn wasteful_parts(allocation: Allocation) -> List<Int> {
-  allocation.parts()
-    .filter(part => falls_short(allocation, part) or allocation.is_mostly_spare(part))
-    .sorted_by(part => {
-      spare = allocation.ordered(part) - allocation.used_in_all(part)
-      -allocation.suppliers()[part].cost_if_spare(spare).cents
+// A part is wasteful if what's used falls short of its minimum, or its orders are mostly spare.
+// Returns their suppliers, with the dearest waste first.
+pub fn wasteful(allocation: Allocation) -> List<Int> {
+  allocation.suppliers()
+    .filter(supplier => {
+      orders = allocation.orders(supplier)
+      orders.fall_short() or orders.are_mostly_spare()
     })
-}
-
-fn falls_short(allocation: Allocation, part: Int) -> Bool {
-  0 < allocation.used_in_all(part) < allocation.suppliers()[part].part.minimum_order
+    .sorted_by(supplier => {
+      orders = allocation.orders(supplier)
+      -cost_if_spare(orders.part, orders.spare()).cents
+    })
 }
 
 // Leaves the allocation with exact orders, which are no worse than its own rounded up.
 pub fn improve(edit allocation: Allocation, deadline: Int) {
   var best = packing.rounded_up(allocation)
-  allocation.allow_only(allocation.parts().map(_ => true))
+  ordering.allow_only(edit allocation, allocation.suppliers().map(_ => true))
   explore(edit allocation, skipped: [], kept: [], edit best, deadline)
   packing.adopt(edit allocation, best)
 }
@@ -43,16 +43,21 @@ fn explore(
   edit best: Choice,
   deadline: Int,
 ) {
-  for family in copy allocation.families() { order_cheapest(edit allocation, family, deadline) }
+  for family in copy allocation.supplies.families {
+    order_cheapest(edit allocation, family, deadline)
+  }
 
   here = packing.rounded_up(allocation)
   if here.cost < best.cost { best = copy here }
 
-  wasteful = wasteful_parts(allocation).filter(part => not kept.has(part))
-  for at, part in wasteful {
+  untried = wasteful(allocation).filter(supplier => not kept.has(supplier))
+  for at, supplier in untried {
     if allocation.effort() >= deadline { return }
 
-    allocation.allow_only(allocation.parts().map(each => each != part and not skipped.has(each)))
+    ordering.allow_only(
+      edit allocation,
+      allocation.suppliers().map(each => each != supplier and not skipped.has(each)),
+    )
     allocation.move_all(here.positions)
     search.descend(edit allocation, deadline)
 
@@ -61,7 +66,7 @@ fn explore(
 
     if allocation.cost() < best.cost {
       // allow(may-not-terminate): each level skips one more part
-      explore(edit allocation, skipped + [part], kept + wasteful[..at], edit best, deadline)
+      explore(edit allocation, skipped + [supplier], kept + untried[..at], edit best, deadline)
     }
   }
 }
@@ -71,10 +76,10 @@ fn explore(
 
 // Makes a family's orders exact, skipping whichever of its parts leave them cheapest.
 fn order_cheapest(edit allocation: Allocation, family: [Int], deadline: Int) {
-  var best = packing.round_orders(allocation, family)
+  var best = ordering.round_up(allocation, family)
   try_skipping(edit allocation, family, kept: [], edit best, deadline)
-  for i, part in family {
-    for region, packs in best.packs[i] { allocation.limit(part, region, exactly(packs)) }
+  for i, supplier in family {
+    for region, packs in best.packs[i] { allocation.limit(supplier, region, exactly(packs)) }
   }
 }
 
@@ -90,32 +95,33 @@ fn try_skipping(
   try_rounding(edit allocation, family, edit best)
 
   in_use = family
-    .filter(part => allocation.used_in_all(part) > 0 and not kept.has(part))
-    .sorted_by(part => -packing.round_orders(allocation, [part]).cost.cents)
-  for at, part in in_use {
+    .filter(supplier => allocation.orders(supplier).used_in_all() > 0 and not kept.has(supplier))
+    .sorted_by(supplier => -ordering.round_up(allocation, [supplier]).cost.cents)
+  for at, supplier in in_use {
     if allocation.cost() >= best.cost or allocation.effort() >= deadline { return }
 
-    allocation.allow(part, may_buy: false)
+    ordering.allow(edit allocation, supplier, may_buy: false)
 
     // allow(may-not-terminate): each level skips one more part
     try_skipping(edit allocation, family, kept + in_use[..at], edit best, deadline)
-    allocation.allow(part, may_buy: true)
+    ordering.allow(edit allocation, supplier, may_buy: true)
   }
 }
 
 // Tries the orders as they are, and then with each minimum paid for, since its spare pieces may
 // take the place of another part's.
 fn try_rounding(edit allocation: Allocation, family: [Int], edit best: Rounded) {
-  unpaid = packing.round_orders(allocation, family)
-  short = family.filter(part => falls_short(allocation, part))
-  for part in short {
-    region = allocation.regions().max_by(each => allocation.used(part, each)) else continue
-    allocation.limit(part, region, Range { ..allocation.suppliers()[part].widest, least: 1 })
+  unpaid = ordering.round_up(allocation, family)
+  short = family.filter(supplier => allocation.orders(supplier).fall_short())
+  for supplier in short {
+    orders = allocation.orders(supplier)
+    region = allocation.regions().max_by(each => orders.used(each)) else continue
+    allocation.limit(supplier, region, Range { ..orders.widest(), least: 1 })
   }
 
-  for orders in [unpaid, packing.round_orders(allocation, family)] {
-    if orders.cost < best.cost { best = orders }
+  for rounded in [unpaid, ordering.round_up(allocation, family)] {
+    if rounded.cost < best.cost { best = rounded }
   }
 
-  for part in short { allocation.allow(part, may_buy: true) }
+  for supplier in short { ordering.allow(edit allocation, supplier, may_buy: true) }
 }

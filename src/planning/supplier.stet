@@ -16,7 +16,7 @@ type Order { node: Int, prepaid: Valve, beyond: Valve, range: Range }
 
 pub type Supplier {
   pub readonly part: Part,
-  pub readonly widest: Range,  // No region could use more.
+  widest: Range,  // No region could use more.
   orders: List<Order>,
   least_packs: Int = 0,  // Of all the orders together.
 
@@ -34,36 +34,34 @@ pub fn Supplier.new(
   regions: Int,
   most_pieces: Int,
 ) -> Supplier {
-  prepaid = Supply {
+  prepaid_pieces = Supply {
     id,
     capacity: 0,
     cost: Cost.of(cents: -part.stranded_value.units, bought_and_used: 1),
   }
 
-  priced = Supply {
+  priced_pieces = Supply {
     id,
     capacity: unlimited,
     cost: Cost.of(cents: part.price.units, bought: 1, bought_and_used: 1),
   }
 
-  from = network.add_node([prepaid, priced], [])
+  from = network.add_node([prepaid_pieces, priced_pieces], [])
+  [shortfall, one_by_one] = network.valves(from) else panic("it has two supplies")
 
   var orders = List<Order>()
   for _ in 0..regions {
-    node = network.add_node([prepaid], [Link { from, cost: Cost {} }])
-    valves = network.valves(node)
-    network.set_capacity(valves[0], 0)
-    orders.push(Order { node, beyond: valves[0], prepaid: valves[1], range: exactly(0) })
+    node = network.add_node([prepaid_pieces], [Link { from, cost: Cost {} }])
+    [beyond, prepaid] = network.valves(node) else panic("it has a link and a supply")
+    network.set_capacity(beyond, 0)
+    orders.push(Order { node, prepaid, beyond, range: exactly(0) })
   }
 
-  valves = network.valves(from)
   widest = Range { least: 0, most: most_pieces.ceil_div(part.pack_size) }
-  Supplier { part, widest, orders, shortfall: valves[0], one_by_one: valves[1] }
+  Supplier { part, widest, orders, shortfall, one_by_one }
 }
 
 pub fn Supplier.node(self, region: Int) -> Int { @orders[region].node }
-
-pub fn Supplier.range(self, region: Int) -> Range { @orders[region].range }
 
 pub fn Supplier.limit(edit self, edit network: Network, region: Int, range: Range) {
   require 0 <= range.least <= range.most
@@ -93,49 +91,80 @@ fn Supplier.pieces_billed(self, packs: Int) -> Int {
   (packs + @packs_lacking(packs)) * @part.pack_size
 }
 
-pub fn Supplier.cost_if_spare(self, pieces: Int) -> Cost {
-  Cost.of(cents: (@part.price.units + @part.stranded_value.units) * pieces, bought: pieces)
+pub fn cost_if_spare(part: Part, pieces: Int) -> Cost {
+  Cost.of(cents: (part.price.units + part.stranded_value.units) * pieces, bought: pieces)
+}
+
+fn Supplier.cost_in_advance(self, packs: Int) -> Cost {
+  cost_if_spare(@part, @pieces_billed(packs))
 }
 
 // The network's total leaves this out.
-pub fn Supplier.prepaid(self) -> Cost { @cost_if_spare(@pieces_billed(@least_packs)) }
+pub fn Supplier.prepaid(self) -> Cost { @cost_in_advance(@least_packs) }
+
+// ## What the orders come to
+
+// A supplier's orders, as the network is using them now.
+pub type Orders { pub readonly part: read Part, supplier: read Supplier, network: read Network }
+
+pub fn Orders.new(supplier: Supplier, network: Network) -> Orders {
+  Orders { part: supplier.part, supplier, network }
+}
+
+pub fn Orders.range(self, region: Int) -> Range { @supplier.orders[region].range }
+
+pub fn Orders.widest(self) -> Range { @supplier.widest }
 
 // Returns a quick lower bound on how the cost would change if one order became that many packs.
 // All the orders have to be exact.
-pub fn Supplier.least_change(self, network: Network, region: Int, packs: Int) -> Cost {
-  order = @orders[region]
-  prepaid = @cost_if_spare(@pieces_billed(@least_packs + packs - order.range.least))
-  prepaid.minus(@prepaid()).plus(network.least_change(order.prepaid, packs * @part.pack_size))
+pub fn Orders.least_change(self, region: Int, packs: Int) -> Cost {
+  order = @supplier.orders[region]
+  prepaid = @supplier.cost_in_advance(@supplier.least_packs + packs - order.range.least)
+  prepaid.minus(@supplier.prepaid())
+    .plus(@network.least_change(order.prepaid, packs * @part.pack_size))
 }
 
 // How many of the pieces that a region buys go to its sites.
-pub fn Supplier.used(self, network: Network, region: Int) -> Int {
-  network.carried(@orders[region].prepaid) + network.carried(@orders[region].beyond)
+pub fn Orders.used(self, region: Int) -> Int {
+  order = @supplier.orders[region]
+  @network.carried(order.prepaid) + @network.carried(order.beyond)
+}
+
+pub fn Orders.used_in_all(self) -> Int {
+  List.filled_by(@supplier.orders.size, region => @used(region)).sum()
 }
 
 // For each region, the fewest packs that hold what it uses.
-pub fn Supplier.packs_needed(self, network: Network) -> List<Int> {
-  List.filled_by(@orders.size, region => @used(network, region).ceil_div(@part.pack_size))
+pub fn Orders.packs_needed(self) -> List<Int> {
+  List.filled_by(@supplier.orders.size, region => @used(region).ceil_div(@part.pack_size))
 }
 
 // The same, with the rest of the minimum on the first order, so that none is wholly spare.
-pub fn Supplier.packs_to_order(self, network: Network) -> List<Int> {
-  var packs = @packs_needed(network)
+pub fn Orders.packs_to_order(self) -> List<Int> {
+  var packs = @packs_needed()
   if packs.find_where(count => count > 0) is some(first) {
-    packs[first] += @packs_lacking(packs.sum())
+    packs[first] += @supplier.packs_lacking(packs.sum())
   }
 
   packs
 }
 
+// How many of the pieces in those packs no site would use.
+pub fn Orders.spare(self) -> Int { @packs_to_order().sum() * @part.pack_size - @used_in_all() }
+
+pub fn Orders.are_mostly_spare(self) -> Bool { @spare() > @used_in_all() }
+
+pub fn Orders.fall_short(self) -> Bool { 0 < @used_in_all() < @part.minimum_order }
+
 // How the cost would change if just that many packs were ordered in all, and every site kept its
 // pieces.
-pub fn Supplier.rounding(self, network: Network, packs: Int) -> Cost {
-  paid_for = @pieces_billed(@least_packs) + network.carried(@one_by_one)
-  @cost_if_spare(@pieces_billed(packs) - paid_for)
+pub fn Orders.rounding(self, packs: Int) -> Cost {
+  paid_for = @supplier.pieces_billed(@supplier.least_packs) + @network.carried(@supplier.one_by_one)
+  cost_if_spare(@part, @supplier.pieces_billed(packs) - paid_for)
 }
 
 // How far the pieces in use fall short of the minimum, if nothing is being paid for that.
-pub fn Supplier.unpaid_minimum(self, network: Network) -> Int {
-  if @least_packs > 0 { 0 } else { max(@part.minimum_order - network.carried(@one_by_one), 0) }
+pub fn Orders.unpaid_minimum(self) -> Int {
+  if @supplier.least_packs > 0 { return 0 }
+  max(@part.minimum_order - @network.carried(@supplier.one_by_one), 0)
 }
