@@ -8,9 +8,9 @@ import sql { Row }
 import server/auth
 import server/db { Tx }
 import server/http { MaybeStaff, SignedIn, Staff }
-import server/row
 import server/tables
 import server/verbs
+import ./quotas
 import ./units { Code }
 
 // ## Callers
@@ -211,9 +211,7 @@ pub fn cancelable_shipments(user: MaybeStaff<Text>) -> sql.Writable<Shipments, s
   Shipments.rows().restrict_to("sender = {user.caller.id}")
 }
 
-pub fn count_shipments(edit tx: Tx) -> Int {
-  row.required(tx.one<Int>("select count(*) from {Shipments.rows()}"))
-}
+pub fn count_shipments(edit tx: Tx) -> Int { quotas.count(edit tx, Shipments.rows()) }
 
 pub type Installations {}
 

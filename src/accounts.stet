@@ -3,7 +3,6 @@
 import error
 import server/db { Tx }
 import server/http { SignedIn, Staff }
-import server/row
 import server/verbs { Verbs }
 import ./access { Account, Admin }
 import ./quotas
@@ -38,7 +37,7 @@ fn add_account(planner: Staff<Text>, edit tx: Tx, new: Account) -> http.Response
     fail error.conflict("That name is taken.", code: "name_taken")
   }
 
-  quotas.enforce(row.required(tx.one<Int>("select count(*) from {accounts}")), quotas.accounts)
+  quotas.enforce_on(edit tx, accounts, quotas.accounts)
   http.empty(201)
 }
 

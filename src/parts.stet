@@ -4,7 +4,6 @@ import json { Json }
 import time { Date }
 import server/db { Tx }
 import server/http { Staff }
-import server/row
 import server/verbs { Verbs }
 import ./access
 import ./catalog { Flaw, Kind, MinimumOrder, Model, PackSize, Part }
@@ -57,7 +56,7 @@ fn put_part(planner: Staff<Text>, edit tx: Tx, code: Code, details: PartDetails)
   parts = access.editable_parts(planner)
   before = tx.one<Part>("select * from {parts} where code = {code}") else {
     tx.insert(parts, part)
-    return quotas.enforce(row.required(tx.one<Int>("select count(*) from {parts}")), quotas.parts)
+    return quotas.enforce_on(edit tx, parts, quotas.parts)
   }
 
   // Combinations and substitutions were checked against these when they were entered.

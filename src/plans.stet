@@ -53,8 +53,7 @@ fn make_plan(planner: Staff<Text>, request: http.Request) -> Created<SavedPlan> 
 }
 
 fn check_room(edit tx: Tx, planner: Staff<Text>) {
-  saved = row.required(tx.one<Int>("select count(*) from {access.plans(planner)}"))
-  quotas.enforce(saved + 1, quotas.plans)
+  quotas.enforce(quotas.count(edit tx, access.plans(planner)) + 1, quotas.plans)
 }
 
 fn read_rollout(edit tx: Tx, planner: Staff<Text>) -> Rollout {

@@ -4,7 +4,6 @@ import json { Json }
 import time { Date }
 import server/db { Tx }
 import server/http { SignedIn, Staff }
-import server/row
 import server/verbs { Verbs }
 import ./access
 import ./planning/rollout { Region }
@@ -40,7 +39,7 @@ fn put_region(planner: Staff<Text>, edit tx: Tx, code: Code, details: RegionDeta
     set transfer_days = excluded.transfer_days, has_switched = excluded.has_switched,
       earliest_changeover = excluded.earliest_changeover
     """)
-  quotas.enforce(row.required(tx.one<Int>("select count(*) from {regions}")), quotas.regions)
+  quotas.enforce_on(edit tx, regions, quotas.regions)
 }
 
 pub fn check_exist(edit tx: Tx, planner: Staff<Text>, codes: [Code]) {

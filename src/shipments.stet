@@ -63,9 +63,7 @@ fn add(
   accounts.check_is_holder(edit tx, new.receiver)
 
   // The sender's own shipments are counted twice, so it leaves others as much room as it takes.
-  own = row.required(
-    tx.one<Int>("select count(*) from {shipments} where sender is not distinct from {sender}")
-  )
+  own = quotas.count(edit tx, shipments.where("sender is not distinct from {sender}"))
   quotas.enforce(access.count_shipments(edit tx) + own + 1, quotas.shipments)
 
   row.required(tx.execute_one<Added>("""

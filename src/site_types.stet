@@ -4,7 +4,6 @@ import json { Json }
 import sql { Row }
 import server/db { Tx }
 import server/http { SignedIn, Staff }
-import server/row
 import server/verbs { Verbs }
 import ./access
 import ./catalog { Combination, Line, Model, SiteType }
@@ -57,7 +56,7 @@ fn put_site_type(planner: Staff<Text>, edit tx: Tx, code: Code, sets: Sets) {
 
   site_types = access.editable_site_types(planner)
   tx.execute("insert into {site_types} (code) values ({code}) on conflict (code) do nothing")
-  quotas.enforce(row.required(tx.one<Int>("select count(*) from {site_types}")), quotas.site_types)
+  quotas.enforce_on(edit tx, site_types, quotas.site_types)
 
   lines = access.editable_combination_lines(planner)
   tx.execute("delete from {lines} where site_type = {code}")

@@ -4,7 +4,6 @@ import json { Json }
 import server/db { Page, Tx }
 import server/http { SignedIn, Staff }
 import server/owned
-import server/row
 import server/verbs { Verbs }
 import ./access
 import ./planning/rollout { Site }
@@ -52,7 +51,7 @@ fn put_sites(planner: Staff<Text>, edit tx: Tx, schedule: Schedule) {
     (code) do update
     set region = excluded.region, site_type = excluded.site_type, planned_on = excluded.planned_on
     """)
-  quotas.enforce(row.required(tx.one<Int>("select count(*) from {sites}")), quotas.sites)
+  quotas.enforce_on(edit tx, sites, quotas.sites)
 }
 
 fn remove_site(planner: Staff<Text>, edit tx: Tx, code: Code) {

@@ -1,7 +1,6 @@
 // The routes that say which part may stand in for which.
 import server/db { Tx }
 import server/http { SignedIn, Staff }
-import server/row
 import server/verbs { Verbs }
 import ./access
 import ./catalog { Substitution }
@@ -28,7 +27,7 @@ fn allow(planner: Staff<Text>, edit tx: Tx, part: Code, stands_in_for: Code) {
     insert into {allowed} (part, stands_in_for) values ({part}, {stands_in_for})
     on conflict (part, stands_in_for) do nothing
     """)
-  quotas.enforce(row.required(tx.one<Int>("select count(*) from {allowed}")), quotas.substitutions)
+  quotas.enforce_on(edit tx, allowed, quotas.substitutions)
 }
 
 fn withdraw(planner: Staff<Text>, edit tx: Tx, part: Code, stands_in_for: Code) {
