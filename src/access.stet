@@ -106,15 +106,14 @@ pub fn regions(_: SignedIn<Text>) -> sql.Rows<Regions> { Regions.rows().read_onl
 
 pub fn editable_regions(_: Staff<Text>) -> sql.Writable<Regions, sql.Everyone> { Regions.rows() }
 
-pub type CombinationLines {}
-CombinationLines is tables.Shared { name = "combination_line" }
+// The lines of each type of site's sets. The table keeps the name that it was created with.
+pub type SetLines {}
+SetLines is tables.Shared { name = "combination_line" }
 
-pub fn combination_lines(_: SignedIn<Text>) -> sql.Rows<CombinationLines> {
-  CombinationLines.rows().read_only()
-}
+pub fn set_lines(_: SignedIn<Text>) -> sql.Rows<SetLines> { SetLines.rows().read_only() }
 
-pub fn editable_combination_lines(_: Staff<Text>) -> sql.Writable<CombinationLines, sql.Everyone> {
-  CombinationLines.rows()
+pub fn editable_set_lines(_: Staff<Text>) -> sql.Writable<SetLines, sql.Everyone> {
+  SetLines.rows()
 }
 
 pub type Substitutions {}

@@ -41,17 +41,17 @@ spec fn part_named(code: Code, parts: [Part]) -> Part? {
   parts.get(try parts.find_where(each => each.code == code))
 }
 
-// ## Combinations
+// ## Sets
 
 pub type PerSite = Int where 1 <= it <= 1000
 pub data Line is Json, Row { part: Code, quantity: PerSite }
 
 // All the parts that make one working installation.
-pub type Combination = List<Line> where 1 <= it.size <= 20
+pub type PartSet = List<Line> where 1 <= it.size <= 20
 
-pub data SiteType is Json { code: Code, old_set: Combination, new_set: Combination }
+pub data SiteType is Json { code: Code, old_set: PartSet, new_set: PartSet }
 
-pub fn SiteType.combination(self, model: Model) -> [Line] {
+pub fn SiteType.set_for(self, model: Model) -> [Line] {
   match model {
     :old => @old_set
     :new => @new_set
@@ -87,7 +87,7 @@ pub spec fn is_compatible(lines: [Line], model: Model, parts: [Part]) -> Bool {
   }
 }
 
-pub fn combination_flaw(lines: [Line], model: Model, parts: [Part]) -> Flaw? {
+pub fn set_flaw(lines: [Line], model: Model, parts: [Part]) -> Flaw? {
   claim (result is none) == is_compatible(lines, model, parts)
 
   var has_radio = false
@@ -104,7 +104,7 @@ pub fn combination_flaw(lines: [Line], model: Model, parts: [Part]) -> Flaw? {
 
 // ## Substitutions
 
-// One piece of `part` may be used wherever a combination lists one of `stands_in_for`.
+// One piece of `part` may be used wherever a set lists one of `stands_in_for`.
 pub data Substitution is Json, Row { part: Code, stands_in_for: Code }
 
 // A radio of the other model would be left with the wrong brackets and cables.

@@ -24,10 +24,10 @@ fn sample_parts() -> List<Part> {
 }
 
 fn flaw_in(codes: [Code], model: Model) -> Flaw? {
-  combination_flaw(codes.map(code => Line { part: code, quantity: 1 }), model, sample_parts())
+  set_flaw(codes.map(code => Line { part: code, quantity: 1 }), model, sample_parts())
 }
 
-test "a combination has its own model's radio, and a new one has nothing old" {
+test "a set has its own model's radio, and a new one has nothing old" {
   expect flaw_in(["R1", "B1"], :old) is none and flaw_in(["R2", "B2"], :new) is none
   expect flaw_in(["R1", "B2"], :old) is none
   expect flaw_in(["R2", "B1"], :new) == :old_part_in_new_set

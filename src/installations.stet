@@ -35,7 +35,7 @@ fn list_installations(caller: MaybeStaff<Text>, paging: owned.Wanted<500>) -> Pa
 
 type PiecesUsed = List<Pieces> where it.size <= 200
 
-// If `pieces` is left out, the site got just what its combination lists.
+// If `pieces` is left out, the site got just what its type lists for that model.
 data Report is Json { model: Model, pieces: PiecesUsed? = none }
 
 fn install(holder: Holder, edit tx: Tx, code: Code, report: Report) -> http.Response {
@@ -46,8 +46,8 @@ fn install(holder: Holder, edit tx: Tx, code: Code, report: Report) -> http.Resp
 
   known_types = site_types.all(holder.caller, edit tx)
   site_type = known_types.first_where(each => each.code == site.site_type)
-    else panic("a site's type exists, and has its combinations")
-  lines = site_type.combination(report.model)
+    else panic("a site's type exists, and has its sets")
+  lines = site_type.set_for(report.model)
   set = report.pieces else lines.map(line => Pieces { part: line.part, quantity: line.quantity })
   error.check(
     catalog.is_complete(set, lines, substitutions.all(holder.caller, edit tx)),

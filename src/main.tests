@@ -391,7 +391,7 @@ test "an upgrade gives parts the default terms, and leaves saved plans as they w
   })
 }
 
-// ## Combinations
+// ## Sets
 
 const rooftop: Str = """
   \{"old_set":[\{"part":"R1","quantity":1},\{"part":"B1","quantity":2}],
@@ -412,7 +412,7 @@ fn enter_catalog() {
   enter("/site-types/rooftop", rooftop)
 }
 
-test "a type of site's combinations are replaced whole, or not at all" {
+test "a type of site's sets are replaced whole, or not at all" {
   with_server(() => {
     enter_catalog()
     crew = add_holder("crew", "north", "contractor")

@@ -59,7 +59,7 @@ fn put_part(planner: Staff<Text>, edit tx: Tx, code: Code, details: PartDetails)
     return quotas.enforce_on(edit tx, parts, quotas.parts)
   }
 
-  // Combinations and substitutions were checked against these when they were entered.
+  // Sets and substitutions were checked against these when they were entered.
   if before.kind != part.kind or before.model != part.model {
     fail error.conflict("A part's kind and model can't be changed.", code: "part_is_fixed")
   }

@@ -66,12 +66,12 @@ def enter_catalog():
     for part, listed in sorted(substitutions):
         call("PUT", f"/substitutions/{part}/for/{listed}")
 
-    def combination(choices):
+    def any_set(choices):
         return [{"part": family[rng.choice(choices)], "quantity": rng.randint(1, 3)} for family in families]
 
     site_types = {}
     for number in range(REGIONS):
-        site_types[f"T{number}"] = {"old_set": combination([0, 1, 2]), "new_set": combination([3, 4])}
+        site_types[f"T{number}"] = {"old_set": any_set([0, 1, 2]), "new_set": any_set([3, 4])}
         call("PUT", f"/site-types/T{number}", site_types[f"T{number}"])
 
     return [part for family in families for part in family[:3]], site_types, substitutions

@@ -182,7 +182,7 @@ pub fn Allocation.proposal(self, rollout: Rollout) -> Proposal {
     nodes = if is_new { @needs[at].new_set } else { @needs[at].old_set }
 
     var draws = List<Draw>()
-    for i, line in rollout.site_types[site.site_type].combination(model) {
+    for i, line in rollout.site_types[site.site_type].set_for(model) {
       draws.append(@draws_for(edit tracer, line, nodes[i]))
     }
 

@@ -37,7 +37,7 @@ pub fn quick(deadline: Int) -> Budget { Budget { deadline, tries: 16 } }
 pub fn fit(edit allocation: Allocation, regions: [Int], edit best: Choice, budget: Budget) -> Bool {
   if allocation.cost() >= best.cost { return true }
 
-  // Families don't affect each other's costs, so their choices needn't be tried in combination.
+  // Families don't affect each other's costs, so each is searched by itself.
   var found = Choice { ..rounded_up(allocation), cost: allocation.cost() }, is_sure = true
   for suppliers in copy allocation.supplies.families {
     var family = Family {

@@ -159,7 +159,7 @@ fn has_right_set(rollout: Rollout, changeovers: Map<Code, Date>, assignment: Ass
 
   catalog.is_complete(
     assignment.draws.map(draw => copy draw.pieces),
-    rollout.site_types[site.site_type].combination(assignment.model),
+    rollout.site_types[site.site_type].set_for(assignment.model),
     rollout.substitutions,
   )
 }
