@@ -8,36 +8,36 @@ import tasks
 import time { Date }
 import server/access_test { Customer }
 import server/db { Schema }
-import server/scenarios { Reply, TestClient, anonymous, as_user, day, kill, start, wait }
+import server/scenarios { Reply, TestClient, anonymous, day, kill, start, wait }
 import server/test_db
 import server/two_worlds
-import ./entering
-import ./ledger { Action, Ledger }
 import ./planning/advice
 import ./planning/report
 import ./planning/rollout { Region, Rollout }
 import ./planning/samples
 import ./quotas
+import ./scenes/helpers/entering
+import ./scenes/helpers/ledger { Action, Ledger }
+import ./scenes/helpers/plan_replies {
+  listed, make_plan, orders_in, outline, refusal_of_plan, transfers_in,
+}
+import ./scenes/helpers/setups {
+  crew_with_sites, depot_and_crew, enter_catalog, rooftop, stocked_holders,
+  three_radios_and_four_brackets, value_radios_at,
+}
+import ./scenes/helpers/steps {
+  add_holder, add_planner, admin_token, count, enter, install, planner, post_planner, put_bracket,
+  schedule, set_earliest, shipment, stock_seen_by, with_token,
+}
 import ./units { Code }
 
 with scenarios
-
-const admin_token: Str = "the admin's token for tests"
 
 // The test database accepts any client, so its password is empty.
 with Keys, KeyChecks =
   FakeKeys.with_keys([("DATABASE_URL", "".bytes), ("ADMIN_TOKEN", admin_token.bytes)])
 
 fn with_server(scene: fn()) { test_db.run(main, database.Migrations.steps, scene) }
-
-fn with_token(name: Str, token: Str) -> TestClient {
-  as_user(name).with_header("authorization", "Bearer {token}")
-}
-
-fn planner() -> TestClient { with_token("admin", admin_token) }
-
-// Saves something as a planner, who mustn't be refused.
-fn enter(path: Str, body: Str) { expect planner().put(path, body).status() == 204 }
 
 // ## Regions
 
@@ -59,14 +59,6 @@ test "a region over the quota is refused, but one that's there can still be chan
     enter("/regions/r0", `{"transfer_days":4}`)
     expect planner().get("/regions").int_at("size") == 100
   })
-}
-
-fn set_earliest(region: Str, date: Str, has_switched: Bool = false) {
-  body = json.object()
-    .put("transfer_days", 3)
-    .put("has_switched", has_switched)
-    .put("earliest_changeover", date)
-  enter("/regions/{region}", body.finish())
 }
 
 test "a region has an earliest changeover, until a planner puts it without one" {
@@ -157,12 +149,6 @@ test "an upgrade leaves regions with no earliest changeover" {
 
 // ## Accounts
 
-fn add_holder(name: Str, region: Str, role: Str = "warehouse") -> TestClient {
-  body = json.object().put("name", name).put("role", role).put("region", region).finish()
-  expect planner().post("/accounts", body).status() == 201
-  with_token(name, planner().post("/accounts/{name}/token", "").text_at("token"))
-}
-
 test "a holder can't hand out tokens, and a new token ends the last one" {
   with_server(() => {
     enter("/regions/north", `{"transfer_days":3}`)
@@ -175,12 +161,6 @@ test "a holder can't hand out tokens, and a new token ends the last one" {
     expect planner().post("/accounts/depot/token", "").status() == 201
     expect depot.get("/regions").status() == 401
   })
-}
-
-fn add_planner(name: Str) -> TestClient {
-  body = json.object().put("name", name).put("role", "planner").finish()
-  expect planner().post("/accounts", body).status() == 201
-  with_token(name, planner().post("/accounts/{name}/token", "").text_at("token"))
 }
 
 test "another planner can add an account, but can't get a token for any" {
@@ -331,15 +311,6 @@ test "a part with terms that make no sense is refused" {
   })
 }
 
-// Puts a bracket that can be ordered if it's old. `more` has any other fields, each after a comma.
-fn put_bracket(code: Str, more: Str, model: Str = "old", price: Int = 40) -> Reply {
-  days = if model == "old" { `,"lead_days":14,"last_order_day":"2040-01-31"` } else { "" }
-  planner().put(
-    "/parts/{code}",
-    "\{\"kind\":\"bracket\",\"model\":\"{model}\",\"price\":{price}{days}{more}}",
-  )
-}
-
 fn first_parts_terms() -> (Int, Int) {
   listed = planner().get("/parts")
   (listed.int_at("0.pack_size"), listed.int_at("0.minimum_order"))
@@ -393,25 +364,6 @@ test "an upgrade gives parts the default terms, and leaves saved plans as they w
 
 // ## Sets
 
-const rooftop: Str = """
-  \{"old_set":[\{"part":"R1","quantity":1},\{"part":"B1","quantity":2}],
-   "new_set":[\{"part":"R2","quantity":1},\{"part":"B2","quantity":2}]}
-  """
-
-// Two regions, and one type of site, which takes a radio and two brackets.
-fn enter_catalog() {
-  enter("/regions/north", `{"transfer_days":3}`)
-  enter("/regions/south", `{"transfer_days":3}`)
-  enter("/parts/R1", `{"kind":"radio","model":"old","price":900,"transfer_cost":25}`)
-  enter("/parts/R2", `{"kind":"radio","model":"new","price":1200}`)
-  enter(
-    "/parts/B1",
-    `{"kind":"bracket","model":"old","price":40,"transfer_cost":5,"lead_days":14,"last_order_day":"2027-03-31"}`,
-  )
-  enter("/parts/B2", `{"kind":"bracket","model":"new","price":55}`)
-  enter("/site-types/rooftop", rooftop)
-}
-
 test "a type of site's sets are replaced whole, or not at all" {
   with_server(() => {
     enter_catalog()
@@ -446,20 +398,6 @@ test "a substitution is saved in one direction, and can be withdrawn" {
 
 // ## Sites
 
-// Each is a rooftop's code, its region and its date.
-fn schedule(rooftops: [(Str, Str, Str)]) -> Reply {
-  entries = rooftops.map(((code, region, date)) => {
-    json.object()
-      .put("code", code)
-      .put("region", region)
-      .put("site_type", "rooftop")
-      .put("planned_on", date)
-      .finish()
-  })
-
-  planner().post("/sites", "\{\"sites\":[{entries.join(",")}]}")
-}
-
 test "sites are added, moved and removed" {
   with_server(() => {
     enter_catalog()
@@ -487,21 +425,6 @@ test "one bad site refuses its whole batch" {
 
 // ## Stock
 
-fn count(holder: TestClient, part: Str, quantity: Int) {
-  expect holder.put("/stock/{part}", json.object().put("quantity", quantity).finish()).status()
-    == 204
-}
-
-// Returns the stock that the client can see, as in "depot:R1=4".
-fn stock_seen_by(client: TestClient) -> Text {
-  page = client.get("/stock")
-  List
-    .filled_by(page.int_at("items.size"), i => {
-      "{page.text_at("items.{i}.holder")}:{page.text_at("items.{i}.part")}={page.int_at("items.{i}.quantity")}"
-    })
-    .join(" ")
-}
-
 test "a holder counts and sees only their own stock, and a planner sees everyone's" {
   with_server(() => {
     enter_catalog()
@@ -520,21 +443,6 @@ test "a holder counts and sees only their own stock, and a planner sees everyone
 }
 
 // ## Shipments
-
-fn shipment(receiver: Str, part: Str, quantity: Int, due_on: Str = "2027-03-04") -> Text {
-  json.object()
-    .put("receiver", receiver)
-    .put("part", part)
-    .put("quantity", quantity)
-    .put("due_on", due_on)
-    .finish()
-}
-
-// Enters the catalog, and returns a warehouse in the north and a contractor in the south.
-fn depot_and_crew() -> (TestClient, TestClient) {
-  enter_catalog()
-  (add_holder("depot", "north"), add_holder("crew", "south", "contractor"))
-}
 
 test "a transfer leaves at once, and arrives when its receiver says so" {
   with_server(() => {
@@ -661,19 +569,6 @@ test "a retry doesn't send a transfer twice, even if a reply is lost" {
 
 // ## Installations
 
-fn install(holder: TestClient, site: Str, body: Str = `{"model":"old"}`) -> Reply {
-  holder.post("/sites/{site}/installation", body)
-}
-
-// Returns a contractor who has two old radios and three old brackets, for the sites S1 and S2.
-fn crew_with_sites() -> TestClient {
-  (_, crew) = depot_and_crew()
-  expect schedule([("S1", "south", "2027-04-01"), ("S2", "south", "2027-04-02")]).status() == 204
-  count(crew, "R1", 2)
-  count(crew, "B1", 3)
-  crew
-}
-
 test "an installation takes a whole set from stock, or nothing" {
   with_server(() => {
     crew = crew_with_sites()
@@ -744,24 +639,6 @@ test "when two contractors record one site at once, only one's stock is used" {
 }
 
 // ## Pieces are neither made nor lost
-
-// Sets up what ledger.tests takes for granted, with four of each part for each holder. Returns each
-// account's client.
-fn stocked_holders() -> Map<Text, TestClient> {
-  (depot, crew) = depot_and_crew()
-  rival = add_holder("rival", "south")
-  enter("/substitutions/B2/for/B1", "")
-  expect schedule([
-    ("N1", "north", "2027-04-01"),
-    ("S1", "south", "2027-04-01"),
-    ("S2", "south", "2027-04-02"),
-  ]).status() == 204
-  for holder in [depot, crew, rival] {
-    for part in ["R1", "R2", "B1", "B2"] { count(holder, part, 4) }
-  }
-
-  Map.of_pairs([("admin", planner()), ("depot", depot), ("crew", crew), ("rival", rival)])
-}
 
 test "the server agrees with a plain ledger, and only a count or an order changes a total" (
   seed: u64,
@@ -864,12 +741,6 @@ fn stranded_radios() -> (TestClient, TestClient) {
   count(crew, "R1", 1)
   count(crew, "B1", 4)
   (depot, crew)
-}
-
-fn make_plan() -> Reply {
-  reply = planner().post("/plans", "")
-  expect reply.status() == 201
-  reply
 }
 
 test "a plan recommends a date, a transfer and a final purchase" {
@@ -1076,7 +947,7 @@ test "earliest changeovers that have been through the database get the same plan
 fn compare_with_server(generated: Rollout) {
   world = entering.in_order(generated)
   with_server(() => {
-    entering.enter(planner(), world)
+    entering.enter(world)
     advised = advice.advise(world) catch _ {
       _ = refusal_of_plan()
       return
@@ -1135,51 +1006,6 @@ test "of the plans that are made at once, only one gets the last of the room" {
 }
 
 // ## Plans on the supplier's terms
-
-// README.md's example, with more fields for B1. Returns the depot.
-fn three_radios_and_four_brackets(terms: Str) -> TestClient {
-  enter_catalog()
-  expect put_bracket("B1", terms).status() == 204
-  for n in 1..=4 {
-    expect schedule([("N{n}", "north", "2040-04-0{n}")]).status() == 204
-  }
-
-  depot = add_holder("depot", "north")
-  count(depot, "R1", 3)
-  count(depot, "B1", 4)
-  depot
-}
-
-fn value_radios_at(value: Int) {
-  enter(
-    "/parts/R1",
-    `{"kind":"radio","model":"old","price":900,"transfer_cost":25,"stranded_value":` + "{value}}",
-  )
-}
-
-// Each item of one of a plan's lists, as those fields with spaces between them.
-fn listed(made: Reply, list: Str, fields: [Str]) -> List<Text> {
-  List.filled_by(made.int_at("plan.{list}.size"), at => {
-    fields.map(field => made.json_at("plan.{list}.{at}.{field}").replace(`"`, "")).join(" ")
-  })
-}
-
-fn orders_in(made: Reply) -> List<Text> {
-  listed(made, "final_purchase.orders", ["region", "part", "quantity", "spare"])
-}
-
-// An exhaustive plan's changeover dates, its total, and its purchase's cost and saving.
-fn outline(made: Reply) -> Text {
-  expect made.text_at("plan.search") == "exhaustive"
-  dates = listed(made, "changeovers", ["new_from"]).join(" ")
-  purchase = if made.json_at("plan.final_purchase") == "null" {
-    "no purchase"
-  } else {
-    "{made.json_at("plan.final_purchase.cost")} saves {made.json_at("plan.final_purchase.saves")}"
-  }
-
-  "{dates}, total {made.json_at("plan.costs.total")}, {purchase}"
-}
 
 test "an order is whole packs, and once it's recorded its spare pieces are a holder's" {
   with_server(() => {
@@ -1351,15 +1177,11 @@ test "written-off stock isn't worth a free purchase, until it's given a value" {
 // ## Plans that wait for the crews
 
 // README.md's example, with six brackets, and two sites in the south. Returns the depot.
-fn with_southern_sites(terms: Str = "") -> TestClient {
-  depot = three_radios_and_four_brackets(terms)
+fn with_southern_sites(more: Str = "") -> TestClient {
+  depot = three_radios_and_four_brackets(more)
   count(depot, "B1", 6)
   expect schedule([("S1", "south", "2040-04-01"), ("S2", "south", "2040-04-02")]).status() == 204
   depot
-}
-
-fn transfers_in(made: Reply) -> List<Text> {
-  listed(made, "transfers", ["holder", "part", "quantity", "to_region"])
 }
 
 test "nearby dates leave out those before the earliest changeover" {
@@ -1456,13 +1278,6 @@ test "an installation ignores the earliest changeover" {
     count(depot, "B2", 2)
     expect install(depot, "N1", `{"model":"new"}`).status() == 201
   })
-}
-
-// Asks for the first plan, which has to be refused. Returns the code and the message.
-fn refusal_of_plan() -> Text {
-  reply = planner().post("/plans", "")
-  expect reply.status() == 409 and planner().get("/plans").body == "[]"
-  "{reply.text_at("code")} {reply.text_at("error")}"
 }
 
 test "there's no plan until the sites before an earliest changeover can all get old sets" {
@@ -1613,10 +1428,6 @@ test "a substitution over the quota is refused, but one that's there can still b
     expect_full(planner().put("/substitutions/B2/for/B1", ""), "/substitutions", 200)
     enter("/substitutions/C0/for/C10", "")
   })
-}
-
-fn post_planner(name: Str) -> Reply {
-  planner().post("/accounts", json.object().put("name", name).put("role", "planner").finish())
 }
 
 test "an account over the quota is refused, and one that's there still has its name taken" {

@@ -1,7 +1,8 @@
 // Gives a made-up rollout to the server through its routes, as its users would.
 import json
-import server/scenarios { Reply, TestClient, as_user }
-import ./planning/rollout { Lot, Rollout, Site }
+import server/scenarios { Reply, TestClient }
+import /src/planning/rollout { Lot, Rollout, Site }
+import ./steps { add_holder, count, planner, shipment }
 
 fn accept(reply: Reply) { expect reply.status() < 300 }
 
@@ -23,45 +24,46 @@ pub fn in_order(take world: Rollout) -> Rollout {
   world
 }
 
-pub fn enter(planner: TestClient, world: Rollout) {
-  enter_catalog(planner, world)
-  accept(planner.post("/sites", json.object().put("sites", world.sites).finish()))
+pub fn enter(world: Rollout) {
+  enter_catalog(world)
+  accept(planner().post("/sites", json.object().put("sites", world.sites).finish()))
 
-  hub = add_holder(planner, "hub", "north")
+  hub = add_holder("hub", "north")
   var holders = Map<Text, TestClient>()
   for at, lot in world.lots {
     if not holders.has(lot.holder) {
-      holders[lot.holder] = add_holder(planner, lot.holder, lot.region)
+      role = if lot.holder.ends_with("-crew") { "contractor" } else { "warehouse" }
+      holders[lot.holder] = add_holder(lot.holder, lot.region, role)
     }
 
     if lot.due_on is none {
       count(holders[lot.holder], lot.part, lot.quantity)
     } else if at % 2 == 0 {
-      accept(planner.post("/orders", shipment(lot)))
+      accept(planner().post("/orders", shipment_of(lot)))
     } else {
       count(hub, lot.part, lot.quantity)
-      accept(hub.post("/transfers", shipment(lot)))
+      accept(hub.post("/transfers", shipment_of(lot)))
     }
   }
 
-  enter_distractions(planner, hub, world)
+  enter_distractions(hub, world)
 }
 
-fn enter_catalog(planner: TestClient, world: Rollout) {
+fn enter_catalog(world: Rollout) {
   for code, region in world.regions {
-    accept(planner.put("/regions/{code}", without_code(json.encode(region))))
+    accept(planner().put("/regions/{code}", without_code(json.encode(region))))
   }
 
   for code, part in world.parts {
-    accept(planner.put("/parts/{code}", without_code(json.encode(part))))
+    accept(planner().put("/parts/{code}", without_code(json.encode(part))))
   }
 
   for code, sets in world.site_types {
-    accept(planner.put("/site-types/{code}", without_code(json.encode(sets))))
+    accept(planner().put("/site-types/{code}", without_code(json.encode(sets))))
   }
 
   for entry in world.substitutions {
-    accept(planner.put("/substitutions/{entry.part}/for/{entry.stands_in_for}", ""))
+    accept(planner().put("/substitutions/{entry.part}/for/{entry.stands_in_for}", ""))
   }
 }
 
@@ -72,43 +74,27 @@ fn without_code(record: Str) -> Text {
 
 // None of these may show in a plan: orders that have arrived, the site that they went into, a
 // canceled order, and new parts, whether in stock or on their way.
-fn enter_distractions(planner: TestClient, hub: TestClient, world: Rollout) {
+fn enter_distractions(hub: TestClient, world: Rollout) {
   radio = Lot { holder: "hub", region: "north", part: "R1", quantity: 1, due_on: world.today }
   for lot in [radio, Lot { ..radio, part: "B1", quantity: 2 }] {
-    id = planner.post("/orders", shipment(lot)).int_at("id")
+    id = planner().post("/orders", shipment_of(lot)).int_at("id")
     accept(hub.post("/shipments/{id}/arrival", ""))
   }
 
   done: List<Site> = [
     Site { code: "done", region: "north", site_type: "rooftop", planned_on: world.today },
   ]
-  accept(planner.post("/sites", json.object().put("sites", done).finish()))
+  accept(planner().post("/sites", json.object().put("sites", done).finish()))
   accept(hub.post("/sites/done/installation", `{"model":"old"}`))
 
-  canceled = planner.post("/orders", shipment(radio)).int_at("id")
-  accept(planner.delete("/shipments/{canceled}"))
+  canceled = planner().post("/orders", shipment_of(radio)).int_at("id")
+  accept(planner().delete("/shipments/{canceled}"))
 
   count(hub, "B2", 9)
-  accept(planner.post("/orders", shipment(Lot { ..radio, part: "R2" })))
+  accept(planner().post("/orders", shipment_of(Lot { ..radio, part: "R2" })))
 }
 
-fn add_holder(planner: TestClient, name: Str, region: Str) -> TestClient {
-  role = if name.ends_with("-crew") { "contractor" } else { "warehouse" }
-  body = json.object().put("name", name).put("role", role).put("region", region).finish()
-  accept(planner.post("/accounts", body))
-  token = planner.post("/accounts/{name}/token", "").text_at("token")
-  as_user(name).with_header("authorization", "Bearer {token}")
-}
-
-fn count(holder: TestClient, part: Str, quantity: Int) {
-  accept(holder.put("/stock/{part}", json.object().put("quantity", quantity).finish()))
-}
-
-fn shipment(lot: Lot) -> Text {
-  json.object()
-    .put("receiver", lot.holder)
-    .put("part", lot.part)
-    .put("quantity", lot.quantity)
-    .put("due_on", lot.due_on)
-    .finish()
+fn shipment_of(lot: Lot) -> Text {
+  due_on = lot.due_on else panic("it's on its way")
+  shipment(lot.holder, lot.part, lot.quantity, "{due_on}")
 }
