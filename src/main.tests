@@ -3,17 +3,16 @@
 import json
 import keys { FakeKeys }
 import random
-import sql
+import sql { Sql }
 import tasks
-import time { Date }
 import server/access_test { Customer }
 import server/db { Schema }
-import server/scenarios { Reply, TestClient, anonymous, day, kill, start, wait }
+import server/scenarios { TestClient, anonymous, day, kill, start, wait }
 import server/test_db
 import server/two_worlds
 import ./planning/advice
 import ./planning/report
-import ./planning/rollout { Region, Rollout }
+import ./planning/rollout { Rollout }
 import ./planning/samples
 import ./quotas
 import ./scenes/helpers/entering
@@ -26,401 +25,32 @@ import ./scenes/helpers/setups {
   three_radios_and_four_brackets, value_radios_at,
 }
 import ./scenes/helpers/steps {
-  add_holder, add_planner, admin_token, count, enter, install, planner, post_planner, put_bracket,
-  schedule, set_earliest, shipment, stock_seen_by, with_token,
+  add_holder, admin_token, count, enter, install, planner, put_bracket, schedule, set_earliest,
+  shipment, stock_seen_by,
 }
-import ./units { Code }
 
 with scenarios
+with Keys, KeyChecks = server_keys()
 
 // The test database accepts any client, so its password is empty.
-with Keys, KeyChecks =
+pub fn server_keys() -> FakeKeys {
   FakeKeys.with_keys([("DATABASE_URL", "".bytes), ("ADMIN_TOKEN", admin_token.bytes)])
-
-fn with_server(scene: fn()) { test_db.run(main, database.Migrations.steps, scene) }
-
-// ## Regions
-
-test "a planner enters a region, and then corrects it" {
-  with_server(() => {
-    enter("/regions/north", `{"transfer_days":3}`)
-    enter("/regions/north", `{"transfer_days":5,"has_switched":true}`)
-    expect planner().get("/regions").body
-      == `[{"code":"north","transfer_days":5,"has_switched":true,"earliest_changeover":null}]`
-    expect planner().put("/regions/north", `{"transfer_days":-1}`).status() == 400
-    expect anonymous().get("/regions").status() == 401
-  })
 }
 
-test "a region over the quota is refused, but one that's there can still be changed" {
-  with_server(() => {
-    for number in 0..100 { enter("/regions/r{number}", `{"transfer_days":3}`) }
-    expect planner().put("/regions/extra", `{"transfer_days":3}`).status() == 409
-    enter("/regions/r0", `{"transfer_days":4}`)
-    expect planner().get("/regions").int_at("size") == 100
-  })
+pub fn with_server(scene: fn()) { with_rows([], scene) }
+
+pub fn with_rows(inserts: [Sql], scene: fn()) {
+  test_db.run(main, database.Migrations.steps, inserts: inserts, scene)
 }
 
-test "a region has an earliest changeover, until a planner puts it without one" {
-  with_server(() => {
-    set_earliest("north", "2040-04-03")
-    depot = add_holder("depot", "north")
-    body = `{"transfer_days":9,"earliest_changeover":DATE}`
-    for date in [`"2040-02-30"`, `"soon"`, "5", `""`, `"0000-12-31"`, `"2040-04-05T00:00:00Z"`] {
-      expect planner().put("/regions/north", body.replace("DATE", date)).status() == 400
-    }
-
-    expect depot.put("/regions/north", body.replace("DATE", `"2040-04-01"`)).status() == 403
-    expect depot.get("/regions").body
-      == `[{"code":"north","transfer_days":3,"has_switched":false,"earliest_changeover":"2040-04-03"}]`
-
-    enter(
-      "/regions/north",
-      each(`{"transfer_days":3}`, `{"transfer_days":3,"earliest_changeover":null}`),
-    )
-    expect planner().get("/regions").json_at("0.earliest_changeover") == "null"
-  })
-}
-
-table Mark | field: Str {
-  left_out | ""
-  yes      | `,"has_switched":true`
-  no       | `,"has_switched":false`
-  null     | `,"has_switched":null`
-}
-
-table Training | field: Str {
-  left_out     | ""
-  dated        | `,"earliest_changeover":"2040-04-03"`
-  null         | `,"earliest_changeover":null`
-}
-
-data RegionPut { is_north: Bool, days: u8, mark: Mark, training: Training }
-
-test "a region has switched just if a planner's last word on it was that it has" (
-  puts: [RegionPut; 24],
-) {
-  with_server(() => {
-    var expected = Map<Text, Region>()
-    for put in puts {
-      code: Code = if put.is_north { "north" } else { "south" }
-      body = "\{\"transfer_days\":{put.days}{put.mark.field}{put.training.field}}"
-      status = planner().put("/regions/{code}", body).status()
-      expect status == if put.mark is :null { 400 } else { 204 }
-
-      if status == 204 {
-        edit region =
-          expected.get_or_insert(code, Region { code, transfer_days: 0, has_switched: false })
-        region.transfer_days = put.days
-        region.earliest_changeover = if put.training is :dated {
-          Date { year: 2040, month: 4, day: 3 }
-        } else {
-          none
-        }
-
-        if put.mark is :yes | :no { region.has_switched = put.mark is :yes }
-      }
-
-      expect planner().get("/regions").body
-        == json.encode(expected.values().sorted_by(region => region.code[..]))
-    }
-  })
-}
-
-test "a region that's marked as switched stays so, whatever else is put at the same time" {
-  with_server(() => {
-    marking = each(0..4)
-    _ = tasks.map_index(4, i => {
-      mark: Mark = if i == marking { :yes } else { :left_out }
-      enter("/regions/north", "\{\"transfer_days\":{i}{mark.field}}")
-      i
-    })
-
-    expect planner().get("/regions").json_at("0.has_switched") == "true"
-  })
-}
-
-test "an upgrade leaves regions with no earliest changeover" {
-  north: Sql = "insert into region values ('north', 3, false)"
-  test_db.run(main, database.Migrations.steps[..14], inserts: [north], () => {
-    expect planner().get("/regions").json_at("0.earliest_changeover") == "null"
-  })
-}
-
-// ## Accounts
-
-test "a holder can't hand out tokens, and a new token ends the last one" {
-  with_server(() => {
-    enter("/regions/north", `{"transfer_days":3}`)
-    depot = add_holder("depot", "north")
-    expect depot.get("/accounts").json_at("1")
-      == `{"name":"depot","role":"warehouse","region":"north"}`
-    expect depot.put("/regions/north", `{"transfer_days":0}`).status() == 403
-    expect depot.post("/accounts", `{"name":"spy","role":"planner"}`).status() == 403
-    expect depot.post("/accounts/admin/token", "").status() == 403
-    expect planner().post("/accounts/depot/token", "").status() == 201
-    expect depot.get("/regions").status() == 401
-  })
-}
-
-test "another planner can add an account, but can't get a token for any" {
-  with_server(() => {
-    enter("/regions/north", `{"transfer_days":3}`)
-    (pat, sam, depot) = (add_planner("pat"), add_planner("sam"), add_holder("depot", "north"))
-    expect pat.post("/accounts", `{"name":"spare","role":"planner"}`).status() == 201
-    for name in ["sam", "spare", "depot", "pat", "admin", "nobody", "not.a.name"] {
-      expect pat.post("/accounts/{name}/token", "").status() == 403
-    }
-
-    for client in [pat, sam, depot] { expect client.get("/regions").status() == 200 }
-
-    expect planner().post("/accounts/pat/token", "").status() == 201
-    expect pat.get("/regions").status() == 401
-  })
-}
-
-test "the admin's token is a setting, so a planner isn't told that it has been replaced" {
-  with_server(() => {
-    refused = planner().post("/accounts/admin/token", "")
-    expect refused.status() == 409 and refused.text_at("code") == "token_is_a_setting"
-    expect planner().get("/parts").status() == 200
-  })
-}
-
-test "an upgrade ends a second token that the admin was given, and no one else's" {
-  before = database.Migrations.steps[..12]
-  tokens: List<Sql> = [
-    "insert into account (name, role) values ('pat', 'planner')",
-    "update account set token_hash = sha256(convert_to(name || '-token', 'UTF8'))",
-  ]
-  test_db.run(main, before, inserts: tokens, () => {
-    expect with_token("admin", "admin-token").get("/parts").status() == 401
-    expect with_token("pat", "pat-token").get("/parts").status() == 200
-  })
-}
-
-type Account = admin | pat | depot
-type TokenChange = replace(Account) | change_setting
-
-test "an account's latest token works, and no earlier one does" (changes: [TokenChange; 5]) {
-  with_server(() => {
-    enter("/regions/north", `{"transfer_days":3}`)
-    _ = add_holder("depot", "north")
-    expect planner().post("/accounts", `{"name":"pat","role":"planner"}`).status() == 201
-
-    var latest = Map<Text, Text>(), issued: List<Text> = [admin_token]
-    latest["admin"] = admin_token
-    for change in changes {
-      match change {
-        :replace(account) => {
-          reply = with_token("admin", latest["admin"]).post("/accounts/{account.name}/token", "")
-          if reply.status() == 201 { latest[account.name] = reply.text_at("token") }
-        }
-        :change_setting => {
-          latest["admin"] = "{admin_token} {issued.size}"
-          Keys.put("ADMIN_TOKEN", latest["admin"])
-          start([])
-        }
-      }
-
-      for _, token in latest { issued.push_unique(token) }
-      expect issued.filter(token => with_token("anyone", token).get("/regions").status() == 200)
-        == issued.filter(token => latest.values().has(token))
-    }
-  })
-}
-
-data TokenRequest { by: Account, of: Account }
-
-test "whatever tokens were asked for, someone whose own is replaced has none that works" (
-  requests: [TokenRequest; 12],
-) {
-  with_server(() => {
-    enter("/regions/north", `{"transfer_days":3}`)
-    var held = Map<Account, List<TestClient>>()
-    held[:admin] = [planner()]
-    held[:pat] = [add_planner("pat")]
-    held[:depot] = [add_holder("depot", "north")]
-
-    for request in requests {
-      for client in copy held[request.by] {
-        reply = client.post("/accounts/{request.of.name}/token", "")
-        if reply.status() != 201 { continue }
-
-        // The admin hands a token on, and anyone else keeps it.
-        keeper = if request.by is :admin { request.of } else { request.by }
-        held[keeper].push(with_token(keeper.name, reply.text_at("token")))
-      }
-    }
-
-    for ousted in [Account.pat, Account.depot] {
-      expect planner().post("/accounts/{ousted.name}/token", "").status() == 201
-      for client in held[ousted] { expect client.get("/regions").status() == 401 }
-    }
-  })
-}
-
-test "a holder needs a region that exists, and a name of its own" {
-  with_server(() => {
-    expect planner().post("/accounts", `{"name":"crew","role":"contractor"}`).status() == 400
-    nowhere = planner().post("/accounts", `{"name":"crew","role":"contractor","region":"moon"}`)
-    expect nowhere.text_at("code") == "unknown_region"
-    expect planner().post("/accounts", `{"name":"admin","role":"planner"}`).status() == 409
-
-    expect planner().post("/accounts", `{"name":"pat","role":"planner"}`).status() == 201
-    pat = with_token("pat", planner().post("/accounts/pat/token", "").text_at("token"))
-    expect pat.put("/regions/north", `{"transfer_days":0}`).status() == 204
-  })
-}
-
-// ## Parts
-
-test "a part's terms can be changed, but not its kind or its model" {
-  with_server(() => {
-    enter("/parts/R1", `{"kind":"radio","model":"old","price":900}`)
-    expect planner().get("/parts").json_at("0.stranded_value") == "900.00"
-
-    enter(
-      "/parts/R1",
-      `{"kind":"radio","model":"old","price":900,"stranded_value":750.5,"last_order_day":"2027-04-01"}`,
-    )
-    saved = planner().get("/parts")
-    expect saved.json_at("0.stranded_value") == "750.50"
-    expect saved.text_at("0.last_order_day") == "2027-04-01"
-
-    for changed in [
-      `{"kind":"radio","model":"new","price":9}`,
-      `{"kind":"cable","model":"old","price":9}`,
-    ] {
-      expect planner().put("/parts/R1", changed).text_at("code") == "part_is_fixed"
-    }
-  })
-}
-
-test "a part with terms that make no sense is refused" {
-  with_server(() => {
-    for terms in [
-      `"model":"old","price":-1`,
-      `"model":"old","price":0.001`,
-      `"model":"old","price":1000000.01`,
-      `"model":"old","price":1,"last_order_day":"2027-02-30"`,
-      `"model":"new","price":1,"last_order_day":"2027-04-01"`,
-    ] {
-      expect planner().put("/parts/R1", "\{\"kind\":\"radio\",{terms}}").status() == 400
-    }
-  })
-}
-
-fn first_parts_terms() -> (Int, Int) {
-  listed = planner().get("/parts")
-  (listed.int_at("0.pack_size"), listed.int_at("0.minimum_order"))
-}
-
-test "an old part has a pack size and a minimum order, until it's put without them" {
-  with_server(() => {
-    expect put_bracket("B1", `,"pack_size":10000,"minimum_order":100000`).status() == 204
-    expect put_bracket("B1", `,"pack_size":5,"minimum_order":10`).status() == 204
-    for terms in [
-      `,"pack_size":0`,
-      `,"pack_size":2.5`,
-      `,"pack_size":10001`,
-      `,"pack_size":null`,
-      `,"pack_size":"4"`,
-      `,"minimum_order":-1`,
-      `,"minimum_order":100001`,
-    ] {
-      expect put_bracket("B1", terms).status() == 400
-    }
-
-    expect first_parts_terms() == (5, 10)
-    expect put_bracket("B1", "").status() == 204
-    expect first_parts_terms() == (1, 0)
-  })
-}
-
-test "a new part can only have the default pack size and minimum order" {
-  with_server(() => {
-    expect put_bracket("B2", `,"pack_size":5`, "new").status() == 400
-    expect put_bracket("B2", `,"minimum_order":1`, "new").status() == 400
-    expect planner().get("/parts").body == "[]"
-    expect put_bracket("B2", `,"pack_size":1,"minimum_order":0`, "new").status() == 204
-  })
-}
-
-test "an upgrade gives parts the default terms, and leaves saved plans as they were" {
-  rows: List<Sql> = [
-    "insert into part values ('B1', 'bracket', 'old', 40, 40, 0, 14, null)",
-    """
-      insert into plan (made_by, total_cost, plan) values
-      ('admin', 40, '\{"leftovers":[\{"part":"B1","quantity":1,"holder":"depot","value":40.00}]}')
-      """,
-  ]
-  test_db.run(main, database.Migrations.steps[..13], inserts: rows, () => {
-    expect first_parts_terms() == (1, 0)
-    expect planner().get("/plans/1").json_at("plan")
-      == `{"leftovers":[{"part":"B1","quantity":1,"holder":"depot","value":40.00}]}`
-  })
-}
-
-// ## Sets
-
-test "a type of site's sets are replaced whole, or not at all" {
-  with_server(() => {
-    enter_catalog()
-    crew = add_holder("crew", "north", "contractor")
-    enter("/site-types/rooftop", rooftop.replace(`"B1","quantity":2`, `"B2","quantity":3`))
-
-    refused = planner().put("/site-types/rooftop", rooftop.replace("B2", "B1"))
-    expect refused.text_at("code") == "old_part_in_new_set"
-      and refused.text_at("field") == "new_set"
-    expect planner().put("/site-types/mast", `{"old_set":[],"new_set":[]}`).status() == 400
-
-    saved = crew.get("/site-types")
-    expect saved.int_at("size") == 1
-    expect saved.json_at("0.old_set") == `[{"part":"B2","quantity":3},{"part":"R1","quantity":1}]`
-    expect saved.json_at("0.new_set") == `[{"part":"B2","quantity":2},{"part":"R2","quantity":1}]`
-  })
-}
-
-test "a substitution is saved in one direction, and can be withdrawn" {
-  with_server(() => {
-    enter_catalog()
-    enter("/substitutions/B2/for/B1", "")
-    enter("/substitutions/B2/for/B1", "")
-    expect planner().get("/substitutions").body == `[{"part":"B2","stands_in_for":"B1"}]`
-    expect planner().put("/substitutions/R2/for/R1", "").text_at("code") == "other_models_radio"
-
-    expect planner().delete("/substitutions/B1/for/B2").status() == 404
-    expect planner().delete("/substitutions/B2/for/B1").status() == 204
-    expect planner().get("/substitutions").body == "[]"
-  })
-}
-
-// ## Sites
-
-test "sites are added, moved and removed" {
-  with_server(() => {
-    enter_catalog()
-    expect schedule([("N1", "north", "2027-04-01"), ("S1", "south", "2027-04-02")]).status() == 204
-    expect schedule([("N1", "north", "2027-05-01")]).status() == 204
-    north = planner().get("/sites?region=north")
-    expect north.int_at("items.size") == 1 and north.text_at("items.0.planned_on") == "2027-05-01"
-
-    expect planner().delete("/sites/S1").status() == 204
-    expect planner().delete("/sites/S1").status() == 404
-  })
-}
-
-test "one bad site refuses its whole batch" {
-  with_server(() => {
-    enter_catalog()
-    good = ("N1", "north", "2027-04-01")
-    expect schedule([good, good]).text_at("code") == "repeated_site"
-    expect schedule([good, ("M1", "moon", "2027-04-01")]).text_at("code") == "unknown_region"
-    mast = `{"sites":[{"code":"N2","region":"north","site_type":"mast","planned_on":"2027-04-01"}]}`
-    expect planner().post("/sites", mast).text_at("code") == "unknown_site_type"
-    expect planner().get("/sites").int_at("items.size") == 0
-  })
+// The server starts on a database that was given those rows just before the migration that added
+// a column or a constraint.
+pub fn with_rows_from_before(added: Str, inserts: [Sql], scene: fn()) {
+  steps = database.Migrations.steps
+  at = steps.find_where(
+    step => step.statement().text_if_constant() is some(text) and text.contains(added)
+  ) else panic("no migration adds {added}")
+  test_db.run(main, steps[..at], inserts: inserts, scene)
 }
 
 // ## Stock
@@ -994,17 +624,6 @@ test "an empty rollout has an empty plan, which can be deleted" {
   })
 }
 
-test "of the plans that are made at once, only one gets the last of the room" {
-  saved: Sql = """
-    insert into plan (made_by, total_cost, plan) select 'admin', 0, 'null' from generate_series(1, 199)
-    """
-  test_db.run(main, database.Migrations.steps, inserts: [saved], () => {
-    expect tasks.map_index(3, _ => planner().post("/plans", "").status()).sorted()
-      == [201, 409, 409]
-    expect planner().get("/plans").int_at("size") == 200
-  })
-}
-
 // ## Plans on the supplier's terms
 
 test "an order is whole packs, and once it's recorded its spare pieces are a holder's" {
@@ -1385,60 +1004,6 @@ test "dates that share a shortage are both set aside, whatever their regions are
 
     expect put_bracket("B1", `,"transfer_cost":5`).status() == 204
     expect outline(make_plan()) == "null null, total 90.00, 80.00 saves 500.00"
-  })
-}
-
-// ## Quotas
-
-// The reply refuses one more, and the list at `path` still has just `most`.
-fn expect_full(reply: Reply, path: Str, most: Int) {
-  expect reply.status() == 409 and reply.text_at("code") == "over_quota"
-  expect planner().get(path).int_at("size") == most
-}
-
-const cable: Str = `{"kind":"cable","model":"old","price":8}`
-
-test "a part over the quota is refused, but one that's there can still be put" {
-  with_server(() => {
-    _ = three_radios_and_four_brackets("")
-    for number in 4..100 { enter("/parts/C{number}", cable) }
-    expect_full(planner().put("/parts/extra", cable), "/parts", 100)
-    enter("/parts/C4", cable)
-  })
-}
-
-test "a type of site over the quota is refused, but one that's there can still be put" {
-  with_server(() => {
-    _ = three_radios_and_four_brackets("")
-    for number in 1..100 { enter("/site-types/T{number}", rooftop) }
-    expect_full(planner().put("/site-types/extra", rooftop), "/site-types", 100)
-    enter("/site-types/rooftop", rooftop)
-  })
-}
-
-test "a substitution over the quota is refused, but one that's there can still be put" {
-  set_time_limit(120s)
-  with_server(() => {
-    _ = three_radios_and_four_brackets("")
-    for number in 0..30 { enter("/parts/C{number}", cable) }
-    for stand_in in 0..10 {
-      for replaced in 10..30 { enter("/substitutions/C{stand_in}/for/C{replaced}", "") }
-    }
-
-    expect_full(planner().put("/substitutions/B2/for/B1", ""), "/substitutions", 200)
-    enter("/substitutions/C0/for/C10", "")
-  })
-}
-
-test "an account over the quota is refused, and one that's there still has its name taken" {
-  set_time_limit(120s)
-  with_server(() => {
-    _ = three_radios_and_four_brackets("")
-    for number in 2..500 { expect post_planner("P{number}").status() == 201 }
-    expect_full(post_planner("extra"), "/accounts", 500)
-
-    again = post_planner("depot")
-    expect again.status() == 409 and again.text_at("code") == "name_taken"
   })
 }
 
