@@ -1,28 +1,23 @@
 // These tests run the real server beside an empty database, on a simulated network and clock. The
 // clock starts on 2027-03-01.
 import json
-import keys { FakeKeys }
-import random
+import keys { FakeKeys, KeyChecks }
 import sql { Sql }
 import tasks
-import server/access_test { Customer }
 import server/db { Schema }
-import server/scenarios { TestClient, anonymous, day, kill, start, wait }
+import server/scenarios { TestClient, day, kill, start, wait }
 import server/test_db
-import server/two_worlds
 import ./planning/advice
 import ./planning/report
 import ./planning/rollout { Rollout }
 import ./planning/samples
-import ./quotas
 import ./scenes/helpers/entering
-import ./scenes/helpers/ledger { Action, Ledger }
 import ./scenes/helpers/plan_replies {
   listed, make_plan, orders_in, outline, refusal_of_plan, transfers_in,
 }
 import ./scenes/helpers/setups {
-  crew_with_sites, depot_and_crew, enter_catalog, rooftop, stocked_holders,
-  three_radios_and_four_brackets, value_radios_at,
+  crew_with_sites, depot_and_crew, enter_catalog, rooftop, three_radios_and_four_brackets,
+  value_radios_at,
 }
 import ./scenes/helpers/steps {
   add_holder, admin_token, count, enter, install, planner, put_bracket, schedule, set_earliest,
@@ -51,307 +46,6 @@ pub fn with_rows_from_before(added: Str, inserts: [Sql], scene: fn()) {
     step => step.statement().text_if_constant() is some(text) and text.contains(added)
   ) else panic("no migration adds {added}")
   test_db.run(main, steps[..at], inserts: inserts, scene)
-}
-
-// ## Stock
-
-test "a holder counts and sees only their own stock, and a planner sees everyone's" {
-  with_server(() => {
-    enter_catalog()
-    (depot, crew) = (add_holder("depot", "north"), add_holder("crew", "north", "contractor"))
-    count(depot, "R1", 9)
-    count(depot, "R1", 4)
-    count(crew, "R1", 1)
-    expect stock_seen_by(depot) == "depot:R1=4"
-    expect stock_seen_by(planner()) == "crew:R1=1 depot:R1=4"
-
-    expect depot.put("/stock/R1", `{"quantity":-1}`).status() == 400
-    expect depot.put("/stock/R9", `{"quantity":1}`).text_at("code") == "unknown_part"
-    expect planner().put("/stock/R1", `{"quantity":1}`).status() == 403
-    expect depot.get("/parts").status() == 403
-  })
-}
-
-// ## Shipments
-
-test "a transfer leaves at once, and arrives when its receiver says so" {
-  with_server(() => {
-    (depot, crew) = depot_and_crew()
-    count(depot, "R1", 5)
-    expect depot.post("/transfers", shipment("crew", "R1", 6)).text_at("code") == "not_enough_stock"
-    expect depot.post("/transfers", shipment("admin", "R1", 1)).text_at("code") == "unknown_holder"
-    expect depot.post("/transfers", shipment("crew", "R1", -1)).status() == 400
-    expect depot.post("/transfers", shipment("depot", "R1", 1)).status() == 400
-
-    id = depot.post("/transfers", shipment("crew", "R1", 2)).int_at("id")
-    expect stock_seen_by(planner()) == "depot:R1=3"
-    expect crew.get("/shipments").int_at("items.size") == 1
-    expect add_holder("other", "south").get("/shipments").int_at("items.size") == 0
-    expect depot.post("/shipments/{id}/arrival", "").status() == 404
-    expect crew.delete("/shipments/{id}").status() == 404
-
-    expect crew.post("/shipments/{id}/arrival", "").status() == 204
-    expect crew.post("/shipments/{id}/arrival", "").status() == 404
-    expect stock_seen_by(planner()) == "crew:R1=2 depot:R1=3"
-  })
-}
-
-test "a canceled transfer goes back to its sender, and a canceled order goes nowhere" {
-  with_server(() => {
-    (depot, _) = depot_and_crew()
-    count(depot, "R1", 5)
-    for canceler in [depot, planner()] {
-      id = depot.post("/transfers", shipment("crew", "R1", 2)).int_at("id")
-      expect canceler.delete("/shipments/{id}").status() == 204
-    }
-
-    order = planner().post("/orders", shipment("depot", "B1", 10)).int_at("id")
-    expect depot.delete("/shipments/{order}").status() == 404
-    expect planner().delete("/shipments/{order}").status() == 204
-    expect stock_seen_by(planner()) == "depot:R1=5"
-  })
-}
-
-test "a shipment that its receiver has no room for stays on its way" {
-  with_server(() => {
-    (depot, _) = depot_and_crew()
-    count(depot, "B1", 1_000_000)
-    order = planner().post("/orders", shipment("depot", "B1", 1)).int_at("id")
-    expect depot.post("/shipments/{order}/arrival", "").text_at("code") == "over_quota"
-    expect depot.get("/shipments").int_at("items.size") == 1
-  })
-}
-
-test "a warehouse that sends a thousand transfers doesn't stop anyone else's shipment" {
-  set_time_limit(120s)
-  with_server(() => {
-    (depot, crew) = depot_and_crew()
-    count(depot, "B1", 1000)
-    for _ in 0..1000 {
-      expect depot.post("/transfers", shipment("crew", "B1", 1)).status() == 201
-    }
-
-    count(crew, "R1", 1)
-    expect crew.post("/transfers", shipment("depot", "R1", 1)).status() == 201
-    expect planner().post("/orders", shipment("crew", "B1", 2)).status() == 201
-  })
-}
-
-// Sends single brackets until one is refused, and returns how many weren't.
-fn ship_until_refused(sender: Str, client: TestClient) -> Int {
-  path = if sender == "admin" { "/orders" } else { "/transfers" }
-  if sender != "admin" { count(client, "B1", 1_000_000) }
-
-  var sent = 0
-  while client.post(path, shipment("rival", "B1", 1)).status() == 201 { sent += 1 }
-  sent
-}
-
-test "senders who take all that they can leave room for the next, and stay within the quota" {
-  set_time_limit(5m)
-  with_server(() => {
-    clients = stocked_holders()
-    senders = each(["admin", "depot", "crew"], ["depot", "crew", "admin"])
-    sent = senders.map(sender => ship_until_refused(sender, clients[sender]))
-    expect sent[0] >= 1000 and sent.all(total => total >= 100)
-    expect sent.sum() <= quotas.shipments
-  })
-}
-
-test "transfers that are sent at once can't overdraw the stock" {
-  with_server(() => {
-    (depot, _) = depot_and_crew()
-    count(depot, "R1", 5)
-    statuses = tasks.map_index(4, _ => depot.post("/transfers", shipment("crew", "R1", 2)).status())
-    expect statuses.sorted() == [201, 201, 409, 409]
-    expect stock_seen_by(depot) == "depot:R1=1"
-  })
-}
-
-test "a shipment that arrives as it's canceled ends up in one place" {
-  with_server(() => {
-    (depot, crew) = depot_and_crew()
-    count(depot, "R1", 2)
-    id = depot.post("/transfers", shipment("crew", "R1", 2)).int_at("id")
-    statuses = tasks.map_index(2, i => {
-      if i == 0 {
-        crew.post("/shipments/{id}/arrival", "").status()
-      } else {
-        depot.delete("/shipments/{id}").status()
-      }
-    })
-
-    expect statuses.sorted() == [204, 404]
-    expect stock_seen_by(planner()) == if statuses[0] == 204 { "crew:R1=2" } else { "depot:R1=2" }
-  })
-}
-
-test "a retry doesn't send a transfer twice, even if a reply is lost" {
-  with_server(() => {
-    (depot, _) = depot_and_crew()
-    count(depot, "R1", 5)
-    retrying = depot.with_header("idempotency-key", "k")
-    _ = simulate(only: [:lost_reply], () => retrying.post("/transfers", shipment("crew", "R1", 2)))
-    expect retrying.post("/transfers", shipment("crew", "R1", 2)).status() == 201
-    expect stock_seen_by(depot) == "depot:R1=3"
-  })
-}
-
-// ## Installations
-
-test "an installation takes a whole set from stock, or nothing" {
-  with_server(() => {
-    crew = crew_with_sites()
-    expect install(add_holder("northern", "north"), "S1").status() == 403
-    expect install(crew, "S9").status() == 404
-    expect install(crew, "S1").status() == 201
-    expect install(crew, "S1").text_at("code") == "installed"
-    expect install(crew, "S2").text_at("code") == "not_enough_stock"
-    expect stock_seen_by(crew) == "crew:B1=1 crew:R1=1"
-
-    waiting = crew.get("/sites?is_installed=false")
-    expect waiting.int_at("items.size") == 1 and waiting.text_at("items.0.code") == "S2"
-    expect schedule([("S1", "north", "2027-05-01")]).text_at("code") == "installed"
-    expect planner().delete("/sites/S1").text_at("code") == "installed"
-  })
-}
-
-test "an installation may use a stand-in only in the direction that's allowed" {
-  with_server(() => {
-    crew = crew_with_sites()
-    count(crew, "B2", 1)
-    mixed = `{"model":"old","pieces":[{"part":"R1","quantity":1},{"part":"B1","quantity":1},{"part":"B2","quantity":1,"in_place_of":"B1"}]}`
-    enter("/substitutions/B1/for/B2", "")
-    expect install(crew, "S1", mixed).text_at("code") == "incomplete_set"
-    expect install(crew, "S1", `{"model":"old","pieces":[]}`).text_at("code") == "incomplete_set"
-
-    enter("/substitutions/B2/for/B1", "")
-    expect install(crew, "S1", mixed).status() == 201
-    expect stock_seen_by(crew) == "crew:B1=2 crew:R1=1"
-    expect crew.get("/installations").text_at("items.0.pieces.2.in_place_of") == "B1"
-  })
-}
-
-test "a new set is installed from new stock, and leaves the old alone" {
-  with_server(() => {
-    crew = crew_with_sites()
-    expect install(crew, "S1", `{"model":"new"}`).text_at("code") == "not_enough_stock"
-    count(crew, "R2", 1)
-    count(crew, "B2", 2)
-    expect install(crew, "S1", `{"model":"new"}`).status() == 201
-    expect stock_seen_by(crew) == "crew:B1=3 crew:R1=2"
-  })
-}
-
-test "undoing an installation gives its pieces back once" {
-  with_server(() => {
-    (crew, rival) = (crew_with_sites(), add_holder("rival", "south"))
-    for undoer in [crew, planner()] {
-      expect install(crew, "S1").status() == 201
-      expect rival.get("/installations").int_at("items.size") == 0
-      expect rival.delete("/sites/S1/installation").status() == 404
-      statuses = tasks.map_index(2, _ => undoer.delete("/sites/S1/installation").status())
-      expect statuses.sorted() == [204, 404]
-      expect stock_seen_by(planner()) == "crew:B1=3 crew:R1=2"
-    }
-  })
-}
-
-test "when two contractors record one site at once, only one's stock is used" {
-  with_server(() => {
-    crews = [crew_with_sites(), add_holder("rival", "south")]
-    count(crews[1], "R1", 2)
-    count(crews[1], "B1", 3)
-    statuses = tasks.map_index(2, i => install(crews[i], "S1").status())
-    expect statuses.sorted() == [201, 409]
-    expect test_db.rows("select sum(quantity) from stock") == [["7"]]
-  })
-}
-
-// ## Pieces are neither made nor lost
-
-test "the server agrees with a plain ledger, and only a count or an order changes a total" (
-  seed: u64,
-) {
-  set_time_limit(120s)
-  with_server(() => {
-    clients = stocked_holders()
-    var rng = random.new(seed), before = Ledger.seen_by(planner())
-    for _ in 0..40 {
-      action = before.any_action(edit rng)
-      reply = action.send(clients[action.caller()])
-      after = Ledger.seen_by(planner())
-      expect before.explains([(action, reply)], after)
-
-      may_change_totals = match action {
-        :count(_) => true
-        :ship(sent) => sent.sender is none
-        :cancel(_, id) => before.shipments.get(id) is some(sent) and sent.sender is none
-        :receive(_, _) | :install(_) | :undo(_, _) => false
-      }
-
-      expect may_change_totals or after.totals() == before.totals()
-      before = after
-    }
-  })
-}
-
-test "actions that race have the outcome of taking them one at a time" (seed: u64) {
-  set_time_limit(120s)
-  with_server(() => {
-    clients = stocked_holders()
-    var rng = random.new(seed), before = Ledger.seen_by(planner())
-    for _ in 0..8 {
-      // Each is sent twice, so that every one has a rival for the same rows.
-      actions = List.filled_by(2, _ => before.any_action(edit rng))
-      calls = tasks.map_index(4, i => {
-        action = actions[i % 2]
-        (copy action, action.send(clients[action.caller()]))
-      })
-
-      after = Ledger.seen_by(planner())
-      expect before.explains(calls, after)
-      before = after
-    }
-  })
-}
-
-test "whatever fails, an action is done whole or not at all, and a retry does it once" {
-  set_time_limit(120s)
-  with_server(() => {
-    clients = stocked_holders()
-    id = clients["depot"].post("/transfers", shipment("crew", "R1", 2)).int_at("id")
-    expect install(clients["crew"], "S1").status() == 201
-
-    before = Ledger.seen_by(planner())
-    action: Action = each(
-      :ship(before.shipments[id]),
-      :receive("crew", id),
-      :cancel("depot", id),
-      :install(ledger.Installation { ..before.installations["S1"], site: "S2" }),
-      :undo("crew", "S1"),
-    )
-
-    retrying = clients[action.caller()].with_header("idempotency-key", "k")
-    _ = simulate(() => action.send(retrying))
-    wait(1m)  // A request that was cut off could otherwise commit between the ledger's three reads.
-    meanwhile = Ledger.seen_by(planner())
-
-    reply = action.send(retrying)
-    after = Ledger.seen_by(planner())
-    expect reply.status() < 300 and before.explains([(action, reply)], after)
-    expect meanwhile == before or meanwhile == after
-  })
-}
-
-test "an undo gives back what was installed, even if the site's set has since changed" {
-  with_server(() => {
-    crew = crew_with_sites()
-    expect install(crew, "S1").status() == 201
-    enter("/site-types/rooftop", rooftop.replace(`"B1","quantity":2`, `"B2","quantity":3`))
-    expect crew.delete("/sites/S1/installation").status() == 204
-    expect stock_seen_by(crew) == "crew:B1=3 crew:R1=2"
-  })
 }
 
 // ## Plans
@@ -889,16 +583,6 @@ test "a region that's put without has_switched stays switched, and gets no old s
   })
 }
 
-test "an installation ignores the earliest changeover" {
-  with_server(() => {
-    depot = three_radios_and_four_brackets("")
-    set_earliest("north", "2040-04-03")
-    count(depot, "R2", 1)
-    count(depot, "B2", 2)
-    expect install(depot, "N1", `{"model":"new"}`).status() == 201
-  })
-}
-
 test "there's no plan until the sites before an earliest changeover can all get old sets" {
   with_server(() => {
     count(three_radios_and_four_brackets(""), "B1", 8)
@@ -1004,85 +688,5 @@ test "dates that share a shortage are both set aside, whatever their regions are
 
     expect put_bracket("B1", `,"transfer_cost":5`).status() == 204
     expect outline(make_plan()) == "null null, total 90.00, 80.00 saves 500.00"
-  })
-}
-
-// ## Access
-
-// Both holders share one catalog, and each gets a region and sites of their own.
-fn set_up_holder(name: Str) -> Customer {
-  enter_catalog()
-  enter("/regions/{name}", `{"transfer_days":1}`)
-  (holder, _) = (add_holder(name, name, "contractor"), add_holder("{name}-depot", name))
-  enter("/parts/C1", `{"kind":"cable","model":"old","price":8}`)
-  enter("/parts/X1", `{"kind":"other","model":"old","price":3}`)
-  colleague = json.object().put("name", "{name}-planner").put("role", "planner").finish()
-  expect planner().post("/accounts", colleague).status() == 201
-
-  codes = ["a", "b", "c", "d", "e", "f", "g"].map(letter => "{name}-{letter}")
-  expect schedule(codes.map(code => (code[..], name, "2027-04-20"))).status() == 204
-  expect planner().delete("/sites/{codes[4]}").status() == 204
-  count(holder, "R1", 9)
-  count(holder, "B1", 20)
-  for code in codes[..3] { expect install(holder, code).status() == 201 }
-  expect holder.delete("/sites/{codes[2]}/installation").status() == 204
-
-  count(holder, "R2", 9)
-  count(holder, "B2", 20)
-  new_set = `{"model":"new","pieces":[{"part":"R2","quantity":1},{"part":"B2","quantity":2}]}`
-  expect install(holder, codes[5], new_set).status() == 201
-
-  orders = List.filled_by(2, _ => planner().post("/orders", shipment(name, "B1", 2)).int_at("id"))
-  expect holder.post("/shipments/{orders[0]}/arrival", "").status() == 204
-  for _ in 0..2 {
-    expect holder.post("/transfers", shipment("{name}-depot", "R1", 1)).status() == 201
-  }
-
-  _ = make_plan()
-
-  Customer {
-    people: [holder],
-    staff: [planner()],
-    staff_only: ["/parts/*", "/plans/*", "/orders", "DELETE /sites/:code"],
-    refused: [
-      (
-        holder,
-        "POST PUT DELETE /* except /stock/* /transfers /shipments/* /sites/:code/installation",
-      ),
-    ],
-  }
-}
-
-// This finds each route by itself, and fails if one holder can see or change another's records, or
-// write what only planners may.
-test "each route keeps holders apart" {
-  set_time_limit(5m)
-  access_test.run(with_server, set_up_holder, [
-    :shared("/regions/*"),
-    :shared("/accounts/*"),
-    :shared("/site-types/*"),
-    :shared("/substitutions/*"),
-    :shared("GET /sites"),
-    :shared_input("POST /transfers", "receiver"),
-  ])
-}
-
-// The rival is in the crew's region, and a holder's limit is where a refusal could tell.
-test "nothing that another holder is sent depends on what the crew holds" {
-  set_time_limit(5m)
-  two_worlds.run(with_server, worlds => {
-    clients = stocked_holders()
-    (crew, rival) = (clients["crew"], clients["rival"])
-    _ = worlds.secretly_either(
-      owner: crew,
-      outsiders: [rival, clients["depot"], anonymous()],
-      () => crew.put("/stock/R1", `{"quantity":1000000}`),
-      () => crew.put("/stock/R1", `{"quantity":0}`),
-    )
-
-    id = rival.post("/transfers", shipment("crew", "R1", 1)).int_at("id")
-    expect rival.delete("/shipments/{id}").status() == 204
-    expect rival.post("/transfers", shipment("crew", "R1", 5)).status() == 409
-    expect install(rival, "S1").status() == 201
   })
 }

@@ -1,11 +1,12 @@
-// How much one rollout may hold. The room for shipments is tested with those.
+// How much one rollout may hold.
 import keys { KeyChecks }
 import sql { Sql }
 import tasks
-import server/scenarios { Reply }
+import server/scenarios { Reply, TestClient }
 import /src/main { server_keys, with_rows, with_server }
-import ./helpers/setups { rooftop, three_radios_and_four_brackets }
-import ./helpers/steps { enter, planner, post_planner }
+import /src/quotas
+import ./helpers/setups { depot_and_crew, rooftop, stocked_holders, three_radios_and_four_brackets }
+import ./helpers/steps { count, enter, planner, post_planner, shipment }
 
 with scenarios
 with Keys, KeyChecks = server_keys()
@@ -68,6 +69,42 @@ test "an account over the quota is refused, and one that's there still has its n
 
     again = post_planner("depot")
     expect again.status() == 409 and again.text_at("code") == "name_taken"
+  })
+}
+
+test "a warehouse that sends a thousand transfers doesn't stop anyone else's shipment" {
+  set_time_limit(120s)
+  with_server(() => {
+    (depot, crew) = depot_and_crew()
+    count(depot, "B1", 1000)
+    for _ in 0..1000 {
+      expect depot.post("/transfers", shipment("crew", "B1", 1)).status() == 201
+    }
+
+    count(crew, "R1", 1)
+    expect crew.post("/transfers", shipment("depot", "R1", 1)).status() == 201
+    expect planner().post("/orders", shipment("crew", "B1", 2)).status() == 201
+  })
+}
+
+// Sends single brackets until one is refused, and returns how many weren't.
+fn ship_until_refused(sender: Str, client: TestClient) -> Int {
+  path = if sender == "admin" { "/orders" } else { "/transfers" }
+  if sender != "admin" { count(client, "B1", 1_000_000) }
+
+  var sent = 0
+  while client.post(path, shipment("rival", "B1", 1)).status() == 201 { sent += 1 }
+  sent
+}
+
+test "senders who take all that they can leave room for the next, and stay within the quota" {
+  set_time_limit(5m)
+  with_server(() => {
+    clients = stocked_holders()
+    senders = each(["admin", "depot", "crew"], ["depot", "crew", "admin"])
+    sent = senders.map(sender => ship_until_refused(sender, clients[sender]))
+    expect sent[0] >= 1000 and sent.all(total => total >= 100)
+    expect sent.sum() <= quotas.shipments
   })
 }
 
