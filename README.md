@@ -152,4 +152,4 @@ The checks and proofs of a plan start from the rollout as it was read from the d
 - That one sender can't take all the room for shipments, and that a plan there's no room for is refused before its search.
 - Who may see and change what, that only an account's latest token works, that someone who's locked out has no other, and that no reply to one holder depends on another's stock count.
 
-test/large_rollout.py checks a plan for 20,000 sites through the built program. test/rollout_with_terms.sh does that for 5,000 sites with terms, test/rollout_in_training.sh with earliest changeovers, and slow/largest.sh at the largest size, with neither, with terms and with both.
+test/large_rollout.py checks a plan for 20,000 sites through the built program. test/rollout_with_terms.sh does that for 5,000 sites with terms, test/rollout_with_earliest_changeovers.sh with earliest changeovers, and slow/largest.sh at the largest size, with neither, with terms and with both.

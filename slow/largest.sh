@@ -6,4 +6,4 @@
 set -e
 script=$(cd "$(dirname "$0")/.." && pwd)/test/large_rollout.py
 cd "$(mktemp -d)"
-exec "$script" 100 20000 20 730 57 100
+exec "$script" --regions 100 --sites 20000 --set-lines 20 --parts-with-terms 57 --dated-regions 100

@@ -1,14 +1,20 @@
 #!/usr/bin/env python3
 """Gives the built program a large rollout, asks for a plan, and checks that plan from outside.
 
-Its sets are short, so that it's quick. To try another size, as slow/largest.sh does, pass the
-numbers of regions, sites, lines in a set, days in the rollout, parts that have terms and regions
-that have an earliest changeover.
+Its sets are short, so that it's quick. The options give it another size, as in slow/largest.sh.
 """
-import collections, datetime, decimal, http.client, json, math, os, random, subprocess, sys, time
+import argparse, collections, datetime, decimal, http.client, json, math, os, random, subprocess, time
 
-REGIONS, SITES, LINES, DAYS, WITH_TERMS, IN_TRAINING = map(int, sys.argv[1:] or (100, 20_000, 4, 730, 0, 0))
-HOLDERS = min(499, REGIONS * 5)
+parser = argparse.ArgumentParser(description=__doc__)
+parser.add_argument("--regions", type=int, default=100)
+parser.add_argument("--sites", type=int, default=20_000)
+parser.add_argument("--set-lines", type=int, default=4, help="the lines in each set")
+parser.add_argument("--days", type=int, default=730, help="how far off the last site may be")
+parser.add_argument("--parts-with-terms", type=int, default=0, help="plan again, with terms on this many parts")
+parser.add_argument("--dated-regions", type=int, default=0, help="plan again, with this many earliest changeovers")
+options = parser.parse_args()
+
+HOLDERS = min(499, options.regions * 5)
 ADMIN = "a token that is only for this test"
 rng = random.Random(1)
 today = datetime.datetime.now(datetime.timezone.utc).date()
@@ -48,7 +54,7 @@ def wait_for_server():
 
 def enter_catalog():
     """Each line of a set has its own family of five parts, of which the first three are old."""
-    families = [[f"P{line}-{i}" for i in range(5)] for line in range(LINES)]
+    families = [[f"P{line}-{i}" for i in range(5)] for line in range(options.set_lines)]
     substitutions = set()
     for line, family in enumerate(families):
         for i, part in enumerate(family):
@@ -70,7 +76,7 @@ def enter_catalog():
         return [{"part": family[rng.choice(choices)], "quantity": rng.randint(1, 3)} for family in families]
 
     site_types = {}
-    for number in range(REGIONS):
+    for number in range(options.regions):
         site_types[f"T{number}"] = {"old_set": any_set([0, 1, 2]), "new_set": any_set([3, 4])}
         call("PUT", f"/site-types/T{number}", site_types[f"T{number}"])
 
@@ -82,23 +88,23 @@ def enter_stock(old_parts):
     stock, senders = collections.Counter(), []
     for number in range(HOLDERS):
         name = f"H{number}"
-        call("POST", "/accounts", {"name": name, "role": "warehouse", "region": f"R{number % REGIONS}"})
+        call("POST", "/accounts", {"name": name, "role": "warehouse", "region": f"R{number % options.regions}"})
         token = call("POST", f"/accounts/{name}/token")["token"]
         for part in rng.sample(old_parts, min(15, len(old_parts))):
-            stock[name, part] = rng.randint(1, max(2, SITES * len(old_parts) // HOLDERS // 22))
+            stock[name, part] = rng.randint(1, max(2, options.sites * len(old_parts) // HOLDERS // 22))
             call("PUT", f"/stock/{part}", {"quantity": stock[name, part]}, token)
             senders.append((name, token, part))
 
-    for _ in range(REGIONS * 10):
+    for _ in range(options.regions * 10):
         name, part = f"H{rng.randrange(HOLDERS)}", rng.choice(old_parts)
         call("POST", "/orders", {"receiver": name, "part": part, "quantity": 5, "due_on": day(rng.randrange(90))})
         stock[name, part] += 5
 
-    if REGIONS == 100:
+    if options.regions == 100:
         call("POST", "/orders", {"receiver": name, "part": part, "quantity": 5, "due_on": day(1)}, refusal=409)
 
     # With 100 regions, these take nearly all the room that the orders have left.
-    for name, token, part in rng.sample(senders, min(990, REGIONS * 10)):
+    for name, token, part in rng.sample(senders, min(990, options.regions * 10)):
         receiver = rng.choice([f"H{number}" for number in range(HOLDERS) if f"H{number}" != name])
         transfer = {"receiver": receiver, "part": part, "quantity": 1, "due_on": day(rng.randrange(90))}
         call("POST", "/transfers", transfer, token)
@@ -112,15 +118,15 @@ def enter_sites(site_types):
     sites = [
         {
             "code": f"S{number}",
-            "region": f"R{rng.randrange(REGIONS)}",
+            "region": f"R{rng.randrange(options.regions)}",
             "site_type": rng.choice(site_types),
-            "planned_on": day(rng.randint(10, DAYS)),
+            "planned_on": day(rng.randint(10, options.days)),
         }
-        for number in range(SITES)
+        for number in range(options.sites)
     ]
-    for start in range(0, SITES, 2000):
+    for start in range(0, options.sites, 2000):
         call("POST", "/sites", {"sites": sites[start : start + 2000]})
-    if SITES == 20_000:
+    if options.sites == 20_000:
         call("POST", "/sites", {"sites": [{**sites[0], "code": "one-too-many"}]}, refusal=409)
     return {site["code"]: site for site in sites}
 
@@ -134,7 +140,7 @@ def enter_terms(plan):
     parts = {part.pop("code"): part for part in call("GET", "/parts")}
     on_sale = [each for each in plan["balances"] if parts[each["part"]]["kind"] == "cable"]
     total = plan["costs"]["total"]
-    for balance in sorted(on_sale, key=lambda each: -each["purchased"])[:WITH_TERMS]:
+    for balance in sorted(on_sale, key=lambda each: -each["purchased"])[:options.parts_with_terms]:
         code, used = balance["part"], balance["purchased"]
         size, minimum = rng.choice([6, 25, 100]), rng.choice([0, used // 2, used * 5 // 4 + 50])
         call("PUT", f"/parts/{code}", {**parts[code], "pack_size": size, "minimum_order": minimum})
@@ -149,7 +155,7 @@ def enter_terms(plan):
 
 def enter_earliest(choose_day):
     earliest = {}
-    for region in call("GET", "/regions")[:IN_TRAINING]:
+    for region in call("GET", "/regions")[:options.dated_regions]:
         code = region.pop("code")
         earliest[code] = day(choose_day())
         call("PUT", f"/regions/{code}", {**region, "earliest_changeover": earliest[code]})
@@ -218,7 +224,7 @@ def timed(work):
 def main():
     wait_for_server()
     empty_plans = [call("POST", "/plans")["id"] for _ in range(200)]
-    for number in range(REGIONS):
+    for number in range(options.regions):
         call("PUT", f"/regions/R{number}", {"transfer_days": rng.randint(1, 10)})
     old_parts, site_types, substitutions = enter_catalog()
     stock = enter_stock(old_parts)
@@ -235,7 +241,7 @@ def main():
     check(saved, sites, site_types, substitutions, stock)
     call("DELETE", f"/plans/{saved['id']}")
 
-    if WITH_TERMS:
+    if options.parts_with_terms:
         rounded_up = enter_terms(plan)
         saved, planned_in = timed(lambda: call("POST", "/plans"))
         plan = saved["plan"]
@@ -244,14 +250,14 @@ def main():
         assert plan["costs"]["total"] <= rounded_up
         check(saved, sites, site_types, substitutions, stock)
 
-    if IN_TRAINING:
+    if options.dated_regions:
         call("DELETE", f"/plans/{empty_plans[1]}")
-        enter_earliest(lambda: DAYS + 1)
+        enter_earliest(lambda: options.days + 1)
         refusal, refused_in = timed(lambda: call("POST", "/plans", refusal=409))
         print(f"refused in {refused_in:.1f} s: {refusal['error']}")
         assert refusal["code"] == "not_enough_old_parts"
 
-        earliest = enter_earliest(lambda: rng.randint(0, DAYS // 2))
+        earliest = enter_earliest(lambda: rng.randint(0, options.days // 2))
         assert too_soon(plan, earliest), "the dates don't ask for anything new"
         saved, planned_in = timed(lambda: call("POST", "/plans"))
         plan = saved["plan"]

@@ -303,7 +303,7 @@ test "the plain model can't improve a local plan by one region's date, or by one
   effort = each(1000, 20_000)
   var with_orders = 0
   for seed in 0..200 {
-    world = samples.under_terms(u64(seed), region_count: 3, site_count: 5)
+    world = samples.generated_with_terms(u64(seed), region_count: 3, site_count: 5)
     advice = advise(world, Limits { combinations: 0, effort })
     if advice.thoroughness is :cut_short { continue }
 
@@ -330,7 +330,7 @@ test "a local plan never costs more than the plan without terms would, rounded u
   var judged = 0
   for seed in 0..200 {
     plain = samples.varied(u64(seed), region_count: 6, site_count: 30, day_count: 5)
-    world = samples.with_terms(u64(seed), plain, scale: 8)
+    world = samples.with_terms_added(u64(seed), plain, scale: 8)
     limits = Limits { combinations: 0, effort: 30_000 }
     (before, advice) = (advise(plain, limits).chosen, advise(world, limits))
     if advice.thoroughness is :cut_short { continue }
@@ -371,7 +371,7 @@ fn score_of(world: Rollout, plan: Audited) -> model.Score {
 }
 
 test "with terms, a small rollout gets the plain model's best plan, down to its ties" (seed: u64) {
-  world = samples.under_terms(seed, region_count: 2, site_count: 5)
+  world = samples.generated_with_terms(seed, region_count: 2, site_count: 5)
   advice = advise(world)
   expect advice.thoroughness == :exhaustive
   expect score_of(world, advice.chosen) == model.best_score(world, true)
@@ -382,7 +382,7 @@ test "with terms, every nearby date that can be equipped is listed, at its cheap
   seed: u64,
 ) {
   // With three sites, every date is nearby.
-  world = samples.under_terms(seed, region_count: 2, site_count: 3)
+  world = samples.generated_with_terms(seed, region_count: 2, site_count: 3)
   advice = advise(world, each(Limits {}, Limits { combinations: 0 }))
   chosen = advice.chosen.proposed.changeovers
   may_buy = world.has_terms() or advice.chosen.proposed.buys_anything()  // A few draw no terms.
@@ -404,7 +404,8 @@ test "with terms, every nearby date that can be equipped is listed, at its cheap
 }
 
 test "if a plan buys nothing, its nearby totals allow for a purchase only once a part has terms" {
-  var world = samples.under_terms(16_921_823_240_923_865_647, region_count: 2, site_count: 3)
+  var world =
+    samples.generated_with_terms(16_921_823_240_923_865_647, region_count: 2, site_count: 3)
   expect not world.has_terms() and not buys(world)
   expect advise(world).alternatives.map(other => other.total) == [135, 190, 280]
 
@@ -447,7 +448,7 @@ test "wherever effort runs out, a plan with terms only says that it's exhaustive
   seed: u64,
   effort: u8,
 ) {
-  world = samples.under_terms(seed, region_count: 2, site_count: 5)
+  world = samples.generated_with_terms(seed, region_count: 2, site_count: 5)
   (hurried, exact) = (advise(world, Limits { effort: 20 * Int(effort) }), advise(world))
   if hurried.thoroughness is :exhaustive {
     expect score_of(world, hurried.chosen) == score_of(world, exact.chosen)
@@ -655,7 +656,8 @@ test "with written-off stock, a small rollout gets the plain model's best plan, 
   seed: u64,
 ) {
   plain = samples.generated(seed, region_count: 2, site_count: 4, day_count: 6)
-  world = written_off(seed, if each(false, true) { samples.with_terms(seed, plain) } else { plain })
+  world =
+    written_off(seed, if each(false, true) { samples.with_terms_added(seed, plain) } else { plain })
   advice = advise(world)
   expect score_of(world, advice.without_purchase) == model.best_score(world, false)
   expect score_of(world, advice.chosen) == model.best_score(world, true)
@@ -746,9 +748,12 @@ fn judge_by_model(world: Rollout) -> Text {
 test "with earliest changeovers, the plain model agrees with each plan and each refusal" (
   seed: u64,
 ) {
-  _ = judge_by_model(samples.in_training(seed, region_count: 2, site_count: 4))
+  _ = judge_by_model(samples.generated_with_earliest_dates(seed, region_count: 2, site_count: 4))
   _ = judge_by_model(
-    samples.with_training(seed, samples.under_terms(seed, region_count: 2, site_count: 4))
+    samples.with_earliest_dates_added(
+      seed,
+      samples.generated_with_terms(seed, region_count: 2, site_count: 4),
+    )
   )
 }
 
@@ -757,7 +762,9 @@ test "these rollouts with earliest changeovers have every kind of outcome" {
   var outcomes = Map<Text, Int>()
   for seed in 0..800 {
     outcomes.increment(
-      judge_by_model(samples.in_training(u64(seed), region_count: 2, site_count: 4))
+      judge_by_model(
+        samples.generated_with_earliest_dates(u64(seed), region_count: 2, site_count: 4)
+      )
     )
   }
 
@@ -769,7 +776,7 @@ test "the plain model agrees on which dates a needed purchase has to make up for
   set_time_limit(5m)
   var with_dear_date_kept = 0
   for seed in 0..1200 {
-    var world = samples.in_training(u64(seed), region_count: 3, site_count: 4)
+    var world = samples.generated_with_earliest_dates(u64(seed), region_count: 3, site_count: 4)
     for code in world.waiting_regions() {
       world.regions[code].earliest_changeover = day(7 + seed % 4)
     }
@@ -794,7 +801,7 @@ test "the plain model agrees on which dates a needed purchase has to make up for
 }
 
 test "the dates that add to a shortage are those that the plain model sets aside" (seed: u64) {
-  world = samples.in_training(seed, region_count: 3, site_count: 4)
+  world = samples.generated_with_earliest_dates(seed, region_count: 3, site_count: 4)
   adding = shortages.find(world, may_buy: false)?.added_to_by else []
   expect world.with_dates_set_aside(adding).regions
     == model.without_dates_that_add_to_shortage(world).regions
@@ -803,7 +810,7 @@ test "the dates that add to a shortage are those that the plain model sets aside
 test "lifting a date that adds to a shortage leaves fewer pieces missing, and lifting all leaves none" (
   seed: u64,
 ) {
-  world = samples.in_training(seed, region_count: 8, site_count: 40)
+  world = samples.generated_with_earliest_dates(seed, region_count: 8, site_count: 40)
   adding = shortages.find(world, may_buy: false)?.added_to_by else []
   missing = pieces_missing(world, may_buy: false)
   for code in world.waiting_regions() {
@@ -842,7 +849,7 @@ test "a date in a region that shares no old parts changes no purchase, saving or
   set_time_limit(5m)
   var needed = 0
   for seed in 0..300 {
-    world = samples.in_training(u64(seed), region_count: 3, site_count: 8)
+    world = samples.generated_with_earliest_dates(u64(seed), region_count: 3, site_count: 8)
     outcomes = [world, with_unrelated_date(world)].map(each => advice_if_any(each).map(advice => {
       (advice.chosen.accounts.costs.purchase, advice.purchase_saves())
     }))
@@ -856,7 +863,7 @@ test "a date in a region that shares no old parts changes no purchase, saving or
 
 test "the nearby dates are the allowed ones that can be equipped" (seed: u64) {
   // With three sites, every date is nearby.
-  world = samples.in_training(seed, region_count: 2, site_count: 3)
+  world = samples.generated_with_earliest_dates(seed, region_count: 2, site_count: 3)
   advice = advice_if_any(world) else return
   chosen = advice.chosen.proposed.changeovers
   may_buy = world.has_terms() or advice.chosen.proposed.buys_anything()
@@ -876,7 +883,7 @@ test "the plain model can't improve a local plan by one allowed date, or by one 
   set_time_limit(5m)
   var judged = 0
   for seed in 0..200 {
-    world = samples.in_training(u64(seed), region_count: 3, site_count: 4)
+    world = samples.generated_with_earliest_dates(u64(seed), region_count: 3, site_count: 4)
     advice = advice_if_any(world, Limits { combinations: 0, effort: 1000 }) else continue
     if advice.thoroughness is :cut_short { continue }
 
@@ -900,7 +907,7 @@ test "however little effort is allowed, the dates are allowed, and stock that su
   seed: u64,
   effort: u16,
 ) {
-  world = samples.in_training(seed, region_count: 5, site_count: 20)
+  world = samples.generated_with_earliest_dates(seed, region_count: 5, site_count: 20)
   advice = advice_if_any(world, Limits { combinations: each(0, 200_000), effort }) else {
     expect shortages.find(world, may_buy: false) is not none
     return
@@ -919,8 +926,10 @@ fn pieces_missing(world: Rollout, may_buy: Bool) -> Int {
 
 // Orders what each refusal says is short, until there's a plan. Returns the quantities.
 fn order_until_planned(seed: u64) -> List<Int> {
-  var world =
-    samples.with_training(seed, samples.under_terms(seed, region_count: 3, site_count: 12))
+  var world = samples.with_earliest_dates_added(
+    seed,
+    samples.generated_with_terms(seed, region_count: 3, site_count: 12),
+  )
   var ordered = List<Int>()
   loop {
     _ = advise(world) catch why {

@@ -9,7 +9,7 @@ test "at any dates, the orders that are fitted are the plain model's cheapest" (
   seed: u64,
   picks: [u8; 3],
 ) {
-  world = samples.under_terms(seed, region_count: 3, site_count: 5)
+  world = samples.generated_with_terms(seed, region_count: 3, site_count: 5)
   var fitted = Allocation(world, Options { may_transfer: true, may_buy: true })
   var dates = Map<Code, Date>()
   ordering.loosen(edit fitted, fitted.regions())

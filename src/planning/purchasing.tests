@@ -62,7 +62,7 @@ test "polishing by itself leaves no better date, and no better number of packs" 
   seed: u64,
   packs: u8,
 ) {
-  world = samples.under_terms(seed, region_count: 4, site_count: 30)
+  world = samples.generated_with_terms(seed, region_count: 4, site_count: 30)
   var found = starting_from(world, [], [])
   ordering.place(
     edit found,
@@ -92,7 +92,7 @@ test "on these rollouts with terms, stepwise search finds what trying everything
   set_time_limit(5m)
   for seed in 0..60 {
     plain = samples.varied(u64(seed), region_count: 3, site_count: 12, day_count: 4)
-    world = samples.with_terms(u64(seed), plain, scale: 6)
+    world = samples.with_terms_added(u64(seed), plain, scale: 6)
     var best = starting_from(world, [], [])
     expect improve(edit best, Limits {}) == :exhaustive
     expect improved(world, [], []).2 == books.audit(world, best.proposal(world)).costs.total

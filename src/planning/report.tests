@@ -70,7 +70,7 @@ test "spare pieces are ordered, paid for and left over, with no holder" {
 
 fn generated(seed: u64, has_terms: Bool) -> Rollout {
   world = samples.generated(seed, region_count: 3, site_count: 12, day_count: 6)
-  if has_terms { samples.with_terms(seed, world) } else { world }
+  if has_terms { samples.with_terms_added(seed, world) } else { world }
 }
 
 // This reads only what a planner would: the plan's orders and transfers, and the sites' sets.

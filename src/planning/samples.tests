@@ -1,4 +1,5 @@
-// A small rollout that the planning tests build on.
+// The rollouts that the planning tests build on. `generated` and those named after it make one up
+// from a seed, and those that end in `_added` change one that they're given.
 import random { Rng }
 import time { Date }
 import /src/catalog { Kind, Line, Model, Part, SiteType, Substitution }
@@ -127,7 +128,7 @@ pub fn generated(seed: u64, region_count: Int, site_count: Int, day_count: Int) 
 }
 
 // Gives most old parts a pack size of up to `scale`, and about half a minimum of up to twice that.
-pub fn with_terms(seed: u64, take world: Rollout, scale: Int = 4) -> Rollout {
+pub fn with_terms_added(seed: u64, take world: Rollout, scale: Int = 4) -> Rollout {
   var rng = random.new(seed +% 1)
   for code in world.parts.keys() {
     edit each = world.parts[code]
@@ -140,17 +141,17 @@ pub fn with_terms(seed: u64, take world: Rollout, scale: Int = 4) -> Rollout {
   world
 }
 
-// It has more radios than usual, and dearer ones, so that a purchase often pays in spite of the
-// terms.
-pub fn under_terms(seed: u64, region_count: Int, site_count: Int) -> Rollout {
+// Makes up a rollout with terms. It has more radios than usual, and dearer ones, so that a purchase
+// often pays in spite of them.
+pub fn generated_with_terms(seed: u64, region_count: Int, site_count: Int) -> Rollout {
   var world = generated(seed, region_count, site_count, day_count: 6)
   world.parts["R1"].stranded_value *= 4
   add_stock(edit world, "south", "R1", site_count)
-  with_terms(seed, world)
+  with_terms_added(seed, world)
 }
 
 // Gives about half of the regions an earliest changeover, from yesterday to `last_day`.
-pub fn with_training(seed: u64, take world: Rollout, last_day: Int = 6) -> Rollout {
+pub fn with_earliest_dates_added(seed: u64, take world: Rollout, last_day: Int = 6) -> Rollout {
   var rng = random.new(seed +% 2)
   for code in world.regions.keys() {
     if rng.chance(0.5) {
@@ -161,15 +162,19 @@ pub fn with_training(seed: u64, take world: Rollout, last_day: Int = 6) -> Rollo
   world
 }
 
-// Its sites are three days off or more, so that those that need old sets can often get them. Every
-// other one has terms.
-pub fn in_training(seed: u64, region_count: Int, site_count: Int) -> Rollout {
-  var world = under_terms(seed, region_count, site_count)
+// Makes up a rollout with earliest changeovers. Its sites are three days off or more, so that those
+// that need old sets can often get them. An even seed gives it terms too.
+pub fn generated_with_earliest_dates(seed: u64, region_count: Int, site_count: Int) -> Rollout {
+  var world = generated_with_terms(seed, region_count, site_count)
   for edit site in world.sites {
     site.planned_on = Date.from_day_number(site.planned_on.day_number() + 4)
   }
 
-  with_training(seed, if seed % 2 == 0 { world } else { world.without_terms() }, last_day: 10)
+  with_earliest_dates_added(
+    seed,
+    if seed % 2 == 0 { world } else { world.without_terms() },
+    last_day: 10,
+  )
 }
 
 // Spreads each lot over its region's depot, its crew and shipments to them. The shares are small,

@@ -252,7 +252,7 @@ test "a rollout that's been through the database gets the plan that it would hav
   set_time_limit(120s)
   plain = samples.generated(seed, region_count: 3, site_count: 10, day_count: 6)
   generated = if each(false, true) {
-    samples.under_terms(seed, region_count: 3, site_count: 10)
+    samples.generated_with_terms(seed, region_count: 3, site_count: 10)
   } else {
     plain
   }
@@ -264,7 +264,7 @@ test "earliest changeovers that have been through the database get the same plan
   seed: u64,
 ) {
   set_time_limit(120s)
-  generated = samples.in_training(seed, region_count: 3, site_count: 10)
+  generated = samples.generated_with_earliest_dates(seed, region_count: 3, site_count: 10)
   compare_with_server(samples.scattered(seed, generated))
 }
 

@@ -1,0 +1,3 @@
+#!/bin/sh
+# Plans 20 regions and 5,000 sites, with an earliest changeover in each region.
+exec "$(dirname "$0")/large_rollout.py" --regions 20 --sites 5000 --days 365 --dated-regions 20
