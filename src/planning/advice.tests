@@ -298,6 +298,19 @@ fn one_pack_from(world: Rollout, orders: model.Orders) -> List<model.Orders> {
   rivals
 }
 
+// The plain model agrees with the plan's total, and can't lower it by one region's date with the
+// same orders, or by one pack at the same dates.
+fn expect_no_better_date_or_pack(world: Rollout, plan: Audited) {
+  (dates, orders) = (plan.proposed.changeovers, orders_of(world, plan.proposed))
+  total = plan.accounts.costs.total.units
+  expect model.least_cost_with(world, dates, one_pack_from(world, orders) + [orders]) == total
+  for region in world.waiting_regions() {
+    totals = allowed_dates(world, region)
+      .filter_map(date => model.least_cost_with(world, moved(dates, region, date), [orders]))
+    expect totals.min() == total
+  }
+}
+
 test "the plain model can't improve a local plan by one region's date, or by one pack" {
   set_time_limit(5m)
   effort = each(1000, 20_000)
@@ -307,19 +320,8 @@ test "the plain model can't improve a local plan by one region's date, or by one
     advice = advise(world, Limits { combinations: 0, effort })
     if advice.thoroughness is :cut_short { continue }
 
-    (dates, orders) = (advice.chosen.proposed.changeovers, orders_of(world, advice.chosen.proposed))
-    var rivals = List<Map<Code, Date>>()
-    for site in world.sites.filter(site => not world.regions[site.region].has_switched) {
-      rivals.push_unique(moved(dates, site.region, site.planned_on))
-      rivals.push_unique(moved(dates, site.region, none))
-    }
-
-    total = advice.chosen.accounts.costs.total.units
-    expect model.least_cost_with(world, dates, one_pack_from(world, orders) + [orders]) == total
-    expect rivals
-      .filter_map(rival => model.least_cost_with(world, rival, [orders]))
-      .all(cost => cost >= total)
-    if not orders.is_empty() { with_orders += 1 }
+    expect_no_better_date_or_pack(world, advice.chosen)
+    if not orders_of(world, advice.chosen.proposed).is_empty() { with_orders += 1 }
   }
 
   expect with_orders >= 20
@@ -505,22 +507,9 @@ test "ties are still counted when nearly all of the most pieces are bought, as s
 
 // ## With a part that isn't worth ordering
 
-// Each region has a site on each day, and holds just a radio for each.
-fn radios_alone(region_count: Int, days: Int) -> Rollout {
-  var world = samples.empty()
-  for number in 0..region_count {
-    code: Code = "r{number}"
-    world.regions[code] = Region { ..world.regions["north"], code }
-    add_sites(edit world, code, List.filled_by(days, offset => 20 + offset))
-    add_stock(edit world, code, "R1", days)
-  }
-
-  world
-}
-
 // Its 200 sites also take two brackets and a cable. B0 may stand in for B1.
 fn short_of_brackets_and_cables() -> Rollout {
-  var world = radios_alone(region_count: 20, days: 10)
+  var world = samples.radios_alone(region_count: 20, days: 10)
   bracket = world.parts["B1"]
   world.parts["B0"] = Part {
     ..bracket,
@@ -577,7 +566,7 @@ test "a stand-in and the rest of the set are bought if a part's pack is too larg
 // that may be far too large. In half of the rollouts, one region starts too soon for the stand-ins.
 fn with_choices_of_part(seed: u64) -> Rollout {
   var rng = random.new(seed)
-  var world = radios_alone(region_count: rng.between(6, 16), days: 5)
+  var world = samples.radios_alone(region_count: rng.between(6, 16), days: 5)
   if rng.chance(0.5) { world.sites[0].planned_on = day(15) }
 
   var lines: List<Line> = [Line { part: "R1", quantity: 1 }]
@@ -666,15 +655,12 @@ test "with written-off stock, a small rollout gets the plain model's best plan, 
 test "a local plan uses every complete set of written-off stock that's where it's needed" (
   sets: [u8; 12],
 ) {
-  var world = samples.empty()
+  var world = samples.numbered_regions(sets.size, days: 9)
   for code in ["R1", "B1"] { world.parts[code].stranded_value = 0 }
   world.parts["B1"].pack_size = each(1, 5)
   for number, drawn in sets {
-    code: Code = "r{number}"
-    world.regions[code] = Region { ..world.regions["north"], code }
-    add_sites(edit world, code, List.filled_by(9, offset => 20 + offset))
-    add_stock(edit world, code, "R1", drawn % 10)
-    add_stock(edit world, code, "B1", drawn % 10 * 2)
+    add_stock(edit world, "r{number}", "R1", drawn % 10)
+    add_stock(edit world, "r{number}", "B1", drawn % 10 * 2)
   }
 
   advice = advise(world, Limits { effort: 100_000 })
@@ -887,16 +873,7 @@ test "the plain model can't improve a local plan by one allowed date, or by one 
     advice = advice_if_any(world, Limits { combinations: 0, effort: 1000 }) else continue
     if advice.thoroughness is :cut_short { continue }
 
-    (dates, orders) = (advice.chosen.proposed.changeovers, orders_of(world, advice.chosen.proposed))
-    total = advice.chosen.accounts.costs.total.units
-    expect model.least_cost_with(world, dates, one_pack_from(world, orders) + [orders]) == total
-    for region in world.waiting_regions() {
-      expect allowed_dates(world, region)
-          .filter_map(date => model.least_cost_with(world, moved(dates, region, date), [orders]))
-          .min()
-        == total
-    }
-
+    expect_no_better_date_or_pack(world, advice.chosen)
     if world.sites.any(site => world.needs_old_set(site)) { judged += 1 }
   }
 

@@ -43,13 +43,7 @@ test "a region changes over later to finish a pack" {
 }
 
 test "all the regions skip a part together, or take it on, as its minimum decides" {
-  var world = samples.empty()
-  for number in 0..6 {
-    world.regions["r{number}"] = rollout.Region { ..world.regions["north"], code: "r{number}" }
-    add_sites(edit world, "r{number}", [20])
-    add_stock(edit world, "r{number}", "R1", 1)
-  }
-
+  var world = samples.radios_alone(region_count: 6, days: 1)
   (zeros, ones, twos) = (List.filled(6, 0), List.filled(6, 1), List.filled(6, 2))
   world.parts["B1"].minimum_order = 74
   expect improved(world, ones, [twos]) == (zeros, [zeros], 5400)

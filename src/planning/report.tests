@@ -73,6 +73,20 @@ fn generated(seed: u64, has_terms: Bool) -> Rollout {
   if has_terms { samples.with_terms_added(seed, world) } else { world }
 }
 
+// Each event is a day number, a place, a part and a change in what that place has, which is never
+// less than nothing. A day's arrivals come before its departures.
+fn remaining_after(events: [(Int, Text, Text, Int)]) -> Map<(Text, Text), Int> {
+  var held = Map<(Text, Text), Int>()
+  for (_, place, part, change) in events.sorted_by(event => (event.0, -event.3)) {
+    edit quantity = held.get_or_insert((copy place, copy part), 0)
+    quantity += change
+    expect quantity >= 0
+  }
+
+  held.retain((_, quantity) => quantity > 0)
+  held
+}
+
 // This reads only what a planner would: the plan's orders and transfers, and the sites' sets.
 test "following a plan equips every site, and leaves just the leftovers that it names" (seed: u64) {
   world = generated(seed, has_terms: each(false, true))
@@ -80,7 +94,6 @@ test "following a plan equips every site, and leaves just the leftovers that it 
   made = plan(world, advised)
   orders = made.final_purchase?.orders else []
 
-  // Each is a day, a region, a part and a change in what the region has.
   var events = List<(Int, Text, Text, Int)>()
   today = world.today.day_number()
   for lot in world.lots {
@@ -124,16 +137,12 @@ test "following a plan equips every site, and leaves just the leftovers that it 
     }
   }
 
-  var held = Map<(Text, Text), Int>()
-  for (_, region, part, change) in events.sorted_by(event => (event.0, -event.3)) {
-    edit quantity = held.get_or_insert((copy region, copy part), 0)
-    quantity += change
-    expect quantity >= 0
+  var named = Map<(Text, Text), Int>()
+  for each in made.leftovers {
+    named.get_or_insert(("{each.region}", "{each.part}"), 0) += each.quantity
   }
 
-  for each in made.leftovers { held[("{each.region}", "{each.part}")] -= each.quantity }
-  expect held.all((_, quantity) => quantity == 0)
-
+  expect remaining_after(events) == named
   expect made.costs.leftovers == made.leftovers.sum(each => each.value)
   expect made.costs.transfers == made.transfers.sum(each => each.cost)
   expect made.costs.purchase == orders.sum(each => each.cost)
@@ -144,21 +153,20 @@ test "no holder is asked for pieces before it has them, or is left with others" 
   advised = advice.advise(world)
   made = plan(world, advised)
 
-  // Each is a day, a holder, a part and a change in what the holder has.
-  var events = List<(Date, Text, Text, Int)>()
+  var events = List<(Int, Text, Text, Int)>()
   for lot in world.lots {
-    events.push((lot.due_on else world.today, lot.holder, lot.part, lot.quantity))
+    events.push(((lot.due_on else world.today).day_number(), lot.holder, lot.part, lot.quantity))
   }
 
   for each in made.transfers {
-    events.push((each.send_by, each.holder, each.part, -each.quantity))
+    events.push((each.send_by.day_number(), each.holder, each.part, -each.quantity))
   }
 
   for assignment in advised.chosen.proposed.assignments {
     set = site_set(world, assignment)
     for pieces in set.pieces {
       if pieces.holder is some(holder) and holder.starts_with("{set.region}-") {
-        events.push((set.date, holder, pieces.part, -pieces.quantity))
+        events.push((set.date.day_number(), holder, pieces.part, -pieces.quantity))
       }
     }
   }
@@ -169,19 +177,6 @@ test "no holder is asked for pieces before it has them, or is left with others" 
   }
 
   expect remaining_after(events) == named
-}
-
-// A day's arrivals come before its departures.
-fn remaining_after(events: [(Date, Text, Text, Int)]) -> Map<(Text, Text), Int> {
-  var held = Map<(Text, Text), Int>()
-  for (_, holder, part, change) in events.sorted_by(event => (event.0, -event.3)) {
-    edit quantity = held.get_or_insert((copy holder, copy part), 0)
-    quantity += change
-    expect quantity >= 0
-  }
-
-  held.retain((_, quantity) => quantity > 0)
-  held
 }
 
 test "each region's nearby dates are shown with its changeover" {

@@ -69,6 +69,25 @@ pub fn allow(edit to: Rollout, code: Code, stands_in_for: Code) {
   to.substitutions.push(Substitution { part: code, stands_in_for })
 }
 
+// The regions r0, r1 and so on each have a site on each of that many days, from day 20.
+pub fn numbered_regions(region_count: Int, days: Int) -> Rollout {
+  var world = empty()
+  for number in 0..region_count {
+    code: Code = "r{number}"
+    world.regions[code] = Region { ..world.regions["north"], code }
+    add_sites(edit world, code, List.filled_by(days, offset => 20 + offset))
+  }
+
+  world
+}
+
+// The same, and each region holds just a radio for each of its sites.
+pub fn radios_alone(region_count: Int, days: Int) -> Rollout {
+  var world = numbered_regions(region_count, days)
+  for number in 0..region_count { add_stock(edit world, "r{number}", "R1", days) }
+  world
+}
+
 // Makes up a rollout with a second type of site, odd prices and timings, shipments and stand-ins.
 // The stock is enough for about half of the sites.
 pub fn generated(seed: u64, region_count: Int, site_count: Int, day_count: Int) -> Rollout {
