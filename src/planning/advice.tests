@@ -2,24 +2,14 @@ import random
 import time { Date }
 import /src/catalog { Line, Part, SiteType }
 import /src/quotas
-import /src/units { Code, Price }
-import ./allocation { Allocation }
-import ./model
-import ./rollout { Region, Site }
-import ./samples { add_sites, add_stock, day }
-import ./supplies { Options }
-
-// Three sites, three radios worth 900 each, and brackets for only two.
-fn short_of_brackets(bracket_price: Price) -> Rollout {
-  var world = samples.empty()
-  add_sites(edit world, "north", [20, 21, 22])
-  add_stock(edit world, "north", "R1", 3)
-  add_stock(edit world, "north", "B1", 4)
-  world.parts["B1"].price = bracket_price
-  world
+import ./judging {
+  advice_if_any, allowed_dates, bought_pieces, buys, expect_no_better_date_or_pack, moved,
+  orders_of, pieces_missing, score_of,
 }
-
-fn buys(world: Rollout) -> Bool { advise(world).chosen.proposed.buys_anything() }
+import ./model
+import ./rollout { Region }
+import ./samples { add_sites, add_stock, day, short_of_brackets }
+import ./shortages
 
 test "two brackets are bought to rescue a radio" {
   advice = advise(short_of_brackets(40))
@@ -87,154 +77,6 @@ test "the advice and its saving agree with the plain model" (seed: u64) {
   expect advice.chosen.proposed.buys_anything() == (buying < frugal)
 }
 
-test "on these rollouts, the plain model agrees with each purchase of a local search" {
-  set_time_limit(120s)
-  var judged = 0
-  for seed in 0..200 {
-    world = samples.generated(u64(seed), region_count: 3, site_count: 6, day_count: 6)
-    advice = advise(world, Limits { combinations: 0 })
-    expect advice.thoroughness == :local
-    if not advice.chosen.proposed.buys_anything() { continue }
-
-    costs = advice.chosen.accounts.costs
-    saved = model.least_cost(world, false) - (costs.total - costs.purchase).units
-    expect saved > costs.purchase.units and saved == advice.purchase_saves().units
-    judged += 1
-  }
-
-  expect judged >= 30
-}
-
-fn moved(take dates: Map<Code, Date>, region: Code, to: Date?) -> Map<Code, Date> {
-  if to is some(date) { dates[region] = date } else { _ = dates.swap_remove(region) }
-  dates
-}
-
-// With so little effort, a small rollout gets as rough a search as a large one does.
-test "a hurried search measures a saving from a plan that no one region's date improves" {
-  set_time_limit(120s)
-  var judged = 0
-  for seed in 0..200 {
-    world = samples.generated(u64(seed), region_count: 3, site_count: 6, day_count: 6)
-    advice = advise(world, Limits { combinations: 0, effort: 400 })
-    if not advice.chosen.proposed.buys_anything() { continue }
-
-    dates = advice.without_purchase.proposed.changeovers
-    var rivals: List<Map<Code, Date>> = [advice.chosen.proposed.changeovers, dates]
-    for site in world.sites.filter(site => not world.regions[site.region].has_switched) {
-      rivals.push(moved(dates, site.region, site.planned_on))
-      rivals.push(moved(dates, site.region, none))
-    }
-
-    expect rivals.filter_map(rival => model.least_cost_at(world, false, rival)).min()
-      == advice.without_purchase.accounts.costs.total.units
-    judged += 1
-  }
-
-  expect judged >= 20
-}
-
-// Returns the least total, in cents, at a plan's dates or with any one region's moved.
-fn least_one_move_from(world: Rollout, plan: Audited, may_buy: Bool) -> Int? {
-  var trial = Allocation(world, Options { may_transfer: true, may_buy })
-  for region in 0..trial.positions.size {
-    date = plan.proposed.changeovers.get(trial.region_code(region))
-    while trial.changeover(region, trial.positions[region]) != date {
-      trial.move(region, trial.positions[region] + 1)
-    }
-  }
-
-  stock = world.lots.sum(lot => world.parts[lot.part].stranded_value.units * lot.quantity)
-  var totals = List<Int>()
-  for region, chosen in copy trial.positions {
-    for position in 0..=trial.last_position(region) {
-      trial.move(region, position)
-      if trial.cost().missing == 0 { totals.push(stock + trial.cost().cents) }
-    }
-
-    trial.move(region, chosen)
-  }
-
-  totals.min()
-}
-
-test "whichever search comes out ahead, no one region's date improves a local plan" {
-  set_time_limit(5m)
-  for seed in 0..400 {
-    world = samples.varied(u64(seed), region_count: 6, site_count: 30, day_count: 5)
-    advice = advise(world, Limits { combinations: 0, effort: 30_000 })
-    if advice.thoroughness is :cut_short { continue }
-
-    (chosen, frugal) = (advice.chosen, advice.without_purchase)
-    expect least_one_move_from(world, chosen, may_buy: true) == chosen.accounts.costs.total.units
-    expect least_one_move_from(world, frugal, may_buy: false) == frugal.accounts.costs.total.units
-  }
-}
-
-// The search without a purchase overtakes the one with, at dates that cost 400.
-test "a purchase that pays at the dates that were found last isn't missed" {
-  world = samples.generated(30_571, region_count: 4, site_count: 12, day_count: 6)
-  advice = advise(world, Limits { combinations: 0, effort: 2000 })
-  expect advice.thoroughness == :local and advice.chosen.accounts.costs.total <= 370
-}
-
-// Each has over a million combinations of dates. Step by step, the best plans that are found
-// without a purchase cost 645, 1150, 3435 and 990, and so a purchase that saves nothing would seem
-// to pay.
-test "a purchase isn't credited with what other dates in several regions would have saved" {
-  set_time_limit(5m)
-  (seed, least_without) = each((997, 585), (4939, 1070), (5965, 3320), (6006, 820))
-  world = samples.generated(u64(seed), region_count: 13, site_count: 60, day_count: 2)
-  advice = advise(world, Limits.suited_to(world))
-  expect advice.without_purchase.accounts.costs.total.units == least_without * 100
-}
-
-// Each has too many combinations to try. From its first start, the search settles in under a second
-// on dates that make a needless purchase seem to pay. A longer one found these totals without any.
-test "a purchase isn't recommended just because the first search without one got stuck" {
-  set_time_limit(5m)
-  (seed, known_without) = each((26, 190_882_75), (40, 162_951_60), (68, 148_071_25))
-  world = samples.varied(u64(seed), region_count: 8, site_count: 400, day_count: 60)
-  chosen = advise(world, Limits.suited_to(world)).chosen
-  expect not chosen.proposed.buys_anything() or chosen.accounts.costs.total.units < known_without
-}
-
-test "on these harder rollouts, a local search's saving is the one that trying everything gives" {
-  set_time_limit(5m)
-  var judged = 0
-  for seed in 0..24 {
-    world = samples.varied(u64(seed), region_count: 3, site_count: 200, day_count: 25)
-    advice = advise(world, Limits { combinations: 0 })
-    if not advice.chosen.proposed.buys_anything() { continue }
-
-    exact = advise(world)
-    expect exact.thoroughness == :exhaustive
-    expect advice.without_purchase.accounts.costs.total
-      == exact.without_purchase.accounts.costs.total
-    judged += 1
-  }
-
-  expect judged >= 5
-}
-
-// Effort runs out while every combination is being tried, after one that costs 52,233 was reached.
-// Step by step, the best that's found costs 52,491.15.
-test "a saving is measured from the best dates that were tried, even if effort then ran out" {
-  set_time_limit(5m)
-  world = samples.varied(56, region_count: 5, site_count: 200, day_count: 23)
-  expect advise(world, Limits.suited_to(world)).without_purchase.accounts.costs.total <= 52_233
-}
-
-test "the totals at nearby dates agree with the plain model" (seed: u64) {
-  world = samples.generated(seed, region_count: 2, site_count: 4, day_count: 6)
-  advice = advise(world)
-  chosen = advice.chosen.proposed
-  for other in advice.alternatives {
-    dates = moved(chosen.changeovers, other.region, other.changeover)
-    expect model.least_cost_at(world, chosen.buys_anything(), dates) == other.total.units
-  }
-}
-
 test "there's sound advice however little effort is allowed" (seed: u64, effort: u16) {
   world = samples.generated(seed, region_count: 5, site_count: 30, day_count: 8)
   advice = advise(world, Limits { combinations: 0, effort })
@@ -259,57 +101,6 @@ test "the most stock that the quotas allow, at the highest price, can be valued"
 }
 
 // ## With terms
-
-// The region and part of each piece that's bought for a site, if the part has terms.
-fn bought_pieces(world: Rollout, proposed: Proposal) -> List<(Text, Text)> {
-  var pieces = List<(Text, Text)>()
-  for each in proposed.assignments {
-    for draw in each.draws {
-      if draw.source is :purchase and world.parts[draw.pieces.part].has_terms() {
-        pieces.grow_by(draw.pieces.quantity, (each.site.region, draw.pieces.part))
-      }
-    }
-  }
-
-  pieces
-}
-
-fn orders_of(world: Rollout, proposed: Proposal) -> model.Orders {
-  var orders = model.Orders()
-  for key in bought_pieces(world, proposed) { orders.increment(key) }
-  for spare in proposed.spares { orders[("{spare.region}", "{spare.part}")] += spare.quantity }
-  orders
-}
-
-// Every way to add or drop one pack that keeps to the terms.
-fn one_pack_from(world: Rollout, orders: model.Orders) -> List<model.Orders> {
-  var rivals = List<model.Orders>()
-  for part in world.parts.values().filter(each => each.has_terms()) {
-    for region in world.waiting_regions() {
-      for packs in [-1, 1] {
-        var rival = copy orders
-        rival.get_or_insert(("{region}", "{part.code}"), 0) += packs * part.pack_size
-        is_too_few = 0 < model.total_of(rival, part.code) < part.minimum_order
-        if rival.all((_, quantity) => quantity >= 0) and not is_too_few { rivals.push(rival) }
-      }
-    }
-  }
-
-  rivals
-}
-
-// The plain model agrees with the plan's total, and can't lower it by one region's date with the
-// same orders, or by one pack at the same dates.
-fn expect_no_better_date_or_pack(world: Rollout, plan: Audited) {
-  (dates, orders) = (plan.proposed.changeovers, orders_of(world, plan.proposed))
-  total = plan.accounts.costs.total.units
-  expect model.least_cost_with(world, dates, one_pack_from(world, orders) + [orders]) == total
-  for region in world.waiting_regions() {
-    totals = allowed_dates(world, region)
-      .filter_map(date => model.least_cost_with(world, moved(dates, region, date), [orders]))
-    expect totals.min() == total
-  }
-}
 
 test "the plain model can't improve a local plan by one region's date, or by one pack" {
   set_time_limit(5m)
@@ -352,68 +143,12 @@ test "a local plan never costs more than the plan without terms would, rounded u
   expect judged >= 50
 }
 
-fn score_of(world: Rollout, plan: Audited) -> model.Score {
-  var score = model.Score {
-    cents: plan.accounts.costs.total.units,
-    bought: plan.accounts.balances.sum(each => each.purchased),
-    stock_left: world.lots.sum(lot => Int(lot.quantity)),
-  }
-
-  for each in plan.proposed.assignments {
-    for draw in each.draws {
-      is_sent = draw.source is :lot(at) and world.lots[at].region != each.site.region
-      score.handled += draw.pieces.quantity
-        * (Int(is_sent) + Int(draw.pieces.in_place_of is not none))
-      if draw.source is :purchase { score.bought_and_used += draw.pieces.quantity }
-      if draw.source is :lot(_) { score.stock_left -= draw.pieces.quantity }
-    }
-  }
-
-  score
-}
-
 test "with terms, a small rollout gets the plain model's best plan, down to its ties" (seed: u64) {
   world = samples.generated_with_terms(seed, region_count: 2, site_count: 5)
   advice = advise(world)
   expect advice.thoroughness == :exhaustive
   expect score_of(world, advice.chosen) == model.best_score(world, true)
   expect score_of(world, advice.without_purchase) == model.best_score(world, false)
-}
-
-test "with terms, every nearby date that can be equipped is listed, at its cheapest if the plan is exhaustive" (
-  seed: u64,
-) {
-  // With three sites, every date is nearby.
-  world = samples.generated_with_terms(seed, region_count: 2, site_count: 3)
-  advice = advise(world, each(Limits {}, Limits { combinations: 0 }))
-  chosen = advice.chosen.proposed.changeovers
-  may_buy = world.has_terms() or advice.chosen.proposed.buys_anything()  // A few draw no terms.
-  for site in world.sites.filter(site => not world.regions[site.region].has_switched) {
-    dates: List<Date?> = [world.work_day(site), none]
-    for date in dates.filter(each => each != chosen.get(site.region)) {
-      listed = advice.alternatives.first_where(
-        other => other.region == site.region and other.changeover == date
-      )
-      shown = listed.map(other => other.total.units)
-      least = model.least_cost_at(world, may_buy, moved(chosen, site.region, date))
-      expect shown == least
-        or (advice.thoroughness is :local
-          and shown is some(total)
-          and least is some(floor)
-          and total > floor)
-    }
-  }
-}
-
-test "if a plan buys nothing, its nearby totals allow for a purchase only once a part has terms" {
-  var world =
-    samples.generated_with_terms(16_921_823_240_923_865_647, region_count: 2, site_count: 3)
-  expect not world.has_terms() and not buys(world)
-  expect advise(world).alternatives.map(other => other.total) == [135, 190, 280]
-
-  world.parts["B1"].minimum_order = 1
-  expect not buys(world)
-  expect advise(world).alternatives.map(other => other.total) == [135, 160, 190]
 }
 
 test "stock is used before bought pieces, so that it's the order that has the spares" {
@@ -505,127 +240,6 @@ test "ties are still counted when nearly all of the most pieces are bought, as s
   }
 }
 
-// ## With a part that isn't worth ordering
-
-// Its 200 sites also take two brackets and a cable. B0 may stand in for B1.
-fn short_of_brackets_and_cables() -> Rollout {
-  var world = samples.radios_alone(region_count: 20, days: 10)
-  bracket = world.parts["B1"]
-  world.parts["B0"] = Part {
-    ..bracket,
-    code: "B0",
-    price: 45,
-    stranded_value: 45,
-    minimum_order: 400,
-  }
-
-  world.parts["C1"] = Part {
-    ..bracket,
-    code: "C1",
-    kind: :cable,
-    price: 60,
-    stranded_value: 60,
-    minimum_order: 200,
-  }
-
-  samples.allow(edit world, "B0", "B1")
-  world.site_types["rooftop"].old_set.push(Line { part: "C1", quantity: 1 })
-  world
-}
-
-fn purchases(advice: Advice) -> List<Text> {
-  advice.chosen.accounts.balances
-    .filter(each => each.purchased > 0)
-    .map(each => "{each.purchased} {each.part}")
-    .sorted()
-}
-
-test "a stand-in and the rest of the set are bought if a part's minimum is too large" {
-  set_time_limit(5m)
-  var world = short_of_brackets_and_cables()
-  minimum = each(5000, 3000, 2400, 1000, 400)
-  world.parts["B1"].minimum_order = minimum
-  advice = advise(world, Limits.suited_to(world))
-
-  (total, bracket) = if minimum == 400 { (28_000, "B1") } else { (30_000, "B0") }
-  expect advice.chosen.accounts.costs.total.units == total * 100
-  expect purchases(advice) == ["200 C1", "400 {bracket}"]
-  expect advice.purchase_saves() == 180_000 and advice.chosen.proposed.changeovers.is_empty()
-}
-
-test "a stand-in and the rest of the set are bought if a part's pack is too large" {
-  set_time_limit(5m)
-  var world = short_of_brackets_and_cables()
-  world.parts["B1"].pack_size = 5000
-  advice = advise(world, Limits.suited_to(world))
-  expect purchases(advice) == ["200 C1", "400 B0"]
-  expect advice.purchase_saves() == 180_000 and advice.chosen.accounts.costs.total == 30_000
-}
-
-// The set has two or three lines besides its radio, and up to three parts can fill each, on terms
-// that may be far too large. In half of the rollouts, one region starts too soon for the stand-ins.
-fn with_choices_of_part(seed: u64) -> Rollout {
-  var rng = random.new(seed)
-  var world = samples.radios_alone(region_count: rng.between(6, 16), days: 5)
-  if rng.chance(0.5) { world.sites[0].planned_on = day(15) }
-
-  var lines: List<Line> = [Line { part: "R1", quantity: 1 }]
-  for line in 0..rng.between(2, 3) {
-    lines.push(Line { part: "X{line}-0", quantity: rng.between(1, 2) })
-    needed = world.sites.size * lines[line + 1].quantity
-    for choice in 0..rng.between(1, 3) {
-      price = Money.units(rng.between(10, 80) * 100)
-      part = Part {
-        ..world.parts["B1"],
-        code: "X{line}-{choice}",
-        price,
-        stranded_value: price,
-        lead_days: if choice == 0 { 14 } else { 18 },
-        pack_size: [1, 1, 1, 3, needed][rng.below(5)],
-        minimum_order: [0, needed, needed + 20, needed * rng.between(2, 30)][rng.below(4)],
-      }
-
-      world.parts[part.code] = part
-      if choice > 0 { samples.allow(edit world, part.code, "X{line}-0") }
-    }
-  }
-
-  world.site_types["rooftop"].old_set = lines
-  world
-}
-
-// The least, in cents, that it costs to give those sites old sets by buying one part for each line.
-fn cost_of_one_part_a_line(world: Rollout, sites: [Site]) -> Int {
-  var total = (world.sites.size - sites.size) * world.parts["R1"].stranded_value.units
-  for line in world.site_types["rooftop"].old_set[1..] {
-    costs = world.parts.values()
-      .filter(part => catalog.can_serve(part.code, line.part, world.substitutions))
-      .filter(part => sites.all(site => day(part.lead_days) <= site.planned_on))
-      .map(part => {
-        pieces =
-          sites.flat_map(site => List.filled(line.quantity, ("{site.region}", "{part.code}")))
-        ordered = model.total_of(model.rounded_up(world, pieces), part.code)
-        ordered * part.price.units + (ordered - pieces.size) * part.stranded_value.units
-      })
-
-    total += costs.min() else panic("the listed part is in time")
-  }
-
-  total
-}
-
-test "a local plan costs no more than buying whichever part is cheapest for each line" {
-  set_time_limit(5m)
-  for seed in 0..60 {
-    world = with_choices_of_part(u64(seed))
-    advice = advise(world, Limits { combinations: 0, effort: 200_000 })
-    expect advice.thoroughness == :local
-    for sites in [world.sites, world.sites.filter(site => site.region != "r0")] {
-      expect advice.chosen.accounts.costs.total.units <= cost_of_one_part_a_line(world, sites)
-    }
-  }
-}
-
 // ## With written-off stock
 
 // Writes off most of the old parts, and makes some free to buy or send, so that many plans tie.
@@ -689,24 +303,6 @@ test "a search that's cut short still leaves stock for the sites that need old s
     expect advise(world, Limits { effort }).without_purchase.proposed.changeovers["north"]
       == day(20)
   }
-}
-
-fn advice_if_any(world: Rollout, limits: Limits = Limits {}) -> Advice? {
-  advise(world, limits) catch _ { return none }
-}
-
-// The dates that a region could be given. None is for staying on the old model.
-fn allowed_dates(world: Rollout, code: Code) -> List<Date?> {
-  region = world.regions[code]
-  var days = world.sites
-    .filter(site => site.region == code)
-    .map(site => max(site.planned_on, world.today))
-    .sorted()
-  days.dedup()
-  if region.has_switched { return [days[0]] }
-
-  days.retain(date => date >= (region.earliest_changeover else date))
-  days.map(date => some(date)) + [none]
 }
 
 // Checks the advice, or the reason that there's none, and says which kind of outcome it was.
@@ -847,24 +443,6 @@ test "a date in a region that shares no old parts changes no purchase, saving or
   expect needed >= 10
 }
 
-test "the nearby dates are the allowed ones that can be equipped" (seed: u64) {
-  // With three sites, every date is nearby.
-  world = samples.generated_with_earliest_dates(seed, region_count: 2, site_count: 3)
-  advice = advice_if_any(world) else return
-  chosen = advice.chosen.proposed.changeovers
-  may_buy = world.has_terms() or advice.chosen.proposed.buys_anything()
-
-  var expected = List<Alternative>()
-  for region in world.waiting_regions() {
-    for date in allowed_dates(world, region).filter(each => each != chosen.get(region)) {
-      cents = model.least_cost_at(world, may_buy, moved(chosen, region, date)) else continue
-      expected.push(Alternative { region, changeover: date, total: Money.units(cents) })
-    }
-  }
-
-  expect advice.alternatives == expected
-}
-
 test "the plain model can't improve a local plan by one allowed date, or by one pack" {
   set_time_limit(5m)
   var judged = 0
@@ -895,10 +473,6 @@ test "however little effort is allowed, the dates are allowed, and stock that su
   }
 
   expect advice.alternatives.all(other => allowed_dates(world, other.region).has(other.changeover))
-}
-
-fn pieces_missing(world: Rollout, may_buy: Bool) -> Int {
-  Allocation(world.without_terms(), Options { may_transfer: true, may_buy }).cost().missing
 }
 
 // Orders what each refusal says is short, until there's a plan. Returns the quantities.

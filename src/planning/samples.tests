@@ -69,6 +69,16 @@ pub fn allow(edit to: Rollout, code: Code, stands_in_for: Code) {
   to.substitutions.push(Substitution { part: code, stands_in_for })
 }
 
+// Three sites, three radios worth 900 each, and brackets for only two.
+pub fn short_of_brackets(bracket_price: Price) -> Rollout {
+  var world = empty()
+  add_sites(edit world, "north", [20, 21, 22])
+  add_stock(edit world, "north", "R1", 3)
+  add_stock(edit world, "north", "B1", 4)
+  world.parts["B1"].price = bracket_price
+  world
+}
+
 // The regions r0, r1 and so on each have a site on each of that many days, from day 20.
 pub fn numbered_regions(region_count: Int, days: Int) -> Rollout {
   var world = empty()
